@@ -1,7 +1,8 @@
 // The routes by which planners draft changes.
 import json { Json }
-import server/http { Created, Reply, Request, Response, SignedIn }
+import server/http { Created, Reply, Request, Response }
 import server/verbs { Verbs }
+import ./access { Planner }
 import ./state { database, Draft, Title }
 
 pub fn add_routes(edit router: http.Router<Text>) { router.write("POST /drafts", create) }
@@ -13,8 +14,8 @@ fn summary(id: Str, draft: Draft) -> DraftSummary {
   DraftSummary { id, title: draft.title, revision: draft.revision }
 }
 
-fn create(caller: SignedIn<Text>, request: Request, new: NewDraft) -> Response {
-  database.write(request, caller, (state, tx) => {
+fn create(planner: Planner, request: Request, new: NewDraft) -> Response {
+  database.write(request, planner.caller, (state, tx) => {
     (id, draft) = (tx.new_id(), Draft { title: new.title })
     state.drafts.insert(id, draft)
     Created(summary(id, draft)).respond()

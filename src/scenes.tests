@@ -1,0 +1,22 @@
+// Helpers for tests that run the real server on a simulated network, disk and clock.
+import json
+import server/scenarios { TestClient, anonymous, as_user }
+import ./access { Role }
+
+pub const settings: List<Text> = ["ADMIN_NAME=admin", "ADMIN_PASSWORD=admin password"]
+
+pub fn log_in(name: Str) -> TestClient {
+  as_user(name)
+    .with_login(anonymous().post("/login", "name={name}&password={name}+password", :form))
+}
+
+// Has the admin add an account, and returns its id.
+pub fn add_person(name: Str, role: Role) -> Text {
+  person = json.object().put("name", name).put("password", "{name} password").put("role", role)
+  log_in("admin").post("/people", person.finish()).text_at("id")
+}
+
+pub fn hire(name: Str, role: Role) -> TestClient {
+  _ = add_person(name, role)
+  log_in(name)
+}
