@@ -1,0 +1,89 @@
+// A plan is all that cards are calculated from: the city's roads, stations, vehicles and districts,
+// its closures and its local exceptions.
+import json { Json }
+
+const id_characters = ascii_set_where(c => c is 'a'..='z' | 'A'..='Z' | '0'..='9' | '-' | '_')
+
+// Planners choose the ids. A junction is just an id that roads share.
+pub type Id = Text
+  where 1 <= it.size <= 32 and it.bytes.all(c => id_characters.has(c)),
+    "must be 1 to 32 letters, digits, hyphens or underscores"
+
+pub type Name = Text
+  where not it.is_blank() and it.size <= 200, "must have text, of up to 200 bytes"
+
+pub type Reason = Text
+  where not it.is_blank() and it.size <= 500, "must have text, of up to 500 bytes"
+
+pub type Seconds = Int where 1 <= it <= 86_400
+pub type Kilograms = Int where 1 <= it <= 1_000_000
+pub type Centimeters = Int where 1 <= it <= 10_000
+pub type VehicleCount = Int where 0 <= it <= 20
+pub type Place = Int where 1 <= it <= 40
+
+pub type Kind = engine | ladder
+pub type Kinds = List<Kind> where 1 <= it.size <= 2, "must name one or both kinds of vehicle"
+
+pub data Station { name: Name, junction: Id }
+pub data Vehicle { station: Id, kind: Kind, weight_kg: Kilograms, height_cm: Centimeters }
+
+// What a bridge can bear, and what fits under an overpass.
+pub data Limits { weight_kg: Kilograms? = none, height_cm: Centimeters? = none }
+
+pub fn Limits.carry(self, vehicle: Vehicle) -> Bool {
+  is_too_heavy = @weight_kg is some(weight_kg) and vehicle.weight_kg > weight_kg
+  is_too_tall = @height_cm is some(height_cm) and vehicle.height_cm > height_cm
+  not is_too_heavy and not is_too_tall
+}
+
+pub data Road {
+  from: Id,
+  to: Id,
+  seconds: Seconds,
+  one_way: Bool = false,
+  limits: Limits = Limits {},
+}
+
+// Closes a road in both directions, from `from` up to but not including `until`.
+pub data Closure {
+  road: Id,
+  from: Moment,
+  until: Moment? = none,
+  closed_to: Kinds = [:engine, :ladder],
+  reason: Reason,
+}
+
+pub fn Closure.stops(self, kind: Kind, at: Moment) -> Bool {
+  @from <= at and not @has_ended(at) and @closed_to.has(kind)
+}
+
+pub fn Closure.has_ended(self, at: Moment) -> Bool { @until is some(until) and until <= at }
+
+// What a district needs of one kind of vehicle. Its card lists the backups after the required ones.
+pub data Need { required: VehicleCount, within_seconds: Seconds, backups: VehicleCount = 3 }
+
+pub fn Need.places(self) -> Size { @required + @backups }
+
+// Travel times to a district are measured to its junction.
+pub data District { name: Name, junction: Id, engines: Need, ladders: Need }
+
+pub fn District.need(self, kind: Kind) -> Need {
+  match kind {
+    :engine => @engines
+    :ladder => @ladders
+  }
+}
+
+// Gives a vehicle a fixed place among those of its kind on a district's card. The first place is 1.
+pub data Exception { district: Id, vehicle: Id, place: Place, reason: Reason }
+
+pub data Plan {
+  roads: Map<Id, Road> = Map(),
+  stations: Map<Id, Station> = Map(),
+  vehicles: Map<Id, Vehicle> = Map(),
+  districts: Map<Id, District> = Map(),
+  closures: Map<Id, Closure> = Map(),
+  exceptions: Map<Id, Exception> = Map(),
+}
+
+pub Plan is Json

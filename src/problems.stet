@@ -1,0 +1,101 @@
+// Finds the mistakes that keep a plan from being calculated or released.
+import json { Json }
+import ./plan { Exception, Id, Kind, Place, Plan }
+
+pub type Section = roads | stations | vehicles | districts | closures | exceptions
+
+pub type Fault =
+  | too_many
+  | junction_on_no_road
+  | unknown_road
+  | unknown_station
+  | unknown_vehicle
+  | unknown_district
+  | ends_before_it_starts
+  | place_not_on_card
+  | place_taken
+  | vehicle_placed_twice
+
+pub data Problem { section: Section, id: Id?, fault: Fault }
+pub Problem is Json
+
+pub fn find(plan: Plan, now: Moment) -> List<Problem> {
+  over_quotas(plan, now) + in_locations(plan) + in_closures(plan) + in_exceptions(plan)
+}
+
+// The quotas bound the time that a calculation takes. A closure that has ended adds no edition, so
+// a plan may keep many more of those.
+fn over_quotas(plan: Plan, now: Moment) -> List<Problem> {
+  quotas: List<(Section, Int, Int)> = [
+    (:roads, plan.roads.size, 10_000),
+    (:stations, plan.stations.size, 200),
+    (:vehicles, plan.vehicles.size, 200),
+    (:districts, plan.districts.size, 500),
+    (:closures, plan.closures.count((_, closure) => not closure.has_ended(now)), 100),
+    (:closures, plan.closures.size, 5_000),
+    (:exceptions, plan.exceptions.size, 1_000),
+  ]
+
+  quotas
+    .filter(((_, count, quota)) => count > quota)
+    .map(((section, _, _)) => Problem { section, id: none, fault: :too_many })
+}
+
+fn in_locations(plan: Plan) -> List<Problem> {
+  var junctions = Set<Id>(), found = List<Problem>()
+  for _, road in plan.roads { junctions.extend([road.from, road.to]) }
+
+  for id, station in plan.stations {
+    if not junctions.has(station.junction) {
+      found.push(Problem { section: :stations, id, fault: :junction_on_no_road })
+    }
+  }
+
+  for id, district in plan.districts {
+    if not junctions.has(district.junction) {
+      found.push(Problem { section: :districts, id, fault: :junction_on_no_road })
+    }
+  }
+
+  for id, vehicle in plan.vehicles {
+    if not plan.stations.has(vehicle.station) {
+      found.push(Problem { section: :vehicles, id, fault: :unknown_station })
+    }
+  }
+
+  found
+}
+
+fn in_closures(plan: Plan) -> List<Problem> {
+  var found = List<Problem>()
+  for id, closure in plan.closures {
+    if not plan.roads.has(closure.road) {
+      found.push(Problem { section: :closures, id, fault: :unknown_road })
+    }
+
+    if closure.has_ended(closure.from) {
+      found.push(Problem { section: :closures, id, fault: :ends_before_it_starts })
+    }
+  }
+
+  found
+}
+
+// What the exceptions so far have settled, by district.
+type Placings { places: Set<(Id, Kind, Place)> = Set(), vehicles: Set<(Id, Id)> = Set() }
+
+fn Placings.add(edit self, plan: Plan, exception: Exception) -> Fault? {
+  district = plan.districts.get(exception.district) else return :unknown_district
+  vehicle = plan.vehicles.get(exception.vehicle) else return :unknown_vehicle
+  if exception.place > district.need(vehicle.kind).places() { return :place_not_on_card }
+  if not @vehicles.add((exception.district, exception.vehicle)) { return :vehicle_placed_twice }
+  if not @places.add((exception.district, vehicle.kind, exception.place)) { return :place_taken }
+  none
+}
+
+fn in_exceptions(plan: Plan) -> List<Problem> {
+  var placings = Placings {}
+  plan.exceptions.filter_map((id, exception) => {
+    Problem { section: :exceptions, id, fault: try placings.add(plan, exception) }
+  })
+}
