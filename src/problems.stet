@@ -5,6 +5,7 @@ import ./plan { Exception, Id, Kind, Place, Plan }
 pub type Section = roads | stations | vehicles | districts | closures | exceptions
 
 pub type Fault =
+  | changed_by_later_release
   | too_many
   | junction_on_no_road
   | unknown_road

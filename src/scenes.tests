@@ -20,3 +20,10 @@ pub fn hire(name: Str, role: Role) -> TestClient {
   _ = add_person(name, role)
   log_in(name)
 }
+
+// Starts a draft that has these edits, and returns its path.
+pub fn draft(planner: TestClient, edits: Str) -> Text {
+  id = planner.post("/drafts", `{"title":"Spring changes"}`).text_at("id")
+  expect planner.patch("/drafts/{id}", edits).status() == 200
+  "/drafts/{id}"
+}

@@ -1,12 +1,13 @@
 // The stored data, and the rules that every change to it follows.
 import server/saved_state { Tx }
 import server/store
+import ./changes { Changes }
+import ./plan { Name }
 
 const max_drafts = 100
 
-pub type Title = Text where not it.is_blank() and it.size <= 200
-
-pub data Draft { title: Title, revision: Int = 0 }
+// `revision` goes up with each edit.
+pub data Draft { title: Name, revision: Int = 0, changes: Changes = Changes {} }
 
 pub type State { pub drafts: store.Table<Text, Draft> = store.Table() }
 pub State is store.Tables
