@@ -87,3 +87,12 @@ pub data Plan {
 }
 
 pub Plan is Json
+
+pub fn Plan.closed_roads(self, kind: Kind, at: Moment) -> Set<Id> {
+  var closed = Set<Id>()
+  for _, closure in @closures {
+    if closure.stops(kind, at) { closed.add(closure.road) }
+  }
+
+  closed
+}
