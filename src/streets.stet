@@ -57,6 +57,8 @@ pub fn Streets.reach(self, vehicle: Vehicle, start: Junction) -> Reach {
 
   network =
     graph.Network.from_edges(@junctions.size, edges) else panic("links join numbered junctions")
+
+  // allow(slow-guard): there is only one start to check.
   Reach { vehicle, paths: network.shortest_paths([start], costs) }
 }
 

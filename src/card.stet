@@ -1,0 +1,58 @@
+// A district's response card. The claims on these types keep any code from making a card that's
+// short of vehicles without saying so.
+import json { Json }
+import ./plan { Exception, Id, Kind, Name, Need, Reason }
+
+pub data Entry {
+  vehicle: Id,
+  station: Id,
+  seconds: Int,
+  route: List<Id>,
+  exception: Reason?,  // Why the vehicle has this place, if it isn't for its travel time.
+}
+
+// The vehicles of one kind, in the order in which they're sent.
+pub type Lineup {
+  pub readonly need: Need,
+  pub readonly short_by: Int,
+  pub readonly vehicles: List<Entry>,
+  pub readonly suspended_exceptions: List<Exception>,  // Their vehicles can't reach the district.
+}
+  claim @short_by == shortfall(@need, @vehicles)
+
+pub Lineup is Json
+
+pub fn Lineup.new(
+  need: Need,
+  take vehicles: List<Entry>,
+  take suspended_exceptions: List<Exception>,
+) -> Lineup {
+  Lineup { need, short_by: shortfall(need, vehicles), vehicles, suspended_exceptions }
+}
+
+// A dispatcher sends the vehicles at the top, so a backup that would be in time doesn't count.
+fn shortfall(need: Need, vehicles: [Entry]) -> Int {
+  sent = vehicles.first_items(need.required)
+  need.required - sent.count(entry => entry.seconds <= need.within_seconds)
+}
+
+pub type Card {
+  pub readonly name: Name,
+  pub readonly is_short: Bool,
+  pub readonly engines: Lineup,
+  pub readonly ladders: Lineup,
+}
+  claim @is_short == (@engines.short_by > 0 or @ladders.short_by > 0)
+
+pub Card is Json
+
+pub fn Card.new(take name: Name, take engines: Lineup, take ladders: Lineup) -> Card {
+  Card { name, is_short: engines.short_by > 0 or ladders.short_by > 0, engines, ladders }
+}
+
+pub fn Card.lineup(self, kind: Kind) -> read Lineup {
+  match kind {
+    :engine => @engines
+    :ladder => @ladders
+  }
+}

@@ -1,0 +1,52 @@
+// Works out districts' lineups for one moment.
+import ./card { Entry, Lineup }
+import ./order { Arrival }
+import ./plan { District, Exception, Id, Kind, Plan }
+import ./streets { Junction, Reach, Streets }
+
+// Where the vehicles of one kind can get to at one moment.
+pub type Fleet { kind: Kind, streets: Streets, reaches: Map<Id, Reach> }
+
+pub fn survey(plan: Plan, kind: Kind, at: Moment) -> Fleet {
+  open = streets.open_to(plan, kind, at)
+  var reaches = Map<Id, Reach>()
+  for id, vehicle in plan.vehicles {
+    if vehicle.kind != kind { continue }
+    station = plan.stations.get(vehicle.station)
+      else panic("a plan is only calculated if its vehicles have stations")
+    reaches[id] = open.reach(vehicle, open.junction(station.junction))
+  }
+
+  Fleet { kind, streets: open, reaches }
+}
+
+// `exceptions` are the district's own, for vehicles of any kind.
+pub fn Fleet.lineup(self, district: District, exceptions: [Exception]) -> Lineup {
+  (need, end) = (district.need(@kind), @streets.junction(district.junction))
+  ranked = order.rank(@arrivals(end, exceptions))
+  vehicles = ranked.first_items(need.places()).map(arrival => @entry(arrival, end))
+  suspended = exceptions.filter(exception => {
+    @reaches.get(exception.vehicle) is some(reach) and reach.seconds_to(end) is none
+  })
+
+  Lineup(need, vehicles, suspended)
+}
+
+fn Fleet.arrivals(self, end: Junction, exceptions: [Exception]) -> List<Arrival> {
+  @reaches.filter_map((vehicle, reach) => Arrival {
+    vehicle,
+    seconds: try reach.seconds_to(end),
+    exception: exceptions.first_where(exception => exception.vehicle == vehicle),
+  })
+}
+
+fn Fleet.entry(self, arrival: Arrival, end: Junction) -> Entry {
+  reach = @reaches.get(arrival.vehicle) else panic("every arrival is one of the fleet's")
+  Entry {
+    vehicle: arrival.vehicle,
+    station: reach.vehicle.station,
+    seconds: arrival.seconds,
+    route: @streets.route(reach, end),
+    exception: arrival.exception?.reason,
+  }
+}

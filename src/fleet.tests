@@ -1,0 +1,59 @@
+import ./riverton { closure, exception, hour, town }
+
+fn lineup_of(plan: Plan, district_id: Id, kind: Kind, exceptions: [Exception] = []) -> Lineup {
+  district = plan.districts.get(district_id) else panic("the town has that district")
+  survey(plan, kind, hour(0)).lineup(district, exceptions)
+}
+
+fn ids(lineup: Lineup) -> Text { lineup.vehicles.map(entry => entry.vehicle).join(" ") }
+
+fn town_without(road: Id) -> Plan {
+  var plan = town()
+  plan.closures["works"] = closure(road, 0, none)
+  plan
+}
+
+test "a lineup has its own kind of vehicle, and as many as the district asks for" {
+  expect ids(lineup_of(town(), "harbor", :engine)) == "E1 E2"
+  expect ids(lineup_of(town(), "hill", :engine)) == "E2"
+  expect ids(lineup_of(town(), "hill", :ladder)) == ""
+  expect lineup_of(town(), "harbor", :ladder).vehicles == [
+    Entry {
+      vehicle: "L1",
+      station: "S1",
+      seconds: 500,
+      route: ["ring-rd", "dock-rd"],
+      exception: none,
+    },
+  ]
+}
+
+test "a district is short if its vehicles are late or cut off" {
+  expect lineup_of(town(), "harbor", each(Kind.all)).short_by == 0
+
+  late = lineup_of(town_without("old-bridge"), "harbor", :engine)
+  expect ids(late) == "E2 E1" and late.short_by == 1
+
+  cut_off = lineup_of(town_without("dock-rd"), "harbor", :ladder)
+  expect ids(cut_off) == "" and cut_off.short_by == 1
+}
+
+test "a vehicle that arrives just at the limit is in time" {
+  var plan = town()
+  seconds = each(240, 241)
+  if edit plan.roads.get("hill-rd") is some(road) { road.seconds = seconds }
+  expect lineup_of(plan, "hill", :engine).short_by == seconds - 240
+}
+
+test "an exception shows its reason, and is flagged if it sends a late vehicle" {
+  lineup = lineup_of(town(), "harbor", :engine, [exception("harbor", "E2", 1)])
+  expect ids(lineup) == "E2 E1" and lineup.vehicles[0].exception == "Carries foam"
+  expect lineup.short_by == 1
+}
+
+test "an exception can't list a vehicle that's cut off, and is shown as suspended" {
+  (plan, foam) = (town_without("dock-rd"), exception("harbor", "L1", 1))
+  ladders = lineup_of(plan, "harbor", :ladder, [foam])
+  expect ids(ladders) == "" and ladders.suspended_exceptions == [foam]
+  expect lineup_of(plan, "harbor", :engine, [foam]).suspended_exceptions == []
+}
