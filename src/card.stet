@@ -56,3 +56,14 @@ pub fn Card.lineup(self, kind: Kind) -> read Lineup {
     :ladder => @ladders
   }
 }
+
+// About how long the card is as JSON.
+pub fn Card.rough_bytes(self) -> Int {
+  300 + @name.size + @engines.rough_bytes() + @ladders.rough_bytes()
+}
+
+fn Lineup.rough_bytes(self) -> Int {
+  @vehicles.sum(
+    entry => 100 + entry.route.sum(road => road.size + 3) + (entry.exception?.size else 0)
+  ) + @suspended_exceptions.sum(exception => 100 + exception.reason.size)
+}

@@ -96,3 +96,24 @@ pub fn Plan.closed_roads(self, kind: Kind, at: Moment) -> Set<Id> {
 
   closed
 }
+
+// The first time after `after` at which a closure starts or ends.
+pub fn Plan.next_change(self, after: Moment) -> Moment? {
+  var next: Moment? = none
+  for _, closure in @closures {
+    change = if closure.from > after { closure.from } else { closure.until else continue }
+    if change > after { next = min(change, next else change) }
+  }
+
+  next
+}
+
+pub fn Plan.exceptions_in(self, district: Id) -> List<Exception> {
+  var found = List<Exception>()
+  for _, exception in @exceptions {
+    if exception.district == district { found.push(exception) }
+  }
+
+  // Removing an exception reorders the others, and that mustn't change a card.
+  found.sorted_by(exception => exception.place)
+}

@@ -1,0 +1,43 @@
+import ./riverton { closure, exception, hour, town }
+
+// Describes each page by its hours and its engines, as in "0-2: E1 E2".
+fn outline(plan: Plan, district: Id) -> List<Text> {
+  book = calculate(plan, hour(0))
+  pages = book.get(district) else panic("the town has that district")
+  pages.map(page => {
+    until = page.until.map(at => "{at.seconds() / 3600}") else ""
+    engines = page.card.engines.vehicles.map(entry => entry.vehicle).join(" ")
+    "{page.from.seconds() / 3600}-{until}: {engines}"
+  })
+}
+
+test "a closure gives new pages only to the districts that it affects" {
+  var plan = town()
+  plan.closures["works"] = closure("old-bridge", 2, 5)
+  expect outline(plan, "harbor") == ["0-2: E1 E2", "2-5: E2 E1", "5-: E1 E2"]
+  expect outline(plan, "hill") == ["0-: E2"]
+}
+
+test "a road stays closed through closures that overlap or touch" {
+  var plan = town()
+  plan.closures["later"] = closure("old-bridge", each(3, 5), 8)
+  plan.closures["begun"] = closure("old-bridge", each(-1, 0), 5)
+  plan.closures["over"] = closure("dock-rd", -9, 0)
+  expect outline(plan, "harbor") == ["0-8: E2 E1", "8-: E1 E2"]
+}
+
+test "a closure with no end stays in force, however far off it starts" {
+  var plan = town()
+  plan.closures["demolition"] = closure("old-bridge", 9_000_000, none)
+  expect outline(plan, "harbor") == ["0-9000000: E1 E2", "9000000-: E2 E1"]
+}
+
+test "an exception comes back when its vehicle can get through again" {
+  var plan = town()
+  plan.exceptions["foam"] = exception("hill", "E1", 1)
+  plan.closures["a"] = closure("mill-st", 1, 3)
+  plan.closures["b"] = closure("ring-rd", 2, 4)
+  expect outline(plan, "hill") == ["0-2: E1", "2-3: E2", "3-4: E1", "4-: E1"]
+}
+
+expect calculate(town(), hour(0), max_bytes: 500) fails TooLarge {}
