@@ -1,3 +1,6 @@
+import random
+import ./model
+import ./random_towns
 import ./riverton { closure, exception, hour, town }
 
 // Describes each page by its hours and its engines, as in "0-2: E1 E2".
@@ -41,3 +44,20 @@ test "an exception comes back when its vehicle can get through again" {
 }
 
 expect calculate(town(), hour(0), max_bytes: 500) fails TooLarge {}
+
+test "at any time a district has one page in force, and it agrees with the model" (seed: u64) {
+  var rng = random.new(seed)
+  plan = random_towns.town(edit rng)
+  book = calculate(plan, hour(0))
+  expect book.keys() == plan.districts.keys()
+
+  for district, pages in book {
+    for number in 0..=random_towns.last_hour {
+      for at in [hour(number), hour(number + 1) - 1ms] {
+        in_force = pages.filter(page => page.is_in_force(at))
+        expect in_force.size == 1
+        model.check_card(plan, district, at, in_force[0].card)
+      }
+    }
+  }
+}

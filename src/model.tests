@@ -1,0 +1,110 @@
+// A slow, plain reading of the spec, which checks a card for one moment. It calls none of the
+// program's functions.
+import ./card { Card, Entry, Lineup }
+import ./plan { Exception, Id, Kind, Need, Plan, Road, Vehicle }
+
+pub fn check_card(plan: Plan, district_id: Id, at: Moment, card: Card) {
+  district = plan.districts.get(district_id) else panic("the card's district is in the plan")
+  exceptions = plan.exceptions.values().filter(exception => exception.district == district_id)
+  call = Call { plan, at, junction: district.junction, exceptions }
+  call.check_lineup(:engine, district.engines, card.engines)
+  call.check_lineup(:ladder, district.ladders, card.ladders)
+  expect card.name == district.name
+  expect card.is_short == (card.engines.short_by + card.ladders.short_by > 0)
+}
+
+// A call for help from one district.
+type Call { plan: Plan, at: Moment, junction: Id, exceptions: List<Exception> }
+
+fn Call.check_lineup(self, kind: Kind, need: Need, lineup: Lineup) {
+  of_kind = @plan.vehicles.keys().filter(id => @vehicle(id).kind == kind)
+  var waiting = of_kind.filter(id => @fastest(id) is not none), in_time = 0
+  expect lineup.vehicles.size == min(waiting.size, need.required + need.backups)
+
+  for index, entry in lineup.vehicles {
+    expect entry.vehicle == @next_to_send(waiting, place: index + 1)
+    expect entry.seconds == @fastest(entry.vehicle)
+    expect entry.exception == @exception_for(entry.vehicle)?.reason
+    expect entry.station == @vehicle(entry.vehicle).station
+    @drive(entry)
+    waiting.retain(id => id != entry.vehicle)
+    if index < need.required and entry.seconds <= need.within_seconds { in_time += 1 }
+  }
+
+  expect lineup.need == need and lineup.short_by == need.required - in_time
+
+  cut_off = @exceptions.filter(each => of_kind.has(each.vehicle) and @fastest(each.vehicle) is none)
+  expect lineup.suspended_exceptions == cut_off.sorted_by(each => each.place)
+}
+
+fn Call.next_to_send(self, waiting: [Id], place: Int) -> Id? {
+  excepted = @exceptions.filter(exception => waiting.has(exception.vehicle))
+  if excepted.first_where(exception => exception.place == place) is some(due) { return due.vehicle }
+
+  others = waiting.filter(id => @exception_for(id) is none)
+  if others.is_empty() {
+    return excepted.min_by(exception => exception.place)?.vehicle
+  }
+
+  others.min_by(id => (@fastest(id) else panic("it can get there"), id))
+}
+
+// Follows the entry's route from its station, a road at a time.
+fn Call.drive(self, entry: Entry) {
+  vehicle = @vehicle(entry.vehicle)
+  var junction = @home(vehicle), seconds = 0
+  for id in entry.route {
+    road = @plan.roads.get(id) else panic("the route's road is in the plan")
+    expect @may_use(vehicle, id, road)
+    junction = far_end(road, junction) else panic("the road leads on from here")
+    seconds += road.seconds
+  }
+
+  expect junction == @junction and seconds == entry.seconds
+}
+
+// Tries every route that visits no junction twice.
+fn Call.fastest(self, vehicle_id: Id) -> Int? {
+  vehicle = @vehicle(vehicle_id)
+  @fastest_from(vehicle, @home(vehicle), visited: [])
+}
+
+fn Call.fastest_from(self, vehicle: Vehicle, here: Id, visited: List<Id>) -> Int? {
+  if here == @junction { return 0 }
+  if visited.has(here) { return none }
+  times = @plan.roads.filter_map((id, road) => {
+    next = try far_end(road, here)
+    if not @may_use(vehicle, id, road) { return none }
+    road.seconds + (try @fastest_from(vehicle, next, visited + [here]))
+  })
+
+  times.min()
+}
+
+fn far_end(road: Road, here: Id) -> Id? {
+  if road.from == here { return road.to }
+  if road.to == here and not road.one_way { road.from } else { none }
+}
+
+fn Call.may_use(self, vehicle: Vehicle, id: Id, road: Road) -> Bool {
+  is_closed = @plan.closures.values().any(closure => {
+    is_under_way = closure.from <= @at and @at < (closure.until else (@at + 1h))
+    closure.road == id and closure.closed_to.has(vehicle.kind) and is_under_way
+  })
+
+  not is_closed
+    and vehicle.weight_kg <= (road.limits.weight_kg else vehicle.weight_kg)
+    and vehicle.height_cm <= (road.limits.height_cm else vehicle.height_cm)
+}
+
+fn Call.vehicle(self, id: Id) -> Vehicle {
+  @plan.vehicles.get(id) else panic("the vehicle is in the plan")
+}
+
+fn Call.home(self, vehicle: Vehicle) -> Id {
+  @plan.stations.get(vehicle.station)?.junction else panic("the station is in the plan")
+}
+
+fn Call.exception_for(self, vehicle_id: Id) -> Exception? {
+  @exceptions.first_where(exception => exception.vehicle == vehicle_id)
+}

@@ -1,0 +1,68 @@
+// Small towns whose numbers are drawn from few values, so that ties, exact limits and overlapping
+// closures are common.
+import random { Rng }
+import ./plan { Closure, District, Id, Kind, Limits, Need, Plan, Road, Station, Vehicle }
+import ./problems
+import ./riverton { closure, exception, hour }
+
+// No closure starts or ends after this.
+pub const last_hour = 9
+
+pub fn town(edit rng: Rng) -> Plan {
+  var plan = Plan {}
+  for _ in 0..12 { plan.roads["r{rng.below(20)}"] = road(edit rng) }
+
+  junctions = plan.roads.values().flat_map(each => [each.from, each.to])
+  for id in ["s0", "s1", "s2"] {
+    plan.stations[id] = Station { name: id, junction: pick(edit rng, junctions) }
+  }
+
+  for id in ["d0", "d1", "d2"] {
+    junction = pick(edit rng, junctions)
+    plan.districts[id] = District {
+      name: id,
+      junction,
+      engines: need(edit rng),
+      ladders: need(edit rng),
+    }
+  }
+
+  for _ in 0..8 { plan.vehicles["v{rng.below(20)}"] = vehicle(edit rng) }
+  for number in 0..rng.below(6) { plan.closures["c{number}"] = any_closure(edit rng, plan) }
+  for number in 0..rng.below(10) {
+    plan.exceptions["x{number}"] =
+      exception("d{rng.below(3)}", pick(edit rng, plan.vehicles.keys()), 1 + rng.below(4))
+    if not problems.find(plan, hour(0)).is_empty() { _ = plan.exceptions.swap_remove("x{number}") }
+  }
+
+  plan
+}
+
+pub fn any_closure(edit rng: Rng, plan: Plan) -> Closure {
+  from = rng.below(8) - 1
+  until: Int? = if rng.below(4) == 0 { none } else { from + 1 + rng.below(3) }
+  var drawn = closure(pick(edit rng, plan.roads.keys()), from, until)
+  if rng.below(3) == 0 { drawn.closed_to = [kind(edit rng)] }
+  drawn
+}
+
+fn road(edit rng: Rng) -> Road {
+  var limits = Limits {}
+  if rng.below(4) == 0 { limits.weight_kg = 1 + rng.below(3) }
+  if rng.below(4) == 0 { limits.height_cm = 1 + rng.below(3) }
+  (from, to) = ("j{rng.below(7)}", "j{rng.below(7)}")
+  Road { from, to, seconds: 1 + rng.below(3), one_way: rng.below(4) == 0, limits }
+}
+
+fn vehicle(edit rng: Rng) -> Vehicle {
+  (weight_kg, height_cm) = (1 + rng.below(3), 1 + rng.below(3))
+  Vehicle { station: "s{rng.below(3)}", kind: kind(edit rng), weight_kg, height_cm }
+}
+
+fn need(edit rng: Rng) -> Need {
+  Need { required: rng.below(3), within_seconds: 1 + rng.below(6), backups: rng.below(3) }
+}
+
+fn kind(edit rng: Rng) -> Kind { Kind.all[rng.below(2)] }
+
+fn pick(edit rng: Rng, ids: [Id]) -> Id { ids[rng.below(ids.size)] }
