@@ -16,6 +16,11 @@ pub fn Page.is_in_force(self, at: Moment) -> Bool { @from <= at and not @has_end
 // Each district's pages, in order of time.
 pub type Book = Map<Id, List<Page>>
 
+// A district that isn't in the book has no pages.
+pub fn pages_of(book: Book, district: Id) -> [Page] {
+  if book.get(district) is some(pages) { pages } else { [] }
+}
+
 // Keeps a book small enough to save in one change, and to send in one reply.
 const max_book_bytes = 32_000_000
 

@@ -2,7 +2,7 @@
 import tasks
 import server/scenarios { anonymous, kill, start }
 import ./riverton
-import ./scenes { add_person, draft, hire, log_in }
+import ./scenes { add_person, bridge_works, draft, hire, log_in }
 
 with scenarios
 
@@ -88,5 +88,22 @@ test "planners who edit one draft at the same time lose nothing" {
 
     saved = planners[0].get(path)
     expect saved.contains(`"r0"`) and saved.contains(`"r1"`) and saved.int_at("revision") == 3
+  })
+}
+
+test "a review highlights lost coverage, and waits until the draft has no problems" {
+  with_server(() => {
+    ann = hire("ann", :planner)
+    path = draft(ann, bridge_works)
+    expect ann.get("{path}/review").text_at("error") == "has_problems"
+
+    expect ann.patch(path, riverton.as_json()).status() == 200
+    review = ann.get("{path}/review")
+    expect review.int_at("report.lost_coverage.size") == 1
+    expect review.text_at("report.lost_coverage.0.district") == "harbor"
+
+    preview = ann.get("{path}/districts/harbor")
+    expect preview.int_at("pages.size") == 3 and preview.json_at("pages.1.card.is_short") == "true"
+    expect ann.get("{path}/districts/nowhere").status() == 404
   })
 }

@@ -5,6 +5,10 @@ import ./access { Role }
 
 pub const settings: List<Text> = ["ADMIN_NAME=admin", "ADMIN_PASSWORD=admin password"]
 
+// Scenes begin on March 1.
+pub const bridge_works = `{"closures":{"works":{"road":"old-bridge","reason":"New deck",`
+  + `"from":"2027-03-03T00:00:00Z","until":"2027-03-05T00:00:00Z"}}}`
+
 pub fn log_in(name: Str) -> TestClient {
   as_user(name)
     .with_login(anonymous().post("/login", "name={name}&password={name}+password", :form))

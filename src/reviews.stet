@@ -1,0 +1,62 @@
+// The routes that calculate a draft's cards, for a planner or a chief to look over.
+import error
+import json { Json }
+import server/http { Request }
+import server/verbs { Verbs }
+import ./access { Planner }
+import ./editions { Book, Page }
+import ./plan { Id, Plan }
+import ./report { Report }
+import ./state { database, Draft }
+
+// A calculation can take many seconds, and holds two whole books.
+pub const calculating = http.Options { time_limit: 5m, memory: 1 << 30 }
+
+pub fn add_routes(edit router: http.Router<Text>) {
+  router.with(calculating, group => {
+    group.read("GET /drafts/:id/review", review)
+    group.read("GET /drafts/:id/districts/:district", preview)
+  })
+}
+
+// The plan that a draft would release. Fails if it has any problem.
+pub fn proposed_plan(draft: Draft, now: Moment) -> Plan {
+  proposal = draft.changes.propose(Plan {}, now)
+  if not proposal.problems.is_empty() {
+    fail error.conflict("Mend the problems that the draft lists first.", code: "has_problems")
+  }
+
+  proposal.plan
+}
+
+pub fn calculate(plan: Plan, now: Moment) -> Book {
+  editions.calculate(plan, now) catch _ {
+    fail error.new(
+      422,
+      "The cards are too large. List fewer backups or closures.",
+      code: "too_large",
+    )
+  }
+}
+
+data Review is Json { revision: Int, report: Report }
+
+fn review(_: Planner, request: Request, id: Str) -> Review {
+  now = Clock.now()
+  database.read(request, state => {
+    draft = error.found(state.drafts.get(id))
+    book = calculate(proposed_plan(draft, now), now)
+    Review { revision: draft.revision, report: report.compare(Map(), book) }
+  })
+}
+
+data Preview is Json { pages: List<Page> }
+
+fn preview(_: Planner, request: Request, id: Str, district: Id) -> Preview {
+  now = Clock.now()
+  database.read(request, state => {
+    var plan = proposed_plan(error.found(state.drafts.get(id)), now)
+    plan.districts = Map.of_pairs([(district, error.found(plan.districts.get(district)))])
+    Preview { pages: editions.pages_of(calculate(plan, now), district) }
+  })
+}
