@@ -21,6 +21,7 @@ pub fn role_of(rank: Int) -> Role {
 pub type Reader = http.SignedIn<Text>
 
 pub type Planner = verbs.HasRole<Text, 1>
+pub type Chief = verbs.HasRole<Text, 2>
 
 // Manages the accounts.
 pub type Admin = http.Staff<Text>

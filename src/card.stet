@@ -1,6 +1,7 @@
 // A district's response card. The claims on these types keep any code from making a card that's
 // short of vehicles without saying so.
 import json { Json }
+import server/store
 import ./plan { Exception, Id, Kind, Name, Need, Reason }
 
 pub data Entry {
@@ -20,7 +21,7 @@ pub type Lineup {
 }
   claim @short_by == shortfall(@need, @vehicles)
 
-pub Lineup is Json
+pub Lineup is Json, store.Row
 
 pub fn Lineup.new(
   need: Need,
@@ -44,7 +45,7 @@ pub type Card {
 }
   claim @is_short == (@engines.short_by > 0 or @ladders.short_by > 0)
 
-pub Card is Json
+pub Card is Json, store.Row
 
 pub fn Card.new(take name: Name, take engines: Lineup, take ladders: Lineup) -> Card {
   Card { name, is_short: engines.short_by > 0 or ladders.short_by > 0, engines, ladders }

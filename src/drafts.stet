@@ -5,7 +5,7 @@ import server/http { Created, Reply, Request, Response }
 import server/verbs { Verbs }
 import ./access { Planner }
 import ./changes { Changes, Edits }
-import ./plan { Name, Plan }
+import ./plan { Name }
 import ./problems { Problem }
 import ./state { database, Draft }
 
@@ -51,14 +51,15 @@ fn show(_: Planner, request: Request, id: Str) -> DraftDetail {
   now = Clock.now()
   database.read(request, state => {
     Draft { title, revision, changes } = error.found(state.drafts.get(id))
-    DraftDetail { title, revision, problems: changes.propose(Plan {}, now).problems, changes }
+    proposal = changes.propose(state.plan(state.latest()), now)
+    DraftDetail { title, revision, problems: proposal.problems, changes }
   })
 }
 
 fn amend(planner: Planner, request: Request, id: Str, edits: Edits) -> Response {
   database.write(request, planner.caller, (state, _) => {
     var draft = error.found(state.drafts.get(id))
-    draft.changes.record(edits, Plan {})
+    draft.changes.record(edits, state.plan(state.latest()))
     if draft.changes.count() > max_changes {
       fail error.conflict(
         "A draft can have {max_changes} changes at most.",

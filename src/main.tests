@@ -2,7 +2,7 @@
 import tasks
 import server/scenarios { anonymous, kill, start }
 import ./riverton
-import ./scenes { add_person, bridge_works, draft, hire, log_in }
+import ./scenes { add_person, bridge_works, draft, hire, log_in, release }
 
 with scenarios
 
@@ -105,5 +105,86 @@ test "a review highlights lost coverage, and waits until the draft has no proble
     preview = ann.get("{path}/districts/harbor")
     expect preview.int_at("pages.size") == 3 and preview.json_at("pages.1.card.is_short") == "true"
     expect ann.get("{path}/districts/nowhere").status() == 404
+  })
+}
+
+const first_version = `{"revision":1,"base_release":0}`
+
+test "a chief releases a draft and a planner can't" {
+  with_server(() => {
+    (ann, cy) = (hire("ann", :planner), hire("cy", :chief))
+    path = draft(ann, riverton.as_json())
+    expect ann.post("{path}/release", first_version).status() == 403
+    expect cy.post("{path}/release", first_version).int_at("number") == 1
+    expect ann.get(path).status() == 404
+
+    release(cy, draft(ann, bridge_works))
+    expect ann.get("/releases").int_at("releases.0.number") == 2
+    expect ann.get("/releases").text_at("releases.0.released_by") == "cy"
+    expect ann.get("/releases/2/report").text_at("lost_coverage.0.district") == "harbor"
+  })
+}
+
+test "a draft that has problems isn't released" {
+  with_server(() => {
+    cy = hire("cy", :chief)
+    path = draft(cy, bridge_works)
+    expect cy.post("{path}/release", first_version).text_at("error") == "has_problems"
+  })
+}
+
+test "a release is refused if the draft or the cards have changed since the review" {
+  with_server(() => {
+    cy = hire("cy", :chief)
+    release(cy, draft(cy, riverton.as_json()))
+    (path, no_ladder) = (draft(cy, bridge_works), `{"vehicles":{"L1":null}}`)
+
+    var version = cy.get("{path}/review").json_at("version")
+    expect cy.patch(path, no_ladder).status() == 200
+    expect cy.post("{path}/release", version).text_at("error") == "review_again"
+
+    version = cy.get("{path}/review").json_at("version")
+    release(cy, draft(cy, no_ladder))
+    expect cy.post("{path}/release", version).text_at("error") == "review_again"
+    release(cy, path)
+  })
+}
+
+test "of two drafts that are released at the same time, one has to be reviewed again" {
+  with_server(() => {
+    cy = hire("cy", :chief)
+    paths = [draft(cy, riverton.as_json()), draft(cy, riverton.as_json())]
+    statuses = simulate(
+      only: [],
+      () => tasks.map(paths, path => cy.post("{path}/release", first_version).status()),
+    )
+    expect statuses.sorted() == [201, 409]
+  })
+}
+
+test "an edit that races with a release is neither released unseen nor lost" {
+  with_server(() => {
+    cy = hire("cy", :chief)
+    path = draft(cy, riverton.as_json())
+    statuses = simulate(only: [], () => tasks.map_index(2, index => {
+      if index == 0 { return cy.post("{path}/release", first_version).status() }
+      cy.patch(path, bridge_works).status()
+    }))
+
+    expect statuses == [201, 404] or statuses == [409, 200]
+  })
+}
+
+test "whatever fails, an acknowledged release is kept and a retry doesn't make a second" {
+  with_server(() => {
+    cy = hire("cy", :chief)
+    path = draft(cy, riverton.as_json())
+    retrier = cy.with_header("idempotency-key", "k")
+    reply = simulate(() => retrier.post("{path}/release", first_version))
+    if reply.end is :status(201) { expect cy.get("/releases").int_at("releases.size") == 1 }
+
+    expect retrier.post("{path}/release", first_version).int_at("number") == 1
+    expect cy.get("/releases").int_at("releases.size") == 1
+    expect cy.get("/releases/1/report").status() == 200
   })
 }

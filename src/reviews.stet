@@ -7,7 +7,7 @@ import ./access { Planner }
 import ./editions { Book, Page }
 import ./plan { Id, Plan }
 import ./report { Report }
-import ./state { database, Draft }
+import ./state { database, Draft, State }
 
 // A calculation can take many seconds, and holds two whole books.
 pub const calculating = http.Options { time_limit: 5m, memory: 1 << 30 }
@@ -20,8 +20,8 @@ pub fn add_routes(edit router: http.Router<Text>) {
 }
 
 // The plan that a draft would release. Fails if it has any problem.
-pub fn proposed_plan(draft: Draft, now: Moment) -> Plan {
-  proposal = draft.changes.propose(Plan {}, now)
+pub fn proposed_plan(state: State, draft: Draft, now: Moment) -> Plan {
+  proposal = draft.changes.propose(state.plan(state.latest()), now)
   if not proposal.problems.is_empty() {
     fail error.conflict("Mend the problems that the draft lists first.", code: "has_problems")
   }
@@ -39,14 +39,25 @@ pub fn calculate(plan: Plan, now: Moment) -> Book {
   }
 }
 
-data Review is Json { revision: Int, report: Report }
+// Identifies what was reviewed: one revision of a draft, applied to one release.
+pub data Version { revision: Int, base_release: Int }
+pub Version is Json
+
+pub fn version(state: State, draft: Draft) -> Version {
+  Version { revision: draft.revision, base_release: state.latest() }
+}
+
+data Review is Json { version: Version, report: Report }
 
 fn review(_: Planner, request: Request, id: Str) -> Review {
   now = Clock.now()
   database.read(request, state => {
     draft = error.found(state.drafts.get(id))
-    book = calculate(proposed_plan(draft, now), now)
-    Review { revision: draft.revision, report: report.compare(Map(), book) }
+    book = calculate(proposed_plan(state, draft, now), now)
+    Review {
+      version: version(state, draft),
+      report: report.compare(state.book(state.latest()), book),
+    }
   })
 }
 
@@ -55,7 +66,7 @@ data Preview is Json { pages: List<Page> }
 fn preview(_: Planner, request: Request, id: Str, district: Id) -> Preview {
   now = Clock.now()
   database.read(request, state => {
-    var plan = proposed_plan(error.found(state.drafts.get(id)), now)
+    var plan = proposed_plan(state, error.found(state.drafts.get(id)), now)
     plan.districts = Map.of_pairs([(district, error.found(plan.districts.get(district)))])
     Preview { pages: editions.pages_of(calculate(plan, now), district) }
   })

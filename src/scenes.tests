@@ -31,3 +31,9 @@ pub fn draft(planner: TestClient, edits: Str) -> Text {
   expect planner.patch("/drafts/{id}", edits).status() == 200
   "/drafts/{id}"
 }
+
+// Reviews a draft and releases it.
+pub fn release(chief: TestClient, draft_path: Str) {
+  version = chief.get("{draft_path}/review").json_at("version")
+  expect chief.post("{draft_path}/release", version).status() == 201
+}

@@ -1,24 +1,75 @@
 // The stored data, and the rules that every change to it follows.
 import server/saved_state { Tx }
-import server/store
+import server/store { OnDisk, Table }
+import ./access { Role }
 import ./changes { Changes }
-import ./plan { Name }
+import ./editions { Book, Page }
+import ./plan { Id, Name, Plan }
+import ./report { Report }
 
 const max_drafts = 100
 
 // `revision` goes up with each edit.
 pub data Draft { title: Name, revision: Int = 0, changes: Changes = Changes {} }
 
-pub type State { pub drafts: store.Table<Text, Draft> = store.Table() }
+pub data Release { title: Name, released_by: Text, from: Moment }
+
+// All that's saved with a release.
+pub data Publication { release: Release, plan: Plan, report: Report, book: Book }
+
+// Releases are numbered from 1. They're kept for good, so their large parts are on disk.
+pub type State {
+  pub drafts: Table<Text, Draft> = Table(),
+  pub readonly releases: Table<Int, Release> = Table(),
+  pub readonly reports: Table<Int, Report, OnDisk> = Table(),
+  pub readonly pages: Table<(Int, Id), List<Page>, OnDisk> = Table(),  // by release and district
+  plans: Table<Int, Plan, OnDisk> = Table(),
+}
+
 pub State is store.Tables
 
 pub const database = saved_state.Database<State>.new()
 
+// The number of the latest release, or 0 before the first.
+pub fn State.latest(self) -> Size { @releases.size() }
+
+pub fn State.plan(self, release: Int) -> Plan {
+  if release == 0 { return Plan {} }
+  @plans.get(release) else panic("every release has a plan")
+}
+
+pub fn State.book(self, release: Int) -> Book {
+  var book: Book = Map()
+  for row in @pages.all().under(release) { book[row.key().1] = row.value() }
+  book
+}
+
+// Returns the new release's number.
+pub fn State.publish(edit self, publication: Publication) -> Int {
+  number = @latest() + 1
+  @releases.insert(number, publication.release)
+  @plans.insert(number, publication.plan)
+  @reports.insert(number, publication.report)
+  for district, pages in publication.book { @pages.insert((number, district), pages) }
+  number
+}
+
 pub State is saved_state.Stored {
   keeps_members = true
 
-  fn rules(_before: State, after: State, edit tx: Tx) {
-    State { drafts } = after  // A new table won't compile until it's listed here.
+  fn rules(before: State, after: State, edit tx: Tx) {
+    // A new table won't compile until it's listed here.
+    State { drafts, releases, reports, pages, plans } = after
+
+    // The only rows that a change may touch are new ones, of the release that it adds.
+    added: Int? = if after.latest() > before.latest() { before.latest() + 1 } else { none }
+    only_adds = releases.all_changes(before.releases, (key, was, _) => key == added and was is none)
+      and reports.all_changes(before.reports, (key, was, _) => key == added and was is none)
+      and pages.all_changes(before.pages, (key, was, _) => key.0 == added and was is none)
+      and plans.all_changes(before.plans, (key, was, _) => key == added and was is none)
+    tx.guard_rule("a release never changes", only_adds)
+
+    tx.guard_rule("only a chief releases cards", added is none or tx.role >= Role.chief.rank)
 
     tx.guard_rule(
       "there are at most 100 drafts",

@@ -1,11 +1,36 @@
 // These tests break each rule in `State.rules` on purpose. The routes never do, so nothing else
 // would notice if a rule were weakened or removed.
+import ./editions
+import ./riverton { hour, town }
 
-fn is_allowed(before: State, make_edit: fn(edit State)) -> Bool {
-  var after = copy before, tx = saved_state.fake_tx("ann", Moment.epoch())
+fn publish_town(edit state: State) {
+  release = Release { title: "First cards", released_by: "cy", from: hour(0) }
+  book = editions.calculate(town(), hour(0))
+  _ = state.publish(Publication { release, plan: town(), report: Report {}, book })
+}
+
+// Whether the rules let someone make this edit after the first release.
+fn is_allowed(role: Role, make_edit: fn(edit State)) -> Bool {
+  var before = State {}
+  publish_town(edit before)
+  var after = copy before, tx = saved_state.fake_tx("ann", hour(1), role.rank)
   make_edit(edit after)
   saved_state.run_rules(before, after, edit tx)
   tx.broken_rule is none
+}
+
+test "only a chief releases cards" {
+  expect is_allowed(:chief, state => publish_town(edit state))
+  expect not is_allowed(:planner, state => publish_town(edit state))
+}
+
+test "a release never changes" {
+  expect not is_allowed(:chief, state => state.releases.remove(1))
+  expect not is_allowed(:chief, state => state.reports.remove(1))
+  expect not is_allowed(:chief, state => state.plans.put(1, Plan {}))
+  expect not is_allowed(:chief, state => state.pages.put((1, "harbor"), []))
+  expect not is_allowed(:chief, state => state.pages.put((1, "docks"), []))
+  expect not is_allowed(:chief, state => state.pages.put((2, "harbor"), []))
 }
 
 fn add_drafts(edit state: State, count: Int) {
@@ -15,6 +40,6 @@ fn add_drafts(edit state: State, count: Int) {
 }
 
 test "there are at most 100 drafts" {
-  expect is_allowed(State {}, state => add_drafts(edit state, 100))
-  expect not is_allowed(State {}, state => add_drafts(edit state, 101))
+  expect is_allowed(:planner, state => add_drafts(edit state, 100))
+  expect not is_allowed(:planner, state => add_drafts(edit state, 101))
 }

@@ -1,0 +1,92 @@
+// The routes by which a chief releases a draft, and the record of what has been released.
+import error
+import json { Json }
+import server/http { Created, Reply, Request, Response }
+import server/verbs { Verbs }
+import ./access { Chief, Reader }
+import ./report { Report }
+import ./reviews { Version }
+import ./state { database, Draft, Publication, Release, State }
+
+pub fn add_routes(edit router: http.Router<Text>) {
+  router.with(reviews.calculating, group => group.write("POST /drafts/:id/release", release_draft))
+  router.read("GET /releases", list)
+  router.read("GET /releases/:number/report", show_report)
+}
+
+data ReleaseSummary is Json { number: Int, title: Text, released_by: Text, from: Moment }
+
+fn summary(number: Int, release: Release) -> ReleaseSummary {
+  ReleaseSummary {
+    number,
+    title: release.title,
+    released_by: release.released_by,
+    from: release.from,
+  }
+}
+
+// The cards are calculated before the change, since every other writer waits for that. So the
+// change checks again that they're still what the chief reviewed.
+fn release_draft(chief: Chief, request: Request, id: Str, reviewed: Version) -> Response {
+  name = error.found(database.members().get(chief.caller.id)).name
+  now = Clock.now()
+  publication = database.read(request, state => prepare(state, id, reviewed, name, now))
+
+  database.write(request, chief.caller, (state, _) => {
+    if not state.drafts.has(id) { fail error.not_found() }
+    if reviewed_draft(state, id, reviewed) is none { fail review_again() }
+    prepared = publication else fail review_again()
+    number = state.publish(prepared)
+    state.drafts.remove(id)
+    Created(summary(number, prepared.release)).respond()
+  })
+}
+
+// Returns none, and doesn't fail, if the draft has gone or changed. That may be because this
+// request is a retry of one that released it, and the write has to be reached to repeat the first
+// reply.
+fn prepare(
+  state: State,
+  id: Str,
+  reviewed: Version,
+  released_by: Str,
+  now: Moment,
+) -> Publication? {
+  draft = try reviewed_draft(state, id, reviewed)
+  plan = reviews.proposed_plan(state, draft, now)
+  book = reviews.calculate(plan, now)
+  Publication {
+    release: Release { title: draft.title, released_by, from: now },
+    report: report.compare(state.book(state.latest()), book),
+    plan,
+    book,
+  }
+}
+
+fn reviewed_draft(state: State, id: Str, reviewed: Version) -> Draft? {
+  draft = try state.drafts.get(id)
+  if reviews.version(state, draft) == reviewed { draft } else { none }
+}
+
+fn review_again() -> error.Error {
+  error.conflict(
+    "The draft or the released cards have changed since that review.",
+    code: "review_again",
+  )
+}
+
+data Cursor is http.Query { from: Text = "" }
+data Releases is Json { releases: List<ReleaseSummary>, next: Text? }
+
+fn list(_: Reader, request: Request, cursor: Cursor) -> Releases {
+  database.read(request, state => {
+    page = state.releases.all()
+      .reversed()
+      .page(cursor.from, 100, (number, release) => summary(number, release))
+    Releases { releases: page.items, next: page.next }
+  })
+}
+
+fn show_report(_: Reader, request: Request, number: Int) -> Report {
+  database.read(request, state => error.found(state.reports.get(number)))
+}
