@@ -13,6 +13,7 @@ import server/saved_state_disk
 import ./access { Role }
 import ./accounts
 import ./drafts
+import ./published
 import ./releases
 import ./reviews
 import ./state { database }
@@ -22,6 +23,7 @@ fn add_routes(edit router: http.Router<Text>) {
   drafts.add_routes(edit router)
   reviews.add_routes(edit router)
   releases.add_routes(edit router)
+  published.add_routes(edit router)
   router.health("/healthz", () => true)
 }
 

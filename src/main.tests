@@ -1,6 +1,6 @@
 // These tests run the real server on a simulated network, disk and clock.
 import tasks
-import server/scenarios { anonymous, kill, start }
+import server/scenarios { anonymous, kill, power_loss, start, wait }
 import ./riverton
 import ./scenes { add_person, bridge_works, draft, hire, log_in, release }
 
@@ -186,5 +186,33 @@ test "whatever fails, an acknowledged release is kept and a retry doesn't make a
     expect retrier.post("{path}/release", first_version).int_at("number") == 1
     expect cy.get("/releases").int_at("releases.size") == 1
     expect cy.get("/releases/1/report").status() == 200
+    expect cy.get("/districts/hill/card").status() == 200
+  })
+}
+
+test "a dispatcher's card changes by itself as a released closure starts and ends" {
+  with_server(() => {
+    (cy, di) = (hire("cy", :chief), hire("di", :reader))
+    (harbor, first_engine) = ("/districts/harbor/card", "page.card.engines.vehicles.0.vehicle")
+    expect di.get(harbor).status() == 404
+    release(cy, draft(cy, riverton.as_json()))
+
+    path = draft(cy, bridge_works)
+    expect di.get("{harbor}?at=2027-03-03T00:00:00Z").text_at(first_engine) == "E1"
+    wait(24h)
+    release(cy, path)
+    expect di.get("{harbor}?at=2027-03-03T00:00:00Z").text_at(first_engine) == "E2"
+    expect di.get("/plan").text_at("plan.closures.works.road") == "old-bridge"
+
+    power_loss()
+    start([])
+    for (engine, is_short) in [("E1", "false"), ("E2", "true"), ("E1", "false")] {
+      expect di.get(harbor).text_at(first_engine) == engine
+      expect di.get(harbor).json_at("page.card.is_short") == is_short
+      wait(48h)
+    }
+
+    expect di.get("{harbor}?at=2027-03-02T00:00:00Z").int_at("release") == 1
+    expect di.get("{harbor}?at=2027-02-01T00:00:00Z").status() == 404
   })
 }

@@ -33,6 +33,15 @@ pub const database = saved_state.Database<State>.new()
 // The number of the latest release, or 0 before the first.
 pub fn State.latest(self) -> Size { @releases.size() }
 
+// The number of the release that was the latest at a given time.
+pub fn State.release_at(self, at: Moment) -> Int? {
+  for row in @releases.all().reversed() {
+    if row.value().from <= at { return row.key() }
+  }
+
+  none
+}
+
 pub fn State.plan(self, release: Int) -> Plan {
   if release == 0 { return Plan {} }
   @plans.get(release) else panic("every release has a plan")
