@@ -58,6 +58,11 @@ pub fn Card.lineup(self, kind: Kind) -> read Lineup {
   }
 }
 
+pub fn Card.lists_station(self, station: Id) -> Bool {
+  @engines.vehicles.any(entry => entry.station == station)
+    or @ladders.vehicles.any(entry => entry.station == station)
+}
+
 // About how long the card is as JSON.
 pub fn Card.rough_bytes(self) -> Int {
   300 + @name.size + @engines.rough_bytes() + @ladders.rough_bytes()

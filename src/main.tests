@@ -216,3 +216,24 @@ test "a dispatcher's card changes by itself as a released closure starts and end
     expect di.get("{harbor}?at=2027-02-01T00:00:00Z").status() == 404
   })
 }
+
+test "each station gets its changed pages, including the edition for when a closure ends" {
+  with_server(() => {
+    (cy, di) = (hire("cy", :chief), hire("di", :reader))
+    release(cy, draft(cy, riverton.as_json()))
+    expect di.get("/stations/S1/pages").int_at("districts.size") == 1
+    expect di.get("/pages").int_at("districts.size") == 2
+
+    release(cy, draft(cy, bridge_works))
+    changed = di.get("/stations/S2/pages?since=1")
+    expect changed.int_at("release") == 2 and changed.int_at("districts.size") == 1
+    expect changed.text_at("districts.0.pages.2.from").starts_with("2027-03-05T00:00:00")
+    expect di.get("/stations/S2/pages?since=2").json_at("districts") == "[]"
+    expect di.get("/stations/S2/pages?since=3").status() == 400
+    expect di.get("/stations/S9/pages").status() == 404
+
+    release(cy, draft(cy, `{"stations":{"S1":null},"vehicles":{"E1":null,"L1":null}}`))
+    expect di.get("/stations/S1/pages?since=1").json_at("districts")
+      == `[{"district":"harbor","pages":[]}]`
+  })
+}

@@ -4,6 +4,7 @@ import json { Json }
 import server/http { Request }
 import server/verbs { Verbs }
 import ./access { Reader }
+import ./binders { Holder, Replacement }
 import ./editions { Page }
 import ./plan { Id, Plan }
 import ./state { database, State }
@@ -11,6 +12,12 @@ import ./state { database, State }
 pub fn add_routes(edit router: http.Router<Text>) {
   router.read("GET /plan", show_plan)
   router.read("GET /districts/:district/card", show_card)
+
+  // These hold two whole books.
+  router.with(http.Options { memory: 1 << 30 }, group => {
+    group.read("GET /pages", dispatch_pages)
+    group.read("GET /stations/:station/pages", station_pages)
+  })
 }
 
 data ReleasedPlan is Json { release: Int, plan: Plan }
@@ -34,6 +41,36 @@ fn show_card(_: Reader, request: Request, district: Id, when: When) -> PageInFor
     page = pages.first_where(each => each.is_in_force(at))
       else panic("a release's pages cover all the time after it")
     PageInForce { release, page }
+  })
+}
+
+// The release whose pages the caller already has. With 0, they get all of theirs.
+data Filed is http.Query { since: Size = 0 }
+data ChangedPages is Json { release: Int, districts: List<Replacement> }
+
+fn dispatch_pages(_: Reader, request: Request, filed: Filed) -> ChangedPages {
+  changed_pages(request, :dispatch, filed.since)
+}
+
+fn station_pages(_: Reader, request: Request, station: Id, filed: Filed) -> ChangedPages {
+  changed_pages(request, :station(station), filed.since)
+}
+
+fn changed_pages(request: Request, holder: Holder, since: Size) -> ChangedPages {
+  now = Clock.now()
+  database.read(request, state => {
+    release = state.latest()
+    error.check(since <= release, "The latest release is {release}.", code: "no_such_release")
+
+    // A station that has been removed is still told to withdraw its pages.
+    if holder is :station(id)
+        and not [release, since].any(number => state.plan(number).stations.has(id)) {
+      fail error.not_found()
+    }
+
+    districts =
+      binders.replacements(holder, state.book(since), state.book(release), present(state, now))
+    ChangedPages { release, districts }
   })
 }
 

@@ -1,0 +1,62 @@
+import random
+import ./card { Card }
+import ./plan { Plan }
+import ./random_towns
+import ./riverton { closure, hour, town }
+
+// Describes what a holder is sent if a road closes from hour 2, as in "harbor: 3" for three pages.
+fn sent(holder: Holder, road: Id, until_hour: Int?, now_hour: Int = 1) -> List<Text> {
+  var plan = town()
+  plan.closures["works"] = closure(road, 2, until_hour)
+  (filed, latest) = (editions.calculate(town(), hour(0)), editions.calculate(plan, hour(1)))
+  replacements(holder, filed, latest, hour(now_hour))
+    .map(each => "{each.district}: {each.pages.size}")
+}
+
+test "a station gets the changed pages that list it, with the one for after the closure" {
+  expect sent(:station("S2"), "old-bridge", 5) == ["harbor: 3"]
+  expect sent(:station("S1"), "hill-rd", 5) == []
+  expect sent(:station("S2"), "hill-rd", 5) == ["hill: 2"]
+  expect sent(:dispatch, "hill-rd", 5) == ["hill: 3"]
+}
+
+test "a station that no longer covers a district is told to withdraw its pages" {
+  expect sent(:station("S2"), "hill-rd", none, now_hour: 2) == ["hill: 0"]
+}
+
+test "a closure that's over changes no page" {
+  expect sent(:dispatch, "old-bridge", 5, now_hour: 5) == []
+}
+
+fn cards_at(book: Book, district: Id, at: Moment) -> List<Card> {
+  pages_of(book, district).filter(page => page.is_in_force(at)).map(page => page.card)
+}
+
+test "a station that files what it's sent has the right cards, even if it skips releases" (
+  seed: u64,
+) {
+  var rng = random.new(seed)
+  var plan = random_towns.town(edit rng), binder: Book = Map(), filed: Book = Map()
+  for now in 0..6 {
+    plan.closures["c{rng.below(4)}"] = random_towns.any_closure(edit rng, plan)
+    if now == 4 { _ = plan.districts.swap_remove("d2") }
+    latest = editions.calculate(plan, hour(now))
+    if rng.below(3) == 0 { continue }
+
+    for each in replacements(:station("s0"), filed, latest, hour(now)) {
+      binder[each.district] = each.pages
+    }
+
+    filed = latest
+
+    for district in ["d0", "d1", "d2"] {
+      for later in now..=random_towns.last_hour {
+        wanted = cards_at(latest, district, hour(later)).filter(card => {
+          (card.engines.vehicles + card.ladders.vehicles).any(entry => entry.station == "s0")
+        })
+
+        expect cards_at(binder, district, hour(later)) == wanted
+      }
+    }
+  }
+}
