@@ -1,5 +1,8 @@
 // These tests run the real server on a simulated network, disk and clock.
+import json
 import tasks
+import server/access_test { Customer }
+import server/request_search
 import server/scenarios { anonymous, kill, power_loss, start, wait }
 import ./riverton
 import ./scenes { add_person, bridge_works, draft, hire, log_in, release }
@@ -236,4 +239,39 @@ test "each station gets its changed pages, including the edition for when a clos
     expect di.get("/stations/S1/pages?since=1").json_at("districts")
       == `[{"district":"harbor","pages":[]}]`
   })
+}
+
+// Leaves a release, a draft that's ready for the next, and someone in each role. The next two tests
+// find the routes by themselves.
+fn set_up_department(name: Str) -> Customer {
+  (chief, planner) = (hire("{name}-chief", :chief), hire("{name}-planner", :planner))
+  (admin, reader) = (log_in("admin"), hire("{name}-reader", :reader))
+  release(chief, draft(planner, riverton.as_json()))
+  _ = planner.get("{draft(planner, bridge_works)}/districts/harbor")
+  for path in ["/districts/harbor/card", "/stations/S1/pages"] { _ = reader.get(path) }
+
+  passwords =
+    json.object().put("old_password", "{name}-new password").put("password", "never-guessed")
+  _ = hire("{name}-new", :reader).put("/me/password", passwords.finish())
+
+  Customer {
+    people: [admin, chief, planner, reader],
+    refused: [
+      (reader, "/drafts/*"),
+      (planner, "POST /drafts/:id/release"),
+      (reader, "/people/*"),
+      (planner, "/people/*"),
+      (chief, "/people/*"),
+    ],
+  }
+}
+
+test "each route refuses strangers, and the roles that may not use it" {
+  set_time_limit(5m)
+  access_test.run(with_server, set_up_department, [:shared("/*")])
+}
+
+test "no sequence of requests breaks a rule or panics" (seed: request_search.Seed) {
+  set_time_limit(5m)
+  request_search.run(with_server, seed, set_up_department)
 }
