@@ -7,14 +7,12 @@ import ./access { Reader }
 import ./binders { Holder, Replacement }
 import ./editions { Page }
 import ./plan { Id, Plan }
-import ./state { database, State }
+import ./state { book_sized, database, State }
 
 pub fn add_routes(edit router: http.Router<Text>) {
   router.read("GET /plan", show_plan)
-  router.read("GET /districts/:district/card", show_card)
-
-  // These hold two whole books.
-  router.with(http.Options { memory: 1 << 30 }, group => {
+  router.with(book_sized, group => {
+    group.read("GET /districts/:district/card", show_card)
     group.read("GET /pages", dispatch_pages)
     group.read("GET /stations/:station/pages", station_pages)
   })

@@ -6,12 +6,14 @@ import server/verbs { Verbs }
 import ./access { Chief, Reader }
 import ./report { Report }
 import ./reviews { Version }
-import ./state { database, Draft, Publication, Release, State }
+import ./state { book_sized, database, Draft, Publication, Release, State }
 
 pub fn add_routes(edit router: http.Router<Text>) {
-  router.with(reviews.calculating, group => group.write("POST /drafts/:id/release", release_draft))
   router.read("GET /releases", list)
-  router.read("GET /releases/:number/report", show_report)
+  router.with(book_sized, group => {
+    group.write("POST /drafts/:id/release", release_draft)
+    group.read("GET /releases/:number/report", show_report)
+  })
 }
 
 data ReleaseSummary is Json { number: Int, title: Text, released_by: Text, from: Moment }

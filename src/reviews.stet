@@ -7,13 +7,10 @@ import ./access { Planner }
 import ./editions { Book, Page }
 import ./plan { Id, Plan }
 import ./report { Report }
-import ./state { database, Draft, State }
-
-// A calculation can take many seconds, and holds two whole books.
-pub const calculating = http.Options { time_limit: 5m, memory: 1 << 30 }
+import ./state { book_sized, database, Draft, State }
 
 pub fn add_routes(edit router: http.Router<Text>) {
-  router.with(calculating, group => {
+  router.with(book_sized, group => {
     group.read("GET /drafts/:id/review", review)
     group.read("GET /drafts/:id/districts/:district", preview)
   })

@@ -1,4 +1,5 @@
 // The stored data, and the rules that every change to it follows.
+import server/http
 import server/saved_state { Tx }
 import server/store { OnDisk, Table }
 import ./access { Role }
@@ -29,6 +30,9 @@ pub type State {
 pub State is store.Tables
 
 pub const database = saved_state.Database<State>.new()
+
+// The limits for a route that calculates, saves or loads a release, which may be tens of megabytes.
+pub const book_sized = http.Options { time_limit: 5m, cpu: 10s, memory: 1 << 30 }
 
 // The number of the latest release, or 0 before the first.
 pub fn State.latest(self) -> Size { @releases.size() }

@@ -1,15 +1,90 @@
-// Tries the built server on real sockets and files.
+// Takes the largest plans that the quotas allow through the built server,.
 import exec
 import json { Json }
 import settings
-import unix
 import web
+import ../src/plan { Closure, District, Exception, Id, Limits, Need, Plan, Road, Station, Vehicle }
 
-data Login is Json { name: Text, password: Text }
-data Session is Json { token: Text }
-data Draft is Json { id: Text }
+// The city is a square grid of junctions.
+const side = 71
 
-const admin = Login { name: "admin", password: "a long password" }
+fn junction(number: Int) -> Id { "j{number % (side * side)}" }
+
+fn add_road(edit plan: Plan, from: Int, to: Int) {
+  number = plan.roads.size
+  limits = if number % 20 == 0 { Limits { weight_kg: 15_000 + number } } else { Limits {} }
+  seconds = 20 + number * number % 41
+
+  // allow(slow-guard): an id is only a few bytes long.
+  plan.roads["road-{number}"] = Road { from: junction(from), to: junction(to), seconds, limits }
+}
+
+fn largest_plan(now: Moment) -> Plan {
+  var plan = Plan {}
+  for at in 0..side * side {
+    if at % side > 0 { add_road(edit plan, at, at - 1) }
+    if at >= side { add_road(edit plan, at, at - side) }
+  }
+
+  for at in 0..10_000 - plan.roads.size { add_road(edit plan, at, at + side + 1) }
+
+  for n in 0..200 {
+    plan.stations["S{n}"] = Station { name: "Station {n}", junction: junction(n * 1009) }
+    plan.vehicles["V{n}"] = Vehicle {
+      station: "S{n}",
+      kind: if n % 3 == 0 { :ladder } else { :engine },
+      weight_kg: 15_000 + 50 * n,
+      height_cm: 320,
+    }
+  }
+
+  need = Need { required: 3, within_seconds: 480, backups: 7 }
+  for n in 0..500 {
+    plan.districts["D{n}"] = District {
+      name: "District {n}",
+      junction: junction(n * 10),
+      engines: need,
+      ladders: need,
+    }
+  }
+
+  for n in 0..1000 {
+    plan.exceptions["X{n}"] = Exception {
+      district: "D{n / 2}",
+      vehicle: "V{n % 200}",
+      place: 4 + n % 2,
+      reason: "Carries foam",
+    }
+  }
+
+  for n in 0..100 {
+    from = now + 24h * (n + 1)
+    plan.closures["C{n}"] = Closure {
+      road: "road-{n * 97}",
+      from,
+      until: from + 100h,
+      reason: "Repairs",
+    }
+  }
+
+  plan
+}
+
+// The same city after its closures have ended, and such long cards that they nearly fill a book.
+fn longest_cards() -> Plan {
+  var plan = largest_plan(Moment.epoch())
+  need = Need { required: 20, within_seconds: 480, backups: 20 }
+  for id in plan.districts.keys() {
+    plan.districts[id] = District {
+      name: "Far off",
+      junction: junction(0),
+      engines: need,
+      ladders: need,
+    }
+  }
+
+  plan
+}
 
 // Starts the server, and waits until it says that it's ready.
 fn start() -> exec.Child {
@@ -29,21 +104,44 @@ fn start() -> exec.Child {
   server
 }
 
+// Fails unless the call succeeds, and prints how long it took.
+fn call(api: web.Client, method: Str, path: Url, body: Str = "") -> json.Doc {
+  began = Clock.monotonic()
+  var request = web.Request { method, max_body: 64 << 20 }
+  if body != "" { request.body = :bytes("application/json", body) }
+  reply = api.request(path, request).body
+  Console.print("{method} {Str(path)}: {reply.size} bytes in {Clock.monotonic() - began}")
+  json.parse(reply)
+}
+
+fn release(api: web.Client, plan: Plan) {
+  base = call(api, "GET", "/plan").at("release").int()
+  id = call(api, "POST", "/drafts", `{"title":"The whole city"}`).at("id").text()
+  _ = call(api, "PATCH", "/drafts/{id}", json.encode(plan))
+  revision = call(api, "GET", "/drafts/{id}").at("revision").int()
+  version = json.object().put("revision", revision).put("base_release", base).finish()
+  _ = call(api, "POST", "/drafts/{id}/release", version)
+}
+
 fn main() {
   url = settings.url("URL") else panic("URL isn't set")
-  var api = web.Client { site: web.site(url) }, server = start()
-  token = api.post_json<Session>("/login", json.encode(admin)).token
-  api.auth = web.bearer_from_secret(copy token, url)
-  _ = api.post_json<Draft>("/drafts", `{"title":"First plan"}`)
+  var api = web.Client { site: web.site(url), timeout: 5m }, server = start()
+  session = call(api, "POST", "/login", `{"name":"admin","password":"a long password"}`)
+  api.auth = web.bearer_from_secret(session.at("token").text(), url)
 
-  // The session is really on the disk.
+  release(api, longest_cards())
+  _ = call(api, "GET", "/pages")
+  release(api, largest_plan(Clock.now()))
+
+  // The release is really on the disk.
   _ = exec.stop(server, :kill, 0s)
   server = start()
-  _ = api.post_json<Draft>("/drafts", `{"title":"Second plan"}`)
-
-  // On Windows, :term is a kill.
-  stopped = exec.stop(server, :term, 10s)
-  if stopped is not :exited(0) and Process.system() is not :windows {
-    panic("the server didn't stop cleanly")
+  _ = call(api, "GET", "/releases/2/report")
+  _ = call(api, "GET", "/districts/D250/card")
+  _ = call(api, "GET", "/stations/S7/pages")
+  if call(api, "GET", "/pages?since=1").at("districts").items().count() != 500 {
+    panic("pages are lost")
   }
+
+  if exec.stop(server, :term, 10s) is not :exited(0) { panic("the server didn't stop cleanly") }
 }
