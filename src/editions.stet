@@ -2,8 +2,9 @@
 // closure starts or ends, and gives a page to each district whose card it changes.
 import json { Json }
 import ./card { Card }
-import ./fleet
-import ./plan { Id, Plan }
+import ./fleet { Fleet }
+import ./plan { District, Id, Plan }
+import ./rules
 
 // A card, and when it's in force: from `from` up to but not including `until`.
 pub data Page { from: Moment, until: Moment?, card: Card }
@@ -26,31 +27,78 @@ const max_book_bytes = 32_000_000
 
 pub data TooLarge {}
 
+spec fn is_safe(plan: Plan, book: Book) -> Bool {
+  every _, pages in book {
+    every page in pages { rules.has_safe_routes(plan, page) }
+  }
+}
+
 // The plan mustn't have any of the problems that `problems.find` looks for.
 pub fn calculate(plan: Plan, start: Moment, max_bytes: Int = max_book_bytes) -> Book {
+  claim if succeeds { is_safe(plan, result) }
+
   var book: Book = Map(), from = start, bytes_left = max_bytes
   loop {
-    until = plan.next_change(from)
-    (engines, ladders) = (fleet.survey(plan, :engine, from), fleet.survey(plan, :ladder, from))
+    invariant is_safe(plan, book)
+
+    period = period_from(plan, from)
     for id, district in plan.districts {
-      exceptions = plan.exceptions_in(id)
-      card = Card(
-        district.name,
-        engines.lineup(district, exceptions),
-        ladders.lineup(district, exceptions),
-      )
-      bytes_left -= add_page(edit book.get_or_insert(id, []), Page { from, until, card })
+      invariant is_safe(plan, book)
+
+      bytes_left -= add_page(edit book.get_or_insert(id, []), period.page(plan, id, district))
       if bytes_left < 0 { fail TooLarge {} }
     }
 
-    from = until else return book
+    from = period.until else return book
   }
+}
+
+// A time during which no closure starts or ends.
+type Period { from: Moment, until: Moment?, engines: Fleet, ladders: Fleet }
+
+spec fn Period.is_from(self, plan: Plan) -> Bool {
+  rules.nothing_closes(plan, @from, @until)
+    and @engines.is_from(plan, @from)
+    and @ladders.is_from(plan, @from)
+}
+
+fn period_from(plan: Plan, from: Moment) -> Period {
+  claim result.is_from(plan)
+
+  Period {
+    from,
+    until: plan.next_change(from),
+    engines: fleet.survey(plan, :engine, from),
+    ladders: fleet.survey(plan, :ladder, from),
+  }
+}
+
+fn Period.page(self, plan: Plan, id: Id, district: District) -> Page {
+  proved require @is_from(plan)
+  claim rules.has_safe_routes(plan, result)
+
+  exceptions = plan.exceptions_in(id)
+  card = Card(
+    district.name,
+    @engines.lineup(district, exceptions),
+    @ladders.lineup(district, exceptions),
+  )
+  prove rules.can_all_drive(plan, card, @from)
+  proof rules.roads_stay_open(plan, @from, @until)
+  Page { from: @from, until: @until, card }
 }
 
 // If the card hasn't changed, the last page just stays in force for longer. Returns about how many
 // bytes were added.
 fn add_page(edit pages: List<Page>, take page: Page) -> Int {
-  if pages.last() is some(last) and last.card == page.card {
+  claim every plan: Plan {
+    if rules.has_safe_routes(plan, old page)
+        and (every each in old pages { rules.has_safe_routes(plan, each) }) {
+      every each in pages { rules.has_safe_routes(plan, each) }
+    }
+  }
+
+  if pages.last() is some(last) and last.until == page.from and last.card == page.card {
     pages[pages.size - 1].until = page.until
     return 0
   }

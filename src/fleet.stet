@@ -2,12 +2,21 @@
 import ./card { Entry, Lineup }
 import ./order { Arrival }
 import ./plan { District, Exception, Id, Kind, Plan }
+import ./rules
 import ./streets { Junction, Reach, Streets }
 
 // Where the vehicles of one kind can get to at one moment.
 pub type Fleet { kind: Kind, streets: Streets, reaches: Map<Id, Reach> }
 
+pub spec fn Fleet.is_from(self, plan: Plan, at: Moment) -> Bool {
+  @streets.are_open(plan, @kind, at) and every id, reach in @reaches {
+    plan.vehicles.get(id) == reach.vehicle and reach.vehicle.kind == @kind
+  }
+}
+
 pub fn survey(plan: Plan, kind: Kind, at: Moment) -> Fleet {
+  claim result.is_from(plan, at)
+
   open = streets.open_to(plan, kind, at)
   var reaches = Map<Id, Reach>()
   for id, vehicle in plan.vehicles {
@@ -22,6 +31,12 @@ pub fn survey(plan: Plan, kind: Kind, at: Moment) -> Fleet {
 
 // `exceptions` are the district's own, for vehicles of any kind.
 pub fn Fleet.lineup(self, district: District, exceptions: [Exception]) -> Lineup {
+  claim every plan: Plan, at: Moment {
+    if @is_from(plan, at) {
+      every entry in result.vehicles { rules.can_drive(plan, entry, at) }
+    }
+  }
+
   (need, end) = (district.need(@kind), @streets.junction(district.junction))
   ranked = order.rank(@arrivals(end, exceptions))
   vehicles = ranked.first_items(need.places()).map(arrival => @entry(arrival, end))
@@ -41,6 +56,10 @@ fn Fleet.arrivals(self, end: Junction, exceptions: [Exception]) -> List<Arrival>
 }
 
 fn Fleet.entry(self, arrival: Arrival, end: Junction) -> Entry {
+  claim every plan: Plan, at: Moment {
+    if @is_from(plan, at) { rules.can_drive(plan, result, at) }
+  }
+
   reach = @reaches.get(arrival.vehicle) else panic("every arrival is one of the fleet's")
   Entry {
     vehicle: arrival.vehicle,

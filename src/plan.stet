@@ -1,6 +1,7 @@
 // A plan is all that cards are calculated from: the city's roads, stations, vehicles and districts,
 // its closures and its local exceptions.
 import json { Json }
+import ./rules
 
 const id_characters = ascii_set_where(c => c is 'a'..='z' | 'A'..='Z' | '0'..='9' | '-' | '_')
 
@@ -89,6 +90,8 @@ pub data Plan {
 pub Plan is Json
 
 pub fn Plan.closed_roads(self, kind: Kind, at: Moment) -> Set<Id> {
+  claim every road: Id { result.has(road) == rules.is_closed(self, road, kind, at) }
+
   var closed = Set<Id>()
   for _, closure in @closures {
     if closure.stops(kind, at) { closed.add(closure.road) }
@@ -99,6 +102,9 @@ pub fn Plan.closed_roads(self, kind: Kind, at: Moment) -> Set<Id> {
 
 // The first time after `after` at which a closure starts or ends.
 pub fn Plan.next_change(self, after: Moment) -> Moment? {
+  claim if result is some(time) { after < time }
+  claim rules.nothing_closes(self, after, result)
+
   var next: Moment? = none
   for _, closure in @closures {
     change = if closure.from > after { closure.from } else { closure.until else continue }

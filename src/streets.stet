@@ -1,6 +1,7 @@
 // Finds each vehicle's fastest route over the roads that it may use.
 import graph
 import ./plan { Id, Kind, Limits, Plan, Seconds, Vehicle }
+import ./rules
 
 // A junction's number, from `Streets.junction`.
 pub type Junction = Size
@@ -15,7 +16,22 @@ pub type Streets {
   arriving: List<List<Size>>,  // For each junction, the positions of the links that end there.
 }
 
+// Every link is one of the plan's roads, with that road's limits, and isn't closed.
+pub spec fn Streets.are_open(self, plan: Plan, kind: Kind, at: Moment) -> Bool {
+  every link in @links {
+    plan.roads.get(link.road) is some(road)
+      and road.limits == link.limits
+      and not rules.is_closed(plan, link.road, kind, at)
+  }
+}
+
+pub spec fn Streets.admit(self, vehicle: Vehicle, road: Id) -> Bool {
+  any link in @links { link.road == road and rules.can_carry(link.limits, vehicle) }
+}
+
 pub fn open_to(plan: Plan, kind: Kind, at: Moment) -> Streets {
+  claim result.are_open(plan, kind, at)
+
   closed = plan.closed_roads(kind, at)
   var junctions = Map<Id, Junction>(), links = List<Link>()
   for id, road in plan.roads {
@@ -48,6 +64,8 @@ pub type Reach { pub readonly vehicle: Vehicle, paths: graph.ShortestPaths }
 pub fn Reach.seconds_to(self, junction: Junction) -> Int? { @paths.cost(junction) }
 
 pub fn Streets.reach(self, vehicle: Vehicle, start: Junction) -> Reach {
+  claim result.vehicle == vehicle
+
   var edges = List<(Int, Int)>(), costs = List<u32>()
   for link in @links {
     if not link.limits.carry(vehicle) { continue }
@@ -68,6 +86,8 @@ pub fn Streets.reach(self, vehicle: Vehicle, start: Junction) -> Reach {
 // search's own path would depend on the order of its work, so closing a road far away could change
 // a route, and send stations a page for nothing.
 pub fn Streets.route(self, reach: Reach, end: Junction) -> List<Id> {
+  claim every road in result { @admit(reach.vehicle, road) }
+
   var roads = List<Id>(), at = end
   var left = reach.seconds_to(end) else panic("the end is within reach")
   while left > 0 {
@@ -83,6 +103,8 @@ pub fn Streets.route(self, reach: Reach, end: Junction) -> List<Id> {
 
 // The position of the link by which the vehicle arrives at a junction after `seconds`.
 fn Streets.last_link(self, reach: Reach, junction: Junction, seconds: Int) -> Size {
+  claim result < @links.size and rules.can_carry(@links[result].limits, reach.vehicle)
+
   var best: Size? = none
   for position in @arriving[junction] {
     link = @links[position]

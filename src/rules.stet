@@ -1,0 +1,61 @@
+// The spec's rules, in the terms that claims use. These call none of the program's functions, so
+// that a slip in one of those can't change what's claimed.
+import ./card { Card, Entry }
+import ./editions { Page }
+import ./plan { Id, Kind, Limits, Plan, Vehicle }
+
+pub spec fn is_during(at: Moment, from: Moment, until: Moment?) -> Bool {
+  from <= at and if until is some(end) { at < end }
+}
+
+pub spec fn is_closed(plan: Plan, road: Id, kind: Kind, at: Moment) -> Bool {
+  any _, closure in plan.closures {
+    closure.road == road
+      and closure.closed_to.has(kind)
+      and is_during(at, closure.from, closure.until)
+  }
+}
+
+pub spec fn can_carry(limits: Limits, vehicle: Vehicle) -> Bool {
+  vehicle.weight_kg <= (limits.weight_kg else vehicle.weight_kg)
+    and vehicle.height_cm <= (limits.height_cm else vehicle.height_cm)
+}
+
+pub spec fn may_use(plan: Plan, vehicle: Vehicle, id: Id, at: Moment) -> Bool {
+  plan.roads.get(id) is some(road)
+    and can_carry(road.limits, vehicle)
+    and not is_closed(plan, id, vehicle.kind, at)
+}
+
+pub spec fn can_drive(plan: Plan, entry: Entry, at: Moment) -> Bool {
+  plan.vehicles.get(entry.vehicle) is some(vehicle)
+    and every road in entry.route { may_use(plan, vehicle, road, at) }
+}
+
+pub spec fn can_all_drive(plan: Plan, card: Card, at: Moment) -> Bool {
+  (every entry in card.engines.vehicles { can_drive(plan, entry, at) })
+    and (every entry in card.ladders.vehicles { can_drive(plan, entry, at) })
+}
+
+// "A vehicle is never listed by a route that is closed to it or can't carry it."
+pub spec fn has_safe_routes(plan: Plan, page: Page) -> Bool {
+  every at: Moment {
+    if is_during(at, page.from, page.until) { can_all_drive(plan, page.card, at) }
+  }
+}
+
+// No closure starts during this period, other than at its beginning.
+pub spec fn nothing_closes(plan: Plan, from: Moment, until: Moment?) -> Bool {
+  every _, closure in plan.closures {
+    closure.from == from or not is_during(closure.from, from, until)
+  }
+}
+
+pub proof fn roads_stay_open(plan: Plan, from: Moment, until: Moment?) {
+  require nothing_closes(plan, from, until)
+  claim every vehicle: Vehicle, road: Id, at: Moment {
+    if is_during(at, from, until) and may_use(plan, vehicle, road, from) {
+      may_use(plan, vehicle, road, at)
+    }
+  }
+}
