@@ -27,23 +27,23 @@ const max_book_bytes = 32_000_000
 
 pub data TooLarge {}
 
-spec fn is_safe(plan: Plan, book: Book) -> Bool {
-  every _, pages in book {
-    every page in pages { rules.has_safe_routes(plan, page) }
+spec fn keeps_rules(plan: Plan, book: Book) -> Bool {
+  every id, pages in book {
+    every page in pages { rules.keeps_all(plan, id, page) }
   }
 }
 
 // The plan mustn't have any of the problems that `problems.find` looks for.
 pub fn calculate(plan: Plan, start: Moment, max_bytes: Int = max_book_bytes) -> Book {
-  claim if succeeds { is_safe(plan, result) }
+  claim if succeeds { keeps_rules(plan, result) }
 
   var book: Book = Map(), from = start, bytes_left = max_bytes
   loop {
-    invariant is_safe(plan, book)
+    invariant keeps_rules(plan, book)
 
     period = period_from(plan, from)
     for id, district in plan.districts {
-      invariant is_safe(plan, book)
+      invariant keeps_rules(plan, book)
 
       bytes_left -= add_page(edit book.get_or_insert(id, []), period.page(plan, id, district))
       if bytes_left < 0 { fail TooLarge {} }
@@ -58,6 +58,8 @@ type Period { from: Moment, until: Moment?, engines: Fleet, ladders: Fleet }
 
 spec fn Period.is_from(self, plan: Plan) -> Bool {
   rules.nothing_closes(plan, @from, @until)
+    and @engines.kind is :engine
+    and @ladders.kind is :ladder
     and @engines.is_from(plan, @from)
     and @ladders.is_from(plan, @from)
 }
@@ -74,8 +76,8 @@ fn period_from(plan: Plan, from: Moment) -> Period {
 }
 
 fn Period.page(self, plan: Plan, id: Id, district: District) -> Page {
-  proved require @is_from(plan)
-  claim rules.has_safe_routes(plan, result)
+  proved require @is_from(plan) and plan.districts.get(id) == district
+  claim rules.keeps_all(plan, id, result)
 
   exceptions = plan.exceptions_in(id)
   card = Card(
@@ -91,10 +93,10 @@ fn Period.page(self, plan: Plan, id: Id, district: District) -> Page {
 // If the card hasn't changed, the last page just stays in force for longer. Returns about how many
 // bytes were added.
 fn add_page(edit pages: List<Page>, take page: Page) -> Int {
-  claim every plan: Plan {
-    if rules.has_safe_routes(plan, old page)
-        and (every each in old pages { rules.has_safe_routes(plan, each) }) {
-      every each in pages { rules.has_safe_routes(plan, each) }
+  claim every plan: Plan, id: Id {
+    if rules.keeps_all(plan, id, old page)
+        and (every each in old pages { rules.keeps_all(plan, id, each) }) {
+      every each in pages { rules.keeps_all(plan, id, each) }
     }
   }
 

@@ -6,7 +6,7 @@ import ./rules
 import ./streets { Junction, Reach, Streets }
 
 // Where the vehicles of one kind can get to at one moment.
-pub type Fleet { kind: Kind, streets: Streets, reaches: Map<Id, Reach> }
+pub type Fleet { pub readonly kind: Kind, streets: Streets, reaches: Map<Id, Reach> }
 
 pub spec fn Fleet.is_from(self, plan: Plan, at: Moment) -> Bool {
   @streets.are_open(plan, @kind, at) and every id, reach in @reaches {
@@ -36,6 +36,9 @@ pub fn Fleet.lineup(self, district: District, exceptions: [Exception]) -> Lineup
       every entry in result.vehicles { rules.can_drive(plan, entry, at) }
     }
   }
+
+  claim rules.is_in_order(result.vehicles)
+  claim (result.short_by > 0) == not rules.meets(district.need(@kind), result.vehicles)
 
   (need, end) = (district.need(@kind), @streets.junction(district.junction))
   ranked = order.rank(@arrivals(end, exceptions))

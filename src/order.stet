@@ -8,9 +8,21 @@ fn is_ahead(a: Arrival, b: Arrival) -> Bool {
   a.seconds < b.seconds or (a.seconds == b.seconds and a.vehicle < b.vehicle)
 }
 
+// Those that have no exception are in order of time, and then of id.
+pub spec fn follows_times(order: [Arrival]) -> Bool {
+  every later in 0..order.size {
+    every earlier in 0..later {
+      (a, b) = (order[earlier], order[later])
+      if a.exception is none and b.exception is none { not is_ahead(b, a) }
+    }
+  }
+}
+
 // A vehicle with an exception takes its place, or moves up if there are too few to go ahead of it.
 // The others fill the rest, fastest first.
 pub fn rank(arrivals: [Arrival]) -> List<Arrival> {
+  claim follows_times(result)
+
   var order = arrivals.filter(arrival => arrival.exception is none)
   order.sort_with(is_ahead)
 

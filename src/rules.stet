@@ -2,7 +2,7 @@
 // that a slip in one of those can't change what's claimed.
 import ./card { Card, Entry }
 import ./editions { Page }
-import ./plan { Id, Kind, Limits, Plan, Vehicle }
+import ./plan { District, Id, Kind, Limits, Need, Plan, Vehicle }
 
 pub spec fn is_during(at: Moment, from: Moment, until: Moment?) -> Bool {
   from <= at and if until is some(end) { at < end }
@@ -58,4 +58,36 @@ pub proof fn roads_stay_open(plan: Plan, from: Moment, until: Moment?) {
       may_use(plan, vehicle, road, at)
     }
   }
+}
+
+// "Cards follow whole-second travel times with a fixed tie order, unless an exception is shown."
+pub spec fn is_in_order(entries: [Entry]) -> Bool {
+  every later in 0..entries.size {
+    every earlier in 0..later {
+      (a, b) = (entries[earlier], entries[later])
+      if a.exception is none and b.exception is none {
+        a.seconds <= b.seconds and not (a.seconds == b.seconds and b.vehicle < a.vehicle)
+      }
+    }
+  }
+}
+
+// "A district left short of required vehicles is always flagged", and no other is.
+pub spec fn is_rightly_flagged(district: District, card: Card) -> Bool {
+  is_covered = meets(district.engines, card.engines.vehicles)
+    and meets(district.ladders, card.ladders.vehicles)
+  card.is_short == not is_covered
+}
+
+pub spec fn meets(need: Need, entries: [Entry]) -> Bool {
+  entries.size >= need.required
+    and every place in 0..need.required { entries[place].seconds <= need.within_seconds }
+}
+
+pub spec fn keeps_all(plan: Plan, district_id: Id, page: Page) -> Bool {
+  has_safe_routes(plan, page)
+    and is_in_order(page.card.engines.vehicles)
+    and is_in_order(page.card.ladders.vehicles)
+    and plan.districts.get(district_id) is some(district)
+    and is_rightly_flagged(district, page.card)
 }
