@@ -33,17 +33,28 @@ spec fn keeps_rules(plan: Plan, book: Book) -> Bool {
   }
 }
 
+spec fn spans(book: Book, district: Id, from: Moment, until: Moment?) -> Bool {
+  if book.get(district) is some(pages) { rules.span(pages, from, until) } else { until == from }
+}
+
 // The plan mustn't have any of the problems that `problems.find` looks for.
 pub fn calculate(plan: Plan, start: Moment, max_bytes: Int = max_book_bytes) -> Book {
   claim if succeeds { keeps_rules(plan, result) }
+  claim if succeeds {
+    every id, _ in plan.districts { spans(result, id, start, none) }
+  }
 
   var book: Book = Map(), from = start, bytes_left = max_bytes
   loop {
     invariant keeps_rules(plan, book)
+    invariant every id, _ in plan.districts { spans(book, id, start, from) }
 
     period = period_from(plan, from)
     for id, district in plan.districts {
       invariant keeps_rules(plan, book)
+      invariant every each, _ in plan.districts {
+        spans(book, each, start, if _rest.has(each) { from } else { period.until })
+      }
 
       bytes_left -= add_page(edit book.get_or_insert(id, []), period.page(plan, id, district))
       if bytes_left < 0 { fail TooLarge {} }
@@ -66,6 +77,7 @@ spec fn Period.is_from(self, plan: Plan) -> Bool {
 
 fn period_from(plan: Plan, from: Moment) -> Period {
   claim result.is_from(plan)
+  claim result.from == from and rules.is_during(from, from, result.until)
 
   Period {
     from,
@@ -78,6 +90,7 @@ fn period_from(plan: Plan, from: Moment) -> Period {
 fn Period.page(self, plan: Plan, id: Id, district: District) -> Page {
   proved require @is_from(plan) and plan.districts.get(id) == district
   claim rules.keeps_all(plan, id, result)
+  claim result.from == @from and result.until == @until
 
   exceptions = plan.exceptions_in(id)
   card = Card(
@@ -97,6 +110,13 @@ fn add_page(edit pages: List<Page>, take page: Page) -> Int {
     if rules.keeps_all(plan, id, old page)
         and (every each in old pages { rules.keeps_all(plan, id, each) }) {
       every each in pages { rules.keeps_all(plan, id, each) }
+    }
+  }
+
+  claim every start: Moment {
+    if rules.span(old pages, start, old page.from)
+        and rules.is_during(old page.from, old page.from, old page.until) {
+      rules.span(pages, start, old page.until)
     }
   }
 

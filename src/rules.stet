@@ -91,3 +91,12 @@ pub spec fn keeps_all(plan: Plan, district_id: Id, page: Page) -> Bool {
     and plan.districts.get(district_id) is some(district)
     and is_rightly_flagged(district, page.card)
 }
+
+// The pages run from `from` to `until`, with no gap and no overlap.
+pub spec fn span(pages: [Page], from: Moment, until: Moment?) -> Bool {
+  if pages.size == 0 { return until == from }
+  pages[0].from == from
+    and pages[pages.size - 1].until == until
+    and (every page in pages { is_during(page.from, page.from, page.until) })
+    and (every next in 1..pages.size { pages[next - 1].until == pages[next].from })
+}
