@@ -1,4 +1,6 @@
-// Who may do what. Each role may do all that the ones before it may.
+// Who may do what. Each role may do all that the ones before it may, except that an admin doesn't
+// release cards.
+import error
 import json { Json }
 import server/http
 import server/verbs
@@ -21,7 +23,18 @@ pub fn role_of(rank: Int) -> Role {
 pub type Reader = http.SignedIn<Text>
 
 pub type Planner = verbs.HasRole<Text, 1>
-pub type Chief = verbs.HasRole<Text, 2>
+
+pub fn may_release(rank: Int) -> Bool { rank == Role.chief.rank }
+
+pub check Chief { pub caller: http.SignedIn<Text> }
+
+pub Chief is verbs.Caller<Text> {
+  checks = ["chief"]
+  fn admit(take by: http.SignedIn<Text>, _given: (), edit _tx: verbs.NoDatabase) -> Chief {
+    if not may_release(by.role) { fail error.forbidden() }
+    Chief { caller: by }
+  }
+}
 
 // Manages the accounts.
 pub type Admin = http.Staff<Text>

@@ -113,11 +113,12 @@ test "a review highlights lost coverage, and waits until the draft has no proble
 
 const first_version = `{"revision":1,"base_release":0}`
 
-test "a chief releases a draft and a planner can't" {
+test "a chief releases a draft, and a planner or an admin can't" {
   with_server(() => {
     (ann, cy) = (hire("ann", :planner), hire("cy", :chief))
     path = draft(ann, riverton.as_json())
     expect ann.post("{path}/release", first_version).status() == 403
+    expect log_in("admin").post("{path}/release", first_version).status() == 403
     expect cy.post("{path}/release", first_version).int_at("number") == 1
     expect ann.get(path).status() == 404
 
@@ -259,6 +260,7 @@ fn set_up_department(name: Str) -> Customer {
     refused: [
       (reader, "/drafts/*"),
       (planner, "POST /drafts/:id/release"),
+      (admin, "POST /drafts/:id/release"),
       (reader, "/people/*"),
       (planner, "/people/*"),
       (chief, "/people/*"),

@@ -2,7 +2,7 @@
 import server/http
 import server/saved_state { Tx }
 import server/store { OnDisk, Table }
-import ./access { Role }
+import ./access
 import ./changes { Changes }
 import ./editions { Book, Page }
 import ./plan { Id, Name, Plan }
@@ -82,7 +82,7 @@ pub State is saved_state.Stored {
       and plans.all_changes(before.plans, (key, was, _) => key == added and was is none)
     tx.guard_rule("a release never changes", only_adds)
 
-    tx.guard_rule("only a chief releases cards", added is none or tx.role >= Role.chief.rank)
+    tx.guard_rule("only a chief releases cards", added is none or access.may_release(tx.role))
 
     tx.guard_rule(
       "there are at most 100 drafts",

@@ -1,5 +1,6 @@
 // These tests break each rule in `State.rules` on purpose. The routes never do, so nothing else
 // would notice if a rule were weakened or removed.
+import ./access { Role }
 import ./editions
 import ./riverton { hour, town }
 
@@ -21,7 +22,7 @@ fn is_allowed(role: Role, make_edit: fn(edit State)) -> Bool {
 
 test "only a chief releases cards" {
   expect is_allowed(:chief, state => publish_town(edit state))
-  expect not is_allowed(:planner, state => publish_town(edit state))
+  expect not is_allowed(each(:reader, :planner, :admin), state => publish_town(edit state))
 }
 
 test "a release never changes" {

@@ -1,9 +1,11 @@
-// Takes the largest plans that the quotas allow through the built server,.
+// Takes the largest plans that the quotas allow through the built server.
 import exec
 import json { Json }
 import settings
 import web
 import ../src/plan { Closure, District, Exception, Id, Limits, Need, Plan, Road, Station, Vehicle }
+
+const password = "a long password"
 
 // The city is a square grid of junctions.
 const side = 71
@@ -95,7 +97,7 @@ fn start() -> exec.Child {
     overrides: exec.any_environment(),
     settings: [
       exec.EnvVar { name: "ADMIN_NAME", value: "admin" },
-      exec.EnvVar { name: "ADMIN_PASSWORD", value: "a long password" },
+      exec.EnvVar { name: "ADMIN_PASSWORD", value: password },
     ],
   }
 
@@ -114,6 +116,12 @@ fn call(api: web.Client, method: Str, path: Url, body: Str = "") -> json.Doc {
   json.parse(reply)
 }
 
+fn log_in(edit api: web.Client, url: Url, name: Str) {
+  credentials = json.object().put("name", name).put("password", password).finish()
+  api.auth =
+    web.bearer_from_secret(call(api, "POST", "/login", credentials).at("token").text(), url)
+}
+
 fn release(api: web.Client, plan: Plan) {
   base = call(api, "GET", "/plan").at("release").int()
   id = call(api, "POST", "/drafts", `{"title":"The whole city"}`).at("id").text()
@@ -126,8 +134,10 @@ fn release(api: web.Client, plan: Plan) {
 fn main() {
   url = settings.url("URL") else panic("URL isn't set")
   var api = web.Client { site: web.site(url), timeout: 5m }, server = start()
-  session = call(api, "POST", "/login", `{"name":"admin","password":"a long password"}`)
-  api.auth = web.bearer_from_secret(session.at("token").text(), url)
+  log_in(edit api, url, "admin")
+  chief = json.object().put("name", "cy").put("password", password).put("role", "chief")
+  _ = call(api, "POST", "/people", chief.finish())
+  log_in(edit api, url, "cy")
 
   release(api, longest_cards())
   _ = call(api, "GET", "/pages")
