@@ -31,38 +31,31 @@ fn summary(number: Int, release: Release) -> ReleaseSummary {
 // change checks again that they're still what the chief reviewed.
 fn release_draft(chief: Chief, request: Request, id: Str, reviewed: Version) -> Response {
   name = error.found(database.members().get(chief.caller.id)).name
-  now = Clock.now()
-  publication = database.read(request, state => prepare(state, id, reviewed, name, now))
+  start = Clock.now()
+  publication = database.read(request, state => prepare(state, id, reviewed, start))
 
-  database.write(request, chief.caller, (state, _) => {
+  database.write(request, chief.caller, (state, tx) => {
     if not state.drafts.has(id) { fail error.not_found() }
-    if reviewed_draft(state, id, reviewed) is none { fail review_again() }
+    draft = reviewed_draft(state, id, reviewed) else fail review_again()
     prepared = publication else fail review_again()
-    number = state.publish(prepared)
+
+    // The old cards were in force during the calculation. The new pages begin at its start, which
+    // is only later than this change if the clock has been set back.
+    release = Release { title: draft.title, released_by: name, from: max(tx.now, start) }
+    number = state.publish(release, prepared)
     state.drafts.remove(id)
-    Created(summary(number, prepared.release)).respond()
+    Created(summary(number, release)).respond()
   })
 }
 
 // Returns none, and doesn't fail, if the draft has gone or changed. That may be because this
 // request is a retry of one that released it, and the write has to be reached to repeat the first
 // reply.
-fn prepare(
-  state: State,
-  id: Str,
-  reviewed: Version,
-  released_by: Str,
-  now: Moment,
-) -> Publication? {
+fn prepare(state: State, id: Str, reviewed: Version, now: Moment) -> Publication? {
   draft = try reviewed_draft(state, id, reviewed)
   plan = reviews.proposed_plan(state, draft, now)
   book = reviews.calculate(plan, now)
-  Publication {
-    release: Release { title: draft.title, released_by, from: now },
-    report: report.compare(state.book(state.latest()), book),
-    plan,
-    book,
-  }
+  Publication { report: report.compare(state.book(state.latest()), book), plan, book }
 }
 
 fn reviewed_draft(state: State, id: Str, reviewed: Version) -> Draft? {

@@ -16,7 +16,7 @@ pub data Draft { title: Name, revision: Int = 0, changes: Changes = Changes {} }
 pub data Release { title: Name, released_by: Text, from: Moment }
 
 // All that's saved with a release.
-pub data Publication { release: Release, plan: Plan, report: Report, book: Book }
+pub data Publication { plan: Plan, report: Report, book: Book }
 
 // Releases are numbered from 1. They're kept for good, so their large parts are on disk.
 pub type State {
@@ -58,9 +58,9 @@ pub fn State.book(self, release: Int) -> Book {
 }
 
 // Returns the new release's number.
-pub fn State.publish(edit self, publication: Publication) -> Int {
+pub fn State.publish(edit self, release: Release, publication: Publication) -> Int {
   number = @latest() + 1
-  @releases.insert(number, publication.release)
+  @releases.insert(number, release)
   @plans.insert(number, publication.plan)
   @reports.insert(number, publication.report)
   for district, pages in publication.book { @pages.insert((number, district), pages) }
@@ -81,6 +81,9 @@ pub State is saved_state.Stored {
       and pages.all_changes(before.pages, (key, was, _) => key.0 == added and was is none)
       and plans.all_changes(before.plans, (key, was, _) => key == added and was is none)
     tx.guard_rule("a release never changes", only_adds)
+
+    is_backdated = added is some(number) and releases.get(number) is some(new) and new.from < tx.now
+    tx.guard_rule("a release isn't dated before it's saved", not is_backdated)
 
     tx.guard_rule("only a chief releases cards", added is none or access.may_release(tx.role))
 

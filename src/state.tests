@@ -4,10 +4,10 @@ import ./access { Role }
 import ./editions
 import ./riverton { hour, town }
 
-fn publish_town(edit state: State) {
-  release = Release { title: "First cards", released_by: "cy", from: hour(0) }
+fn publish_town(edit state: State, from: Moment = hour(1)) {
+  release = Release { title: "First cards", released_by: "cy", from }
   book = editions.calculate(town(), hour(0))
-  _ = state.publish(Publication { release, plan: town(), report: Report {}, book })
+  _ = state.publish(release, Publication { plan: town(), report: Report {}, book })
 }
 
 // Whether the rules let someone make this edit after the first release.
@@ -32,6 +32,10 @@ test "a release never changes" {
   expect not is_allowed(:chief, state => state.pages.put((1, "harbor"), []))
   expect not is_allowed(:chief, state => state.pages.put((1, "docks"), []))
   expect not is_allowed(:chief, state => state.pages.put((2, "harbor"), []))
+}
+
+test "a release isn't dated before it's saved" {
+  expect not is_allowed(:chief, state => publish_town(edit state, from: hour(1) - 1ms))
 }
 
 fn add_drafts(edit state: State, count: Int) {
