@@ -122,16 +122,24 @@ fn log_in(edit api: web.Client, url: Url, name: Str) {
     web.bearer_from_secret(call(api, "POST", "/login", credentials).at("token").text(), url)
 }
 
-fn release(api: web.Client, plan: Plan) {
+fn release(api: web.Client, plan: Plan, is_reviewed: Bool) {
   base = call(api, "GET", "/plan").at("release").int()
   id = call(api, "POST", "/drafts", `{"title":"The whole city"}`).at("id").text()
   _ = call(api, "PATCH", "/drafts/{id}", json.encode(plan))
+  if is_reviewed {
+    _ = call(api, "GET", "/drafts/{id}/districts/D250")
+    _ = call(api, "GET", "/drafts/{id}/review")
+  }
+
   revision = call(api, "GET", "/drafts/{id}").at("revision").int()
   version = json.object().put("revision", revision).put("base_release", base).finish()
   _ = call(api, "POST", "/drafts/{id}/release", version)
 }
 
-fn main() {
+// Reviewing the plan with the most closures calculates it twice more, so slow/ does that.
+fn main() { try_largest_plans(reviews_all: false) }
+
+pub fn try_largest_plans(reviews_all: Bool) {
   url = settings.url("URL") else panic("URL isn't set")
   var api = web.Client { site: web.site(url), timeout: 5m }, server = start()
   log_in(edit api, url, "admin")
@@ -139,9 +147,9 @@ fn main() {
   _ = call(api, "POST", "/people", chief.finish())
   log_in(edit api, url, "cy")
 
-  release(api, longest_cards())
+  release(api, longest_cards(), is_reviewed: true)
   _ = call(api, "GET", "/pages")
-  release(api, largest_plan(Clock.now()))
+  release(api, largest_plan(Clock.now()), is_reviewed: reviews_all)
 
   // The release is really on the disk.
   _ = exec.stop(server, :kill, 0s)
