@@ -37,6 +37,10 @@ pub fn Fleet.lineup(self, district: District, exceptions: [Exception]) -> Lineup
     }
   }
 
+  claim every plan: Plan, at: Moment {
+    if @is_from(plan, at) { rules.counts_honestly(plan, @kind, result.vehicles) }
+  }
+
   claim rules.is_in_order(result.vehicles)
   claim (result.short_by > 0) == not rules.meets(district.need(@kind), result.vehicles)
 
@@ -51,6 +55,8 @@ pub fn Fleet.lineup(self, district: District, exceptions: [Exception]) -> Lineup
 }
 
 fn Fleet.arrivals(self, end: Junction, exceptions: [Exception]) -> List<Arrival> {
+  claim result.all_distinct(arrival => arrival.vehicle)
+
   @reaches.filter_map((vehicle, reach) => Arrival {
     vehicle,
     seconds: try reach.seconds_to(end),
@@ -59,6 +65,7 @@ fn Fleet.arrivals(self, end: Junction, exceptions: [Exception]) -> List<Arrival>
 }
 
 fn Fleet.entry(self, arrival: Arrival, end: Junction) -> Entry {
+  claim result.vehicle == arrival.vehicle and @reaches.has(arrival.vehicle)
   claim every plan: Plan, at: Moment {
     if @is_from(plan, at) { rules.can_drive(plan, result, at) }
   }

@@ -22,6 +22,7 @@ pub spec fn follows_times(order: [Arrival]) -> Bool {
 // The others fill the rest, fastest first.
 pub fn rank(arrivals: [Arrival]) -> List<Arrival> {
   claim follows_times(result)
+  claim is_permutation(result, arrivals)
 
   var order = arrivals.filter(arrival => arrival.exception is none)
   order.sort_with(is_ahead)
@@ -29,7 +30,13 @@ pub fn rank(arrivals: [Arrival]) -> List<Arrival> {
   // The earliest place goes in first, so that no exception pushes another out of its place.
   var excepted = arrivals.filter(arrival => arrival.exception is not none)
   excepted.sort_with((a, b) => a.place() < b.place())
-  for arrival in excepted { order.insert(min(arrival.place() - 1, order.size), arrival) }
+  spec others = order
+  prove is_permutation(others + excepted, arrivals)
+  for done, arrival in excepted {
+    invariant is_permutation(order, others + excepted[..done])
+
+    order.insert(min(arrival.place() - 1, order.size), arrival)
+  }
 
   order
 }

@@ -84,10 +84,18 @@ pub spec fn meets(need: Need, entries: [Entry]) -> Bool {
     and every place in 0..need.required { entries[place].seconds <= need.within_seconds }
 }
 
+// A district mustn't look covered because a vehicle is counted twice, or as the other kind.
+pub spec fn counts_honestly(plan: Plan, kind: Kind, entries: [Entry]) -> Bool {
+  entries.all_distinct(entry => entry.vehicle)
+    and every entry in entries { plan.vehicles.get(entry.vehicle)?.kind == kind }
+}
+
 pub spec fn keeps_all(plan: Plan, district_id: Id, page: Page) -> Bool {
   has_safe_routes(plan, page)
     and is_in_order(page.card.engines.vehicles)
     and is_in_order(page.card.ladders.vehicles)
+    and counts_honestly(plan, :engine, page.card.engines.vehicles)
+    and counts_honestly(plan, :ladder, page.card.ladders.vehicles)
     and plan.districts.get(district_id) is some(district)
     and is_rightly_flagged(district, page.card)
 }
