@@ -98,7 +98,11 @@ fn Period.page(self, plan: Plan, id: Id, district: District) -> Page {
     @engines.lineup(district, exceptions),
     @ladders.lineup(district, exceptions),
   )
+
+  // The routes are open when the period begins.
   prove rules.can_all_drive(plan, card, @from)
+
+  // No closure starts during the period, so they stay open until the page ends.
   proof rules.roads_stay_open(plan, @from, @until)
   Page { from: @from, until: @until, card }
 }
