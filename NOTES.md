@@ -8,6 +8,7 @@ The spec is a short brief. These are the answers that the program goes by until 
 - **What is the tie order?** The vehicle's id, compared as text, so `E10` goes before `E2`.
 - **What is a justified exception?** It gives one vehicle a fixed place on one district's card, with a written reason. The chief approves it by releasing it.
 - **Which pages are a station's?** Those that list one of its vehicles. A station fetches them, and nothing is pushed to it.
+- **What counts as lost coverage?** Any time at which a district is shorter than under the released cards. A new district that's short counts too. Each set of cards is judged by its own requirements, so lowering a district's requirement shows among the draft's changes and not as a loss.
 
 ## Rules that must always hold
 1. A vehicle is never listed by a route that is closed to it or can't carry it, at any time that the page is in force.
@@ -17,3 +18,17 @@ The spec is a short brief. These are the answers that the program goes by until 
 5. Only a chief releases cards, what's released is what the chief reviewed, and a release never changes afterward.
 6. Every district has exactly one page in force at every time from a release onward.
 7. A station that files its changed pages holds just the pages that list its vehicles, future editions included.
+
+## Other rules
+- A release is in force from the moment that it's saved, and its draft is then removed. Only closures can be dated ahead.
+- A closure shuts a road in both directions, from its start up to but not including its end. One with no end lasts until a release changes it.
+- A vehicle that's exactly at a road's limit may use it, and one that arrives exactly at a district's time limit is in time.
+- Travel time is the sum of a route's roads, from the station's junction to the district's. It has no allowance for turning out.
+- Of equally fast routes, the card shows the one whose last road has the lowest id, and so on back to the station.
+- An exception's vehicle moves up if too few others can get there to fill the places ahead of it. If it can't get there itself, the exception is shown as suspended until it can.
+- A draft can be saved with problems, but not reviewed or released. Removing something that another item refers to is a problem, so an exception has to be removed along with its vehicle or district.
+- If a release changes an item that a draft also changes, the draft has a problem until a planner sends that item again. Sending an item as it's released takes the draft's change back.
+- Any planner may edit or delete any draft, and any reader may fetch any station's pages. A chief may release their own draft.
+- There can be 100 drafts, each with 40,000 changes.
+- Pages that have ended aren't sent, and the current one is sent as starting now.
+- A station that has been removed is told to withdraw its pages, if it asks since a release that had it.

@@ -1,3 +1,98 @@
 # Fire Station Response Cards
 
 An HTTP service that drafts and publishes the order in which fire stations cover each district.
+
+Planners draft changes to the city's plan. The service finds each vehicle's fastest route around
+closures and bridge limits, keeps local exceptions, and reports the districts that lose timely
+coverage. A chief releases the cards, and each station fetches its changed pages. A page is a card
+with the times when it's in force, so the editions for after a closure come with the release.
+
+## Run it
+```sh
+stet build
+ADMIN_NAME=admin ADMIN_PASSWORD='a long password' tmp/main
+```
+It listens on `HOST` (127.0.0.1) and `PORT` (8080), and keeps its data in the folder `DATA` (data).
+In another shell, add a chief, release a small town, and then close its bridge for a week:
+```sh
+call() {
+  curl -s -X "$1" "http://127.0.0.1:8080$2" -H "authorization: Bearer $token" \
+    -H 'content-type: application/json' ${3:+-d "$3"}
+  echo
+}
+field() { sed -n "s/.*\"$1\":\"\([^\"]*\)\".*/\1/p"; }
+
+token=$(call POST /login '{"name":"admin","password":"a long password"}' | field token)
+call POST /people '{"name":"cy","password":"another long one","role":"chief"}'
+token=$(call POST /login '{"name":"cy","password":"another long one"}' | field token)
+
+draft=/drafts/$(call POST /drafts '{"title":"Riverton"}' | field id)
+call PATCH $draft @example/riverton.json
+call GET $draft/review
+call POST $draft/release '{"revision":1,"base_release":0}'
+
+draft=/drafts/$(call POST /drafts '{"title":"Bridge works"}' | field id)
+call PATCH $draft '{"closures":{"works":{"road":"old-bridge","reason":"New deck",
+  "from":"2040-05-01T06:00:00Z","until":"2040-05-08T06:00:00Z"}}}'
+call GET $draft/review  # The harbor is an engine short for that week.
+call POST $draft/release '{"revision":1,"base_release":1}'
+
+call GET '/stations/S2/pages?since=1'  # The harbor's pages for before, during and after.
+call GET '/districts/harbor/card?at=2040-05-02T00:00:00Z'
+```
+
+## Routes
+Each role may also use the routes above its own, except that an admin can't release cards.
+
+| Role | Route | What it does |
+|-|-|-|
+| anyone | `POST /login`, `GET /healthz` | Logging in takes a `name` and a `password`, and returns a `token` |
+| reader | `GET /districts/:id/card?at=` | The page in force now, or at another time, past or future |
+| | `GET /stations/:id/pages?since=` | A station's pages that have changed since that release, or all of them |
+| | `GET /pages?since=` | The same for the dispatchers, who hold every page |
+| | `GET /plan` | The released plan |
+| | `GET /releases?from=`, `GET /releases/:number/report` | The releases, newest first, and each one's report. `from` is a reply's `next` |
+| | `PUT /me/password`, `POST /logout` | A change takes `old_password` and `password` |
+| planner | `POST /drafts`, `GET /drafts`, `DELETE /drafts/:id` | A new draft takes a `title` |
+| | `PATCH /drafts/:id` | Adds or replaces the plan's items by id. A `null` removes one |
+| | `GET /drafts/:id` | Its changes, and the problems that stop it from being calculated |
+| | `GET /drafts/:id/review` | Its `version`, and a report of lost coverage, shortages and editions |
+| | `GET /drafts/:id/districts/:district` | The pages that it would give one district |
+| chief | `POST /drafts/:id/release` | Takes the review's `version`, and is refused if that's out of date |
+| admin | `POST /people`, `GET /people`, `PUT /people/:id/role`, `DELETE /people/:id` | Manages the accounts |
+
+The `pages` routes list the districts that have changed. Each one's pages replace all that the holder
+has for it, and an empty list withdraws them. The reply's `release` is the next call's `since`.
+
+A plan has six sections, and example/riverton.json shows the first four. `?` marks an optional field.
+
+| Section | An item's fields |
+|-|-|
+| `roads` | `from` and `to` (junctions), `seconds`, `one_way`?, `limits`? (`weight_kg`?, `height_cm`?) |
+| `stations` | `name`, `junction` |
+| `vehicles` | `station`, `kind` (`engine` or `ladder`), `weight_kg`, `height_cm` |
+| `districts` | `name`, `junction`, and for `engines` and `ladders`: `required`, `within_seconds`, `backups`? (3) |
+| `closures` | `road`, `from`, `until`?, `closed_to`? (a list of kinds), `reason` |
+| `exceptions` | `district`, `vehicle`, `place` (from 1, within its kind), `reason` |
+
+A plan can have 10,000 roads, 200 stations, 200 vehicles, 500 districts, 1,000 exceptions and 5,000
+closures, of which 100 are still to end. A release's pages can take about 32 MB. At those sizes, a
+review or a release takes about 20 seconds, and the server can use about 1 GB of memory.
+
+## How sure it is
+**Proved,** of the pages that are calculated from any plan (src/rules.stet has the exact terms):
+- No road on a listed route is closed to its vehicle at any time that the page is in force, or has a
+  limit that the vehicle is over.
+- Vehicles that show no exception are in order of their listed seconds, and then of their ids.
+- A card is flagged just when the vehicles at its top are too few, or too late by their listed
+  seconds. No vehicle is listed twice, or as the other kind.
+- Each district's pages run on from the time of the calculation, with no gap and no overlap.
+
+**Only tested,** against a plain model on random towns: that a route leads from the station to the
+district in its listed seconds, that it's the fastest, that no faster vehicle is left off, and that
+each exception is applied or shown as suspended. Reports and stations' changed pages are also tested
+on random towns. Applying a draft, saving and serving the pages, who may use each route, and
+releasing just what was reviewed are tested by examples, some with races, crashes and a failing disk.
+
+**Checked at run time,** on every change to the data: only a chief adds a release, it isn't dated
+before it's saved, and it never changes afterward.
