@@ -21,6 +21,7 @@ The spec is a short brief. These are the answers that the program goes by until 
 
 ## Other rules
 - A release is in force from the moment that it's saved, and its draft is then removed. Only closures can be dated ahead.
+- If the clock is set back to before the latest release, that release stays in force, with the pages for its first moment until the clock catches up. A release that's made meanwhile takes over at once, though it's dated before the last one.
 - A closure shuts a road in both directions, from its start up to but not including its end. One with no end lasts until a release changes it.
 - A vehicle that's exactly at a road's limit may use it, and one that arrives exactly at a district's time limit is in time.
 - Travel time is the sum of a route's roads, from the station's junction to the district's. It has no allowance for turning out.

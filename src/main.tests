@@ -3,7 +3,8 @@ import json
 import tasks
 import server/access_test { Customer }
 import server/request_search
-import server/scenarios { anonymous, kill, power_loss, start, wait }
+import server/scenarios { anonymous, kill, move_clock, power_loss, set_disk_fault, start, wait }
+import ./plan { District, Id, Need, Plan, Road, Station, Vehicle }
 import ./riverton
 import ./scenes { add_person, bridge_works, draft, hire, log_in, release }
 
@@ -239,6 +240,121 @@ test "each station gets its changed pages, including the edition for when a clos
     release(cy, draft(cy, `{"stations":{"S1":null},"vehicles":{"E1":null,"L1":null}}`))
     expect di.get("/stations/S1/pages?since=1").json_at("districts")
       == `[{"district":"harbor","pages":[]}]`
+  })
+}
+
+const no_first_engine = `{"vehicles":{"E1":null}}`
+
+test "if the clock is set back, the latest release is still the one in force" {
+  with_server(() => {
+    (cy, di) = (hire("cy", :chief), hire("di", :reader))
+    release(cy, draft(cy, riverton.as_json()))
+    wait(2h)
+    release(cy, draft(cy, no_first_engine))
+    (card, pages) = (di.get("/districts/harbor/card"), di.get("/stations/S2/pages"))
+    released_at = di.get("/releases").text_at("releases.0.from")
+
+    move_clock(each(-1h, -3h))  // To between the two releases, or to before both.
+    expect card.int_at("release") == 2 and di.get("/districts/harbor/card").body == card.body
+    resent = di.get("/stations/S2/pages")
+    expect resent.json_at("districts.0.pages.0.card") == pages.json_at("districts.0.pages.0.card")
+    expect resent.text_at("districts.0.pages.0.from") == released_at
+    expect di.get("/pages?since=1").int_at("districts.size") == 1
+  })
+}
+
+test "a release that's made after the clock is set back takes over at once, and for good" {
+  with_server(() => {
+    (cy, di) = (hire("cy", :chief), hire("di", :reader))
+    release(cy, draft(cy, riverton.as_json()))
+    move_clock(-1h)
+    release(cy, draft(cy, no_first_engine))
+    expect di.get("/releases").text_at("releases.0.from").starts_with("2027-03-01T08:")
+
+    // The first release's pages begin at 9:00, so even the hill's have to be sent again.
+    expect di.get("/pages?since=1").int_at("districts.size") == 2
+    for _ in 0..2 {
+      expect di.get("/districts/harbor/card").int_at("release") == 2
+      wait(2h)
+    }
+  })
+}
+
+test "if the clock is set back during a release, it isn't dated before its first pages" {
+  with_server(() => {
+    cy = hire("cy", :chief)
+    path = draft(cy, riverton.as_json())
+
+    // The release waits for a slow write, and the clock goes back meanwhile.
+    set_disk_fault(:slow(1s))
+    _ = tasks.map_index(3, turn => {
+      wait(100ms * turn)
+      match turn {
+        0 => expect cy.post("/drafts", `{"title":"Slow"}`).status() == 201
+        1 => expect cy.post("{path}/release", first_version).status() == 201
+        else => move_clock(-1h)
+      }
+    })
+
+    expect cy.get("/districts/harbor/card").text_at("page.from")
+      == cy.get("/releases").text_at("releases.0.from")
+  })
+}
+
+// Every district lists 40 engines that come down the same 1,000 roads, in about 1.4 MB.
+fn long_street(district_count: Int) -> Plan {
+  var plan = Plan {}
+  for n in 0..1000 {
+    plan.roads[n.zero_pad(32)] = Road { from: "j{n}", to: "j{n + 1}", seconds: 1 }
+  }
+
+  plan.stations["S"] = Station { name: "Depot", junction: "j0" }
+  for n in 0..40 {
+    plan.vehicles["E{n}"] = Vehicle { station: "S", kind: :engine, weight_kg: 1, height_cm: 1 }
+  }
+
+  need = Need { required: 20, within_seconds: 1000, backups: 20 }
+  for n in 0..district_count {
+    plan.districts["D{n}"] = District {
+      name: "Far",
+      junction: "j1000",
+      engines: need,
+      ladders: need,
+    }
+  }
+
+  plan
+}
+
+test "cards of over 32 MB are neither reviewed nor released, and their draft is kept" {
+  set_time_limit(120s)
+  with_server(() => {
+    cy = hire("cy", :chief)
+    path = draft(cy, json.encode(long_street(district_count: 23)))
+    for reply in [cy.get("{path}/review"), cy.post("{path}/release", first_version)] {
+      expect reply.status() == 422 and reply.text_at("error") == "too_large"
+    }
+
+    expect cy.get("/releases").int_at("releases.size") == 0
+    expect cy.patch(path, `{"districts":{"D0":null}}`).status() == 200
+    expect cy.get("{path}/review").status() == 200
+  })
+}
+
+fn new_stations(from: Int, until: Int) -> Text {
+  var plan = Plan {}
+  for n in from..until { plan.stations["S{n}"] = Station { name: "S", junction: "j" } }
+  json.encode(plan)
+}
+
+test "a draft takes 40,000 changes, and an edit that goes past that saves nothing" {
+  set_time_limit(120s)
+  with_server(() => {
+    ann = hire("ann", :planner)
+    path = draft(ann, new_stations(0, 39_999))
+    refusal = ann.patch(path, new_stations(39_999, 40_001))
+    expect refusal.status() == 409 and refusal.text_at("error") == "too_many_changes"
+    expect ann.patch(path, new_stations(50_000, 50_001)).int_at("revision") == 2
   })
 }
 
