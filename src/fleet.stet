@@ -10,7 +10,10 @@ pub type Fleet { pub readonly kind: Kind, streets: Streets, reaches: Map<Id, Rea
 
 pub spec fn Fleet.is_from(self, plan: Plan, at: Moment) -> Bool {
   @streets.are_open(plan, @kind, at) and every id, reach in @reaches {
-    plan.vehicles.get(id) == reach.vehicle and reach.vehicle.kind == @kind
+    plan.vehicles.get(id) == reach.vehicle
+      and reach.vehicle.kind == @kind
+      and plan.stations.get(reach.vehicle.station) is some(station)
+      and @streets.is_named(reach.start, station.junction)
   }
 }
 
@@ -33,7 +36,9 @@ pub fn survey(plan: Plan, kind: Kind, at: Moment) -> Fleet {
 pub fn Fleet.lineup(self, district: District, exceptions: [Exception]) -> Lineup {
   claim every plan: Plan, at: Moment {
     if @is_from(plan, at) {
-      every entry in result.vehicles { rules.can_drive(plan, entry, at) }
+      every entry in result.vehicles {
+        rules.can_drive(plan, entry, at) and rules.arrives_as_listed(plan, entry, district.junction)
+      }
     }
   }
 
@@ -56,6 +61,9 @@ pub fn Fleet.lineup(self, district: District, exceptions: [Exception]) -> Lineup
 
 fn Fleet.arrivals(self, end: Junction, exceptions: [Exception]) -> List<Arrival> {
   claim result.all_distinct(arrival => arrival.vehicle)
+  claim every arrival in result {
+    @reaches.get(arrival.vehicle) is some(reach) and reach.seconds_to(end) == arrival.seconds
+  }
 
   @reaches.filter_map((vehicle, reach) => Arrival {
     vehicle,
@@ -68,6 +76,15 @@ fn Fleet.entry(self, arrival: Arrival, end: Junction) -> Entry {
   claim result.vehicle == arrival.vehicle and @reaches.has(arrival.vehicle)
   claim every plan: Plan, at: Moment {
     if @is_from(plan, at) { rules.can_drive(plan, result, at) }
+  }
+
+  claim every plan: Plan, at: Moment, junction: Id {
+    if @is_from(plan, at)
+        and @streets.is_named(end, junction)
+        and @reaches.get(arrival.vehicle) is some(reach)
+        and reach.seconds_to(end) == arrival.seconds {
+      rules.arrives_as_listed(plan, result, junction)
+    }
   }
 
   reach = @reaches.get(arrival.vehicle) else panic("every arrival is one of the fleet's")

@@ -2,7 +2,7 @@
 // that a slip in one of those can't change what's claimed.
 import ./card { Card, Entry }
 import ./editions { Page }
-import ./plan { District, Id, Kind, Limits, Need, Plan, Vehicle }
+import ./plan { District, Id, Kind, Limits, Need, Plan, Road, Vehicle }
 
 pub spec fn is_during(at: Moment, from: Moment, until: Moment?) -> Bool {
   from <= at and if until is some(end) { at < end }
@@ -60,6 +60,37 @@ pub proof fn roads_stay_open(plan: Plan, from: Moment, until: Moment?) {
   }
 }
 
+// Where a road takes a vehicle that's at `here`, if it can be entered there.
+pub spec fn far_end(road: Road, here: Id) -> Id? {
+  if road.from == here { return road.to }
+  if road.to == here and not road.one_way { road.from } else { none }
+}
+
+// Each road goes on from where the one before it ended, and none is driven the wrong way.
+pub spec fn leads(plan: Plan, from: Id, route: [Id], to: Id) -> Bool {
+  first = route.first() else return from == to
+  plan.roads.get(first) is some(road)
+    and far_end(road, from) is some(next)
+    and leads(plan, next, route[1..], to)
+}
+
+pub spec fn seconds_along(plan: Plan, route: [Id]) -> Int {
+  route.sum(id => plan.roads.get(id)?.seconds else 0)
+}
+
+// The entry's route leads from its vehicle's own station to `end`, in the time that's listed.
+pub spec fn arrives_as_listed(plan: Plan, entry: Entry, end: Id) -> Bool {
+  plan.vehicles.get(entry.vehicle)?.station == entry.station
+    and plan.stations.get(entry.station) is some(station)
+    and leads(plan, station.junction, entry.route, end)
+    and seconds_along(plan, entry.route) == entry.seconds
+}
+
+pub spec fn has_real_routes(plan: Plan, district: District, card: Card) -> Bool {
+  (every entry in card.engines.vehicles { arrives_as_listed(plan, entry, district.junction) })
+    and (every entry in card.ladders.vehicles { arrives_as_listed(plan, entry, district.junction) })
+}
+
 // "Cards follow whole-second travel times with a fixed tie order, unless an exception is shown."
 pub spec fn is_in_order(entries: [Entry]) -> Bool {
   every later in 0..entries.size {
@@ -97,6 +128,7 @@ pub spec fn keeps_all(plan: Plan, district_id: Id, page: Page) -> Bool {
     and counts_honestly(plan, :engine, page.card.engines.vehicles)
     and counts_honestly(plan, :ladder, page.card.ladders.vehicles)
     and plan.districts.get(district_id) is some(district)
+    and has_real_routes(plan, district, page.card)
     and is_rightly_flagged(district, page.card)
 }
 

@@ -1,6 +1,6 @@
 // Finds each vehicle's fastest route over the roads that it may use.
 import graph
-import ./plan { Id, Kind, Limits, Plan, Seconds, Vehicle }
+import ./plan { Id, Kind, Limits, Plan, Road, Seconds, Vehicle }
 import ./rules
 
 // A junction's number, from `Streets.junction`.
@@ -15,14 +15,42 @@ pub type Streets {
   links: List<Link>,
   arriving: List<List<Size>>,  // For each junction, the positions of the links that end there.
 }
-
-// Every link is one of the plan's roads, with that road's limits, and isn't closed.
-pub spec fn Streets.are_open(self, plan: Plan, kind: Kind, at: Moment) -> Bool {
-  every link in @links {
-    plan.roads.get(link.road) is some(road)
-      and road.limits == link.limits
-      and not rules.is_closed(plan, link.road, kind, at)
+  claim is_numbering(@junctions)
+  claim every junction, positions in @arriving {
+    every position in positions { position < @links.size and @links[position].to == junction }
   }
+
+// No two junctions have the same number.
+spec fn is_numbering(junctions: Map<Id, Junction>) -> Bool {
+  every id, junction in junctions {
+    junction < junctions.size and every other, same in junctions { same != junction or other == id }
+  }
+}
+
+spec fn Link.joins(self, junctions: Map<Id, Junction>, from: Id, to: Id) -> Bool {
+  junctions.get(from) == @from and junctions.get(to) == @to
+}
+
+// The link is a direction in which one of the plan's roads may be driven, with its time and limits.
+spec fn Link.is_from(self, plan: Plan, junctions: Map<Id, Junction>) -> Bool {
+  plan.roads.get(@road) is some(road)
+    and road.seconds == @seconds
+    and road.limits == @limits
+    and (@joins(junctions, road.from, road.to)
+      or (@joins(junctions, road.to, road.from) and not road.one_way))
+}
+
+pub spec fn Streets.are_from(self, plan: Plan) -> Bool {
+  every link in @links { link.is_from(plan, @junctions) }
+}
+
+// Every link is one of the plan's roads, and isn't closed.
+pub spec fn Streets.are_open(self, plan: Plan, kind: Kind, at: Moment) -> Bool {
+  @are_from(plan) and every link in @links { not rules.is_closed(plan, link.road, kind, at) }
+}
+
+pub spec fn Streets.is_named(self, junction: Junction, id: Id) -> Bool {
+  @junctions.get(id) == junction
 }
 
 pub spec fn Streets.admit(self, vehicle: Vehicle, road: Id) -> Bool {
@@ -35,6 +63,9 @@ pub fn open_to(plan: Plan, kind: Kind, at: Moment) -> Streets {
   closed = plan.closed_roads(kind, at)
   var junctions = Map<Id, Junction>(), links = List<Link>()
   for id, road in plan.roads {
+    invariant is_numbering(junctions)
+    invariant every link in links { link.is_from(plan, junctions) and not closed.has(link.road) }
+
     (from, to) = (number(edit junctions, road.from), number(edit junctions, road.to))
     if closed.has(id) { continue }
 
@@ -50,6 +81,10 @@ pub fn open_to(plan: Plan, kind: Kind, at: Moment) -> Streets {
 }
 
 fn number(edit junctions: Map<Id, Junction>, id: Id) -> Junction {
+  claim if is_numbering(old junctions) { is_numbering(junctions) }
+  claim junctions.get(id) == result
+  claim every other, junction in old junctions { junctions.get(other) == junction }
+
   next = junctions.size
   junctions.get_or_insert(id, next)
 }
@@ -59,12 +94,17 @@ pub fn Streets.junction(self, id: Id) -> Junction {
 }
 
 // How long one vehicle takes from its station to each junction.
-pub type Reach { pub readonly vehicle: Vehicle, paths: graph.ShortestPaths }
+pub type Reach {
+  pub readonly vehicle: Vehicle,
+  pub readonly start: Junction,
+  paths: graph.ShortestPaths,
+}
+  claim @paths.cost(@start) == 0
 
 pub fn Reach.seconds_to(self, junction: Junction) -> Int? { @paths.cost(junction) }
 
 pub fn Streets.reach(self, vehicle: Vehicle, start: Junction) -> Reach {
-  claim result.vehicle == vehicle
+  claim result.vehicle == vehicle and result.start == start
 
   var edges = List<(Int, Int)>(), costs = List<u32>()
   for link in @links {
@@ -77,7 +117,13 @@ pub fn Streets.reach(self, vehicle: Vehicle, start: Junction) -> Reach {
     graph.Network.from_edges(@junctions.size, edges) else panic("links join numbered junctions")
 
   // allow(slow-guard): there is only one start to check.
-  Reach { vehicle, paths: network.shortest_paths([start], costs) }
+  Reach { vehicle, start, paths: network.shortest_paths([start], costs) }
+}
+
+pub spec fn Streets.leads(self, plan: Plan, start: Junction, route: [Id], end: Junction) -> Bool {
+  every from: Id, to: Id {
+    if @is_named(start, from) and @is_named(end, to) { rules.leads(plan, from, route, to) }
+  }
 }
 
 // Returns the roads to take, in order, to a junction that's within reach.
@@ -87,10 +133,24 @@ pub fn Streets.reach(self, vehicle: Vehicle, start: Junction) -> Reach {
 // a route, and send stations a page for nothing.
 pub fn Streets.route(self, reach: Reach, end: Junction) -> List<Id> {
   claim every road in result { @admit(reach.vehicle, road) }
+  claim every plan: Plan {
+    if @are_from(plan) {
+      @leads(plan, reach.start, result, end)
+        and rules.seconds_along(plan, result) == reach.seconds_to(end)
+    }
+  }
 
   var roads = List<Id>(), at = end
   var left = reach.seconds_to(end) else panic("the end is within reach")
-  while left > 0 {
+  spec total = left
+  while at != reach.start {
+    invariant reach.seconds_to(at) == left
+    invariant every plan: Plan {
+      if @are_from(plan) {
+        @leads(plan, at, roads.reversed(), end) and left + rules.seconds_along(plan, roads) == total
+      }
+    }
+
     link = @links[@last_link(reach, at, left)]
     roads.push(link.road)
     at = link.from
@@ -104,6 +164,8 @@ pub fn Streets.route(self, reach: Reach, end: Junction) -> List<Id> {
 // The position of the link by which the vehicle arrives at a junction after `seconds`.
 fn Streets.last_link(self, reach: Reach, junction: Junction, seconds: Int) -> Size {
   claim result < @links.size and rules.can_carry(@links[result].limits, reach.vehicle)
+  claim @links[result].to == junction
+  claim reach.seconds_to(@links[result].from) == seconds - @links[result].seconds
 
   var best: Size? = none
   for position in @arriving[junction] {
