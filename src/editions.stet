@@ -68,27 +68,33 @@ pub fn calculate(plan: Plan, start: Moment, max_bytes: Int = max_book_bytes) -> 
 type Period { from: Moment, until: Moment?, engines: Fleet, ladders: Fleet }
 
 spec fn Period.is_from(self, plan: Plan) -> Bool {
-  rules.nothing_closes(plan, @from, @until)
-    and @engines.kind is :engine
-    and @ladders.kind is :ladder
-    and @engines.is_from(plan, @from)
-    and @ladders.is_from(plan, @from)
+  @engines.kind is :engine and @ladders.kind is :ladder and every at: Moment {
+    if rules.is_during(at, @from, @until) {
+      @engines.is_from(plan, at) and @ladders.is_from(plan, at)
+    }
+  }
 }
 
 fn period_from(plan: Plan, from: Moment) -> Period {
   claim result.is_from(plan)
   claim result.from == from and rules.is_during(from, from, result.until)
 
-  Period {
-    from,
-    until: plan.next_change(from),
-    engines: fleet.survey(plan, :engine, from),
-    ladders: fleet.survey(plan, :ladder, from),
+  until = plan.next_change(from)
+  (engines, ladders) = (fleet.survey(plan, :engine, from), fleet.survey(plan, :ladder, from))
+
+  // No closure starts or ends during the period, so what's found at its start holds for all of it.
+  prove every at: Moment {
+    if rules.is_during(at, from, until) { engines.is_from(plan, at) and ladders.is_from(plan, at) }
+  } by {
+    rules.same_roads_are_closed(plan, from, until, at)
   }
+
+  Period { from, until, engines, ladders }
 }
 
 fn Period.page(self, plan: Plan, id: Id, district: District) -> Page {
-  proved require @is_from(plan) and plan.districts.get(id) == district
+  proved require @is_from(plan) and rules.is_during(@from, @from, @until)
+  proved require plan.districts.get(id) == district
   claim rules.keeps_all(plan, id, result)
   claim result.from == @from and result.until == @until
 
@@ -99,11 +105,6 @@ fn Period.page(self, plan: Plan, id: Id, district: District) -> Page {
     @ladders.lineup(district, exceptions),
   )
 
-  // The routes are open when the period begins.
-  prove rules.can_all_drive(plan, card, @from)
-
-  // No closure starts during the period, so they stay open until the page ends.
-  proof rules.roads_stay_open(plan, @from, @until)
   Page { from: @from, until: @until, card }
 }
 

@@ -14,6 +14,23 @@ pub spec fn Fleet.is_from(self, plan: Plan, at: Moment) -> Bool {
       and reach.vehicle.kind == @kind
       and plan.stations.get(reach.vehicle.station) is some(station)
       and @streets.is_named(reach.start, station.junction)
+      and @streets.have_no_shortcut(reach)
+  }
+}
+
+// A vehicle that has a usable route is within reach, in no more time than that route takes.
+proof fn finds_every_route(fleet: Fleet, end: Id) {
+  claim every plan: Plan, at: Moment, route: List<Id> {
+    every _, reach in fleet.reaches {
+      if fleet.is_from(plan, at) and rules.is_usable(plan, reach.vehicle, route, end, at) {
+        fleet.streets.seconds_to(reach, end) is some(seconds)
+          and seconds <= rules.seconds_along(plan, route)
+      }
+    }
+  } by {
+    if plan.stations.get(reach.vehicle.station) is some(station) {
+      streets.no_route_is_faster(fleet.streets, reach, plan, at, station.junction, route, end)
+    }
   }
 }
 
@@ -46,6 +63,12 @@ pub fn Fleet.lineup(self, district: District, exceptions: [Exception]) -> Lineup
     if @is_from(plan, at) { rules.counts_honestly(plan, @kind, result.vehicles) }
   }
 
+  claim every plan: Plan, at: Moment {
+    if @is_from(plan, at) {
+      every entry in result.vehicles { rules.is_fastest(plan, entry, district.junction, at) }
+    }
+  }
+
   claim rules.is_in_order(result.vehicles)
   claim (result.short_by > 0) == not rules.meets(district.need(@kind), result.vehicles)
 
@@ -56,6 +79,7 @@ pub fn Fleet.lineup(self, district: District, exceptions: [Exception]) -> Lineup
     @reaches.get(exception.vehicle) is some(reach) and reach.seconds_to(end) is none
   })
 
+  proof finds_every_route(self, district.junction)
   Lineup(need, vehicles, suspended)
 }
 

@@ -103,7 +103,7 @@ pub fn Plan.closed_roads(self, kind: Kind, at: Moment) -> Set<Id> {
 // The first time after `after` at which a closure starts or ends.
 pub fn Plan.next_change(self, after: Moment) -> Moment? {
   claim if result is some(time) { after < time }
-  claim rules.nothing_closes(self, after, result)
+  claim rules.is_steady(self, after, result)
 
   var next: Moment? = none
   for _, closure in @closures {

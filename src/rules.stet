@@ -44,19 +44,21 @@ pub spec fn has_safe_routes(plan: Plan, page: Page) -> Bool {
   }
 }
 
-// No closure starts during this period, other than at its beginning.
-pub spec fn nothing_closes(plan: Plan, from: Moment, until: Moment?) -> Bool {
+// Each closure is in force for all of this period, or for none of it.
+pub spec fn is_steady(plan: Plan, from: Moment, until: Moment?) -> Bool {
   every _, closure in plan.closures {
-    closure.from == from or not is_during(closure.from, from, until)
+    every at: Moment {
+      if is_during(at, from, until) {
+        is_during(at, closure.from, closure.until) == is_during(from, closure.from, closure.until)
+      }
+    }
   }
 }
 
-pub proof fn roads_stay_open(plan: Plan, from: Moment, until: Moment?) {
-  require nothing_closes(plan, from, until)
-  claim every vehicle: Vehicle, road: Id, at: Moment {
-    if is_during(at, from, until) and may_use(plan, vehicle, road, from) {
-      may_use(plan, vehicle, road, at)
-    }
+pub proof fn same_roads_are_closed(plan: Plan, from: Moment, until: Moment?, at: Moment) {
+  require is_steady(plan, from, until) and is_during(at, from, until)
+  claim every road: Id, kind: Kind {
+    is_closed(plan, road, kind, at) == is_closed(plan, road, kind, from)
   }
 }
 
@@ -89,6 +91,31 @@ pub spec fn arrives_as_listed(plan: Plan, entry: Entry, end: Id) -> Bool {
 pub spec fn has_real_routes(plan: Plan, district: District, card: Card) -> Bool {
   (every entry in card.engines.vehicles { arrives_as_listed(plan, entry, district.junction) })
     and (every entry in card.ladders.vehicles { arrives_as_listed(plan, entry, district.junction) })
+}
+
+// The vehicle could take this route from its station to `end`.
+pub spec fn is_usable(plan: Plan, vehicle: Vehicle, route: [Id], end: Id, at: Moment) -> Bool {
+  plan.stations.get(vehicle.station) is some(station)
+    and leads(plan, station.junction, route, end)
+    and every road in route { may_use(plan, vehicle, road, at) }
+}
+
+// No route would get the entry's vehicle to `end` sooner than is listed.
+pub spec fn is_fastest(plan: Plan, entry: Entry, end: Id, at: Moment) -> Bool {
+  plan.vehicles.get(entry.vehicle) is some(vehicle) and every route: List<Id> {
+    if is_usable(plan, vehicle, route, end, at) { entry.seconds <= seconds_along(plan, route) }
+  }
+}
+
+pub spec fn has_fastest_routes(plan: Plan, district: District, page: Page) -> Bool {
+  every at: Moment {
+    if is_during(at, page.from, page.until) {
+      (every entry in page.card.engines.vehicles { is_fastest(plan, entry, district.junction, at) })
+        and (every entry in page.card.ladders.vehicles {
+          is_fastest(plan, entry, district.junction, at)
+        })
+    }
+  }
 }
 
 // "Cards follow whole-second travel times with a fixed tie order, unless an exception is shown."
@@ -129,6 +156,7 @@ pub spec fn keeps_all(plan: Plan, district_id: Id, page: Page) -> Bool {
     and counts_honestly(plan, :ladder, page.card.ladders.vehicles)
     and plan.districts.get(district_id) is some(district)
     and has_real_routes(plan, district, page.card)
+    and has_fastest_routes(plan, district, page)
     and is_rightly_flagged(district, page.card)
 }
 

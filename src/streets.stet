@@ -2,6 +2,7 @@
 import graph
 import ./plan { Id, Kind, Limits, Plan, Road, Seconds, Vehicle }
 import ./rules
+import ./search
 
 // A junction's number, from `Streets.junction`.
 pub type Junction = Size
@@ -44,9 +45,23 @@ pub spec fn Streets.are_from(self, plan: Plan) -> Bool {
   every link in @links { link.is_from(plan, @junctions) }
 }
 
-// Every link is one of the plan's roads, and isn't closed.
+// There's a link for each direction in which the road may be driven.
+spec fn is_linked(id: Id, road: Road, links: [Link], junctions: Map<Id, Junction>) -> Bool {
+  (any link in links {
+    link.road == id and link.joins(junctions, road.from, road.to)
+  })
+    and (road.one_way or any link in links {
+      link.road == id and link.joins(junctions, road.to, road.from)
+    })
+}
+
+// The links are just the plan's roads that aren't closed.
 pub spec fn Streets.are_open(self, plan: Plan, kind: Kind, at: Moment) -> Bool {
-  @are_from(plan) and every link in @links { not rules.is_closed(plan, link.road, kind, at) }
+  @are_from(plan)
+    and (every link in @links { not rules.is_closed(plan, link.road, kind, at) })
+    and every id, road in plan.roads {
+      rules.is_closed(plan, id, kind, at) or is_linked(id, road, @links, @junctions)
+    }
 }
 
 pub spec fn Streets.is_named(self, junction: Junction, id: Id) -> Bool {
@@ -65,6 +80,9 @@ pub fn open_to(plan: Plan, kind: Kind, at: Moment) -> Streets {
   for id, road in plan.roads {
     invariant is_numbering(junctions)
     invariant every link in links { link.is_from(plan, junctions) and not closed.has(link.road) }
+    invariant every done, each in plan.roads {
+      _rest.has(done) or closed.has(done) or is_linked(done, each, links, junctions)
+    }
 
     (from, to) = (number(edit junctions, road.from), number(edit junctions, road.to))
     if closed.has(id) { continue }
@@ -103,21 +121,69 @@ pub type Reach {
 
 pub fn Reach.seconds_to(self, junction: Junction) -> Int? { @paths.cost(junction) }
 
+spec fn Reach.is_no_faster_by(self, link: Link) -> Bool {
+  if @seconds_to(link.from) is some(before) {
+    @seconds_to(link.to) is some(after) and after <= before + link.seconds
+  }
+}
+
+// No link that can carry the vehicle would get it anywhere sooner.
+pub spec fn Streets.have_no_shortcut(self, reach: Reach) -> Bool {
+  every link in @links {
+    if rules.can_carry(link.limits, reach.vehicle) { reach.is_no_faster_by(link) }
+  }
+}
+
+// If no one link is a shortcut, no route is.
+pub proof fn no_route_is_faster(
+  streets: Streets,
+  reach: Reach,
+  plan: Plan,
+  at: Moment,
+  from: Id,
+  route: [Id],
+  to: Id,
+) {
+  require streets.are_open(plan, reach.vehicle.kind, at) and streets.have_no_shortcut(reach)
+  require rules.leads(plan, from, route, to)
+  require every road in route { rules.may_use(plan, reach.vehicle, road, at) }
+  claim if streets.seconds_to(reach, from) is some(before) {
+    streets.seconds_to(reach, to) is some(after)
+      and after <= before + rules.seconds_along(plan, route)
+  }
+
+  if route.first() is some(first)
+      and plan.roads.get(first) is some(road)
+      and rules.far_end(road, from) is some(next) {
+    no_route_is_faster(streets, reach, plan, at, next, route[1..], to)
+  }
+}
+
+pub spec fn Streets.seconds_to(self, reach: Reach, id: Id) -> Int? {
+  reach.seconds_to(try @junctions.get(id))
+}
+
 pub fn Streets.reach(self, vehicle: Vehicle, start: Junction) -> Reach {
   claim result.vehicle == vehicle and result.start == start
+  claim @have_no_shortcut(result)
 
   var edges = List<(Int, Int)>(), costs = List<u32>()
-  for link in @links {
+  for done, link in @links {
+    invariant costs.size == edges.size and search.are_seconds(costs)
+    invariant every each in @links[..done] {
+      if rules.can_carry(each.limits, vehicle) {
+        any edge in 0..edges.size {
+          edges[edge].0 == each.from and edges[edge].1 == each.to and costs[edge] == each.seconds
+        }
+      }
+    }
+
     if not link.limits.carry(vehicle) { continue }
     edges.push((link.from, link.to))
     costs.push(u32(link.seconds))
   }
 
-  network =
-    graph.Network.from_edges(@junctions.size, edges) else panic("links join numbered junctions")
-
-  // allow(slow-guard): there is only one start to check.
-  Reach { vehicle, start, paths: network.shortest_paths([start], costs) }
+  Reach { vehicle, start, paths: search.fastest(@junctions.size, edges, costs, start) }
 }
 
 pub spec fn Streets.leads(self, plan: Plan, start: Junction, route: [Id], end: Junction) -> Bool {
