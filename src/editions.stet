@@ -39,6 +39,7 @@ spec fn spans(book: Book, district: Id, from: Moment, until: Moment?) -> Bool {
 
 // The plan mustn't have any of the problems that `problems.find` looks for.
 pub fn calculate(plan: Plan, start: Moment, max_bytes: Int = max_book_bytes) -> Book {
+  proved require rules.exceptions_fit(plan)
   claim if succeeds { keeps_rules(plan, result) }
   claim if succeeds {
     every id, _ in plan.districts { spans(result, id, start, none) }

@@ -112,6 +112,20 @@ test "a review highlights lost coverage, and waits until the draft has no proble
   })
 }
 
+test "a district's preview shows its own exceptions, and no other's" {
+  with_server(() => {
+    ann = hire("ann", :planner)
+    path = draft(ann, riverton.as_json())
+    foam = `{"exceptions":{"foam":{"district":"hill","vehicle":"E1","place":1,"reason":"Foam"}}}`
+    expect ann.patch(path, foam).status() == 200
+
+    hill = ann.get("{path}/districts/hill")
+    expect hill.text_at("pages.0.card.engines.vehicles.0.exception") == "Foam"
+    harbor = ann.get("{path}/districts/harbor")
+    expect harbor.status() == 200 and not harbor.contains("Foam")
+  })
+}
+
 const first_version = `{"revision":1,"base_release":0}`
 
 test "a chief releases a draft, and a planner or an admin can't" {

@@ -1,6 +1,7 @@
 // Finds the mistakes that keep a plan from being calculated or released.
 import json { Json }
 import ./plan { Exception, Id, Kind, Place, Plan }
+import ./rules
 
 pub type Section = roads | stations | vehicles | districts | closures | exceptions
 
@@ -21,6 +22,8 @@ pub data Problem { section: Section, id: Id?, fault: Fault }
 pub Problem is Json
 
 pub fn find(plan: Plan, now: Moment) -> List<Problem> {
+  claim if result.is_empty() { rules.exceptions_fit(plan) }
+
   over_quotas(plan, now) + in_locations(plan) + in_closures(plan) + in_exceptions(plan)
 }
 
@@ -85,7 +88,22 @@ fn in_closures(plan: Plan) -> List<Problem> {
 // What the exceptions so far have settled, by district.
 type Placings { places: Set<(Id, Kind, Place)> = Set(), vehicles: Set<(Id, Id)> = Set() }
 
+spec fn Placings.has(self, plan: Plan, exception: Exception) -> Bool {
+  plan.vehicles.get(exception.vehicle) is some(vehicle)
+    and @vehicles.has((exception.district, exception.vehicle))
+    and @places.has((exception.district, vehicle.kind, exception.place))
+}
+
 fn Placings.add(edit self, plan: Plan, exception: Exception) -> Fault? {
+  claim every other: Exception {
+    if (old self).has(plan, other) { @has(plan, other) }
+  }
+
+  claim if result is none { rules.is_on_card(plan, exception) and @has(plan, exception) }
+  claim every other: Exception {
+    if result is none and (old self).has(plan, other) { not rules.compete(plan, exception, other) }
+  }
+
   district = plan.districts.get(exception.district) else return :unknown_district
   vehicle = plan.vehicles.get(exception.vehicle) else return :unknown_vehicle
   if exception.place > district.need(vehicle.kind).places() { return :place_not_on_card }
@@ -95,8 +113,22 @@ fn Placings.add(edit self, plan: Plan, exception: Exception) -> Fault? {
 }
 
 fn in_exceptions(plan: Plan) -> List<Problem> {
-  var placings = Placings {}
-  plan.exceptions.filter_map((id, exception) => {
-    Problem { section: :exceptions, id, fault: try placings.add(plan, exception) }
-  })
+  claim if result.is_empty() { rules.exceptions_fit(plan) }
+
+  var placings = Placings {}, found = List<Problem>()
+  for id, exception in plan.exceptions {
+    invariant every done, a in plan.exceptions {
+      if found.is_empty() and not _rest.has(done) {
+        rules.is_on_card(plan, a) and placings.has(plan, a) and every other, b in plan.exceptions {
+          _rest.has(other) or a == b or not rules.compete(plan, a, b)
+        }
+      }
+    }
+
+    if placings.add(plan, exception) is some(fault) {
+      found.push(Problem { section: :exceptions, id, fault })
+    }
+  }
+
+  found
 }

@@ -7,6 +7,7 @@ import ./access { Planner }
 import ./editions { Book, Page }
 import ./plan { Id, Plan }
 import ./report { Report }
+import ./rules
 import ./state { book_sized, database, Draft, State }
 
 pub fn add_routes(edit router: http.Router<Text>) {
@@ -18,6 +19,8 @@ pub fn add_routes(edit router: http.Router<Text>) {
 
 // The plan that a draft would release. Fails if it has any problem.
 pub fn proposed_plan(state: State, draft: Draft, now: Moment) -> Plan {
+  claim if succeeds { rules.exceptions_fit(result) }
+
   proposal = draft.changes.propose(state.plan(state.latest()), now)
   if not proposal.problems.is_empty() {
     fail error.conflict("Mend the problems that the draft lists first.", code: "has_problems")
@@ -27,6 +30,8 @@ pub fn proposed_plan(state: State, draft: Draft, now: Moment) -> Plan {
 }
 
 pub fn calculate(plan: Plan, now: Moment) -> Book {
+  proved require rules.exceptions_fit(plan)
+
   editions.calculate(plan, now) catch _ {
     fail error.new(
       422,
@@ -64,7 +69,9 @@ fn preview(_: Planner, request: Request, id: Str, district: Id) -> Preview {
   now = Clock.now()
   database.read(request, state => {
     var plan = proposed_plan(state, error.found(state.drafts.get(id)), now)
-    plan.districts = Map.of_pairs([(district, error.found(plan.districts.get(district)))])
+    if not plan.districts.has(district) { fail error.not_found() }
+    plan.districts.retain((each, _) => each == district)
+    plan.exceptions.retain((_, exception) => exception.district == district)
     Preview { pages: editions.pages_of(calculate(plan, now), district) }
   })
 }

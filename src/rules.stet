@@ -1,8 +1,8 @@
 // The spec's rules, in the terms that claims use. These call none of the program's functions, so
 // that a slip in one of those can't change what's claimed.
-import ./card { Card, Entry }
+import ./card { Card, Entry, Lineup }
 import ./editions { Page }
-import ./plan { District, Id, Kind, Limits, Need, Plan, Road, Vehicle }
+import ./plan { District, Exception, Id, Kind, Limits, Need, Plan, Road, Vehicle }
 
 pub spec fn is_during(at: Moment, from: Moment, until: Moment?) -> Bool {
   from <= at and if until is some(end) { at < end }
@@ -128,6 +128,35 @@ pub spec fn is_in_order(entries: [Entry]) -> Bool {
       }
     }
   }
+}
+
+pub spec fn need_of(district: District, kind: Kind) -> Need {
+  if kind is :engine { district.engines } else { district.ladders }
+}
+
+// How many vehicles of a kind the district's card has room for.
+pub spec fn room(district: District, kind: Kind) -> Int {
+  need_of(district, kind).required + need_of(district, kind).backups
+}
+
+// Each exception names a vehicle and a place on its district's card, and no two compete for either.
+pub spec fn exceptions_fit(plan: Plan) -> Bool {
+  every _, exception in plan.exceptions {
+    is_on_card(plan, exception) and every _, other in plan.exceptions {
+      other == exception or not compete(plan, exception, other)
+    }
+  }
+}
+
+pub spec fn is_on_card(plan: Plan, exception: Exception) -> Bool {
+  plan.districts.get(exception.district) is some(district)
+    and plan.vehicles.get(exception.vehicle) is some(vehicle)
+    and exception.place <= room(district, vehicle.kind)
+}
+
+pub spec fn compete(plan: Plan, a: Exception, b: Exception) -> Bool {
+  is_same_kind = plan.vehicles.get(a.vehicle)?.kind == plan.vehicles.get(b.vehicle)?.kind
+  a.district == b.district and (a.vehicle == b.vehicle or (a.place == b.place and is_same_kind))
 }
 
 // "A district left short of required vehicles is always flagged", and no other is.
