@@ -95,7 +95,7 @@ fn period_from(plan: Plan, from: Moment) -> Period {
 
 fn Period.page(self, plan: Plan, id: Id, district: District) -> Page {
   proved require @is_from(plan) and rules.is_during(@from, @from, @until)
-  proved require plan.districts.get(id) == district
+  proved require plan.districts.get(id) == district and rules.exceptions_fit(plan)
   claim rules.keeps_all(plan, id, result)
   claim result.from == @from and result.until == @until
 

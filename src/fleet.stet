@@ -1,4 +1,6 @@
 // Works out districts' lineups for one moment.
+part proofs/fleet
+
 import ./card { Entry, Lineup }
 import ./order { Arrival }
 import ./plan { District, Exception, Id, Kind, Plan }
@@ -9,29 +11,18 @@ import ./streets { Junction, Reach, Streets }
 pub type Fleet { pub readonly kind: Kind, streets: Streets, reaches: Map<Id, Reach> }
 
 pub spec fn Fleet.is_from(self, plan: Plan, at: Moment) -> Bool {
-  @streets.are_open(plan, @kind, at) and every id, reach in @reaches {
-    plan.vehicles.get(id) == reach.vehicle
-      and reach.vehicle.kind == @kind
-      and plan.stations.get(reach.vehicle.station) is some(station)
-      and @streets.is_named(reach.start, station.junction)
-      and @streets.have_no_shortcut(reach)
-  }
+  @streets.are_open(plan, @kind, at)
+    and (every id, vehicle in plan.vehicles { vehicle.kind != @kind or @reaches.has(id) })
+    and every id, reach in @reaches {
+      reach.vehicle.kind == @kind and is_reach_of(plan, id, @streets, reach)
+    }
 }
 
-// A vehicle that has a usable route is within reach, in no more time than that route takes.
-proof fn finds_every_route(fleet: Fleet, end: Id) {
-  claim every plan: Plan, at: Moment, route: List<Id> {
-    every _, reach in fleet.reaches {
-      if fleet.is_from(plan, at) and rules.is_usable(plan, reach.vehicle, route, end, at) {
-        fleet.streets.seconds_to(reach, end) is some(seconds)
-          and seconds <= rules.seconds_along(plan, route)
-      }
-    }
-  } by {
-    if plan.stations.get(reach.vehicle.station) is some(station) {
-      streets.no_route_is_faster(fleet.streets, reach, plan, at, station.junction, route, end)
-    }
-  }
+spec fn is_reach_of(plan: Plan, vehicle: Id, open: Streets, reach: Reach) -> Bool {
+  plan.vehicles.get(vehicle) == reach.vehicle
+    and plan.stations.get(reach.vehicle.station) is some(station)
+    and open.is_named(reach.start, station.junction)
+    and open.have_no_shortcut(reach)
 }
 
 pub fn survey(plan: Plan, kind: Kind, at: Moment) -> Fleet {
@@ -40,6 +31,14 @@ pub fn survey(plan: Plan, kind: Kind, at: Moment) -> Fleet {
   open = streets.open_to(plan, kind, at)
   var reaches = Map<Id, Reach>()
   for id, vehicle in plan.vehicles {
+    invariant every each, reach in reaches {
+      reach.vehicle.kind == kind and is_reach_of(plan, each, open, reach)
+    }
+
+    invariant every each, done in plan.vehicles {
+      _rest.has(each) or done.kind != kind or reaches.has(each)
+    }
+
     if vehicle.kind != kind { continue }
     station = plan.stations.get(vehicle.station)
       else panic("a plan is only calculated if its vehicles have stations")
@@ -47,6 +46,13 @@ pub fn survey(plan: Plan, kind: Kind, at: Moment) -> Fleet {
   }
 
   Fleet { kind, streets: open, reaches }
+}
+
+// The plan has this district under `id`, with just these exceptions, which fit on its card.
+pub spec fn describe(plan: Plan, id: Id, district: District, exceptions: [Exception]) -> Bool {
+  plan.districts.get(id) == district and rules.exceptions_fit(plan) and every exception: Exception {
+    exceptions.has(exception) == rules.has_exception(plan, id, exception)
+  }
 }
 
 // `exceptions` are the district's own, for vehicles of any kind.
@@ -69,25 +75,62 @@ pub fn Fleet.lineup(self, district: District, exceptions: [Exception]) -> Lineup
     }
   }
 
+  claim every plan: Plan, at: Moment, id: Id {
+    if @is_from(plan, at) and describe(plan, id, district, exceptions) {
+      rules.keeps_exceptions(plan, id, @kind, result, at)
+    }
+  }
+
   claim rules.is_in_order(result.vehicles)
   claim (result.short_by > 0) == not rules.meets(district.need(@kind), result.vehicles)
 
   (need, end) = (district.need(@kind), @streets.junction(district.junction))
-  ranked = order.rank(@arrivals(end, exceptions))
+  arrivals = @arrivals(end, exceptions)
+  ranked = order.rank(arrivals)
   vehicles = ranked.first_items(need.places()).map(arrival => @entry(arrival, end))
   suspended = exceptions.filter(exception => {
     @reaches.get(exception.vehicle) is some(reach) and reach.seconds_to(end) is none
   })
 
   proof finds_every_route(self, district.junction)
-  Lineup(need, vehicles, suspended)
+  lineup = Lineup(need, vehicles, suspended)
+  spec working = Working { district, exceptions, end, arrivals, ranked, lineup }
+  prove working.is_done_by(self)
+  prove every plan: Plan, at: Moment, id: Id {
+    if @is_from(plan, at) and describe(plan, id, district, exceptions) {
+      rules.keeps_exceptions(plan, id, @kind, lineup, at)
+    }
+  } by {
+    keeps_exceptions(self, working, plan, at, id)
+  }
+
+  lineup
+}
+
+// Each vehicle that can get to `end` is there once, with its time and any exception that it has.
+spec fn Fleet.are_arrivals(
+  self,
+  arrivals: [Arrival],
+  end: Junction,
+  exceptions: [Exception],
+) -> Bool {
+  arrivals.all_distinct(arrival => arrival.vehicle)
+    and (every id, reach in @reaches {
+      reach.seconds_to(end) is none or any arrival in arrivals { arrival.vehicle == id }
+    })
+    and every arrival in arrivals {
+      @reaches.get(arrival.vehicle) is some(reach)
+        and reach.seconds_to(end) == arrival.seconds
+        and if arrival.exception is some(found) {
+          exceptions.has(found) and found.vehicle == arrival.vehicle
+        } else {
+          every each in exceptions { each.vehicle != arrival.vehicle }
+        }
+    }
 }
 
 fn Fleet.arrivals(self, end: Junction, exceptions: [Exception]) -> List<Arrival> {
-  claim result.all_distinct(arrival => arrival.vehicle)
-  claim every arrival in result {
-    @reaches.get(arrival.vehicle) is some(reach) and reach.seconds_to(end) == arrival.seconds
-  }
+  claim @are_arrivals(result, end, exceptions)
 
   @reaches.filter_map((vehicle, reach) => Arrival {
     vehicle,
@@ -97,6 +140,7 @@ fn Fleet.arrivals(self, end: Junction, exceptions: [Exception]) -> List<Arrival>
 }
 
 fn Fleet.entry(self, arrival: Arrival, end: Junction) -> Entry {
+  claim result.seconds == arrival.seconds and result.exception == arrival.exception?.reason
   claim result.vehicle == arrival.vehicle and @reaches.has(arrival.vehicle)
   claim every plan: Plan, at: Moment {
     if @is_from(plan, at) { rules.can_drive(plan, result, at) }

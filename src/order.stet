@@ -18,10 +18,33 @@ pub spec fn follows_times(order: [Arrival]) -> Bool {
   }
 }
 
+// No two have an exception for the same place.
+pub spec fn have_own_places(arrivals: [Arrival]) -> Bool {
+  every later in 0..arrivals.size {
+    every earlier in 0..later {
+      arrivals[later].exception is none
+        or arrivals[later].exception?.place != arrivals[earlier].exception?.place
+    }
+  }
+}
+
+// One that has an exception is in its place, or is higher up and followed only by lower places.
+pub spec fn follows_places(order: [Arrival]) -> Bool {
+  every index, arrival in order {
+    if arrival.exception is some(exception) {
+      index < exception.place
+        and (index + 1 == exception.place or every later in index + 1..order.size {
+          order[later].exception is some(other) and other.place > exception.place
+        })
+    }
+  }
+}
+
 // A vehicle with an exception takes its place, or moves up if there are too few to go ahead of it.
 // The others fill the rest, fastest first.
 pub fn rank(arrivals: [Arrival]) -> List<Arrival> {
   claim follows_times(result)
+  claim if have_own_places(arrivals) { follows_places(result) }
   claim is_permutation(result, arrivals)
 
   var order = arrivals.filter(arrival => arrival.exception is none)
@@ -32,7 +55,19 @@ pub fn rank(arrivals: [Arrival]) -> List<Arrival> {
   excepted.sort_with((a, b) => a.place() < b.place())
   spec others = order
   prove is_permutation(others + excepted, arrivals)
+  prove if have_own_places(arrivals) { have_own_places(excepted) }
   for done, arrival in excepted {
+    invariant if have_own_places(arrivals) { follows_places(order) }
+    invariant if have_own_places(arrivals) {
+      every each in order {
+        if each.exception is some(placed) {
+          every next in done..excepted.size {
+            excepted[next].exception is some(x) and placed.place < x.place
+          }
+        }
+      }
+    }
+
     invariant is_permutation(order, others + excepted[..done])
 
     order.insert(min(arrival.place() - 1, order.size), arrival)

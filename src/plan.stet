@@ -115,6 +115,10 @@ pub fn Plan.next_change(self, after: Moment) -> Moment? {
 }
 
 pub fn Plan.exceptions_in(self, district: Id) -> List<Exception> {
+  claim every exception: Exception {
+    result.has(exception) == rules.has_exception(self, district, exception)
+  }
+
   var found = List<Exception>()
   for _, exception in @exceptions {
     if exception.district == district { found.push(exception) }

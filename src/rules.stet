@@ -159,6 +159,87 @@ pub spec fn compete(plan: Plan, a: Exception, b: Exception) -> Bool {
   a.district == b.district and (a.vehicle == b.vehicle or (a.place == b.place and is_same_kind))
 }
 
+pub spec fn has_exception(plan: Plan, district_id: Id, exception: Exception) -> Bool {
+  exception.district == district_id and any _, each in plan.exceptions { each == exception }
+}
+
+pub spec fn is_of_kind(plan: Plan, vehicle: Id, kind: Kind) -> Bool {
+  plan.vehicles.get(vehicle)?.kind == kind
+}
+
+// A card shows no exception that the plan doesn't have.
+pub spec fn invents_no_exception(plan: Plan, district_id: Id, entries: [Entry]) -> Bool {
+  every entry in entries {
+    entry.exception is none or any _, exception in plan.exceptions {
+      exception.district == district_id and shows(entry, exception)
+    }
+  }
+}
+
+pub spec fn shows(entry: Entry, exception: Exception) -> Bool {
+  entry.vehicle == exception.vehicle and entry.exception == exception.reason
+}
+
+// Its vehicle is listed with its reason, in its place. It's only higher up if all that follow it
+// have exceptions for lower places, so that none of them could go ahead of it.
+pub spec fn is_applied(plan: Plan, exception: Exception, entries: [Entry]) -> Bool {
+  any index, entry in entries {
+    shows(entry, exception)
+      and index < exception.place
+      and (index + 1 == exception.place or every later in index + 1..entries.size {
+        is_placed_after(plan, entries[later], exception)
+      })
+  }
+}
+
+pub spec fn is_placed_after(plan: Plan, entry: Entry, exception: Exception) -> Bool {
+  any _, other in plan.exceptions {
+    other.district == exception.district and shows(entry, other) and other.place > exception.place
+  }
+}
+
+pub spec fn is_cut_off(plan: Plan, vehicle_id: Id, end: Id, at: Moment) -> Bool {
+  plan.vehicles.get(vehicle_id) is some(vehicle)
+    and every route: List<Id> { not is_usable(plan, vehicle, route, end, at) }
+}
+
+// "An exception is never lost silently: it's applied, or the card shows it as suspended."
+pub spec fn loses_no_exception(plan: Plan, district_id: Id, kind: Kind, lineup: Lineup) -> Bool {
+  every _, exception in plan.exceptions {
+    if exception.district == district_id and is_of_kind(plan, exception.vehicle, kind) {
+      is_applied(plan, exception, lineup.vehicles) or lineup.suspended_exceptions.has(exception)
+    }
+  }
+}
+
+// Only the district's own exceptions are suspended, and only while their vehicles are cut off.
+pub spec fn suspends_rightly(
+  plan: Plan,
+  district_id: Id,
+  kind: Kind,
+  lineup: Lineup,
+  at: Moment,
+) -> Bool {
+  plan.districts.get(district_id) is some(district)
+    and every exception in lineup.suspended_exceptions {
+      has_exception(plan, district_id, exception)
+        and is_of_kind(plan, exception.vehicle, kind)
+        and is_cut_off(plan, exception.vehicle, district.junction, at)
+    }
+}
+
+pub spec fn keeps_exceptions(
+  plan: Plan,
+  district_id: Id,
+  kind: Kind,
+  lineup: Lineup,
+  at: Moment,
+) -> Bool {
+  invents_no_exception(plan, district_id, lineup.vehicles)
+    and loses_no_exception(plan, district_id, kind, lineup)
+    and suspends_rightly(plan, district_id, kind, lineup, at)
+}
+
 // "A district left short of required vehicles is always flagged", and no other is.
 pub spec fn is_rightly_flagged(district: District, card: Card) -> Bool {
   is_covered = meets(district.engines, card.engines.vehicles)
@@ -186,6 +267,12 @@ pub spec fn keeps_all(plan: Plan, district_id: Id, page: Page) -> Bool {
     and plan.districts.get(district_id) is some(district)
     and has_real_routes(plan, district, page.card)
     and has_fastest_routes(plan, district, page)
+    and (every at: Moment {
+      if is_during(at, page.from, page.until) {
+        keeps_exceptions(plan, district_id, :engine, page.card.engines, at)
+          and keeps_exceptions(plan, district_id, :ladder, page.card.ladders, at)
+      }
+    })
     and is_rightly_flagged(district, page.card)
 }
 

@@ -1,0 +1,112 @@
+// Why a lineup keeps the rules that are stated in terms of its plan.
+part of fleet
+
+// A vehicle that has a usable route is within reach, in no more time than that route takes.
+proof fn finds_every_route(fleet: Fleet, end: Id) {
+  claim every plan: Plan, at: Moment, route: List<Id> {
+    every _, reach in fleet.reaches {
+      if fleet.is_from(plan, at) and rules.is_usable(plan, reach.vehicle, route, end, at) {
+        fleet.streets.seconds_to(reach, end) is some(seconds)
+          and seconds <= rules.seconds_along(plan, route)
+      }
+    }
+  } by {
+    if plan.stations.get(reach.vehicle.station) is some(station) {
+      streets.no_route_is_faster(fleet.streets, reach, plan, at, station.junction, route, end)
+    }
+  }
+}
+
+// The values that `Fleet.lineup` works with.
+spec data Working {
+  district: District,
+  exceptions: [Exception],
+  end: Junction,
+  arrivals: [Arrival],
+  ranked: [Arrival],
+  lineup: Lineup,
+}
+
+spec fn Working.is_done_by(self, fleet: Fleet) -> Bool {
+  fleet.streets.is_named(@end, @district.junction)
+    and fleet.are_arrivals(@arrivals, @end, @exceptions)
+    and fleet.are_arrivals(@ranked, @end, @exceptions)
+    and (if order.have_own_places(@arrivals) { order.follows_places(@ranked) })
+    and are_first(@lineup.vehicles, @ranked, rules.room(@district, fleet.kind))
+    and every exception: Exception {
+      @lineup.suspended_exceptions.has(exception)
+        == (@exceptions.has(exception)
+          and fleet.reaches.get(exception.vehicle) is some(reach)
+          and reach.seconds_to(@end) is none)
+    }
+}
+
+spec fn Working.is_for(self, fleet: Fleet, plan: Plan, at: Moment, id: Id) -> Bool {
+  @is_done_by(fleet) and fleet.is_from(plan, at) and describe(plan, id, @district, @exceptions)
+}
+
+// The entries are the first of those that are ranked, as many as there's room for.
+spec fn are_first(entries: [Entry], ranked: [Arrival], room: Int) -> Bool {
+  entries.size == min(room, ranked.size) and every index, entry in entries {
+    entry.vehicle == ranked[index].vehicle
+      and entry.seconds == ranked[index].seconds
+      and entry.exception == ranked[index].exception?.reason
+  }
+}
+
+proof fn keeps_exceptions(fleet: Fleet, working: Working, plan: Plan, at: Moment, id: Id) {
+  require working.is_for(fleet, plan, at, id)
+  claim rules.keeps_exceptions(plan, id, fleet.kind, working.lineup, at)
+
+  lineup = working.lineup
+  prove rules.invents_no_exception(plan, id, lineup.vehicles)
+  prove every exception in working.exceptions {
+    if fleet.reaches.has(exception.vehicle) and not lineup.suspended_exceptions.has(exception) {
+      rules.is_applied(plan, exception, lineup.vehicles)
+    }
+  } by {
+    applies(fleet, working, plan, at, id, exception)
+  }
+
+  prove rules.loses_no_exception(plan, id, fleet.kind, lineup)
+  prove every exception in lineup.suspended_exceptions {
+    rules.is_cut_off(plan, exception.vehicle, working.district.junction, at)
+  } by {
+    is_cut_off(fleet, plan, at, working.district.junction, exception.vehicle)
+  }
+}
+
+proof fn applies(
+  fleet: Fleet,
+  working: Working,
+  plan: Plan,
+  at: Moment,
+  id: Id,
+  exception: Exception,
+) {
+  require working.is_for(fleet, plan, at, id) and working.exceptions.has(exception)
+  require fleet.reaches.get(exception.vehicle) is some(reach)
+    and reach.seconds_to(working.end) is not none
+  claim rules.is_applied(plan, exception, working.lineup.vehicles)
+
+  (ranked, entries) = (working.ranked, working.lineup.vehicles)
+  prove order.have_own_places(working.arrivals)
+  prove any arrival in ranked { arrival.vehicle == exception.vehicle }
+  if ranked.find_where(arrival => arrival.vehicle == exception.vehicle) is some(index) {
+    prove ranked[index].exception == exception
+    prove index < exception.place <= rules.room(working.district, fleet.kind)
+    prove rules.shows(entries[index], exception)
+    prove index + 1 == exception.place or every later in index + 1..entries.size {
+      rules.is_placed_after(plan, entries[later], exception)
+    }
+  }
+}
+
+proof fn is_cut_off(fleet: Fleet, plan: Plan, at: Moment, end: Id, vehicle: Id) {
+  require fleet.is_from(plan, at)
+    and fleet.reaches.get(vehicle) is some(reach)
+    and fleet.streets.seconds_to(reach, end) is none
+  claim rules.is_cut_off(plan, vehicle, end, at)
+
+  finds_every_route(fleet, end)
+}
