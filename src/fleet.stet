@@ -59,9 +59,7 @@ pub spec fn describe(plan: Plan, id: Id, district: District, exceptions: [Except
 pub fn Fleet.lineup(self, district: District, exceptions: [Exception]) -> Lineup {
   claim every plan: Plan, at: Moment {
     if @is_from(plan, at) {
-      every entry in result.vehicles {
-        rules.can_drive(plan, entry, at) and rules.arrives_as_listed(plan, entry, district.junction)
-      }
+      every entry in result.vehicles { rules.can_drive(plan, entry, at) }
     }
   }
 
@@ -69,15 +67,9 @@ pub fn Fleet.lineup(self, district: District, exceptions: [Exception]) -> Lineup
     if @is_from(plan, at) { rules.counts_honestly(plan, @kind, result.vehicles) }
   }
 
-  claim every plan: Plan, at: Moment {
-    if @is_from(plan, at) {
-      every entry in result.vehicles { rules.is_fastest(plan, entry, district.junction, at) }
-    }
-  }
-
   claim every plan: Plan, at: Moment, id: Id {
     if @is_from(plan, at) and describe(plan, id, district, exceptions) {
-      rules.keeps_exceptions(plan, id, @kind, result, at)
+      rules.is_right_at(plan, id, @kind, result, at)
     }
   }
 
@@ -92,16 +84,15 @@ pub fn Fleet.lineup(self, district: District, exceptions: [Exception]) -> Lineup
     @reaches.get(exception.vehicle) is some(reach) and reach.seconds_to(end) is none
   })
 
-  proof finds_every_route(self, district.junction)
   lineup = Lineup(need, vehicles, suspended)
   spec working = Working { district, exceptions, end, arrivals, ranked, lineup }
   prove working.is_done_by(self)
   prove every plan: Plan, at: Moment, id: Id {
     if @is_from(plan, at) and describe(plan, id, district, exceptions) {
-      rules.keeps_exceptions(plan, id, @kind, lineup, at)
+      rules.is_right_at(plan, id, @kind, lineup, at)
     }
   } by {
-    keeps_exceptions(self, working, plan, at, id)
+    is_right(self, working, plan, at, id)
   }
 
   lineup

@@ -88,11 +88,6 @@ pub spec fn arrives_as_listed(plan: Plan, entry: Entry, end: Id) -> Bool {
     and seconds_along(plan, entry.route) == entry.seconds
 }
 
-pub spec fn has_real_routes(plan: Plan, district: District, card: Card) -> Bool {
-  (every entry in card.engines.vehicles { arrives_as_listed(plan, entry, district.junction) })
-    and (every entry in card.ladders.vehicles { arrives_as_listed(plan, entry, district.junction) })
-}
-
 // The vehicle could take this route from its station to `end`.
 pub spec fn is_usable(plan: Plan, vehicle: Vehicle, route: [Id], end: Id, at: Moment) -> Bool {
   plan.stations.get(vehicle.station) is some(station)
@@ -104,17 +99,6 @@ pub spec fn is_usable(plan: Plan, vehicle: Vehicle, route: [Id], end: Id, at: Mo
 pub spec fn is_fastest(plan: Plan, entry: Entry, end: Id, at: Moment) -> Bool {
   plan.vehicles.get(entry.vehicle) is some(vehicle) and every route: List<Id> {
     if is_usable(plan, vehicle, route, end, at) { entry.seconds <= seconds_along(plan, route) }
-  }
-}
-
-pub spec fn has_fastest_routes(plan: Plan, district: District, page: Page) -> Bool {
-  every at: Moment {
-    if is_during(at, page.from, page.until) {
-      (every entry in page.card.engines.vehicles { is_fastest(plan, entry, district.junction, at) })
-        and (every entry in page.card.ladders.vehicles {
-          is_fastest(plan, entry, district.junction, at)
-        })
-    }
   }
 }
 
@@ -137,6 +121,39 @@ pub spec fn need_of(district: District, kind: Kind) -> Need {
 // How many vehicles of a kind the district's card has room for.
 pub spec fn room(district: District, kind: Kind) -> Int {
   need_of(district, kind).required + need_of(district, kind).backups
+}
+
+// A vehicle that could get there is only left off a full card, and would have come after all that
+// are listed for their times.
+pub spec fn leaves_none_off(
+  plan: Plan,
+  district: District,
+  kind: Kind,
+  entries: [Entry],
+  at: Moment,
+) -> Bool {
+  entries.size <= room(district, kind) and every id, vehicle in plan.vehicles {
+    every route: List<Id> {
+      if vehicle.kind == kind
+          and not is_listed(id, entries)
+          and is_usable(plan, vehicle, route, district.junction, at) {
+        entries.size == room(district, kind)
+          and are_all_ahead(entries, seconds_along(plan, route), id)
+      }
+    }
+  }
+}
+
+pub spec fn is_listed(vehicle: Id, entries: [Entry]) -> Bool {
+  any entry in entries { entry.vehicle == vehicle }
+}
+
+pub spec fn are_all_ahead(entries: [Entry], seconds: Int, vehicle: Id) -> Bool {
+  every entry in entries {
+    if entry.exception is none {
+      entry.seconds < seconds or (entry.seconds == seconds and entry.vehicle < vehicle)
+    }
+  }
 }
 
 // Each exception names a vehicle and a place on its district's card, and no two compete for either.
@@ -258,6 +275,24 @@ pub spec fn counts_honestly(plan: Plan, kind: Kind, entries: [Entry]) -> Bool {
     and every entry in entries { plan.vehicles.get(entry.vehicle)?.kind == kind }
 }
 
+// The lineup is right for the roads that are open at one time.
+pub spec fn is_right_at(
+  plan: Plan,
+  district_id: Id,
+  kind: Kind,
+  lineup: Lineup,
+  at: Moment,
+) -> Bool {
+  plan.districts.get(district_id) is some(district)
+    and lineup.need == need_of(district, kind)
+    and (every entry in lineup.vehicles {
+      arrives_as_listed(plan, entry, district.junction)
+        and is_fastest(plan, entry, district.junction, at)
+    })
+    and leaves_none_off(plan, district, kind, lineup.vehicles, at)
+    and keeps_exceptions(plan, district_id, kind, lineup, at)
+}
+
 pub spec fn keeps_all(plan: Plan, district_id: Id, page: Page) -> Bool {
   has_safe_routes(plan, page)
     and is_in_order(page.card.engines.vehicles)
@@ -265,15 +300,14 @@ pub spec fn keeps_all(plan: Plan, district_id: Id, page: Page) -> Bool {
     and counts_honestly(plan, :engine, page.card.engines.vehicles)
     and counts_honestly(plan, :ladder, page.card.ladders.vehicles)
     and plan.districts.get(district_id) is some(district)
-    and has_real_routes(plan, district, page.card)
-    and has_fastest_routes(plan, district, page)
-    and (every at: Moment {
-      if is_during(at, page.from, page.until) {
-        keeps_exceptions(plan, district_id, :engine, page.card.engines, at)
-          and keeps_exceptions(plan, district_id, :ladder, page.card.ladders, at)
-      }
-    })
+    and page.card.name == district.name
     and is_rightly_flagged(district, page.card)
+    and every at: Moment {
+      if is_during(at, page.from, page.until) {
+        is_right_at(plan, district_id, :engine, page.card.engines, at)
+          and is_right_at(plan, district_id, :ladder, page.card.ladders, at)
+      }
+    }
 }
 
 // The pages run from `from` to `until`, with no gap and no overlap.

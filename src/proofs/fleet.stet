@@ -32,6 +32,8 @@ spec fn Working.is_done_by(self, fleet: Fleet) -> Bool {
     and fleet.are_arrivals(@arrivals, @end, @exceptions)
     and fleet.are_arrivals(@ranked, @end, @exceptions)
     and (if order.have_own_places(@arrivals) { order.follows_places(@ranked) })
+    and order.follows_times(@ranked)
+    and @lineup.need == rules.need_of(@district, fleet.kind)
     and are_first(@lineup.vehicles, @ranked, rules.room(@district, fleet.kind))
     and every exception: Exception {
       @lineup.suspended_exceptions.has(exception)
@@ -42,7 +44,10 @@ spec fn Working.is_done_by(self, fleet: Fleet) -> Bool {
 }
 
 spec fn Working.is_for(self, fleet: Fleet, plan: Plan, at: Moment, id: Id) -> Bool {
-  @is_done_by(fleet) and fleet.is_from(plan, at) and describe(plan, id, @district, @exceptions)
+  (every entry in @lineup.vehicles { rules.arrives_as_listed(plan, entry, @district.junction) })
+    and @is_done_by(fleet)
+    and fleet.is_from(plan, at)
+    and describe(plan, id, @district, @exceptions)
 }
 
 // The entries are the first of those that are ranked, as many as there's room for.
@@ -51,6 +56,52 @@ spec fn are_first(entries: [Entry], ranked: [Arrival], room: Int) -> Bool {
     entry.vehicle == ranked[index].vehicle
       and entry.seconds == ranked[index].seconds
       and entry.exception == ranked[index].exception?.reason
+  }
+}
+
+proof fn is_right(fleet: Fleet, working: Working, plan: Plan, at: Moment, id: Id) {
+  require working.is_for(fleet, plan, at, id)
+  claim rules.is_right_at(plan, id, fleet.kind, working.lineup, at)
+
+  (district, entries) = (working.district, working.lineup.vehicles)
+  prove every entry in entries { rules.is_fastest(plan, entry, district.junction, at) } by {
+    finds_every_route(fleet, district.junction)
+  }
+
+  prove every vehicle, reach in fleet.reaches {
+    if reach.seconds_to(working.end) is some(seconds) and not rules.is_listed(vehicle, entries) {
+      entries.size == rules.room(district, fleet.kind)
+        and rules.are_all_ahead(entries, seconds, vehicle)
+    }
+  } by {
+    is_behind(fleet, working, plan, at, id, vehicle)
+  }
+
+  prove rules.leaves_none_off(plan, district, fleet.kind, entries, at) by {
+    finds_every_route(fleet, district.junction)
+  }
+
+  keeps_exceptions(fleet, working, plan, at, id)
+}
+
+// A vehicle that's within reach and isn't listed has no exception, and is ranked below the card's
+// end.
+proof fn is_behind(fleet: Fleet, working: Working, plan: Plan, at: Moment, id: Id, vehicle: Id) {
+  require working.is_for(fleet, plan, at, id)
+    and not rules.is_listed(vehicle, working.lineup.vehicles)
+  claim if fleet.reaches.get(vehicle) is some(reach)
+      and reach.seconds_to(working.end) is some(seconds) {
+    working.lineup.vehicles.size == rules.room(working.district, fleet.kind)
+      and rules.are_all_ahead(working.lineup.vehicles, seconds, vehicle)
+  }
+
+  if working.ranked.find_where(arrival => arrival.vehicle == vehicle) is some(index) {
+    prove index >= working.lineup.vehicles.size
+    if working.ranked[index].exception is some(exception) {
+      applies(fleet, working, plan, at, id, exception)
+    }
+
+    prove working.ranked[index].exception is none
   }
 }
 
