@@ -29,12 +29,23 @@ pub data TooLarge {}
 
 spec fn keeps_rules(plan: Plan, book: Book) -> Bool {
   every id, pages in book {
-    every page in pages { rules.keeps_all(plan, id, page) }
+    plan.districts.has(id) and every page in pages { rules.keeps_all(plan, id, page) }
   }
 }
 
 spec fn spans(book: Book, district: Id, from: Moment, until: Moment?) -> Bool {
   if book.get(district) is some(pages) { rules.span(pages, from, until) } else { until == from }
+}
+
+// The book has right pages for each of the plan's districts from `from` onward, and no others.
+pub spec fn is_book_of(plan: Plan, book: Book, from: Moment) -> Bool {
+  every id: Id {
+    if book.get(id) is some(pages) {
+      rules.are_pages_of(plan, id, pages, from)
+    } else {
+      not plan.districts.has(id)
+    }
+  }
 }
 
 // The plan mustn't have any of the problems that `problems.find` looks for.
@@ -44,6 +55,8 @@ pub fn calculate(plan: Plan, start: Moment, max_bytes: Int = max_book_bytes) -> 
   claim if succeeds {
     every id, _ in plan.districts { spans(result, id, start, none) }
   }
+
+  claim if succeeds { is_book_of(plan, result, start) }
 
   var book: Book = Map(), from = start, bytes_left = max_bytes
   loop {

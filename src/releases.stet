@@ -41,7 +41,7 @@ fn release_draft(chief: Chief, request: Request, id: Str, reviewed: Version) -> 
 
     // The old cards were in force during the calculation. The new pages begin at its start, which
     // is only later than this change if the clock has been set back.
-    release = Release { title: draft.title, released_by: name, from: max(tx.now, start) }
+    release = Release { title: draft.title, released_by: name, from: max(tx.now, prepared.start) }
     number = state.publish(release, prepared)
     state.drafts.remove(id)
     Created(summary(number, release)).respond()
@@ -55,7 +55,8 @@ fn prepare(state: State, id: Str, reviewed: Version, now: Moment) -> Publication
   draft = try reviewed_draft(state, id, reviewed)
   plan = reviews.proposed_plan(state, draft, now)
   book = reviews.calculate(plan, now)
-  Publication { report: report.compare(state.book(state.latest()), book), plan, book }
+  changes = report.compare(state.book(state.latest()), book)
+  Publication(plan, changes, book, start: now)
 }
 
 fn reviewed_draft(state: State, id: Str, reviewed: Version) -> Draft? {

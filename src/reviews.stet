@@ -31,6 +31,7 @@ pub fn proposed_plan(state: State, draft: Draft, now: Moment) -> Plan {
 
 pub fn calculate(plan: Plan, now: Moment) -> Book {
   proved require rules.exceptions_fit(plan)
+  claim if succeeds { editions.is_book_of(plan, result, now) }
 
   editions.calculate(plan, now) catch _ {
     fail error.new(

@@ -318,3 +318,12 @@ pub spec fn span(pages: [Page], from: Moment, until: Moment?) -> Bool {
     and (every page in pages { is_during(page.from, page.from, page.until) })
     and (every next in 1..pages.size { pages[next - 1].until == pages[next].from })
 }
+
+// These are a district's pages under its plan, for all of the time from `from` onward.
+pub spec fn are_pages_of(plan: Plan, district_id: Id, pages: [Page], from: Moment) -> Bool {
+  opaque
+  pages.size > 0
+    and pages[0].from <= from
+    and span(pages, pages[0].from, none)
+    and every page in pages { keeps_all(plan, district_id, page) }
+}

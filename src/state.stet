@@ -7,6 +7,7 @@ import ./changes { Changes }
 import ./editions { Book, Page }
 import ./plan { Id, Name, Plan }
 import ./report { Report }
+import ./rules
 
 const max_drafts = 100
 
@@ -15,8 +16,20 @@ pub data Draft { title: Name, revision: Int = 0, changes: Changes = Changes {} }
 
 pub data Release { title: Name, released_by: Text, from: Moment }
 
-// All that's saved with a release.
-pub data Publication { plan: Plan, report: Report, book: Book }
+// All that's saved with a release. Its pages begin at `start`.
+pub type Publication { plan: Plan, report: Report, book: Book, pub readonly start: Moment }
+  claim editions.is_book_of(@plan, @book, @start)
+
+pub fn Publication.new(
+  take plan: Plan,
+  take report: Report,
+  take book: Book,
+  start: Moment,
+) -> Publication {
+  proved require editions.is_book_of(plan, book, start)
+
+  Publication { plan, report, book, start }
+}
 
 // Releases are numbered from 1. They're kept for good, so their large parts are on disk.
 pub type State {
@@ -24,10 +37,36 @@ pub type State {
   pub readonly releases: Table<Int, Release> = Table(),
   pub readonly reports: Table<Int, Report, OnDisk> = Table(),
   pub readonly pages: Table<(Int, Id), List<Page>, OnDisk> = Table(),  // by release and district
-  plans: Table<Int, Plan, OnDisk> = Table(),
+  pub readonly plans: Table<Int, Plan, OnDisk> = Table(),
 }
 
 pub State is store.Tables
+
+// Releases are numbered from 1, and each holds its own plan's pages, from its own time onward.
+pub spec fn State.is_valid(self) -> Bool {
+  every number: Int {
+    if 1 <= number <= @releases.count_in(:all) {
+      @holds_own_pages(number)
+    } else {
+      @releases.row(number) is none
+        and every district: Id { @pages.row((number, district)) is none }
+    }
+  }
+}
+
+spec fn State.holds_own_pages(self, number: Int) -> Bool {
+  @releases.row(number) is some(release)
+    and @plans.row(number) is some(plan)
+    and every district: Id {
+      if @pages.row((number, district)) is some(pages) {
+        rules.are_pages_of(plan, district, pages, release.from)
+      } else {
+        not plan.districts.has(district)
+      }
+    }
+}
+
+pub proof fn new_state_is_valid() { claim State {}.is_valid() }
 
 pub const database = saved_state.Database<State>.new()
 
@@ -59,12 +98,49 @@ pub fn State.book(self, release: Int) -> Book {
 
 // Returns the new release's number.
 pub fn State.publish(edit self, release: Release, publication: Publication) -> Int {
+  proved require publication.start <= release.from
+  claim if (old self).is_valid() { @is_valid() }
+
   number = @latest() + 1
   @releases.insert(number, release)
   @plans.insert(number, publication.plan)
   @reports.insert(number, publication.report)
-  for district, pages in publication.book { @pages.insert((number, district), pages) }
+  add_book(edit @pages, number, publication.book)
+  prove every district: Id {
+    if publication.book.get(district) is some(pages) {
+      rules.are_pages_of(publication.plan, district, pages, release.from)
+    }
+  }
+
+  prove @releases.count_in(:all) == number
+  prove if (old self).is_valid() { @holds_own_pages(number) }
+  prove every earlier in 1..number {
+    if (old self).holds_own_pages(earlier) { @holds_own_pages(earlier) }
+  }
+
   number
+}
+
+fn add_book(edit table: Table<(Int, Id), List<Page>, OnDisk>, release: Int, book: Book) {
+  claim every number: Int, district: Id {
+    if number == release and book.get(district) is some(pages) {
+      (old table).row((number, district)) is none and table.row((number, district)) == pages
+    } else {
+      identical(table.row((number, district)), (old table).row((number, district)))
+    }
+  }
+
+  for district, pages in book {
+    invariant every number: Int, each: Id {
+      if number == release and not _rest.has(each) and book.get(each) is some(added) {
+        (old table).row((number, each)) is none and table.row((number, each)) == added
+      } else {
+        identical(table.row((number, each)), (old table).row((number, each)))
+      }
+    }
+
+    table.insert((release, district), pages)
+  }
 }
 
 pub State is saved_state.Stored {
@@ -80,10 +156,12 @@ pub State is saved_state.Stored {
       and reports.all_changes(before.reports, (key, was, _) => key == added and was is none)
       and pages.all_changes(before.pages, (key, was, _) => key.0 == added and was is none)
       and plans.all_changes(before.plans, (key, was, _) => key == added and was is none)
-    tx.guard_rule("a release never changes", only_adds)
+    kept_only_adds = tx.keeps_rule("a release never changes", only_adds)
+    proved require kept_only_adds
 
     is_backdated = added is some(number) and releases.get(number) is some(new) and new.from < tx.now
-    tx.guard_rule("a release isn't dated before it's saved", not is_backdated)
+    kept_dates = tx.keeps_rule("a release isn't dated before it's saved", not is_backdated)
+    proved require kept_dates
 
     tx.guard_rule("only a chief releases cards", added is none or access.may_release(tx.role))
 
@@ -92,5 +170,9 @@ pub State is saved_state.Stored {
       drafts.size() <= max_drafts,
       message: "There are too many drafts. Release or delete one first.",
     )
+
+    if not tx.skips_proof {
+      proved require if before.is_valid() { after.is_valid() }
+    }
   }
 }

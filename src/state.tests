@@ -7,7 +7,7 @@ import ./riverton { hour, town }
 fn publish_town(edit state: State, from: Moment = hour(1)) {
   release = Release { title: "First cards", released_by: "cy", from }
   book = editions.calculate(town(), hour(0))
-  _ = state.publish(release, Publication { plan: town(), report: Report {}, book })
+  _ = state.publish(release, Publication(town(), Report {}, book, start: hour(0)))
 }
 
 // Whether the rules let someone make this edit after the first release.
