@@ -7,6 +7,7 @@ import ./access { Reader }
 import ./binders { Holder, Replacement }
 import ./editions { Page }
 import ./plan { Id, Plan }
+import ./rules
 import ./state { book_sized, database, State }
 
 pub fn add_routes(edit router: http.Router<Text>) {
@@ -32,14 +33,39 @@ data PageInForce is Json { release: Int, page: Page }
 
 fn show_card(_: Reader, request: Request, district: Id, when: When) -> PageInForce {
   now = Clock.now()
-  database.read(request, state => {
-    at = when.at else present(state, now)
-    release = error.found(state.release_at(at))
-    pages = error.found(state.pages.get((release, district)))
-    page = pages.first_where(each => each.is_in_force(at))
-      else panic("a release's pages cover all the time after it")
-    PageInForce { release, page }
-  })
+  database.read(
+    request,
+    state => error.found(page_in_force(state, district, when.at else present(state, now))),
+  )
+}
+
+fn page_in_force(state: State, district: Id, at: Moment) -> PageInForce? {
+  // The page is for that time, and keeps every rule under the plan that's in force then.
+  claim if state.is_valid() and result is some(found) {
+    state.is_in_force(found.release, at)
+      and rules.is_during(at, found.page.from, found.page.until)
+      and state.plans.row(found.release) is some(plan)
+      and rules.keeps_all(plan, district, found.page)
+  }
+
+  // Each of that plan's districts has one.
+  claim every release: Int {
+    if state.is_valid()
+        and state.is_in_force(release, at)
+        and state.plans.row(release) is some(plan)
+        and plan.districts.has(district) {
+      result is not none
+    }
+  }
+
+  release = try state.release_at(at)
+  pages = try state.pages.get((release, district))
+  page = pages.first_where(each => each.is_in_force(at))
+
+  // So the panic is never reached.
+  prove if state.is_valid() { page is not none } by { rules.one_page_is_in_force(pages, at) }
+
+  PageInForce { release, page: page else panic("a release's pages cover all the time after it") }
 }
 
 // The release whose pages the caller already has. With 0, they get all of theirs.
@@ -74,5 +100,12 @@ fn changed_pages(request: Request, holder: Holder, since: Size) -> ChangedPages 
 
 // If the clock has been set back, the latest release is still the one to go by.
 fn present(state: State, now: Moment) -> Moment {
+  claim result >= now
+  claim if state.is_valid() and state.releases.count_in(:all) > 0 {
+    state.is_in_force(state.releases.count_in(:all), result)
+  }
+
+  claim if state.has_begun(state.releases.count_in(:all), now) { result == now }
+
   max(now, state.releases.get(state.latest())?.from else now)
 }

@@ -327,3 +327,13 @@ pub spec fn are_pages_of(plan: Plan, district_id: Id, pages: [Page], from: Momen
     and span(pages, pages[0].from, none)
     and every page in pages { keeps_all(plan, district_id, page) }
 }
+
+// "Every district has exactly one page in force at every time from a release onward."
+pub proof fn one_page_is_in_force(pages: [Page], at: Moment) {
+  claim if pages.size > 0 and span(pages, pages[0].from, none) {
+    pages.count(page => is_during(at, page.from, page.until))
+      == if pages[0].from <= at { 1 } else { 0 }
+  }
+
+  if pages.size > 0 { one_page_is_in_force(pages[1..], at) }
+}

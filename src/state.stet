@@ -76,8 +76,22 @@ pub const book_sized = http.Options { time_limit: 5m, cpu: 10s, memory: 1 << 30 
 // The number of the latest release, or 0 before the first.
 pub fn State.latest(self) -> Size { @releases.size() }
 
+pub spec fn State.has_begun(self, number: Int, at: Moment) -> Bool {
+  @releases.row(number) is some(release) and release.from <= at
+}
+
+pub spec fn State.is_in_force(self, number: Int, at: Moment) -> Bool {
+  @has_begun(number, at) and every later: Int { later <= number or not @has_begun(later, at) }
+}
+
 // The number of the release that was the latest at a given time.
 pub fn State.release_at(self, at: Moment) -> Int? {
+  claim if result is some(number) {
+    @is_in_force(number, at)
+  } else {
+    every number: Int { not @has_begun(number, at) }
+  }
+
   for row in @releases.all().reversed() {
     if row.value().from <= at { return row.key() }
   }
@@ -91,8 +105,18 @@ pub fn State.plan(self, release: Int) -> Plan {
 }
 
 pub fn State.book(self, release: Int) -> Book {
+  claim every district: Id { result.get(district) == @pages.row((release, district)) }
+
   var book: Book = Map()
-  for row in @pages.all().under(release) { book[row.key().1] = row.value() }
+  for row in @pages.all().under(release) {
+    invariant every district: Id {
+      _rest.rows_left().has((release, district))
+        or book.get(district) == @pages.row((release, district))
+    }
+
+    book[row.key().1] = row.value()
+  }
+
   book
 }
 
