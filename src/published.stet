@@ -92,10 +92,35 @@ fn changed_pages(request: Request, holder: Holder, since: Size) -> ChangedPages 
       fail error.not_found()
     }
 
-    districts =
-      binders.replacements(holder, state.book(since), state.book(release), present(state, now))
-    ChangedPages { release, districts }
+    changes_since(state, holder, since, present(state, now))
   })
+}
+
+fn changes_since(state: State, holder: Holder, since: Size, now: Moment) -> ChangedPages {
+  claim result.release == state.releases.count_in(:all)
+
+  // A holder that was up to date with release `since` is up to date with the latest once it has
+  // filed these.
+  claim every district: Id, held: List<Page> {
+    if rules.is_up_to_date(holder, held, state.pages.row((since, district)) else [], now) {
+      rules.is_up_to_date(
+        holder,
+        rules.after_filing(held, district, result.districts),
+        state.pages.row((result.release, district)) else [],
+        now,
+      )
+    }
+  }
+
+  release = state.latest()
+  districts = binders.replacements(holder, state.book(since), state.book(release), now)
+  ChangedPages { release, districts }
+}
+
+// So a new holder starts from release 0.
+pub proof fn empty_binder_is_up_to_date(state: State, holder: Holder, district: Id, now: Moment) {
+  require state.is_valid()
+  claim rules.is_up_to_date(holder, [], state.pages.row((0, district)) else [], now)
 }
 
 // If the clock has been set back, the latest release is still the one to go by.

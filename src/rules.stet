@@ -1,5 +1,6 @@
 // The spec's rules, in the terms that claims use. These call none of the program's functions, so
 // that a slip in one of those can't change what's claimed.
+import ./binders { Holder, Replacement }
 import ./card { Card, Entry, Lineup }
 import ./editions { Page }
 import ./plan { District, Exception, Id, Kind, Limits, Need, Plan, Road, Vehicle }
@@ -336,4 +337,32 @@ pub proof fn one_page_is_in_force(pages: [Page], at: Moment) {
   }
 
   if pages.size > 0 { one_page_is_in_force(pages[1..], at) }
+}
+
+pub spec fn concerns(holder: Holder, card: Card) -> Bool {
+  match holder {
+    :dispatch => true
+    :station(id) => any entry in card.engines.vehicles + card.ladders.vehicles {
+      entry.station == id
+    }
+  }
+}
+
+pub spec fn cards_at(pages: [Page], at: Moment) -> [Card] {
+  pages.filter(page => is_during(at, page.from, page.until)).map(page => page.card)
+}
+
+// For every time from now on, the pages that are held give just the released card, if that
+// concerns their holder, and otherwise nothing.
+pub spec fn is_up_to_date(holder: Holder, held: [Page], released: [Page], now: Moment) -> Bool {
+  every at: Moment {
+    if now <= at {
+      cards_at(held, at) == cards_at(released, at).filter(card => concerns(holder, card))
+    }
+  }
+}
+
+// A holder's pages for one district, once it has filed what it was sent.
+pub spec fn after_filing(held: [Page], district: Id, sent: [Replacement]) -> [Page] {
+  if sent.last_where(each => each.district == district) is some(found) { found.pages } else { held }
 }
