@@ -3,6 +3,7 @@
 import error
 import json { Json }
 import server/http
+import server/saved_state { Tx }
 import server/verbs
 
 // Accounts are saved with their rank, so a role's rank mustn't change.
@@ -24,7 +25,13 @@ pub type Reader = http.SignedIn<Text>
 
 pub type Planner = verbs.HasRole<Text, 1>
 
-pub fn may_release(rank: Int) -> Bool { rank == Role.chief.rank }
+fn may_release(rank: Int) -> Bool { rank == Role.chief.rank }
+
+// `tx.role` is from when the request began. The store only refuses a change if that role has been
+// lowered since, so it would miss a chief who has been made an admin.
+pub fn is_by_chief(tx: Tx) -> Bool {
+  tx.members.get(tx.user_id) is some(member) and may_release(member.role)
+}
 
 pub check Chief { pub caller: http.SignedIn<Text> }
 

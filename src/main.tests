@@ -194,6 +194,27 @@ test "an edit that races with a release is neither released unseen nor lost" {
   })
 }
 
+test "a chief who loses that role while their release waits to be saved is refused" {
+  role = each("planner", "admin")
+  with_server(() => {
+    id = add_person("cy", :chief)
+    (admin, cy) = (log_in("admin"), log_in("cy"))
+    path = draft(cy, riverton.as_json())
+
+    set_disk_fault(:slow(1s))
+    statuses = tasks.map_index(2, turn => {
+      wait(100ms * turn)
+      if turn == 0 {
+        return admin.put("/people/{id}/role", json.object().put("role", role).finish()).status()
+      }
+
+      cy.post("{path}/release", first_version).status()
+    })
+
+    expect statuses == [204, 403] and cy.get("/releases").int_at("releases.size") == 0
+  })
+}
+
 test "whatever fails, an acknowledged release is kept and a retry doesn't make a second" {
   with_server(() => {
     cy = hire("cy", :chief)

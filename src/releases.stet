@@ -35,6 +35,7 @@ fn release_draft(chief: Chief, request: Request, id: Str, reviewed: Version) -> 
   publication = database.read(request, state => prepare(state, id, reviewed, start))
 
   database.write(request, chief.caller, (state, tx) => {
+    if not access.is_by_chief(tx) { fail error.forbidden() }
     if not state.drafts.has(id) { fail error.not_found() }
     draft = reviewed_draft(state, id, reviewed) else fail review_again()
     prepared = publication else fail review_again()

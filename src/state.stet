@@ -187,7 +187,7 @@ pub State is saved_state.Stored {
     kept_dates = tx.keeps_rule("a release isn't dated before it's saved", not is_backdated)
     proved require kept_dates
 
-    tx.guard_rule("only a chief releases cards", added is none or access.may_release(tx.role))
+    tx.guard_rule("only a chief releases cards", added is none or access.is_by_chief(tx))
 
     tx.guard_rule(
       "there are at most 100 drafts",

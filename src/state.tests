@@ -1,5 +1,6 @@
 // These tests break each rule in `State.rules` on purpose. The routes never do, so nothing else
 // would notice if a rule were weakened or removed.
+import server/members
 import ./access { Role }
 import ./editions
 import ./riverton { hour, town }
@@ -10,11 +11,21 @@ fn publish_town(edit state: State, from: Moment = hour(1)) {
   _ = state.publish(release, Publication(town(), Report {}, book, start: hour(0)))
 }
 
+// The request began while they were a chief, and their account now has this role.
+fn change_by(role: Role) -> Tx {
+  var hiring = saved_state.fake_tx("", hour(0))
+  id = members.add_account(edit hiring, "ann", members.no_password(), database).id
+  members.set_role(edit hiring, id, role.rank, members.allowed_by_app(), database)
+  var tx = saved_state.fake_tx(id, hour(1), Role.chief.rank)
+  tx.members = hiring.members
+  tx
+}
+
 // Whether the rules let someone make this edit after the first release.
 fn is_allowed(role: Role, make_edit: fn(edit State)) -> Bool {
   var before = State {}
   publish_town(edit before)
-  var after = copy before, tx = saved_state.fake_tx("ann", hour(1), role.rank)
+  var after = copy before, tx = change_by(role)
   make_edit(edit after)
   saved_state.run_rules(before, after, edit tx)
   tx.broken_rule is none
