@@ -61,6 +61,11 @@ fn prepare(state: State, id: Str, reviewed: Version, now: Moment) -> Publication
 }
 
 fn reviewed_draft(state: State, id: Str, reviewed: Version) -> Draft? {
+  claim (result is not none)
+    == (state.drafts.row(id)?.revision == reviewed.revision
+      and state.releases.count_in(:all) == reviewed.base_release)
+  claim result is none or identical(result, state.drafts.row(id))
+
   draft = try state.drafts.get(id)
   if reviews.version(state, draft) == reviewed { draft } else { none }
 }

@@ -187,7 +187,21 @@ pub State is saved_state.Stored {
     kept_dates = tx.keeps_rule("a release isn't dated before it's saved", not is_backdated)
     proved require kept_dates
 
-    tx.guard_rule("only a chief releases cards", added is none or access.is_by_chief(tx))
+    kept_by_chief =
+      tx.keeps_rule("only a chief releases cards", added is none or access.is_by_chief(tx))
+    proved require kept_by_chief
+
+    // A review names a draft's revision, so an edit that kept it could be released unseen.
+    is_revised = drafts.all_changes(before.drafts, (_, was, now) => {
+      if was is some(earlier) and now is some(later) {
+        later.revision > earlier.revision
+      } else {
+        true
+      }
+    })
+
+    kept_revisions = tx.keeps_rule("each edit of a draft raises its revision", is_revised)
+    proved require kept_revisions
 
     tx.guard_rule(
       "there are at most 100 drafts",

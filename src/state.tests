@@ -21,10 +21,11 @@ fn change_by(role: Role) -> Tx {
   tx
 }
 
-// Whether the rules let someone make this edit after the first release.
+// Whether the rules let someone make this edit after the first release, with one draft open.
 fn is_allowed(role: Role, make_edit: fn(edit State)) -> Bool {
   var before = State {}
   publish_town(edit before)
+  before.drafts.put("works", Draft { title: "Bridge works", revision: 1 })
   var after = copy before, tx = change_by(role)
   make_edit(edit after)
   saved_state.run_rules(before, after, edit tx)
@@ -49,6 +50,13 @@ test "a release isn't dated before it's saved" {
   expect not is_allowed(:chief, state => publish_town(edit state, from: hour(1) - 1ms))
 }
 
+test "each edit of a draft raises its revision" {
+  revision = each(0, 1, 2)
+  edited = Draft { title: "Tunnel works", revision }
+  expect is_allowed(:planner, state => state.drafts.put("works", edited)) == (revision == 2)
+  expect is_allowed(:planner, state => state.drafts.remove("works"))
+}
+
 fn add_drafts(edit state: State, count: Int) {
   for number in 0..count {
     state.drafts.put("{number}", Draft { title: "Bridge works" })
@@ -56,6 +64,6 @@ fn add_drafts(edit state: State, count: Int) {
 }
 
 test "there are at most 100 drafts" {
-  expect is_allowed(:planner, state => add_drafts(edit state, 100))
-  expect not is_allowed(:planner, state => add_drafts(edit state, 101))
+  expect is_allowed(:planner, state => add_drafts(edit state, 99))
+  expect not is_allowed(:planner, state => add_drafts(edit state, 100))
 }
