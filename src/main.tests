@@ -1,9 +1,17 @@
 // These tests run the real server on a simulated network, disk and clock.
 import json
+import random
 import tasks
 import server/access_test { Customer }
 import server/request_search
-import server/scenarios { anonymous, kill, move_clock, power_loss, set_disk_fault, start, wait }
+import server/scenarios {
+  TestClient, anonymous, kill, move_clock, power_loss, set_disk_fault, start, wait,
+}
+import ./binders { Replacement }
+import ./changes { Edits }
+import ./editions { Book, Page, pages_of }
+import ./model
+import ./random_towns
 import ./plan { District, Id, Need, Plan, Road, Station, Vehicle }
 import ./riverton
 import ./scenes { add_person, bridge_works, draft, hire, log_in, release }
@@ -275,6 +283,67 @@ test "each station gets its changed pages, including the edition for when a clos
     release(cy, draft(cy, `{"stations":{"S1":null},"vehicles":{"E1":null,"L1":null}}`))
     expect di.get("/stations/S1/pages?since=1").json_at("districts")
       == `[{"district":"harbor","pages":[]}]`
+  })
+}
+
+// The edits that turn one section into another.
+fn edits_between<T: Copy + Owned>(was: Map<Id, T>, wanted: Map<Id, T>) -> Map<Id, T?> {
+  var edits = Map<Id, T?>()
+  for id in was.keys() + wanted.keys() { edits[id] = wanted.get(id) }
+  edits
+}
+
+fn release_plan(chief: TestClient, was: Plan, wanted: Plan) {
+  edits = Edits {
+    roads: edits_between(was.roads, wanted.roads),
+    stations: edits_between(was.stations, wanted.stations),
+    vehicles: edits_between(was.vehicles, wanted.vehicles),
+    districts: edits_between(was.districts, wanted.districts),
+    closures: edits_between(was.closures, wanted.closures),
+    exceptions: edits_between(was.exceptions, wanted.exceptions),
+  }
+
+  release(chief, draft(chief, json.encode(edits)))
+  expect json.decode<Plan>(chief.get("/plan").json_at("plan")) == wanted
+}
+
+fn served_page(reader: TestClient, district: Id, at: Moment) -> Page {
+  json.decode<Page>(reader.get("/districts/{district}/card?at={at}").json_at("page"))
+}
+
+test "what's served, and what a station files, agree with the model across releases" (seed: u64) {
+  set_time_limit(120s)
+  with_server(() => {
+    (cy, began) = (hire("cy", :chief), Clock.now())
+    var rng = random.new(seed), plans: List<Plan> = [Plan {}], binder: Book = Map()
+    for filed in 0..3 {
+      plan = random_towns.town_from(edit rng, began)
+      release_plan(cy, plans[filed], plan)
+      plans.push(plan)
+      sent = cy.get("/stations/s0/pages?since={filed}").json_at("districts")
+      for each in json.decode<List<Replacement>>(sent) { binder[each.district] = each.pages }
+
+      for district in plan.districts.keys() {
+        for at in [began + 1h * (filed + 1), began + 1h * (filed + 1 + rng.below(8))] {
+          card = served_page(cy, district, at).card
+          model.check_card(plan, district, at, card)
+          held = pages_of(binder, district).filter(page => page.is_in_force(at))
+          is_listed =
+            (card.engines.vehicles + card.ladders.vehicles).any(entry => entry.station == "s0")
+          expect held.map(page => page.card) == [card].filter(_ => is_listed)
+        }
+      }
+
+      wait(1h)
+    }
+
+    // Later releases, and a power loss, leave the past as it was.
+    power_loss()
+    start([])
+    for number in 1..=3 {
+      at = began + 1h * number - 30m
+      model.check_card(plans[number], "d0", at, served_page(cy, "d0", at).card)
+    }
   })
 }
 

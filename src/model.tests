@@ -49,7 +49,8 @@ fn Call.next_to_send(self, waiting: [Id], place: Int) -> Id? {
   others.min_by(id => (@fastest(id) else panic("it can get there"), id))
 }
 
-// Follows the entry's route from its station, a road at a time.
+// Follows the entry's route from its station, a road at a time. No road with a lower id would have
+// got the vehicle to any of its junctions as soon.
 fn Call.drive(self, entry: Entry) {
   vehicle = @vehicle(entry.vehicle)
   var junction = @home(vehicle), seconds = 0
@@ -58,9 +59,19 @@ fn Call.drive(self, entry: Entry) {
     expect @may_use(vehicle, id, road)
     junction = far_end(road, junction) else panic("the road leads on from here")
     seconds += road.seconds
+    expect id == @fastest_roads_into(junction, entry.vehicle, seconds).min()
   }
 
   expect junction == @junction and seconds == entry.seconds
+}
+
+fn Call.fastest_roads_into(self, junction: Id, vehicle_id: Id, seconds: Int) -> List<Id> {
+  @plan.roads.filter_map((id, road) => {
+    from = try [road.from, road.to].first_where(end => far_end(road, end) == junction)
+    if not @may_use(@vehicle(vehicle_id), id, road) { return none }
+    before = Call { ..self, junction: from }.fastest(vehicle_id)
+    if before == seconds - road.seconds { id } else { none }
+  })
 }
 
 // Tries every route that visits no junction twice.

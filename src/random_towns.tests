@@ -38,6 +38,17 @@ pub fn town(edit rng: Rng) -> Plan {
   plan
 }
 
+// A town whose closures' hours are counted from `start`.
+pub fn town_from(edit rng: Rng, start: Moment) -> Plan {
+  var plan = town(edit rng)
+  shift = start - hour(0)
+  for _, edit each in plan.closures {
+    (each.from, each.until) = (each.from + shift, each.until.map(until => until + shift))
+  }
+
+  plan
+}
+
 pub fn any_closure(edit rng: Rng, plan: Plan) -> Closure {
   from = rng.below(8) - 1
   until: Int? = if rng.below(4) == 0 { none } else { from + 1 + rng.below(3) }
