@@ -62,7 +62,33 @@ fn record_section<T: Equal + Copy + Owned>(
 // The plan that a draft would release. It can only be calculated if it has no problems.
 pub data Proposal { plan: Plan, problems: List<Problem> }
 
+pub spec fn Changes.lead_from(self, released: Plan, proposed: Plan) -> Bool {
+  is_applied(@roads, released.roads, proposed.roads)
+    and is_applied(@stations, released.stations, proposed.stations)
+    and is_applied(@vehicles, released.vehicles, proposed.vehicles)
+    and is_applied(@districts, released.districts, proposed.districts)
+    and is_applied(@closures, released.closures, proposed.closures)
+    and is_applied(@exceptions, released.exceptions, proposed.exceptions)
+}
+
+// Each changed item is as the draft has it, and every other is as it was released.
+spec fn is_applied<T: Equal + Copy + Owned>(
+  changes: Map<Id, Change<T>>,
+  released: Map<Id, T>,
+  proposed: Map<Id, T>,
+) -> Bool {
+  every id: Id {
+    if changes.get(id) is some(change) {
+      proposed.get(id) == change.after
+    } else {
+      proposed.get(id) == released.get(id)
+    }
+  }
+}
+
 pub fn Changes.propose(self, take plan: Plan, now: Moment) -> Proposal {
+  claim @lead_from(old plan, result.plan)
+
   conflicts = apply_section(@roads, edit plan.roads, :roads)
     + apply_section(@stations, edit plan.stations, :stations)
     + apply_section(@vehicles, edit plan.vehicles, :vehicles)
@@ -79,8 +105,18 @@ fn apply_section<T: Equal + Copy + Owned>(
   edit items: Map<Id, T>,
   section: Section,
 ) -> List<Problem> {
+  claim is_applied(changes, old items, items)
+
   var conflicts = List<Problem>()
   for id, change in changes {
+    invariant every each: Id {
+      if changes.get(each) is some(done) and not _rest.has(each) {
+        items.get(each) == done.after
+      } else {
+        items.get(each) == (old items).get(each)
+      }
+    }
+
     released: T? = items.get(id)
     if released != change.before and released != change.after {
       conflicts.push(Problem { section, id, fault: :changed_by_later_release })

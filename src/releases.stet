@@ -4,6 +4,7 @@ import json { Json }
 import server/http { Created, Reply, Request, Response }
 import server/verbs { Verbs }
 import ./access { Chief, Reader }
+import ./plan { Plan }
 import ./report { Report }
 import ./reviews { Version }
 import ./state { book_sized, database, Draft, Publication, Release, State }
@@ -53,6 +54,16 @@ fn release_draft(chief: Chief, request: Request, id: Str, reviewed: Version) -> 
 // request is a retry of one that released it, and the write has to be reached to repeat the first
 // reply.
 fn prepare(state: State, id: Str, reviewed: Version, now: Moment) -> Publication? {
+  // Its plan is the reviewed revision of the draft, applied to the reviewed release.
+  claim every released: Plan {
+    if succeeds and result is some(publication) and state.has_latest_plan(released) {
+      state.releases.count_in(:all) == reviewed.base_release
+        and state.drafts.row(id) is some(draft)
+        and draft.revision == reviewed.revision
+        and draft.changes.lead_from(released, publication.plan)
+    }
+  }
+
   draft = try reviewed_draft(state, id, reviewed)
   plan = reviews.proposed_plan(state, draft, now)
   book = reviews.calculate(plan, now)

@@ -20,6 +20,9 @@ pub fn add_routes(edit router: http.Router<Text>) {
 // The plan that a draft would release. Fails if it has any problem.
 pub fn proposed_plan(state: State, draft: Draft, now: Moment) -> Plan {
   claim if succeeds { rules.exceptions_fit(result) }
+  claim every released: Plan {
+    if succeeds and state.has_latest_plan(released) { draft.changes.lead_from(released, result) }
+  }
 
   proposal = draft.changes.propose(state.plan(state.latest()), now)
   if not proposal.problems.is_empty() {

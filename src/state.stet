@@ -17,7 +17,12 @@ pub data Draft { title: Name, revision: Int = 0, changes: Changes = Changes {} }
 pub data Release { title: Name, released_by: Text, from: Moment }
 
 // All that's saved with a release. Its pages begin at `start`.
-pub type Publication { plan: Plan, report: Report, book: Book, pub readonly start: Moment }
+pub type Publication {
+  pub readonly plan: Plan,
+  report: Report,
+  book: Book,
+  pub readonly start: Moment,
+}
   claim editions.is_book_of(@plan, @book, @start)
 
 pub fn Publication.new(
@@ -99,6 +104,12 @@ pub fn State.release_at(self, at: Moment) -> Int? {
   none
 }
 
+// The latest release's plan, which drafts are applied to.
+pub spec fn State.has_latest_plan(self, plan: Plan) -> Bool {
+  latest = @releases.count_in(:all)
+  if latest == 0 { identical(plan, Plan {}) } else { identical(@plans.row(latest), some(plan)) }
+}
+
 pub fn State.plan(self, release: Int) -> Plan {
   if release == 0 { return Plan {} }
   @plans.get(release) else panic("every release has a plan")
@@ -124,6 +135,7 @@ pub fn State.book(self, release: Int) -> Book {
 pub fn State.publish(edit self, release: Release, publication: Publication) -> Int {
   proved require publication.start <= release.from
   claim if (old self).is_valid() { @is_valid() }
+  claim @has_latest_plan(publication.plan)
 
   number = @latest() + 1
   @releases.insert(number, release)
