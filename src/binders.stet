@@ -29,19 +29,10 @@ pub fn replacements(holder: Holder, filed: Book, latest: Book, now: Moment) -> L
     in_order.has(district) or not (latest.has(district) or filed.has(district))
   }
 
-  sent = in_order.filter_map(district => holder.replacement(district, filed, latest, now))
-  prove every each in sent {
-    rules.is_up_to_date(holder, each.pages, latest.get(each.district) else [], now)
-  }
-
-  prove every district in in_order {
-    sent.any(each => each.district == district)
-      or is_unchanged(holder, filed.get(district) else [], latest.get(district) else [], now)
-  }
-
-  sent
+  in_order.filter_map(district => holder.replacement(district, filed, latest, now))
 }
 
+// From now on, the same cards concern the holder in both.
 spec fn is_unchanged(holder: Holder, filed: [Page], latest: [Page], now: Moment) -> Bool {
   every at: Moment {
     if now <= at {

@@ -49,7 +49,12 @@ pub fn survey(plan: Plan, kind: Kind, at: Moment) -> Fleet {
 }
 
 // The plan has this district under `id`, with just these exceptions, which fit on its card.
-pub spec fn describe(plan: Plan, id: Id, district: District, exceptions: [Exception]) -> Bool {
+pub spec fn is_district_of(
+  plan: Plan,
+  id: Id,
+  district: District,
+  exceptions: [Exception],
+) -> Bool {
   plan.districts.get(id) == district and rules.exceptions_fit(plan) and every exception: Exception {
     exceptions.has(exception) == rules.has_exception(plan, id, exception)
   }
@@ -68,7 +73,7 @@ pub fn Fleet.lineup(self, district: District, exceptions: [Exception]) -> Lineup
   }
 
   claim every plan: Plan, at: Moment, id: Id {
-    if @is_from(plan, at) and describe(plan, id, district, exceptions) {
+    if @is_from(plan, at) and is_district_of(plan, id, district, exceptions) {
       rules.is_right_at(plan, id, @kind, result, at)
     }
   }
@@ -88,7 +93,7 @@ pub fn Fleet.lineup(self, district: District, exceptions: [Exception]) -> Lineup
   spec working = Working { district, exceptions, end, arrivals, ranked, lineup }
   prove working.is_done_by(self)
   prove every plan: Plan, at: Moment, id: Id {
-    if @is_from(plan, at) and describe(plan, id, district, exceptions) {
+    if @is_from(plan, at) and is_district_of(plan, id, district, exceptions) {
       rules.is_right_at(plan, id, @kind, lineup, at)
     }
   } by {

@@ -28,7 +28,7 @@ pub spec fn have_own_places(arrivals: [Arrival]) -> Bool {
   }
 }
 
-// One that has an exception is in its place, or is higher up and followed only by lower places.
+// One that has an exception is in its place, or is higher up and followed only by later places.
 pub spec fn follows_places(order: [Arrival]) -> Bool {
   every index, arrival in order {
     if arrival.exception is some(exception) {

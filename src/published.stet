@@ -62,7 +62,7 @@ fn page_in_force(state: State, district: Id, at: Moment) -> PageInForce? {
   pages = try state.pages.get((release, district))
   page = pages.first_where(each => each.is_in_force(at))
 
-  // So the panic is never reached.
+  // The panic below is never reached.
   prove if state.is_valid() { page is not none } by { rules.one_page_is_in_force(pages, at) }
 
   PageInForce { release, page: page else panic("a release's pages cover all the time after it") }

@@ -5,6 +5,8 @@ import ./card { Card, Entry, Lineup }
 import ./editions { Page }
 import ./plan { District, Exception, Id, Kind, Limits, Need, Plan, Road, Vehicle }
 
+// ## Safe routes
+
 pub spec fn is_during(at: Moment, from: Moment, until: Moment?) -> Bool {
   from <= at and if until is some(end) { at < end }
 }
@@ -62,6 +64,8 @@ pub proof fn same_roads_are_closed(plan: Plan, from: Moment, until: Moment?, at:
     is_closed(plan, road, kind, at) == is_closed(plan, road, kind, from)
   }
 }
+
+// ## Travel times, and the order that they give
 
 // Where a road takes a vehicle that's at `here`, if it can be entered there.
 pub spec fn far_end(road: Road, here: Id) -> Id? {
@@ -157,6 +161,8 @@ pub spec fn are_all_ahead(entries: [Entry], seconds: Int, vehicle: Id) -> Bool {
   }
 }
 
+// ## Exceptions
+
 // Each exception names a vehicle and a place on its district's card, and no two compete for either.
 pub spec fn exceptions_fit(plan: Plan) -> Bool {
   every _, exception in plan.exceptions {
@@ -199,7 +205,7 @@ pub spec fn shows(entry: Entry, exception: Exception) -> Bool {
 }
 
 // Its vehicle is listed with its reason, in its place. It's only higher up if all that follow it
-// have exceptions for lower places, so that none of them could go ahead of it.
+// have exceptions for later places, so that none of them could go ahead of it.
 pub spec fn is_applied(plan: Plan, exception: Exception, entries: [Entry]) -> Bool {
   any index, entry in entries {
     shows(entry, exception)
@@ -258,6 +264,8 @@ pub spec fn keeps_exceptions(
     and suspends_rightly(plan, district_id, kind, lineup, at)
 }
 
+// ## Shortages
+
 // "A district left short of required vehicles is always flagged", and no other is.
 pub spec fn is_rightly_flagged(district: District, card: Card) -> Bool {
   is_covered = meets(district.engines, card.engines.vehicles)
@@ -273,8 +281,10 @@ pub spec fn meets(need: Need, entries: [Entry]) -> Bool {
 // A district mustn't look covered because a vehicle is counted twice, or as the other kind.
 pub spec fn counts_honestly(plan: Plan, kind: Kind, entries: [Entry]) -> Bool {
   entries.all_distinct(entry => entry.vehicle)
-    and every entry in entries { plan.vehicles.get(entry.vehicle)?.kind == kind }
+    and every entry in entries { is_of_kind(plan, entry.vehicle, kind) }
 }
+
+// ## Whole pages
 
 // The lineup is right for the roads that are open at one time.
 pub spec fn is_right_at(
@@ -338,6 +348,8 @@ pub proof fn one_page_is_in_force(pages: [Page], at: Moment) {
 
   if pages.size > 0 { one_page_is_in_force(pages[1..], at) }
 }
+
+// ## What stations hold
 
 pub spec fn concerns(holder: Holder, card: Card) -> Bool {
   match holder {

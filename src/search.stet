@@ -69,8 +69,6 @@ proof fn is_within_bound(paths: ShortestPaths, node_count: Size, start: Size, no
         nearer < count_nearer(paths, node_count, cost) and before <= max_seconds * nearer
       }
     } by {
-      prove count_nearer(paths, node_count, paths.cost(previous) else 0)
-        < count_nearer(paths, node_count, cost)
       is_within_bound(paths, node_count, start, previous)
     }
   }

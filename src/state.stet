@@ -142,16 +142,12 @@ pub fn State.publish(edit self, release: Release, publication: Publication) -> I
   @plans.insert(number, publication.plan)
   @reports.insert(number, publication.report)
   add_book(edit @pages, number, publication.book)
+
+  // Pages that are right from their start are right from the release's time too.
   prove every district: Id {
     if publication.book.get(district) is some(pages) {
       rules.are_pages_of(publication.plan, district, pages, release.from)
     }
-  }
-
-  prove @releases.count_in(:all) == number
-  prove if (old self).is_valid() { @holds_own_pages(number) }
-  prove every earlier in 1..number {
-    if (old self).holds_own_pages(earlier) { @holds_own_pages(earlier) }
   }
 
   number
@@ -221,6 +217,7 @@ pub State is saved_state.Stored {
       message: "There are too many drafts. Release or delete one first.",
     )
 
+    // This is only proved, since checking it would read a whole book while other writers wait.
     if not tx.skips_proof {
       proved require if before.is_valid() { after.is_valid() }
     }

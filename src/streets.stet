@@ -186,6 +186,7 @@ pub fn Streets.reach(self, vehicle: Vehicle, start: Junction) -> Reach {
   Reach { vehicle, start, paths: search.fastest(@junctions.size, edges, costs, start) }
 }
 
+// `rules.leads`, for junctions that are given by number.
 pub spec fn Streets.leads(self, plan: Plan, start: Junction, route: [Id], end: Junction) -> Bool {
   every from: Id, to: Id {
     if @is_named(start, from) and @is_named(end, to) { rules.leads(plan, from, route, to) }

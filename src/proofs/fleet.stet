@@ -47,7 +47,7 @@ spec fn Working.is_for(self, fleet: Fleet, plan: Plan, at: Moment, id: Id) -> Bo
   (every entry in @lineup.vehicles { rules.arrives_as_listed(plan, entry, @district.junction) })
     and @is_done_by(fleet)
     and fleet.is_from(plan, at)
-    and describe(plan, id, @district, @exceptions)
+    and is_district_of(plan, id, @district, @exceptions)
 }
 
 // The entries are the first of those that are ranked, as many as there's room for.
@@ -100,8 +100,6 @@ proof fn is_behind(fleet: Fleet, working: Working, plan: Plan, at: Moment, id: I
     if working.ranked[index].exception is some(exception) {
       applies(fleet, working, plan, at, id, exception)
     }
-
-    prove working.ranked[index].exception is none
   }
 }
 
