@@ -8,6 +8,7 @@ The spec is a short brief. These are the answers that the program goes by until 
 - **What is the tie order?** The vehicle's id, compared as text, so `E10` goes before `E2`.
 - **What is a justified exception?** It gives one vehicle a fixed place on one district's card, with a written reason. The chief approves it by releasing it.
 - **Which pages are a station's?** Those that list one of its vehicles. A station fetches them, and nothing is pushed to it.
+- **Which clock is right after it's set back?** The program can't tell, and keeps to the latest release. If that was made while the clock ran far ahead, its cards are those for that later time, and miss any closure that ends before then. A chief has to release again once the clock is right.
 - **What counts as lost coverage?** Any time at which a district is shorter than under the released cards. A new district that's short counts too. Each set of cards is judged by its own requirements, so lowering a district's requirement shows among the draft's changes and not as a loss.
 
 ## Rules that must always hold
@@ -29,7 +30,7 @@ The spec is a short brief. These are the answers that the program goes by until 
 - An exception's vehicle moves up if too few others can get there to fill the places ahead of it. If it can't get there itself, the exception is shown as suspended until it can.
 - A draft can be saved with problems, but not reviewed or released. Removing something that another item refers to is a problem, so an exception has to be removed along with its vehicle or district.
 - If a release changes an item that a draft also changes, the draft has a problem until a planner sends that item again. Sending an item as it's released takes the draft's change back.
-- Any planner may edit or delete any draft, and any reader may fetch any station's pages. A chief may release their own draft.
+- Any planner may edit or delete any draft, and any reader may fetch any station's pages. A chief may release their own draft, and has to be a chief still when the release is saved.
 - There can be 100 drafts, each with 40,000 changes.
 - Pages that have ended aren't sent, and the current one is sent as starting now.
 - A station that has been removed is told to withdraw its pages, if it asks since a release that had it.

@@ -80,19 +80,46 @@ closures, of which 100 are still to end. A release's pages can take about 32 MB.
 review or a release takes about 20 seconds, and the server can use about 1 GB of memory.
 
 ## How sure it is
-**Proved,** of the pages that are calculated from any plan (src/rules.stet has the exact terms):
-- No road on a listed route is closed to its vehicle at any time that the page is in force, or has a
-  limit that the vehicle is over.
-- Vehicles that show no exception are in order of their listed seconds, and then of their ids.
-- A card is flagged just when the vehicles at its top are too few, or too late by their listed
-  seconds. No vehicle is listed twice, or as the other kind.
-- Each district's pages run on from the time of the calculation, with no gap and no overlap.
+**Proved, of every page** that's calculated, at every time that it's in force (src/rules.stet has the
+exact terms):
+- No road on a listed route is closed to its vehicle, or has a limit that the vehicle is over.
+- Each route leads from the vehicle's own station to the district in its listed seconds, and no route
+  that the vehicle may use is faster.
+- Vehicles that show no exception are in order of their times, and then of their ids. One that can
+  get there is only left off a full card, and only if it would come after all of those.
+- Each of the plan's exceptions is applied, or is shown as suspended because its vehicle has no way
+  there. A card shows no exception that the plan doesn't have.
+- A card is flagged just when the vehicles at its top are too few or too late. No vehicle is listed
+  twice, or as the other kind.
 
-**Only tested,** against a plain model on random towns: that a route leads from the station to the
-district in its listed seconds, that it's the fastest, that no faster vehicle is left off, and that
-each exception is applied or shown as suspended. Reports and stations' changed pages are also tested
-on random towns. Applying a draft, saving and serving the pages, who may use each route, and
-releasing just what was reviewed are tested by examples, some with races, crashes and a failing disk.
+**Proved, of the saved data,** for every route (src/state.stet):
+- Each release holds such pages for just the districts of its own plan, with exactly one in force at
+  every time from the release onward.
+- Only a chief adds a release, it isn't dated before it's saved, and it never changes afterward.
+- Each edit of a draft raises its revision, which a release has to name.
 
-**Checked at run time,** on every change to the data: only a chief adds a release, it isn't dated
-before it's saved, and it never changes afterward.
+**Proved, of the functions that the routes call** (src/published.stet and src/releases.stet):
+- Looking up a card finds the page in force at that time, for each district of the release in force.
+  Even if the clock has been set back, the time that counts as now falls under the latest release.
+- A station that was up to date with one release, and files what it's sent, holds from now on just
+  the latest release's cards that list its vehicles. The dispatchers hold every card.
+- The plan that's calculated for a release is the reviewed revision of the draft, applied to the
+  reviewed release.
+
+**Where the proofs stop.** They're about calls that return an answer, so they don't show that a good
+plan is accepted, or is calculated without a panic. They take the word of Stet's store and of its
+graph library's claims. The proofs about saved pages start from an empty store, and nothing checks
+those pages as the server runs, so they don't cover releases that an older build saved.
+
+**Only tested:**
+- On random towns, against a plain model: which of two equally fast routes is shown, and how many
+  vehicles a card is short by. So is the whole way from a planner's edits to the JSON that
+  dispatchers and stations get, across releases and a power loss.
+- On random towns: the reports of shortages and lost coverage.
+- By examples: who may use each route and who counts as a chief, a draft's problems and conflicts,
+  the limits on sizes, that unchanged pages aren't sent, that a draft which changes during the
+  calculation isn't released, and the replies when the clock is set back. Some have races, crashes
+  and a failing disk.
+
+**Checked at run time,** on every change to the data: there are at most 100 drafts. The rules on who
+adds a release, its date, its never changing and a draft's revision are checked there too.
