@@ -77,7 +77,7 @@ A plan has six sections, and example/riverton.json shows the first four. `?` mar
 
 A plan can have 10,000 roads, 200 stations, 200 vehicles, 500 districts, 1,000 exceptions and 5,000
 closures, of which 100 are still to end. A release's pages can take about 32 MB. At those sizes, a
-review or a release takes about 20 seconds, and the server can use about 1 GB of memory.
+review or a release takes 20 to 35 seconds, and the server can use about 1 GB of memory.
 
 ## How sure it is
 **Proved, of every page** that's calculated, at every time that it's in force (src/rules.stet has the
