@@ -46,6 +46,17 @@ test "an admin grants and ends access" {
   })
 }
 
+test "an admin who has left is removed, and can't add a chief" {
+  with_server(() => {
+    id = add_person("al", :admin)
+    al = log_in("al")
+    expect log_in("admin").delete("/people/{id}").status() == 204
+
+    chief = `{"name":"al-again","password":"only-al-knows","role":"chief"}`
+    expect al.post("/people", chief).status() == 401
+  })
+}
+
 test "a new password replaces the one that the admin chose" {
   with_server(() => {
     change = `{"old_password":"ann password","password":"only-ann-knows"}`
