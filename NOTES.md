@@ -31,6 +31,7 @@ The spec is a short brief. These are the answers that the program goes by until 
 - A draft can be saved with problems, but not reviewed or released. Removing something that another item refers to is a problem, so an exception has to be removed along with its vehicle or district.
 - If a release changes an item that a draft also changes, the draft has a problem until a planner sends that item again. Sending an item as it's released takes the draft's change back.
 - Any planner may edit or delete any draft, and any reader may fetch any station's pages. A chief may release their own draft, and has to be a chief still when the release is saved.
+- If the admins are lost or can't be trusted, start the server with a new `ADMIN_NAME`. That admin can remove the others.
 - There can be 100 drafts, each with 40,000 changes.
 - Pages that have ended aren't sent, and the current one is sent as starting now.
 - A station that has been removed is told to withdraw its pages, if it asks since a release that had it.

@@ -59,7 +59,7 @@ Each role may also use the routes above its own, except that an admin can't rele
 | | `GET /drafts/:id/review` | Its `version`, and a report of lost coverage, shortages and editions |
 | | `GET /drafts/:id/districts/:district` | The pages that it would give one district |
 | chief | `POST /drafts/:id/release` | Takes the review's `version`, and is refused if that's out of date |
-| admin | `POST /people`, `GET /people`, `PUT /people/:id/role`, `DELETE /people/:id` | Manages the accounts |
+| admin | `POST /people`, `GET /people`, `PUT /people/:id/role`, `DELETE /people/:id` | Manages the accounts, including other admins' but not their own |
 
 The `pages` routes list the districts that have changed. Each one's pages replace all that the holder
 has for it, and an empty list withdraws them. The reply's `release` is the next call's `since`.

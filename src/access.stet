@@ -3,6 +3,7 @@
 import error
 import json { Json }
 import server/http
+import server/members
 import server/saved_state { Tx }
 import server/verbs
 
@@ -45,3 +46,13 @@ pub Chief is verbs.Caller<Text> {
 
 // Manages the accounts.
 pub type Admin = http.Staff<Text>
+
+// Lets an admin remove any account but their own, or change its role. So one admin is always left.
+// `members.as_staff` wouldn't do, since it lets nobody dismiss an admin.
+pub fn over_account(admin: Admin, id: Str) -> members.Permission {
+  if id == admin.id {
+    fail error.new(403, "Ask another admin to do that.", code: "own_account")
+  }
+
+  members.allowed_by_app()
+}

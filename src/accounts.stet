@@ -70,7 +70,7 @@ data NewRole is Json { role: Role }
 
 fn set_role(admin: Admin, request: Request, id: Str, new: NewRole) -> Response {
   database.write(request, admin, (_, tx) => {
-    members.set_role(edit tx, id, new.role.rank, members.as_staff(admin), database)
+    members.set_role(edit tx, id, new.role.rank, access.over_account(admin, id), database)
     tx.withhold_stored_responses(id)
     http.empty(204)
   })
@@ -78,7 +78,7 @@ fn set_role(admin: Admin, request: Request, id: Str, new: NewRole) -> Response {
 
 fn remove(admin: Admin, request: Request, id: Str) -> Response {
   database.write(request, admin, (_, tx) => {
-    members.remove_account(edit tx, id, members.as_staff(admin), database)
+    members.remove_account(edit tx, id, access.over_account(admin, id), database)
     http.empty(204)
   })
 }
