@@ -9,6 +9,7 @@ import server/scenarios {
 }
 import ./access { Role }
 import ./binders { Replacement }
+import ./card { Card }
 import ./changes { Edits }
 import ./editions { Book, Page, pages_of }
 import ./model
@@ -369,17 +370,15 @@ test "what's served, and what a station files, agree with the model across relea
       plan = random_towns.town_from(edit rng, began)
       release_plan(cy, plans[filed], plan)
       plans.push(plan)
-      sent = cy.get("/stations/s0/pages?since={filed}").json_at("districts")
-      for each in json.decode<List<Replacement>>(sent) { binder[each.district] = each.pages }
+      expect file_pages(cy, "s0", filed, edit binder) == filed + 1
 
       for district in plan.districts.keys() {
         for at in [began + 1h * (filed + 1), began + 1h * (filed + 1 + rng.below(8))] {
           card = served_page(cy, district, at).card
           model.check_card(plan, district, at, card)
-          held = pages_of(binder, district).filter(page => page.is_in_force(at))
           is_listed =
             (card.engines.vehicles + card.ladders.vehicles).any(entry => entry.station == "s0")
-          expect held.map(page => page.card) == [card].filter(_ => is_listed)
+          expect cards_held(binder, district, at) == [card].filter(_ => is_listed)
         }
       }
 
@@ -451,6 +450,70 @@ test "if the clock is set back during a release, it isn't dated before its first
 
     expect cy.get("/districts/harbor/card").text_at("page.from")
       == cy.get("/releases").text_at("releases.0.from")
+  })
+}
+
+// Fetches a station's changed pages and files them. Returns the release that it then has.
+fn file_pages(reader: TestClient, station: Id, since: Int, edit binder: Book) -> Int {
+  reply = reader.get("/stations/{station}/pages?since={since}")
+  for each in json.decode<List<Replacement>>(reply.json_at("districts")) {
+    binder[each.district] = each.pages
+  }
+
+  reply.int_at("release")
+}
+
+fn cards_held(binder: Book, district: Id, at: Moment) -> List<Card> {
+  pages_of(binder, district).filter(page => page.is_in_force(at)).map(page => page.card)
+}
+
+test "a station that fetches while the clock runs ahead still gets a closure's pages" {
+  with_server(() => {
+    cy = hire("cy", :chief)
+    var binder: Book = Map()
+    release(cy, draft(cy, riverton.as_json()))
+    var filed = file_pages(cy, "S1", 0, edit binder)
+    release(cy, draft(cy, bridge_works))
+
+    move_clock(240h)
+    filed = file_pages(cy, "S1", filed, edit binder)
+    move_clock(-240h)
+    _ = file_pages(cy, "S1", filed, edit binder)
+
+    during_works = Clock.now() + 48h
+    expect cards_held(binder, "harbor", during_works)
+      == [served_page(cy, "harbor", during_works).card]
+  })
+}
+
+test "releasing again once the clock is right withdraws pages for a closure that was dropped" {
+  last_edit = each("\{}", `{"districts":{"hill":null}}`)
+  with_server(() => {
+    cy = hire("cy", :chief)
+    var binder: Book = Map()
+    path = draft(cy, riverton.as_json())
+
+    // S1 only covers the hill while its road is closed.
+    detour = `{"roads":{"track":{"from":"west","to":"hill","seconds":100}}}`
+    for edits in [detour, bridge_works.replace("old-bridge", "hill-rd")] {
+      expect cy.patch(path, edits).status() == 200
+    }
+
+    release(cy, path)
+    var filed = file_pages(cy, "S1", 0, edit binder)
+    during_works = Clock.now() + 48h
+    expect cards_held(binder, "hill", during_works).size == 1
+
+    move_clock(240h)
+    path_ahead = draft(cy, `{"closures":{"works":null}}`)
+    expect cy.patch(path_ahead, last_edit).status() == 200
+    release(cy, path_ahead)
+    filed = file_pages(cy, "S1", filed, edit binder)
+
+    move_clock(-240h)
+    release(cy, draft(cy, "\{}"))
+    _ = file_pages(cy, "S1", filed, edit binder)
+    expect cards_held(binder, "hill", during_works) == []
   })
 }
 
