@@ -96,19 +96,20 @@ fn changed_pages(request: Request, holder: Holder, since: Size) -> ChangedPages 
   })
 }
 
+spec fn has_filed(state: State, holder: Holder, release: Int, district: Id, held: [Page]) -> Bool {
+  from = state.releases.row(release)?.from else Moment.epoch()
+  rules.has_filed(holder, held, state.pages.row((release, district)), from)
+}
+
 fn changes_since(state: State, holder: Holder, since: Size, now: Moment) -> ChangedPages {
   claim result.release == state.releases.count_in(:all)
 
-  // A holder that was up to date with release `since` is up to date with the latest once it has
-  // filed these.
+  // A holder that had release `since` has the latest once it has filed these. That's all that its
+  // next call needs, so this holds for any series of calls.
   claim every district: Id, held: List<Page> {
-    if rules.is_up_to_date(holder, held, state.pages.row((since, district)) else [], now) {
-      rules.is_up_to_date(
-        holder,
-        rules.after_filing(held, district, result.districts),
-        state.pages.row((result.release, district)) else [],
-        now,
-      )
+    if has_filed(state, holder, since, district, held) {
+      filed = rules.after_filing(held, district, result.districts)
+      has_filed(state, holder, result.release, district, filed)
     }
   }
 
@@ -118,9 +119,9 @@ fn changes_since(state: State, holder: Holder, since: Size, now: Moment) -> Chan
 }
 
 // So a new holder starts from release 0.
-pub proof fn empty_binder_is_up_to_date(state: State, holder: Holder, district: Id, now: Moment) {
+pub proof fn empty_binder_is_up_to_date(state: State, holder: Holder, district: Id) {
   require state.is_valid()
-  claim rules.is_up_to_date(holder, [], state.pages.row((0, district)) else [], now)
+  claim has_filed(state, holder, 0, district, [])
 }
 
 // If the clock has been set back, the latest release is still the one to go by.

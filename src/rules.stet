@@ -374,6 +374,12 @@ pub spec fn is_up_to_date(holder: Holder, held: [Page], released: [Page], now: M
   }
 }
 
+// The holder has a release's pages for one district, from that release's time onward, whatever the
+// clock says. If the release doesn't have that district, it has no pages for it at all.
+pub spec fn has_filed(holder: Holder, held: [Page], released: List<Page>?, from: Moment) -> Bool {
+  if released is some(pages) { is_up_to_date(holder, held, pages, from) } else { held.size == 0 }
+}
+
 // A holder's pages for one district, once it has filed what it was sent.
 pub spec fn after_filing(held: [Page], district: Id, sent: [Replacement]) -> [Page] {
   if sent.last_where(each => each.district == district) is some(found) { found.pages } else { held }
