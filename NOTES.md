@@ -33,5 +33,6 @@ The spec is a short brief. These are the answers that the program goes by until 
 - Any planner may edit or delete any draft, and any reader may fetch any station's pages. A chief may release their own draft, and has to be a chief still when the release is saved.
 - If the admins are lost or can't be trusted, start the server with a new `ADMIN_NAME`. That admin can remove the others.
 - There can be 100 drafts, each with 40,000 changes.
-- Pages that have ended aren't sent, and the current one is sent as starting now.
+- A station is sent its pages from the latest release's time onward, so one that fetches late may get some that have ended. If that release is dated before the one that it has, it's sent every district.
+- Every station is told to withdraw a district that has been removed, whether or not it has its pages.
 - A station that has been removed is told to withdraw its pages, if it asks since a release that had it.

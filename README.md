@@ -101,8 +101,9 @@ exact terms):
 **Proved, of the functions that the routes call** (src/published.stet and src/releases.stet):
 - Looking up a card finds the page in force at that time, for each district of the release in force.
   Even if the clock has been set back, the time that counts as now falls under the latest release.
-- A station that was up to date with one release, and files what it's sent, holds from now on just
-  the latest release's cards that list its vehicles. The dispatchers hold every card.
+- A station that starts with no pages, and files what it's sent, holds just the cards that list its
+  vehicles, from the latest release's time onward. That's so whichever releases it skips, and whatever
+  the clock says. The dispatchers hold every card.
 - The plan that's calculated for a release is the reviewed revision of the draft, applied to the
   reviewed release.
 

@@ -4,7 +4,7 @@ import json { Json }
 import server/http { Request }
 import server/verbs { Verbs }
 import ./access { Reader }
-import ./binders { Holder, Replacement }
+import ./binders { Holder, Released, Replacement }
 import ./editions { Page }
 import ./plan { Id, Plan }
 import ./rules
@@ -81,7 +81,6 @@ fn station_pages(_: Reader, request: Request, station: Id, filed: Filed) -> Chan
 }
 
 fn changed_pages(request: Request, holder: Holder, since: Size) -> ChangedPages {
-  now = Clock.now()
   database.read(request, state => {
     release = state.latest()
     error.check(since <= release, "The latest release is {release}.", code: "no_such_release")
@@ -92,7 +91,7 @@ fn changed_pages(request: Request, holder: Holder, since: Size) -> ChangedPages 
       fail error.not_found()
     }
 
-    changes_since(state, holder, since, present(state, now))
+    changes_since(state, holder, since)
   })
 }
 
@@ -101,7 +100,7 @@ spec fn has_filed(state: State, holder: Holder, release: Int, district: Id, held
   rules.has_filed(holder, held, state.pages.row((release, district)), from)
 }
 
-fn changes_since(state: State, holder: Holder, since: Size, now: Moment) -> ChangedPages {
+fn changes_since(state: State, holder: Holder, since: Size) -> ChangedPages {
   claim result.release == state.releases.count_in(:all)
 
   // A holder that had release `since` has the latest once it has filed these. That's all that its
@@ -114,8 +113,13 @@ fn changes_since(state: State, holder: Holder, since: Size, now: Moment) -> Chan
   }
 
   release = state.latest()
-  districts = binders.replacements(holder, state.book(since), state.book(release), now)
+  districts = binders.replacements(holder, released(state, since), released(state, release))
   ChangedPages { release, districts }
+}
+
+// Release 0 has no pages, so any time will do for it.
+fn released(state: State, number: Int) -> Released {
+  Released { book: state.book(number), from: state.releases.get(number)?.from else Moment.epoch() }
 }
 
 // So a new holder starts from release 0.
