@@ -2,6 +2,7 @@
 import exec
 import json { Json }
 import settings
+import tasks
 import web
 import ../src/plan { Closure, District, Exception, Id, Limits, Need, Plan, Road, Station, Vehicle }
 
@@ -98,6 +99,7 @@ fn start() -> exec.Child {
     settings: [
       exec.EnvVar { name: "ADMIN_NAME", value: "admin" },
       exec.EnvVar { name: "ADMIN_PASSWORD", value: password },
+      exec.EnvVar { name: "STET_MEMORY", value: "1G" },
     ],
   }
 
@@ -136,6 +138,16 @@ fn release(api: web.Client, plan: Plan, is_reviewed: Bool) {
   _ = call(api, "POST", "/drafts/{id}/release", version)
 }
 
+// Every station asks at the same time, as they may after a release. Fails unless each is served.
+fn fetch_for_all_stations(api: web.Client, since: Int) {
+  began = Clock.monotonic()
+  _ = tasks.map_index(200, n => {
+    api.request("/stations/S{n}/pages?since={since}", web.Request { max_body: 64 << 20 }).body.size
+  })
+
+  Console.print("200 stations since release {since} in {Clock.monotonic() - began}")
+}
+
 // Reviewing the plan with the most closures calculates it twice more, so slow/ does that.
 fn main() { try_largest_plans(reviews_all: false) }
 
@@ -160,6 +172,8 @@ pub fn try_largest_plans(reviews_all: Bool) {
   if call(api, "GET", "/pages?since=1").at("districts").items().count() != 500 {
     panic("pages are lost")
   }
+
+  for since in [1, 2] { fetch_for_all_stations(api, since) }
 
   if exec.stop(server, :term, 10s) is not :exited(0) { panic("the server didn't stop cleanly") }
 }
