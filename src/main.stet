@@ -10,13 +10,19 @@ import server/http
 import server/members
 import server/saved_state
 import server/saved_state_disk
+import server/slots
 import ./access { Role }
 import ./accounts
 import ./drafts
+import ./editions
 import ./published
 import ./releases
 import ./reviews
 import ./state { database }
+
+// A book may take 100 MB, so no route loads or calculates one until it's that request's turn.
+claim before state.State.book(_, _) inside slots.run_when_free { true }
+claim before editions.calculate(_, _, _) inside slots.run_when_free { true }
 
 fn add_routes(edit router: http.Router<Text>) {
   accounts.add_routes(edit router)
