@@ -32,6 +32,7 @@ The spec is a short brief. These are the answers that the program goes by until 
 - If a release changes an item that a draft also changes, the draft has a problem until a planner sends that item again. Sending an item as it's released takes the draft's change back.
 - Any planner may edit or delete any draft, and any reader may fetch any station's pages. A chief may release their own draft, and has to be a chief still when the release is saved.
 - If the admins are lost or can't be trusted, start the server with a new `ADMIN_NAME`. That admin can remove the others.
+- Two fetches of pages, two reviews or previews, and one release are worked on at a time. The rest wait their turn, and get 503 after 4 minutes. Looking up a card needs no turn.
 - There can be 100 drafts, each with 40,000 changes.
 - A station is sent its pages from the latest release's time onward, so one that fetches late may get some that have ended. If that release is dated before the one that it has, it's sent every district.
 - Every station is told to withdraw a district that has been removed, whether or not it has its pages.

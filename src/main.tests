@@ -336,6 +336,18 @@ test "each station gets its changed pages, including the edition for when a clos
   })
 }
 
+test "stations and planners who ask at the same time each get a turn, even after a refusal" {
+  with_server(() => {
+    cy = hire("cy", :chief)
+    release(cy, draft(cy, riverton.as_json()))
+    review = "{draft(cy, bridge_works)}/review"
+    paths: List<Text> = ["/stations/S9/pages", "/stations/S1/pages", "/drafts/none/review", review]
+    statuses =
+      simulate(only: [], () => tasks.map_index(12, turn => cy.get(paths[turn / 3]).status()))
+    expect statuses == [404, 404, 404, 200, 200, 200, 404, 404, 404, 200, 200, 200]
+  })
+}
+
 // The edits that turn one section into another.
 fn edits_between<T: Copy + Owned>(was: Map<Id, T>, wanted: Map<Id, T>) -> Map<Id, T?> {
   var edits = Map<Id, T?>()

@@ -9,6 +9,7 @@ import ./editions { Page }
 import ./plan { Id, Plan }
 import ./rules
 import ./state { book_sized, database, State }
+import ./turns
 
 pub fn add_routes(edit router: http.Router<Text>) {
   router.read("GET /plan", show_plan)
@@ -81,7 +82,7 @@ fn station_pages(_: Reader, request: Request, station: Id, filed: Filed) -> Chan
 }
 
 fn changed_pages(request: Request, holder: Holder, since: Size) -> ChangedPages {
-  database.read(request, state => {
+  turns.read(request, :pages, state => {
     release = state.latest()
     error.check(since <= release, "The latest release is {release}.", code: "no_such_release")
 
@@ -103,6 +104,9 @@ spec fn has_filed(state: State, holder: Holder, release: Int, district: Id, held
 fn changes_since(state: State, holder: Holder, since: Size) -> ChangedPages {
   claim result.release == state.releases.count_in(:all)
 
+  // Stations keep asking, and usually there's nothing new.
+  claim if since == result.release { State.book never called }
+
   // A holder that had release `since` has the latest once it has filed these. That's all that its
   // next call needs, so this holds for any series of calls.
   claim every district: Id, held: List<Page> {
@@ -113,6 +117,7 @@ fn changes_since(state: State, holder: Holder, since: Size) -> ChangedPages {
   }
 
   release = state.latest()
+  if since == release { return ChangedPages { release, districts: [] } }
   districts = binders.replacements(holder, released(state, since), released(state, release))
   ChangedPages { release, districts }
 }

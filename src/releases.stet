@@ -8,6 +8,7 @@ import ./plan { Plan }
 import ./report { Report }
 import ./reviews { Version }
 import ./state { book_sized, database, Draft, Publication, Release, State }
+import ./turns
 
 pub fn add_routes(edit router: http.Router<Text>) {
   router.read("GET /releases", list)
@@ -33,7 +34,7 @@ fn summary(number: Int, release: Release) -> ReleaseSummary {
 fn release_draft(chief: Chief, request: Request, id: Str, reviewed: Version) -> Response {
   name = error.found(database.members().get(chief.caller.id)).name
   start = Clock.now()
-  publication = database.read(request, state => prepare(state, id, reviewed, start))
+  publication = turns.read(request, :releases, state => prepare(state, id, reviewed, start))
 
   database.write(request, chief.caller, (state, tx) => {
     if not access.is_by_chief(tx) { fail error.forbidden() }

@@ -8,7 +8,8 @@ import ./editions { Book, Page }
 import ./plan { Id, Plan }
 import ./report { Report }
 import ./rules
-import ./state { book_sized, database, Draft, State }
+import ./state { book_sized, Draft, State }
+import ./turns
 
 pub fn add_routes(edit router: http.Router<Text>) {
   router.with(book_sized, group => {
@@ -57,7 +58,7 @@ data Review is Json { version: Version, report: Report }
 
 fn review(_: Planner, request: Request, id: Str) -> Review {
   now = Clock.now()
-  database.read(request, state => {
+  turns.read(request, :reviews, state => {
     draft = error.found(state.drafts.get(id))
     book = calculate(proposed_plan(state, draft, now), now)
     Review {
@@ -71,7 +72,7 @@ data Preview is Json { pages: List<Page> }
 
 fn preview(_: Planner, request: Request, id: Str, district: Id) -> Preview {
   now = Clock.now()
-  database.read(request, state => {
+  turns.read(request, :reviews, state => {
     var plan = proposed_plan(state, error.found(state.drafts.get(id)), now)
     if not plan.districts.has(district) { fail error.not_found() }
     plan.districts.retain((each, _) => each == district)

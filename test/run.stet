@@ -138,20 +138,21 @@ fn release(api: web.Client, plan: Plan, is_reviewed: Bool) {
   _ = call(api, "POST", "/drafts/{id}/release", version)
 }
 
-// Every station asks at the same time, as they may after a release. Fails unless each is served.
-fn fetch_for_all_stations(api: web.Client, since: Int) {
+// These stations ask at the same time, as they may after a release. Fails unless each is served.
+fn fetch_at_once(api: web.Client, station_count: Int, since: Int) {
   began = Clock.monotonic()
-  _ = tasks.map_index(200, n => {
+  _ = tasks.map_index(station_count, n => {
     api.request("/stations/S{n}/pages?since={since}", web.Request { max_body: 64 << 20 }).body.size
   })
 
-  Console.print("200 stations since release {since} in {Clock.monotonic() - began}")
+  Console.print("{station_count} stations since release {since} in {Clock.monotonic() - began}")
 }
 
-// Reviewing the plan with the most closures calculates it twice more, so slow/ does that.
-fn main() { try_largest_plans(reviews_all: false) }
+// Reviewing the plan with the most closures, and sending every station its changes, take over a
+// minute, so slow/ does those.
+fn main() { try_largest_plans(is_full: false) }
 
-pub fn try_largest_plans(reviews_all: Bool) {
+pub fn try_largest_plans(is_full: Bool) {
   url = settings.url("URL") else panic("URL isn't set")
   var api = web.Client { site: web.site(url), timeout: 5m }, server = start()
   log_in(edit api, url, "admin")
@@ -161,7 +162,7 @@ pub fn try_largest_plans(reviews_all: Bool) {
 
   release(api, longest_cards(), is_reviewed: true)
   _ = call(api, "GET", "/pages")
-  release(api, largest_plan(Clock.now()), is_reviewed: reviews_all)
+  release(api, largest_plan(Clock.now()), is_reviewed: is_full)
 
   // The release is really on the disk.
   _ = exec.stop(server, :kill, 0s)
@@ -173,7 +174,8 @@ pub fn try_largest_plans(reviews_all: Bool) {
     panic("pages are lost")
   }
 
-  for since in [1, 2] { fetch_for_all_stations(api, since) }
+  fetch_at_once(api, if is_full { 200 } else { 40 }, since: 1)
+  fetch_at_once(api, 200, since: 2)
 
   if exec.stop(server, :term, 10s) is not :exited(0) { panic("the server didn't stop cleanly") }
 }
