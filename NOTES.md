@@ -8,8 +8,11 @@ The spec is a short brief. These are the answers that the program goes by until 
 - **What is the tie order?** The vehicle's id, compared as text, so `E10` goes before `E2`.
 - **What is a justified exception?** It gives one vehicle a fixed place on one district's card, with a written reason. The chief approves it by releasing it.
 - **Which pages are a station's?** Those that list one of its vehicles. A station fetches them, and nothing is pushed to it.
-- **Which clock is right after it's set back?** The program can't tell, and keeps to the latest release. If that was made while the clock ran far ahead, its cards are those for that later time, and miss any closure that ends before then. A chief has to release again once the clock is right.
-- **What counts as lost coverage?** Any time at which a district is shorter than under the released cards. A new district that's short counts too. Each set of cards is judged by its own requirements, so lowering a district's requirement shows among the draft's changes and not as a loss.
+- **Which clock is right after it's set back?** The program can't tell, and keeps to the latest release. If that was made while the clock ran far ahead, its cards are those for that later time, and miss any closure that ends before then, so a card can list a closed road without a flag. A chief has to release again once the clock is right. The alternative is to refuse lookups while the clock is behind the latest release, which leaves dispatchers with no card.
+- **What counts as lost coverage?** Any time at which a district is shorter than under the released cards. A new district that's short counts too. Each set of cards is judged by its own requirements, so lowering a district's requirement shows among the draft's changes and not as a loss. Nor is it a loss if a vehicle that was already late gets later, or is cut off. The alternative is to judge a draft by the released requirements too, and to compare times.
+- **Does a chief have to open the review?** No. A release names a revision and a base release, and another draft's review can have the same two numbers. The alternative is a version that only this draft's review gives out.
+- **What if the data is restored from a backup?** The lost releases' numbers are used again, so a station that had one of them can be told that nothing has changed. Every holder has to discard its pages and fetch them all. The alternative is a `since` that's never reused, in place of the number.
+- **May an admin remove or demote another admin?** Yes, or one who has left would keep their rights. So a stolen admin's session can remove the others.
 
 ## Rules that must always hold
 1. A vehicle is never listed by a route that is closed to it or can't carry it, at any time that the page is in force.
@@ -33,6 +36,7 @@ The spec is a short brief. These are the answers that the program goes by until 
 - Any planner may edit or delete any draft, and any reader may fetch any station's pages. A chief may release their own draft, and has to be a chief still when the release is saved.
 - If the admins are lost or can't be trusted, start the server with a new `ADMIN_NAME`. That admin can remove the others.
 - Two fetches of pages, two reviews or previews, and one release are worked on at a time. The rest wait their turn, and get 503 after 4 minutes. Looking up a card needs no turn.
+- A login lasts 30 days. An account can have 20 at once, and another ends the least recently used, so stations shouldn't share one.
 - There can be 100 drafts, each with 40,000 changes.
 - A station is sent its pages from the latest release's time onward, so one that fetches late may get some that have ended. If that release is dated before the one that it has, it's sent every district.
 - Every station is told to withdraw a district that has been removed, whether or not it has its pages.

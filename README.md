@@ -63,6 +63,7 @@ Each role may also use the routes above its own, except that an admin can't rele
 
 The `pages` routes list the districts that have changed. Each one's pages replace all that the holder
 has for it, and an empty list withdraws them. The reply's `release` is the next call's `since`.
+Without `since`, the reply is for a holder that has no pages, so discard any old ones first.
 
 A plan has six sections, and example/riverton.json shows the first four. `?` marks an optional field.
 
@@ -77,7 +78,9 @@ A plan has six sections, and example/riverton.json shows the first four. `?` mar
 
 A plan can have 10,000 roads, 200 stations, 200 vehicles, 500 districts, 1,000 exceptions and 5,000
 closures, of which 100 are still to end. A release's pages can take about 32 MB. At those sizes, a
-review or a release takes 20 to 35 seconds, and the server can use about 1 GB of memory.
+review or a release takes 20 to 35 seconds, or minutes if thousands of roads meet at one junction. If
+all 200 stations fetch a new release at once, the last waits about 40 seconds. Give the server 1 GB of
+memory, and more for its drafts: one that changes a whole city takes about 13 MB.
 
 ## How sure it is
 **Proved, of every page** that's calculated, at every time that it's in force (src/rules.stet has the
@@ -96,7 +99,7 @@ exact terms):
 - Each release holds such pages for just the districts of its own plan, with exactly one in force at
   every time from the release onward.
 - Only a chief adds a release, it isn't dated before it's saved, and it never changes afterward.
-- Each edit of a draft raises its revision, which a release has to name.
+- Each edit of a draft raises its revision.
 
 **Proved, of the functions that the routes call** (src/published.stet and src/releases.stet):
 - Looking up a card finds the page in force at that time, for each district of the release in force.
@@ -105,22 +108,26 @@ exact terms):
   vehicles, from the latest release's time onward. That's so whichever releases it skips, and whatever
   the clock says. The dispatchers hold every card.
 - The plan that's calculated for a release is the reviewed revision of the draft, applied to the
-  reviewed release.
+  reviewed release. "Reviewed" means the numbers that the chief sends, and not that they looked.
+- No route loads or calculates a release's whole set of pages without waiting for a turn (src/main.stet).
 
 **Where the proofs stop.** They're about calls that return an answer, so they don't show that a good
 plan is accepted, or is calculated without a panic. They take the word of Stet's store and of its
 graph library's claims. The proofs about saved pages start from an empty store, and nothing checks
-those pages as the server runs, so they don't cover releases that an older build saved.
+those pages as the server runs, so they don't cover releases that an older build saved. A page is
+right for its own times, so if the clock is wrong, the card that's served as current can be wrong too
+(NOTES.md).
 
 **Only tested:**
 - On random towns, against a plain model: which of two equally fast routes is shown, and how many
   vehicles a card is short by. So is the whole way from a planner's edits to the JSON that
   dispatchers and stations get, across releases and a power loss.
 - On random towns: the reports of shortages and lost coverage.
-- By examples: who may use each route and who counts as a chief, a draft's problems and conflicts,
-  the limits on sizes, that unchanged pages aren't sent, that a draft which changes during the
-  calculation isn't released, and the replies when the clock is set back. Some have races, crashes
-  and a failing disk.
+- By examples: who may use each route and who counts as a chief, that any account can be removed and
+  an admin is always left, a draft's problems and conflicts, the limits on sizes, that unchanged pages
+  aren't sent, that a draft which changes during the calculation isn't released, and the replies when
+  the clock is set back. Some have races, crashes and a failing disk.
+- Through the built server, at the largest size: that stations which ask at once are all served in 1 GB.
 
 **Checked at run time,** on every change to the data: there are at most 100 drafts. The rules on who
 adds a release, its date, its never changing and a draft's revision are checked there too.
