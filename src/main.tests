@@ -15,8 +15,11 @@ import ./editions { Book, Page, pages_of }
 import ./model
 import ./random_towns
 import ./plan { District, Id, Need, Plan, Road, Station, Vehicle }
+import ./report { Report, Shortage }
 import ./riverton
-import ./scenes { add_person, bridge_works, draft, hire, log_in, release }
+import ./scenes {
+  add_person, bridge_works, closing, draft, hire, log_in, may, release, release_town_and_closure,
+}
 
 with scenarios
 
@@ -167,6 +170,73 @@ test "a review highlights lost coverage, and waits until the draft has no proble
     preview = ann.get("{path}/districts/harbor")
     expect preview.int_at("pages.size") == 3 and preview.json_at("pages.1.card.is_short") == "true"
     expect ann.get("{path}/districts/nowhere").status() == 404
+  })
+}
+
+fn lost_coverage(planner: TestClient, edits: Str) -> List<Shortage> {
+  review = planner.get("{draft(planner, edits)}/review")
+  json.decode<Report>(review.json_at("report")).lost_coverage
+}
+
+fn harbor_engine_lost(from: Int, until: Int) -> Shortage {
+  Shortage { district: "harbor", kind: :engine, from: may(from), until: may(until), short_by: 1 }
+}
+
+// The edits that make a change to Riverton.
+fn town_with(change: fn(edit Plan)) -> Text {
+  var plan = riverton.town()
+  change(edit plan)
+  json.encode(plan)
+}
+
+test "it's a loss if an engine that's already late is cut off, and the release records it" {
+  with_server(() => {
+    (cy, edits) = (release_town_and_closure(), closing("dock-rd", 3, 10, [:engine]))
+    expect lost_coverage(cy, edits) == [harbor_engine_lost(3, 8)]
+
+    release(cy, draft(cy, edits))
+    recorded = json.decode<Report>(cy.get("/releases/3/report").body)
+    expect recorded.lost_coverage == [harbor_engine_lost(3, 8)]
+  })
+}
+
+test "it's a loss if a late vehicle gets later, but not if it's in time or less late" {
+  with_server(() => {
+    cy = release_town_and_closure()
+    expect lost_coverage(cy, town_with(plan => plan.roads["dock-rd"].seconds = 390))
+      == [harbor_engine_lost(1, 8)]
+    expect lost_coverage(cy, town_with(plan => plan.roads["dock-rd"].seconds = 280)) == []
+  })
+}
+
+test "relaxing a district's requirement hides no loss, and isn't one by itself" {
+  with_server(() => {
+    cy = release_town_and_closure()
+    slower = town_with(plan => {
+      plan.roads["hill-rd"].seconds = 500
+      plan.districts["hill"].engines.within_seconds = 600
+    })
+
+    for edits in [slower, town_with(plan => plan.districts["hill"].engines.required = 0)] {
+      path = draft(cy, edits)
+      report = json.decode<Report>(cy.get("{path}/review").json_at("report"))
+      from = report.editions[0].from
+      expect report.lost_coverage
+        == [Shortage { district: "hill", kind: :engine, from, until: none, short_by: 0 }]
+      expect cy.get("{path}/districts/hill").json_at("pages.0.card.is_short") == "false"
+    }
+
+    higher_limit = town_with(plan => plan.districts["hill"].engines.within_seconds = 600)
+    expect lost_coverage(cy, higher_limit) == []
+  })
+}
+
+test "it's no loss if the same engines come at the same times, in another order" {
+  with_server(() => {
+    cy = release_town_and_closure()
+    release(cy, draft(cy, town_with(plan => plan.districts["harbor"].engines.required = 2)))
+    foam = `{"exceptions":{"foam":{"district":"harbor","vehicle":"E2","place":1,"reason":"Foam"}}}`
+    expect lost_coverage(cy, foam) == []
   })
 }
 

@@ -1,7 +1,11 @@
 // Helpers for tests that run the real server on a simulated network, disk and clock.
 import json
+import time
 import server/scenarios { TestClient, anonymous, as_user }
 import ./access { Role }
+import ./changes { Edits }
+import ./plan { Closure, Id, Kinds }
+import ./riverton
 
 pub const settings: List<Text> = ["ADMIN_NAME=admin", "ADMIN_PASSWORD=admin password"]
 
@@ -36,4 +40,30 @@ pub fn draft(planner: TestClient, edits: Str) -> Text {
 pub fn release(chief: TestClient, draft_path: Str) {
   version = chief.get("{draft_path}/review").json_at("version")
   expect chief.post("{draft_path}/release", version).status() == 201
+}
+
+// 06:00 on that day of May 2040.
+pub fn may(day: Int) -> Moment {
+  time.parse("2040-05-{day.zero_pad(2)}T06:00:00Z") else panic("May has that day")
+}
+
+// The edits that close a road between two days of that May.
+pub fn closing(road: Id, from: Int, until: Int, closed_to: Kinds = [:engine, :ladder]) -> Text {
+  var edits = Edits {}
+  edits.closures[road] = Closure {
+    road,
+    from: may(from),
+    until: may(until),
+    closed_to,
+    reason: "Repairs",
+  }
+
+  json.encode(edits)
+}
+
+// Release 1 is Riverton, and release 2 closes its bridge from May 1 to 8. Returns the chief.
+pub fn release_town_and_closure() -> TestClient {
+  cy = hire("cy", :chief)
+  for edits in [riverton.as_json(), closing("old-bridge", 1, 8)] { release(cy, draft(cy, edits)) }
+  cy
 }
