@@ -49,6 +49,18 @@ pub fn town_from(edit rng: Rng, start: Moment) -> Plan {
   plan
 }
 
+// The same town after a few edits, so that most of its vehicles keep their times.
+pub fn amended(edit rng: Rng, take plan: Plan) -> Plan {
+  plan.closures["c{rng.below(6)}"] = any_closure(edit rng, plan)
+  slowed = pick(edit rng, plan.roads.keys())
+  plan.roads[slowed].seconds += rng.below(3)
+
+  district = pick(edit rng, plan.districts.keys())
+  plan.districts[district].engines = need(edit rng)
+  plan.exceptions.retain((_, each) => each.district != district)
+  plan
+}
+
 pub fn any_closure(edit rng: Rng, plan: Plan) -> Closure {
   from = rng.below(8) - 1
   until: Int? = if rng.below(4) == 0 { none } else { from + 1 + rng.below(3) }

@@ -2,6 +2,7 @@
 import json { Json }
 import ./editions { Book, Page }
 import ./plan { Id, Kind }
+import ./rules
 
 // The districts that get a new page at one time.
 pub data Edition { from: Moment, districts: List<Id> }
@@ -19,6 +20,14 @@ pub data Report {
 pub Report is Json
 
 pub fn compare(released: Book, proposed: Book) -> Report {
+  claim every district: Id, kind: Kind, at: Moment {
+    if released.get(district) is some(before)
+        and proposed.get(district) is some(after)
+        and rules.is_loss(before, after, kind, at) {
+      rules.is_reported(result.lost_coverage, district, kind, at)
+    }
+  }
+
   var report = Report {
     removed_districts: released.keys().filter(district => not proposed.has(district)).sorted(),
     editions: editions_of(proposed),

@@ -1,4 +1,5 @@
 import random
+import ./card { Lineup }
 import ./plan { Plan }
 import ./random_towns
 import ./riverton { closure, hour, town }
@@ -39,33 +40,80 @@ test "only the new part of a shortage is a loss" {
 
 expect compare(book_of(town()), Map()).removed_districts == ["harbor", "hill"]
 
-fn short_by(book: Book, district: Id, kind: Kind, at: Moment) -> Int {
-  page = editions.pages_of(book, district).first_where(each => each.is_in_force(at))
-    else panic("a page is always in force")
-  page.card.lineup(kind).short_by
+// If the pages begin later, the first is the one that dispatchers are shown meanwhile.
+fn lineup_at(pages: [Page], kind: Kind, at: Moment) -> Lineup? {
+  page = try pages.first_where(each => not each.has_ended(at))
+  page.card.lineup(kind)
 }
 
-fn reported(listed: [Shortage], district: Id, kind: Kind, at: Moment) -> List<Int> {
-  listed
-    .filter(each => each.district == district and each.kind == kind)
-    .filter(each => each.from <= at and not each.has_ended(at))
-    .map(each => each.short_by)
+fn short_by(pages: [Page], kind: Kind, at: Moment) -> Int {
+  pages.first_where(each => each.is_in_force(at))?.card.lineup(kind).short_by else 0
+}
+
+// The times of a card's top vehicles, fastest first. A missing one takes longer than any.
+fn top_times(lineup: Lineup, count: Int) -> List<Int> {
+  List.filled_by(count, place => lineup.vehicles.get(place)?.seconds else Int.max_value()).sorted()
+}
+
+fn is_loss(released: [Page], proposed: [Page], kind: Kind, at: Moment) -> Bool {
+  if short_by(proposed, kind, at) > short_by(released, kind, at) { return true }
+  before = lineup_at(released, kind, at) else return false
+  after = lineup_at(proposed, kind, at) else return false
+  partners = top_times(before, before.need.required)
+  for place, seconds in top_times(after, before.need.required) {
+    if seconds > before.need.within_seconds and seconds > partners[place] { return true }
+  }
+
+  false
+}
+
+// An entry for each run of hours that are to be listed and have the same `short_by`.
+fn hour_by_hour(book: Book, is_listed: fn(Id, Kind, Moment) -> Bool) -> List<Shortage> {
+  var entries = List<Shortage>()
+  for district in book.keys().sorted() {
+    for kind in Kind.all {
+      var running: Int? = none
+      for number in 0..=random_towns.last_hour {
+        from = hour(number)
+        short = short_by(editions.pages_of(book, district), kind, from)
+        wanted: Int? = if is_listed(district, kind, from) { short } else { none }
+        if wanted == running { continue }
+        if running is not none { entries[entries.size - 1].until = from }
+        if wanted is not none {
+          entries.push(Shortage { district, kind, from, until: none, short_by: short })
+        }
+
+        running = wanted
+      }
+    }
+  }
+
+  entries
 }
 
 test "a report agrees with the two books hour by hour" (seed: u64) {
   var rng = random.new(seed)
-  (released, proposed) =
-    (book_of(random_towns.town(edit rng)), book_of(random_towns.town(edit rng)))
-  report = compare(released, proposed)
-  for district in proposed.keys() {
-    for kind in Kind.all {
-      for number in 0..=random_towns.last_hour {
-        at = hour(number)
-        (before, after) =
-          (short_by(released, district, kind, at), short_by(proposed, district, kind, at))
-        expect reported(report.shortages, district, kind, at) == [after].filter(n => n > 0)
-        expect reported(report.lost_coverage, district, kind, at) == [after].filter(n => n > before)
-      }
-    }
+  var plan = random_towns.town(edit rng)
+  draft = if rng.below(2) == 0 {
+    random_towns.town(edit rng)
+  } else {
+    random_towns.amended(edit rng, plan)
   }
+
+  // Sometimes a district is new, or the clock has been set back since the release.
+  if rng.below(4) == 0 {
+    _ = plan.districts.swap_remove("d1")
+    plan.exceptions.retain((_, exception) => exception.district != "d1")
+  }
+
+  released = editions.calculate(plan, hour(if rng.below(4) == 0 { rng.below(6) } else { 0 }))
+  proposed = book_of(draft)
+  report = compare(released, proposed)
+  expect report.shortages == hour_by_hour(proposed, (district, kind, at) => {
+    short_by(editions.pages_of(proposed, district), kind, at) > 0
+  })
+
+  expect report.lost_coverage == hour_by_hour(proposed, (district, kind, at) => {
+    is_loss(editions.pages_of(released, district), editions.pages_of(proposed, district), kind, at)
+  })
 }

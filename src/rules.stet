@@ -4,6 +4,7 @@ import ./binders { Holder, Replacement }
 import ./card { Card, Entry, Lineup }
 import ./editions { Page }
 import ./plan { District, Exception, Id, Kind, Limits, Need, Plan, Road, Vehicle }
+import ./report { Shortage }
 
 // ## Safe routes
 
@@ -282,6 +283,47 @@ pub spec fn meets(need: Need, entries: [Entry]) -> Bool {
 pub spec fn counts_honestly(plan: Plan, kind: Kind, entries: [Entry]) -> Bool {
   entries.all_distinct(entry => entry.vehicle)
     and every entry in entries { is_of_kind(plan, entry.vehicle, kind) }
+}
+
+// ## Lost coverage
+
+// How many of the first `sent` vehicles on a card have arrived after that many seconds.
+pub spec fn arrived(entries: [Entry], sent: Size, seconds: Int) -> Int {
+  entries.first_items(sent).count(entry => entry.seconds <= seconds)
+}
+
+// A caller who has waited for the released limit, or longer, has fewer of the vehicles that were
+// required than the released card would have brought by then.
+pub spec fn keeps_waiting(released: Lineup, proposed: Lineup) -> Bool {
+  any seconds: Int {
+    seconds >= released.need.within_seconds
+      and arrived(proposed.vehicles, released.need.required, seconds)
+        < arrived(released.vehicles, released.need.required, seconds)
+  }
+}
+
+pub spec fn lineup_of(page: Page, kind: Kind) -> Lineup {
+  if kind is :engine { page.card.engines } else { page.card.ladders }
+}
+
+pub spec fn is_reported(listed: [Shortage], district: Id, kind: Kind, at: Moment) -> Bool {
+  any each in listed {
+    each.district == district and each.kind == kind and is_during(at, each.from, each.until)
+  }
+}
+
+// "A district whose required vehicles become late, or later still, is in lost coverage, even if the
+// draft relaxes its requirement." So is one that's short by more than it was.
+pub spec fn is_loss(released: [Page], proposed: [Page], kind: Kind, at: Moment) -> Bool {
+  any page in proposed {
+    is_during(at, page.from, page.until) and any was in released {
+      is_during(at, was.from, was.until) and is_worse(lineup_of(was, kind), lineup_of(page, kind))
+    }
+  }
+}
+
+pub spec fn is_worse(released: Lineup, proposed: Lineup) -> Bool {
+  proposed.short_by > released.short_by or keeps_waiting(released, proposed)
 }
 
 // ## Whole pages
