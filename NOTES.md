@@ -9,7 +9,6 @@ The spec is a short brief. These are the answers that the program goes by until 
 - **What is a justified exception?** It gives one vehicle a fixed place on one district's card, with a written reason. The chief approves it by releasing it.
 - **Which pages are a station's?** Those that list one of its vehicles. A station fetches them, and nothing is pushed to it.
 - **Which clock is right after it's set back?** The program can't tell, and keeps to the latest release. If that was made while the clock ran far ahead, its cards are those for that later time, and miss any closure that ends before then, so a card can list a closed road without a flag. A chief has to release again once the clock is right. The alternative is to refuse lookups while the clock is behind the latest release, which leaves dispatchers with no card.
-- **What counts as lost coverage?** Any time at which a district is shorter than under the released cards. A new district that's short counts too. Each set of cards is judged by its own requirements, so lowering a district's requirement shows among the draft's changes and not as a loss. Nor is it a loss if a vehicle that was already late gets later, or is cut off. The alternative is to judge a draft by the released requirements too, and to compare times.
 - **Does a chief have to open the review?** No. A release names a revision and a base release, and another draft's review can have the same two numbers. The alternative is a version that only this draft's review gives out.
 - **What if the data is restored from a backup?** The lost releases' numbers are used again, so a station that had one of them can be told that nothing has changed. Every holder has to discard its pages and fetch them all. The alternative is a `since` that's never reused, in place of the number.
 - **May an admin remove or demote another admin?** Yes, or one who has left would keep their rights. So a stolen admin's session can remove the others.
@@ -22,6 +21,7 @@ The spec is a short brief. These are the answers that the program goes by until 
 5. Only a chief releases cards, what's released is what the chief reviewed, and a release never changes afterward.
 6. Every district has exactly one page in force at every time from a release onward.
 7. A station that files its changed pages holds just the pages that list its vehicles, future editions included.
+8. A district whose required vehicles become late, or later still, is in lost coverage, even if the draft relaxes its requirement.
 
 ## Other rules
 - A release is in force from the moment that it's saved, and its draft is then removed. Only closures can be dated ahead.
@@ -31,6 +31,9 @@ The spec is a short brief. These are the answers that the program goes by until 
 - Travel time is the sum of a route's roads, from the station's junction to the district's. It has no allowance for turning out.
 - Of equally fast routes, the card shows the one whose last road has the lowest id, and so on back to the station.
 - An exception's vehicle moves up if too few others can get there to fill the places ahead of it. If it can't get there itself, the exception is shown as suspended until it can.
+- Coverage is lost whenever a district is shorter than under the released cards, each by its own requirements, and a new district that's short counts too. It's also lost by the *released* requirement: take the times of that many vehicles from the top of each card, and pair them off fastest first. It's a loss if one of the draft's is over the released limit and later than its partner. A missing vehicle is later than any time, but no later than another missing one.
+- A loss's `short_by` is that of the draft's card, so it may be 0. One that runs on with the same `short_by` is one entry. A release's report is kept as it was made.
+- While the clock is behind the latest release, a draft's times before that release are compared with its first cards, and any shortage in those times is a loss.
 - A draft can be saved with problems, but not reviewed or released. Removing something that another item refers to is a problem, so an exception has to be removed along with its vehicle or district.
 - If a release changes an item that a draft also changes, the draft has a problem until a planner sends that item again. Sending an item as it's released takes the draft's change back.
 - Any planner may edit or delete any draft, and any reader may fetch any station's pages. A chief may release their own draft, and has to be a chief still when the release is saved.

@@ -101,7 +101,8 @@ exact terms):
 - Only a chief adds a release, it isn't dated before it's saved, and it never changes afterward.
 - Each edit of a draft raises its revision.
 
-**Proved, of the functions that the routes call** (src/published.stet and src/releases.stet):
+**Proved, of the functions that the routes call** (src/published.stet, src/releases.stet and
+src/report.stet):
 - Looking up a card finds the page in force at that time, for each district of the release in force.
   Even if the clock has been set back, the time that counts as now falls under the latest release.
 - A station that starts with no pages, and files what it's sent, holds just the cards that list its
@@ -109,6 +110,9 @@ exact terms):
   the clock says. The dispatchers hold every card.
 - The plan that's calculated for a release is the reviewed revision of the draft, applied to the
   reviewed release. "Reviewed" means the numbers that the chief sends, and not that they looked.
+- At any time that both have a page, a district is in lost coverage if the draft's card is short by more
+  than the released one. So it is if, at the released limit or any time after it, fewer of the vehicles
+  that were required would have arrived.
 - No route loads or calculates a release's whole set of pages without waiting for a turn (src/main.stet).
 
 **Where the proofs stop.** They're about calls that return an answer, so they don't show that a good
@@ -122,7 +126,8 @@ right for its own times, so if the clock is wrong, the card that's served as cur
 - On random towns, against a plain model: which of two equally fast routes is shown, and how many
   vehicles a card is short by. So is the whole way from a planner's edits to the JSON that
   dispatchers and stations get, across releases and a power loss.
-- On random towns: the reports of shortages and lost coverage.
+- On random towns: the report of shortages, and the rest of lost coverage: that nothing else is listed,
+  its order and `short_by`, new districts, and the times before a release's pages begin.
 - By examples: who may use each route and who counts as a chief, that any account can be removed and
   an admin is always left, a draft's problems and conflicts, the limits on sizes, that unchanged pages
   aren't sent, that a draft which changes during the calculation isn't released, and the replies when

@@ -1,6 +1,7 @@
 // What a chief needs to know about a new book before releasing it.
 import json { Json }
-import ./editions { Book, Page }
+import ./card { Lineup }
+import ./editions { Book, Page, pages_of }
 import ./plan { Id, Kind }
 import ./rules
 
@@ -10,7 +11,8 @@ pub data Edition { from: Moment, districts: List<Id> }
 pub data Shortage { district: Id, kind: Kind, from: Moment, until: Moment?, short_by: Int }
 
 pub data Report {
-  // Where and when the new book is shorter of timely vehicles than the released one.
+  // Where and when the new book covers a district worse than the released one. `short_by` is the
+  // new card's, so it's 0 if that meets a relaxed requirement.
   lost_coverage: List<Shortage> = [],
   shortages: List<Shortage> = [],
   removed_districts: List<Id> = [],
@@ -20,12 +22,8 @@ pub data Report {
 pub Report is Json
 
 pub fn compare(released: Book, proposed: Book) -> Report {
-  claim every district: Id, kind: Kind, at: Moment {
-    if released.get(district) is some(before)
-        and proposed.get(district) is some(after)
-        and rules.is_loss(before, after, kind, at) {
-      rules.is_reported(result.lost_coverage, district, kind, at)
-    }
+  claim every district: Id, kind: Kind {
+    lists_losses(result.lost_coverage, released, proposed, district, kind)
   }
 
   var report = Report {
@@ -33,19 +31,48 @@ pub fn compare(released: Book, proposed: Book) -> Report {
     editions: editions_of(proposed),
   }
 
-  for district in proposed.keys().sorted() {
-    for kind in Kind.all {
-      before = shortages(district, kind, editions.pages_of(released, district))
-      after = shortages(district, kind, editions.pages_of(proposed, district))
-      for shortage in after {
-        report.lost_coverage.append(shortage.parts_worse_than(before))
+  districts = proposed.keys().sorted()
+  for done, district in districts {
+    invariant every each in districts[..done] {
+      every kind: Kind {
+        lists_losses(report.lost_coverage, released, proposed, each, kind)
+      }
+    }
+
+    (before, after) = (pages_of(released, district), pages_of(proposed, district))
+    for kinds_done, kind in Kind.all {
+      invariant every each in districts[..done] {
+        every other: Kind {
+          lists_losses(report.lost_coverage, released, proposed, each, other)
+        }
       }
 
-      report.shortages.append(after)
+      invariant every other in Kind.all[..kinds_done] {
+        lists_losses(report.lost_coverage, released, proposed, district, other)
+      }
+
+      report.lost_coverage.append(losses(district, kind, before, after))
+      report.shortages.append(shortages(district, kind, after))
     }
   }
 
   report
+}
+
+spec fn lists_losses(
+  listed: [Shortage],
+  released: Book,
+  proposed: Book,
+  district: Id,
+  kind: Kind,
+) -> Bool {
+  every at: Moment {
+    if released.get(district) is some(before)
+        and proposed.get(district) is some(after)
+        and rules.is_loss(before, after, kind, at) {
+      rules.is_reported(listed, district, kind, at)
+    }
+  }
 }
 
 fn editions_of(book: Book) -> List<Edition> {
@@ -59,33 +86,137 @@ fn editions_of(book: Book) -> List<Edition> {
     .sorted_by(edition => edition.from)
 }
 
-// A shortage that runs on from one page to the next is listed once.
 fn shortages(district: Id, kind: Kind, pages: [Page]) -> List<Shortage> {
+  joined(pages.map(page => entry_for(district, kind, page)).filter(entry => entry.short_by > 0))
+}
+
+fn entry_for(district: Id, kind: Kind, page: Page) -> Shortage {
+  short_by = page.card.lineup(kind).short_by
+  Shortage { district, kind, from: page.from, until: page.until, short_by }
+}
+
+fn losses(district: Id, kind: Kind, released: [Page], proposed: [Page]) -> List<Shortage> {
+  claim every at: Moment {
+    if rules.is_loss(released, proposed, kind, at) { rules.is_reported(result, district, kind, at) }
+  }
+
+  joined(proposed.flat_map(page => losses_on(district, kind, released, page)))
+}
+
+// The times at which one new page is worse than the released ones.
+fn losses_on(district: Id, kind: Kind, released: [Page], page: Page) -> List<Shortage> {
+  claim are_about(result, district, kind)
+  claim every at: Moment {
+    if rules.is_loss(released, [page], kind, at) { rules.is_reported(result, district, kind, at) }
+  }
+
+  (whole, lineup) = (entry_for(district, kind, page), page.card.lineup(kind))
+  var found = released.filter_map(was => {
+    part = try whole.part(was.from, was.until)
+    before = was.card.lineup(kind)
+    if lineup.short_by > before.short_by or is_later(before, lineup) { part } else { none }
+  })
+
+  // A new district has no released pages, and they begin later if the clock has been set back.
+  // Until they do, any shortage is a loss, and dispatchers are shown the first of them.
+  if whole.part(page.from, released.first()?.from) is some(early)
+      and (lineup.short_by > 0
+        or (released.first() is some(first) and is_later(first.card.lineup(kind), lineup))) {
+    found.insert(0, early)
+  }
+
+  found
+}
+
+// Whether one of the vehicles that were required is over the released limit, and later than its
+// partner on the released card. They're paired off fastest first.
+fn is_later(released: Lineup, proposed: Lineup) -> Bool {
+  claim if rules.keeps_waiting(released, proposed) { result }
+
+  need = released.need
+  times = top_times(proposed, need.required)
+  partners = top_times(released, need.required)
+  for place, partner in partners {
+    invariant keeps_up(times, partners[..place], need.within_seconds)
+
+    seconds = times.get(place) else return true  // A missing vehicle is later than any time.
+    if seconds > need.within_seconds and seconds > partner { return true }
+  }
+
+  // So by any time from the limit on, at least as many have arrived.
+  prove every limit: Int {
+    if limit >= need.within_seconds {
+      times.count(each => each <= limit) >= partners.count(each => each <= limit)
+    }
+  } by {
+    as_many_arrive(times, partners, limit)
+  }
+
+  false
+}
+
+spec fn keeps_up(times: [Int], partners: [Int], limit: Int) -> Bool {
+  times.size >= partners.size
+    and every place, partner in partners { times[place] <= max(partner, limit) }
+}
+
+proof fn as_many_arrive(times: [Int], partners: [Int], limit: Int) {
+  require keeps_up(times, partners, limit)
+  claim times.count(each => each <= limit) >= partners.count(each => each <= limit)
+
+  if partners.size > 0 { as_many_arrive(times[1..], partners[1..], limit) }
+}
+
+fn top_times(lineup: Lineup, count: Size) -> List<Int> {
+  claim every limit: Int {
+    result.count(each => each <= limit) == rules.arrived(lineup.vehicles, count, limit)
+  }
+
+  lineup.vehicles.first_items(count).map(entry => entry.seconds).sorted()
+}
+
+// An entry that runs on into the next, with the same `short_by`, is listed once.
+fn joined(entries: [Shortage]) -> List<Shortage> {
+  claim every district: Id, kind: Kind, at: Moment {
+    if are_about(entries, district, kind) and rules.is_reported(entries, district, kind, at) {
+      rules.is_reported(result, district, kind, at)
+    }
+  }
+
   var found = List<Shortage>()
-  for page in pages {
-    short_by = page.card.lineup(kind).short_by
-    if found.last() is some(last) and last.until == page.from and last.short_by == short_by {
-      found[found.size - 1].until = page.until
-    } else if short_by > 0 {
-      found.push(Shortage { district, kind, from: page.from, until: page.until, short_by })
+  for done, entry in entries {
+    invariant every district: Id, kind: Kind, at: Moment {
+      if are_about(entries, district, kind) {
+        are_about(found, district, kind)
+          and if rules.is_reported(entries[..done], district, kind, at) {
+            rules.is_reported(found, district, kind, at)
+          }
+      }
+    }
+
+    if found.last() is some(last) and last.until == entry.from and last.short_by == entry.short_by {
+      found[found.size - 1].until = entry.until
+    } else {
+      found.push(entry)
     }
   }
 
   found
 }
 
-// Cuts out the times at which one of `known`, which are in order of time, was at least as bad.
-fn Shortage.parts_worse_than(self, known: [Shortage]) -> List<Shortage> {
-  var parts = List<Shortage>(), from = @from
-  for other in known {
-    if other.short_by < @short_by or other.has_ended(from) { continue }
-    if @has_ended(other.from) { break }
-    if from < other.from { parts.push(Shortage { ..self, from, until: other.from }) }
-    from = other.until else return parts
+// Each is for that district and kind, and lasts for some time.
+spec fn are_about(entries: [Shortage], district: Id, kind: Kind) -> Bool {
+  every each in entries {
+    each.district == district
+      and each.kind == kind
+      and rules.is_during(each.from, each.from, each.until)
   }
-
-  if not @has_ended(from) { parts.push(Shortage { ..self, from }) }
-  parts
 }
 
-fn Shortage.has_ended(self, at: Moment) -> Bool { @until is some(until) and until <= at }
+// The part that's between those times, if any is.
+fn Shortage.part(self, from: Moment, until: Moment?) -> Shortage? {
+  start = max(@from, from)
+  end: Moment? = if @until is some(own) { min(own, until else own) } else { until }
+  if end is some(time) and time <= start { return none }
+  Shortage { ..self, from: start, until: end }
+}

@@ -38,6 +38,14 @@ test "only the new part of a shortage is a loss" {
   expect report.lost_coverage == [harbor_short(1, 2), harbor_short(5, none)]
 }
 
+test "if the clock has been set back, a draft is judged by the card that dispatchers are shown" {
+  var slower = town()
+  slower.roads["hill-rd"].seconds = 500
+  slower.districts["hill"].engines.within_seconds = 600
+  expect compare(editions.calculate(town(), hour(5)), book_of(slower)).lost_coverage
+    == [Shortage { district: "hill", kind: :engine, from: hour(0), until: none, short_by: 0 }]
+}
+
 expect compare(book_of(town()), Map()).removed_districts == ["harbor", "hill"]
 
 // If the pages begin later, the first is the one that dispatchers are shown meanwhile.
@@ -51,7 +59,7 @@ fn short_by(pages: [Page], kind: Kind, at: Moment) -> Int {
 }
 
 // The times of a card's top vehicles, fastest first. A missing one takes longer than any.
-fn top_times(lineup: Lineup, count: Int) -> List<Int> {
+fn times_sent(lineup: Lineup, count: Int) -> List<Int> {
   List.filled_by(count, place => lineup.vehicles.get(place)?.seconds else Int.max_value()).sorted()
 }
 
@@ -59,8 +67,8 @@ fn is_loss(released: [Page], proposed: [Page], kind: Kind, at: Moment) -> Bool {
   if short_by(proposed, kind, at) > short_by(released, kind, at) { return true }
   before = lineup_at(released, kind, at) else return false
   after = lineup_at(proposed, kind, at) else return false
-  partners = top_times(before, before.need.required)
-  for place, seconds in top_times(after, before.need.required) {
+  partners = times_sent(before, before.need.required)
+  for place, seconds in times_sent(after, before.need.required) {
     if seconds > before.need.within_seconds and seconds > partners[place] { return true }
   }
 
