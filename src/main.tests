@@ -297,6 +297,27 @@ test "a release is refused if the draft or the cards have changed since the revi
   })
 }
 
+const new_name = `{"stations":{"S1":{"name":"Mill Station","junction":"west"}}}`
+
+test "one draft's review doesn't release another, and nor does a version that names none" {
+  with_server(() => {
+    cy = release_town_and_closure()
+    (renaming, no_ladder) = (draft(cy, new_name), draft(cy, `{"vehicles":{"L1":null}}`))
+    version = cy.get("{renaming}/review").json_at("version")
+
+    refusal = cy.post("{no_ladder}/release", version)
+    expect refusal.status() == 409 and refusal.text_at("error") == "review_again"
+    expect cy.get(no_ladder).int_at("revision") == 1
+
+    for path in [renaming, no_ladder] {
+      expect cy.post("{path}/release", `{"revision":1,"base_release":2}`).status() == 400
+    }
+
+    expect "/drafts/{json.parse(version).at("draft").text()}" == renaming
+    expect cy.post("{renaming}/release", version).int_at("number") == 3
+  })
+}
+
 test "of two drafts that are released at the same time, one has to be reviewed again" {
   with_server(() => {
     cy = hire("cy", :chief)
