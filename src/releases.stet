@@ -82,6 +82,20 @@ fn reviewed_draft(state: State, id: Str, reviewed: Version) -> Draft? {
   if reviews.version(state, draft) == reviewed { draft } else { none }
 }
 
+// "One draft's review never releases another draft", whatever has been saved in between.
+pub proof fn a_version_fits_one_draft(
+  earlier: State,
+  later: State,
+  id: Str,
+  other: Str,
+  version: Version,
+) {
+  claim if reviewed_draft(earlier, id, version) is not none
+      and reviewed_draft(later, other, version) is not none {
+    other == id
+  }
+}
+
 fn review_again() -> error.Error {
   error.conflict(
     "The draft or the released cards have changed since that review.",
