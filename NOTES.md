@@ -9,7 +9,6 @@ The spec is a short brief. These are the answers that the program goes by until 
 - **What is a justified exception?** It gives one vehicle a fixed place on one district's card, with a written reason. The chief approves it by releasing it.
 - **Which pages are a station's?** Those that list one of its vehicles. A station fetches them, and nothing is pushed to it.
 - **Which clock is right after it's set back?** The program can't tell, and keeps to the latest release. If that was made while the clock ran far ahead, its cards are those for that later time, and miss any closure that ends before then, so a card can list a closed road without a flag. A chief has to release again once the clock is right. The alternative is to refuse lookups while the clock is behind the latest release, which leaves dispatchers with no card.
-- **Does a chief have to open the review?** No. A release names a revision and a base release, and another draft's review can have the same two numbers. The alternative is a version that only this draft's review gives out.
 - **What if the data is restored from a backup?** The lost releases' numbers are used again, so a station that had one of them can be told that nothing has changed. Every holder has to discard its pages and fetch them all. The alternative is a `since` that's never reused, in place of the number.
 - **May an admin remove or demote another admin?** Yes, or one who has left would keep their rights. So a stolen admin's session can remove the others.
 
@@ -22,6 +21,7 @@ The spec is a short brief. These are the answers that the program goes by until 
 6. Every district has exactly one page in force at every time from a release onward.
 7. A station that files its changed pages holds just the pages that list its vehicles, future editions included.
 8. A district whose required vehicles become late, or later still, is in lost coverage, even if the draft relaxes its requirement.
+9. One draft's review never releases another draft.
 
 ## Other rules
 - A release is in force from the moment that it's saved, and its draft is then removed. Only closures can be dated ahead.
@@ -36,6 +36,7 @@ The spec is a short brief. These are the answers that the program goes by until 
 - While the clock is behind the latest release, a draft's times before that release are compared with its first cards, and any shortage in those times is a loss.
 - A draft can be saved with problems, but not reviewed or released. Removing something that another item refers to is a problem, so an exception has to be removed along with its vehicle or district.
 - If a release changes an item that a draft also changes, the draft has a problem until a planner sends that item again. Sending an item as it's released takes the draft's change back.
+- A release needs the draft's id, its revision and the base release. Nothing more has to show that the chief opened the review.
 - Any planner may edit or delete any draft, and any reader may fetch any station's pages. A chief may release their own draft, and has to be a chief still when the release is saved.
 - If the admins are lost or can't be trusted, start the server with a new `ADMIN_NAME`. That admin can remove the others.
 - Two fetches of pages, two reviews or previews, and one release are worked on at a time. The rest wait their turn, and get 503 after 4 minutes. Looking up a card needs no turn.

@@ -21,6 +21,7 @@ call() {
   echo
 }
 field() { sed -n "s/.*\"$1\":\"\([^\"]*\)\".*/\1/p"; }
+version() { sed -n 's/.*"version":\({[^}]*}\).*/\1/p'; }
 
 token=$(call POST /login '{"name":"admin","password":"a long password"}' | field token)
 call POST /people '{"name":"cy","password":"another long one","role":"chief"}'
@@ -29,13 +30,13 @@ token=$(call POST /login '{"name":"cy","password":"another long one"}' | field t
 draft=/drafts/$(call POST /drafts '{"title":"Riverton"}' | field id)
 call PATCH $draft @example/riverton.json
 call GET $draft/review
-call POST $draft/release '{"revision":1,"base_release":0}'
+call POST $draft/release "$(call GET $draft/review | version)"
 
 draft=/drafts/$(call POST /drafts '{"title":"Bridge works"}' | field id)
 call PATCH $draft '{"closures":{"works":{"road":"old-bridge","reason":"New deck",
   "from":"2040-05-01T06:00:00Z","until":"2040-05-08T06:00:00Z"}}}'
 call GET $draft/review  # The harbor is an engine short for that week.
-call POST $draft/release '{"revision":1,"base_release":1}'
+call POST $draft/release "$(call GET $draft/review | version)"
 
 call GET '/stations/S2/pages?since=1'  # The harbor's pages for before, during and after.
 call GET '/districts/harbor/card?at=2040-05-02T00:00:00Z'
@@ -58,7 +59,7 @@ Each role may also use the routes above its own, except that an admin can't rele
 | | `GET /drafts/:id` | Its changes, and the problems that stop it from being calculated |
 | | `GET /drafts/:id/review` | Its `version`, and a report of lost coverage, shortages and editions |
 | | `GET /drafts/:id/districts/:district` | The pages that it would give one district |
-| chief | `POST /drafts/:id/release` | Takes the review's `version`, and is refused if that's out of date |
+| chief | `POST /drafts/:id/release` | Takes the review's `version` (`draft`, `revision`, `base_release`). One that's out of date, or another draft's, gets 409 `review_again` |
 | admin | `POST /people`, `GET /people`, `PUT /people/:id/role`, `DELETE /people/:id` | Manages the accounts, including other admins' but not their own |
 
 The `pages` routes list the districts that have changed. Each one's pages replace all that the holder
@@ -109,7 +110,8 @@ src/report.stet):
   vehicles, from the latest release's time onward. That's so whichever releases it skips, and whatever
   the clock says. The dispatchers hold every card.
 - The plan that's calculated for a release is the reviewed revision of the draft, applied to the
-  reviewed release. "Reviewed" means the numbers that the chief sends, and not that they looked.
+  reviewed release, and no version fits two drafts. "Reviewed" means the version that the chief sends,
+  and not that they looked.
 - At any time that both have a page, a district is in lost coverage if the draft's card is short by more
   than the released one. So it is if, at the released limit or any time after it, fewer of the vehicles
   that were required would have arrived.

@@ -254,15 +254,19 @@ test "a district's preview shows its own exceptions, and no other's" {
   })
 }
 
-const first_version = `{"revision":1,"base_release":0}`
+// The version of a draft that has had one edit, before any release.
+fn first_version(path: Str) -> Text {
+  id = path.trim_prefix("/drafts/")
+  json.object().put("draft", id).put("revision", 1).put("base_release", 0).finish()
+}
 
 test "a chief releases a draft, and a planner or an admin can't" {
   with_server(() => {
     (ann, cy) = (hire("ann", :planner), hire("cy", :chief))
     path = draft(ann, riverton.as_json())
-    expect ann.post("{path}/release", first_version).status() == 403
-    expect log_in("admin").post("{path}/release", first_version).status() == 403
-    expect cy.post("{path}/release", first_version).int_at("number") == 1
+    expect ann.post("{path}/release", first_version(path)).status() == 403
+    expect log_in("admin").post("{path}/release", first_version(path)).status() == 403
+    expect cy.post("{path}/release", first_version(path)).int_at("number") == 1
     expect ann.get(path).status() == 404
 
     release(cy, draft(ann, bridge_works))
@@ -276,7 +280,7 @@ test "a draft that has problems isn't released" {
   with_server(() => {
     cy = hire("cy", :chief)
     path = draft(cy, bridge_works)
-    expect cy.post("{path}/release", first_version).text_at("error") == "has_problems"
+    expect cy.post("{path}/release", first_version(path)).text_at("error") == "has_problems"
   })
 }
 
@@ -324,7 +328,7 @@ test "of two drafts that are released at the same time, one has to be reviewed a
     paths = [draft(cy, riverton.as_json()), draft(cy, riverton.as_json())]
     statuses = simulate(
       only: [],
-      () => tasks.map(paths, path => cy.post("{path}/release", first_version).status()),
+      () => tasks.map(paths, path => cy.post("{path}/release", first_version(path)).status()),
     )
     expect statuses.sorted() == [201, 409]
   })
@@ -335,7 +339,10 @@ test "an edit that races with a release is neither released unseen nor lost" {
     cy = hire("cy", :chief)
     path = draft(cy, riverton.as_json())
     statuses = simulate(only: [], () => tasks.map_index(2, index => {
-      if index == 0 { return cy.post("{path}/release", first_version).status() }
+      if index == 0 {
+        return cy.post("{path}/release", first_version(path)).status()
+      }
+
       cy.patch(path, bridge_works).status()
     }))
 
@@ -357,7 +364,7 @@ test "a chief who loses that role while their release waits to be saved is refus
         return admin.put("/people/{id}/role", json.object().put("role", role).finish()).status()
       }
 
-      cy.post("{path}/release", first_version).status()
+      cy.post("{path}/release", first_version(path)).status()
     })
 
     expect statuses == [204, 403] and cy.get("/releases").int_at("releases.size") == 0
@@ -369,10 +376,10 @@ test "whatever fails, an acknowledged release is kept and a retry doesn't make a
     cy = hire("cy", :chief)
     path = draft(cy, riverton.as_json())
     retrier = cy.with_header("idempotency-key", "k")
-    reply = simulate(() => retrier.post("{path}/release", first_version))
+    reply = simulate(() => retrier.post("{path}/release", first_version(path)))
     if reply.end is :status(201) { expect cy.get("/releases").int_at("releases.size") == 1 }
 
-    expect retrier.post("{path}/release", first_version).int_at("number") == 1
+    expect retrier.post("{path}/release", first_version(path)).int_at("number") == 1
     expect cy.get("/releases").int_at("releases.size") == 1
     expect cy.get("/releases/1/report").status() == 200
     expect cy.get("/districts/hill/card").status() == 200
@@ -546,7 +553,7 @@ test "if the clock is set back during a release, it isn't dated before its first
       wait(100ms * turn)
       match turn {
         0 => expect cy.post("/drafts", `{"title":"Slow"}`).status() == 201
-        1 => expect cy.post("{path}/release", first_version).status() == 201
+        1 => expect cy.post("{path}/release", first_version(path)).status() == 201
         else => move_clock(-1h)
       }
     })
@@ -650,7 +657,7 @@ test "cards of over 32 MB are neither reviewed nor released, and their draft is 
   with_server(() => {
     cy = hire("cy", :chief)
     path = draft(cy, json.encode(long_street(district_count: 23)))
-    for reply in [cy.get("{path}/review"), cy.post("{path}/release", first_version)] {
+    for reply in [cy.get("{path}/review"), cy.post("{path}/release", first_version(path))] {
       expect reply.status() == 422 and reply.text_at("error") == "too_large"
     }
 

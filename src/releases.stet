@@ -51,14 +51,15 @@ fn release_draft(chief: Chief, request: Request, id: Str, reviewed: Version) -> 
   })
 }
 
-// Returns none, and doesn't fail, if the draft has gone or changed. That may be because this
-// request is a retry of one that released it, and the write has to be reached to repeat the first
-// reply.
+// Returns none, and doesn't fail, if the draft has gone or isn't as reviewed. That may be because
+// this request is a retry of one that released it, and the write has to be reached to repeat the
+// first reply.
 fn prepare(state: State, id: Str, reviewed: Version, now: Moment) -> Publication? {
-  // Its plan is the reviewed revision of the draft, applied to the reviewed release.
+  // Its plan is the reviewed revision of the reviewed draft, applied to the reviewed release.
   claim every released: Plan {
     if succeeds and result is some(publication) and state.has_latest_plan(released) {
       state.releases.count_in(:all) == reviewed.base_release
+        and reviewed.draft == id
         and state.drafts.row(id) is some(draft)
         and draft.revision == reviewed.revision
         and draft.changes.lead_from(released, publication.plan)
@@ -74,12 +75,13 @@ fn prepare(state: State, id: Str, reviewed: Version, now: Moment) -> Publication
 
 fn reviewed_draft(state: State, id: Str, reviewed: Version) -> Draft? {
   claim (result is not none)
-    == (state.drafts.row(id)?.revision == reviewed.revision
+    == (reviewed.draft == id
+      and state.drafts.row(id)?.revision == reviewed.revision
       and state.releases.count_in(:all) == reviewed.base_release)
   claim result is none or identical(result, state.drafts.row(id))
 
   draft = try state.drafts.get(id)
-  if reviews.version(state, draft) == reviewed { draft } else { none }
+  if reviews.version(state, id, draft) == reviewed { draft } else { none }
 }
 
 // "One draft's review never releases another draft", whatever has been saved in between.
@@ -98,7 +100,7 @@ pub proof fn a_version_fits_one_draft(
 
 fn review_again() -> error.Error {
   error.conflict(
-    "The draft or the released cards have changed since that review.",
+    "That review is of another draft, or the draft or the released cards have changed since.",
     code: "review_again",
   )
 }

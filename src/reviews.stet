@@ -46,12 +46,12 @@ pub fn calculate(plan: Plan, now: Moment) -> Book {
   }
 }
 
-// Identifies what was reviewed: one revision of a draft, applied to one release.
-pub data Version { revision: Int, base_release: Int }
+// Identifies what was reviewed: one revision of one draft, applied to one release.
+pub data Version { draft: Text, revision: Int, base_release: Int }
 pub Version is Json
 
-pub fn version(state: State, draft: Draft) -> Version {
-  Version { revision: draft.revision, base_release: state.latest() }
+pub fn version(state: State, id: Str, draft: Draft) -> Version {
+  Version { draft: id, revision: draft.revision, base_release: state.latest() }
 }
 
 data Review is Json { version: Version, report: Report }
@@ -62,7 +62,7 @@ fn review(_: Planner, request: Request, id: Str) -> Review {
     draft = error.found(state.drafts.get(id))
     book = calculate(proposed_plan(state, draft, now), now)
     Review {
-      version: version(state, draft),
+      version: version(state, id, draft),
       report: report.compare(state.book(state.latest()), book),
     }
   })

@@ -134,7 +134,8 @@ fn release(api: web.Client, plan: Plan, is_reviewed: Bool) {
   }
 
   revision = call(api, "GET", "/drafts/{id}").at("revision").int()
-  version = json.object().put("revision", revision).put("base_release", base).finish()
+  version =
+    json.object().put("draft", id).put("revision", revision).put("base_release", base).finish()
   _ = call(api, "POST", "/drafts/{id}/release", version)
 }
 
