@@ -18,7 +18,8 @@ import ./plan { District, Id, Need, Plan, Road, Station, Vehicle }
 import ./report { Report, Shortage }
 import ./riverton
 import ./scenes {
-  add_person, bridge_works, closing, draft, hire, log_in, may, release, release_town_and_closure,
+  add_person, back_up, restore, bridge_works, closing, draft, hire, log_in, may, release,
+  release_town_and_closure,
 }
 
 with scenarios
@@ -624,6 +625,35 @@ test "releasing again once the clock is right withdraws pages for a closure that
     release(cy, draft(cy, "\{}"))
     _ = file_pages(cy, "S1", filed, edit binder)
     expect cards_held(binder, "hill", during_works) == []
+  })
+}
+
+fn is_told_to_start_over(reader: TestClient, path: Str) -> Bool {
+  reply = reader.get(path)
+  reply.status() == 409 and reply.text_at("error") == "start_over"
+}
+
+// The mark that a holder keeps from a reply, if it has one.
+fn mark_in(reply: scenarios.Reply) -> Text { json.parse(reply.body).at("mark").opt_text() else "" }
+
+test "a holder of a release that a restore lost has to start over, even once its number is reused" {
+  with_server(() => {
+    cy = release_town_and_closure()
+    kept = mark_in(cy.get("/stations/S1/pages"))
+    backup = back_up()
+    release(cy, draft(cy, new_name))
+    lost = mark_in(cy.get("/stations/S1/pages"))
+
+    restore(backup)
+    routes: List<Text> = ["/stations/S1/pages", "/pages", "/stations/S9/pages"]
+    expect routes.all(route => is_told_to_start_over(cy, "{route}?since=3&mark={lost}"))
+    release(cy, draft(cy, closing("mill-st", 10, 12)))
+    expect routes.all(route => is_told_to_start_over(cy, "{route}?since=3&mark={lost}"))
+
+    changed = cy.get("/stations/S1/pages?since=2&mark={kept}")
+    expect changed.int_at("release") == 3 and changed.text_at("districts.0.district") == "harbor"
+    expect not [kept, lost].has(changed.text_at("mark"))
+    expect cy.get("/pages").text_at("mark") == changed.text_at("mark")
   })
 }
 

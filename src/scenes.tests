@@ -1,7 +1,7 @@
 // Helpers for tests that run the real server on a simulated network, disk and clock.
 import json
 import time
-import server/scenarios { TestClient, anonymous, as_user }
+import server/scenarios { TestClient, anonymous, as_user, kill, main_host, start }
 import ./access { Role }
 import ./changes { Edits }
 import ./plan { Closure, Id, Kinds }
@@ -66,4 +66,20 @@ pub fn release_town_and_closure() -> TestClient {
   cy = hire("cy", :chief)
   for edits in [riverton.as_json(), closing("old-bridge", 1, 8)] { release(cy, draft(cy, edits)) }
   cy
+}
+
+// The server's files, by path.
+pub type Backup = Map<Text, List<u8>>
+
+pub fn back_up() -> Backup {
+  kill()
+  files = main_host().edit_disk(disk => copy disk.files)
+  start([])
+  files
+}
+
+pub fn restore(backup: Backup) {
+  kill()
+  main_host().edit_disk(disk => { disk.files = backup })
+  start([])
 }
