@@ -18,7 +18,7 @@ import ./plan { District, Id, Need, Plan, Road, Station, Vehicle }
 import ./report { Report, Shortage }
 import ./riverton
 import ./scenes {
-  add_person, back_up, restore, bridge_works, closing, draft, hire, log_in, may, release,
+  Backup, add_person, back_up, restore, bridge_works, closing, draft, hire, log_in, may, release,
   release_town_and_closure,
 }
 
@@ -654,6 +654,68 @@ test "a holder of a release that a restore lost has to start over, even once its
     expect changed.int_at("release") == 3 and changed.text_at("districts.0.district") == "harbor"
     expect not [kept, lost].has(changed.text_at("mark"))
     expect cy.get("/pages").text_at("mark") == changed.text_at("mark")
+  })
+}
+
+// What a holder keeps between fetches, and the turn of the test in which its release was made.
+type Holding {
+  route: Text,
+  binder: Book = Map(),
+  since: Int = 0,
+  mark: Text = "",
+  made_in: Int = 0,
+}
+
+// Does as README.md says. Returns whether it had to start over.
+fn Holding.fetch(edit self, reader: TestClient) -> Bool {
+  var reply = reader.get("{@route}?since={@since}&mark={@mark}")
+  starts_over = reply.status() == 409
+  if starts_over {
+    @binder = Map()
+    reply = reader.get(@route)
+  }
+
+  for each in json.decode<List<Replacement>>(reply.json_at("districts")) {
+    @binder[each.district] = each.pages
+  }
+
+  (@since, @mark) = (reply.int_at("release"), mark_in(reply))
+  starts_over
+}
+
+test "whatever is restored, a holder has the served cards, and only starts over if it must" (
+  seed: u64,
+) {
+  set_time_limit(120s)
+  with_server(() => {
+    cy = release_town_and_closure()
+    var rng = random.new(seed)
+    var holders = [Holding { route: "/pages" }, Holding { route: "/stations/S2/pages" }]
+
+    // The turns that made the releases which the server has, and those that each backup has.
+    var history: List<Int> = [0], backups: List<(Backup, List<Int>)> = [(back_up(), history)]
+    for turn in 1..=8 {
+      if rng.below(3) == 0 {
+        (files, saved) = backups[rng.below(backups.size)]
+        restore(files)
+        history = saved
+      }
+
+      if rng.below(3) > 0 {
+        release(cy, draft(cy, town_with(plan => plan.roads["dock-rd"].seconds = 300 + turn)))
+        history.push(turn)
+        if rng.below(3) == 0 { backups.push((back_up(), history)) }
+      }
+
+      edit holder = holders[rng.below(2)]
+      starts_over = holder.fetch(cy)
+      for at in [may(2), may(9)] {
+        expect cards_held(holder.binder, "harbor", at) == [served_page(cy, "harbor", at).card]
+      }
+
+      expect starts_over == not history.has(holder.made_in)
+      holder.made_in = history[history.size - 1]
+    }
   })
 }
 
