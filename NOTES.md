@@ -9,7 +9,6 @@ The spec is a short brief. These are the answers that the program goes by until 
 - **What is a justified exception?** It gives one vehicle a fixed place on one district's card, with a written reason. The chief approves it by releasing it.
 - **Which pages are a station's?** Those that list one of its vehicles. A station fetches them, and nothing is pushed to it.
 - **Which clock is right after it's set back?** The program can't tell, and keeps to the latest release. If that was made while the clock ran far ahead, its cards are those for that later time, and miss any closure that ends before then, so a card can list a closed road without a flag. A chief has to release again once the clock is right. The alternative is to refuse lookups while the clock is behind the latest release, which leaves dispatchers with no card.
-- **What if the data is restored from a backup?** The lost releases' numbers are used again, so a station that had one of them can be told that nothing has changed. Every holder has to discard its pages and fetch them all. The alternative is a `since` that's never reused, in place of the number.
 - **May an admin remove or demote another admin?** Yes, or one who has left would keep their rights. So a stolen admin's session can remove the others.
 
 ## Rules that must always hold
@@ -22,6 +21,7 @@ The spec is a short brief. These are the answers that the program goes by until 
 7. A station that files its changed pages holds just the pages that list its vehicles, future editions included.
 8. A district whose required vehicles become late, or later still, is in lost coverage, even if the draft relaxes its requirement.
 9. One draft's review never releases another draft.
+10. A holder that sends its mark is never left unknowingly with a lost release's pages.
 
 ## Other rules
 - A release is in force from the moment that it's saved, and its draft is then removed. Only closures can be dated ahead.
@@ -45,3 +45,5 @@ The spec is a short brief. These are the answers that the program goes by until 
 - A station is sent its pages from the latest release's time onward, so one that fetches late may get some that have ended. If that release is dated before the one that it has, it's sent every district.
 - Every station is told to withdraw a district that has been removed, whether or not it has its pages.
 - A station that has been removed is told to withdraw its pages, if it asks since a release that had it.
+- A release's mark never changes. It's random, or for a release that was saved before there were marks, its number and time. Before the first release, the mark is `none`.
+- `start_over` comes ahead of `no_such_release` and an unknown station. A mark is ignored if `since` is absent or 0, and an empty one counts as no mark.

@@ -49,8 +49,8 @@ Each role may also use the routes above its own, except that an admin can't rele
 |-|-|-|
 | anyone | `POST /login`, `GET /healthz` | Logging in takes a `name` and a `password`, and returns a `token` |
 | reader | `GET /districts/:id/card?at=` | The page in force now, or at another time, past or future |
-| | `GET /stations/:id/pages?since=` | A station's pages that have changed since that release, or all of them |
-| | `GET /pages?since=` | The same for the dispatchers, who hold every page |
+| | `GET /stations/:id/pages?since=&mark=` | A station's pages that have changed since that release, or all of them |
+| | `GET /pages?since=&mark=` | The same for the dispatchers, who hold every page |
 | | `GET /plan` | The released plan |
 | | `GET /releases?from=`, `GET /releases/:number/report` | The releases, newest first, and each one's report. `from` is a reply's `next` |
 | | `PUT /me/password`, `POST /logout` | A change takes `old_password` and `password` |
@@ -63,8 +63,13 @@ Each role may also use the routes above its own, except that an admin can't rele
 | admin | `POST /people`, `GET /people`, `PUT /people/:id/role`, `DELETE /people/:id` | Manages the accounts, including other admins' but not their own |
 
 The `pages` routes list the districts that have changed. Each one's pages replace all that the holder
-has for it, and an empty list withdraws them. The reply's `release` is the next call's `since`.
-Without `since`, the reply is for a holder that has no pages, so discard any old ones first.
+has for it, and an empty list withdraws them. Without `since`, the reply is for a holder that has no
+pages, so discard any old ones first.
+
+**Keep the reply's `release` and `mark`, and send both back, as `since` and `mark`.** After a restore
+from a backup, the lost releases' numbers are used again, but their marks aren't. If the server has no
+such release with that mark, it answers 409 `start_over`. Then discard your pages, and fetch without
+`since`. A holder that sends no mark can be told that nothing has changed, and keep wrong cards.
 
 A plan has six sections, and example/riverton.json shows the first four. `?` marks an optional field.
 
@@ -99,7 +104,8 @@ exact terms):
 **Proved, of the saved data,** for every route (src/state.stet):
 - Each release holds such pages for just the districts of its own plan, with exactly one in force at
   every time from the release onward.
-- Only a chief adds a release, it isn't dated before it's saved, and it never changes afterward.
+- Only a chief adds a release. It's saved with a mark, it isn't dated before it's saved, and it never
+  changes afterward.
 - Each edit of a draft raises its revision.
 
 **Proved, of the functions that the routes call** (src/published.stet, src/releases.stet and
@@ -109,6 +115,8 @@ src/report.stet):
 - A station that starts with no pages, and files what it's sent, holds just the cards that list its
   vehicles, from the latest release's time onward. That's so whichever releases it skips, and whatever
   the clock says. The dispatchers hold every card.
+- A holder that sends `since` and a mark is only sent changes if that release has that mark, and the
+  mark that it's sent is the latest release's.
 - The plan that's calculated for a release is the reviewed revision of the draft, applied to the
   reviewed release, and no version fits two drafts. "Reviewed" means the version that the chief sends,
   and not that they looked.
@@ -130,11 +138,13 @@ right for its own times, so if the clock is wrong, the card that's served as cur
   dispatchers and stations get, across releases and a power loss.
 - On random towns: the report of shortages, and the rest of lost coverage: that nothing else is listed,
   its order and `short_by`, new districts, and the times before a release's pages begin.
+- On random series of releases, backups and restores: that a release which reuses a number has another
+  mark, and that a holder is told to start over just when its release was lost.
 - By examples: who may use each route and who counts as a chief, that any account can be removed and
   an admin is always left, a draft's problems and conflicts, the limits on sizes, that unchanged pages
-  aren't sent, that a draft which changes during the calculation isn't released, and the replies when
+  aren't sent, the marks of releases that an older build saved, that a draft which changes during the calculation isn't released, and the replies when
   the clock is set back. Some have races, crashes and a failing disk.
 - Through the built server, at the largest size: that stations which ask at once are all served in 1 GB.
 
 **Checked at run time,** on every change to the data: there are at most 100 drafts. The rules on who
-adds a release, its date, its never changing and a draft's revision are checked there too.
+adds a release, its mark, its date, its never changing and a draft's revision are checked there too.

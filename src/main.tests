@@ -633,16 +633,13 @@ fn is_told_to_start_over(reader: TestClient, path: Str) -> Bool {
   reply.status() == 409 and reply.text_at("error") == "start_over"
 }
 
-// The mark that a holder keeps from a reply, if it has one.
-fn mark_in(reply: scenarios.Reply) -> Text { json.parse(reply.body).at("mark").opt_text() else "" }
-
 test "a holder of a release that a restore lost has to start over, even once its number is reused" {
   with_server(() => {
     cy = release_town_and_closure()
-    kept = mark_in(cy.get("/stations/S1/pages"))
+    kept = cy.get("/stations/S1/pages").text_at("mark")
     backup = back_up()
     release(cy, draft(cy, new_name))
-    lost = mark_in(cy.get("/stations/S1/pages"))
+    lost = cy.get("/stations/S1/pages").text_at("mark")
 
     restore(backup)
     routes: List<Text> = ["/stations/S1/pages", "/pages", "/stations/S9/pages"]
@@ -655,6 +652,53 @@ test "a holder of a release that a restore lost has to start over, even once its
     expect not [kept, lost].has(changed.text_at("mark"))
     expect cy.get("/pages").text_at("mark") == changed.text_at("mark")
   })
+}
+
+test "a mark is safe in a URL, and only matters beside a release's number" {
+  with_server(() => {
+    di = hire("di", :reader)
+    before_any = di.get("/pages").text_at("mark")
+    _ = release_town_and_closure()
+    whole = di.get("/pages")
+    for mark in [before_any, whole.text_at("mark")] {
+      expect mark != "" and mark.percent_encode() == mark
+    }
+
+    expect di.get(each("/pages?mark=other", "/pages?since=0&mark=other")).body == whole.body
+    expect is_told_to_start_over(di, "/pages?since=1&mark={whole.text_at("mark")}")
+    expect di.get("/stations/S9/pages?since=2&mark={whole.text_at("mark")}").status() == 404
+  })
+}
+
+// Riverton and its bridge's closure, as the last build without marks saved them.
+const old_head: [u8] = embed "../test/before_marks/state.0"
+const old_journal: [u8] = embed "../test/before_marks/state.1"
+const old_end: [u8] = embed "../test/before_marks/state.end"
+
+test "a release that was saved before there were marks has one, which never changes" {
+  files: [(Str, [u8])] = [
+    ("data/state.0", old_head),
+    ("data/state.1", old_journal),
+    ("data/state.end", old_end),
+  ]
+  scenarios.run(
+    main,
+    settings: ["ADMIN_NAME=al", "ADMIN_PASSWORD=al password"],
+    files: files,
+    () => {
+      (al, mark) = (log_in("al"), "2-1799500057268358")
+      expect al.get("/pages").text_at("mark") == mark
+      kill()
+      start([])
+      expect al.get("/pages").text_at("mark") == mark
+
+      expect al.get("/pages?since=2&mark={mark}").json_at("districts") == "[]"
+      expect is_told_to_start_over(al, "/pages?since=2&mark=2-1799500057268359")
+      expect is_told_to_start_over(al, "/pages?since=1&mark={mark}")
+      refusal = al.get("/pages?since=9")
+      expect refusal.status() == 400 and refusal.text_at("error") == "no_such_release"
+    },
+  )
 }
 
 // What a holder keeps between fetches, and the turn of the test in which its release was made.
@@ -679,7 +723,7 @@ fn Holding.fetch(edit self, reader: TestClient) -> Bool {
     @binder[each.district] = each.pages
   }
 
-  (@since, @mark) = (reply.int_at("release"), mark_in(reply))
+  (@since, @mark) = (reply.int_at("release"), reply.text_at("mark"))
   starts_over
 }
 

@@ -70,30 +70,49 @@ fn page_in_force(state: State, district: Id, at: Moment) -> PageInForce? {
 }
 
 // The release whose pages the caller already has. With 0, they get all of theirs.
-data Filed is http.Query { since: Size = 0 }
-data ChangedPages is Json { release: Int, districts: List<Replacement> }
+data Filed is http.Query { since: Size = 0, mark: Text? }
+data ChangedPages is Json { release: Int, mark: Text, districts: List<Replacement> }
 
 fn dispatch_pages(_: Reader, request: Request, filed: Filed) -> ChangedPages {
-  changed_pages(request, :dispatch, filed.since)
+  changed_pages(request, :dispatch, filed)
 }
 
 fn station_pages(_: Reader, request: Request, station: Id, filed: Filed) -> ChangedPages {
-  changed_pages(request, :station(station), filed.since)
+  changed_pages(request, :station(station), filed)
 }
 
-fn changed_pages(request: Request, holder: Holder, since: Size) -> ChangedPages {
+fn changed_pages(request: Request, holder: Holder, filed: Filed) -> ChangedPages {
+  claim before changes_since(_, _, since) {
+    since == filed.since and check_filed(filed: filed) returned _
+  }
+
   turns.read(request, :pages, state => {
-    release = state.latest()
-    error.check(since <= release, "The latest release is {release}.", code: "no_such_release")
-
-    // A station that has been removed is still told to withdraw its pages.
-    if holder is :station(id)
-        and not [release, since].any(number => state.plan(number).stations.has(id)) {
-      fail error.not_found()
-    }
-
-    changes_since(state, holder, since)
+    check_filed(state, holder, filed)
+    changes_since(state, holder, filed.since)
   })
+}
+
+fn check_filed(state: State, holder: Holder, filed: Filed) {
+  // A holder that sends a mark is only sent changes since the release that has it.
+  claim if succeeds and filed.since > 0 and filed.mark is some(mark) {
+    state.mark(filed.since) == mark
+  }
+
+  (since, release) = (filed.since, state.latest())
+  if since > 0 and filed.mark is some(mark) and state.mark(since) != mark {
+    fail error.conflict(
+      "No release has that number and mark. Discard your pages, and fetch them all.",
+      code: "start_over",
+    )
+  }
+
+  error.check(since <= release, "The latest release is {release}.", code: "no_such_release")
+
+  // A station that has been removed is still told to withdraw its pages.
+  if holder is :station(id)
+      and not [release, since].any(number => state.plan(number).stations.has(id)) {
+    fail error.not_found()
+  }
 }
 
 spec fn has_filed(state: State, holder: Holder, release: Int, district: Id, held: [Page]) -> Bool {
@@ -103,6 +122,7 @@ spec fn has_filed(state: State, holder: Holder, release: Int, district: Id, held
 
 fn changes_since(state: State, holder: Holder, since: Size) -> ChangedPages {
   claim result.release == state.releases.count_in(:all)
+  claim if state.mark(result.release) is some(mark) { result.mark == mark }
 
   // Stations keep asking, and usually there's nothing new.
   claim if since == result.release { State.book never called }
@@ -117,9 +137,10 @@ fn changes_since(state: State, holder: Holder, since: Size) -> ChangedPages {
   }
 
   release = state.latest()
-  if since == release { return ChangedPages { release, districts: [] } }
+  mark = state.mark(release) else "none"  // Nothing has been released yet.
+  if since == release { return ChangedPages { release, mark, districts: [] } }
   districts = binders.replacements(holder, released(state, since), released(state, release))
-  ChangedPages { release, districts }
+  ChangedPages { release, mark, districts }
 }
 
 // Release 0 has no pages, so any time will do for it.

@@ -44,7 +44,13 @@ fn release_draft(chief: Chief, request: Request, id: Str, reviewed: Version) -> 
 
     // The old cards were in force during the calculation. The new pages begin at its start, which
     // is only later than this change if the clock has been set back.
-    release = Release { title: draft.title, released_by: name, from: max(tx.now, prepared.start) }
+    release = Release {
+      title: draft.title,
+      released_by: name,
+      from: max(tx.now, prepared.start),
+      mark: tx.new_id(),
+    }
+
     number = state.publish(release, prepared)
     state.drafts.remove(id)
     Created(summary(number, release)).respond()

@@ -14,7 +14,9 @@ const max_drafts = 100
 // `revision` goes up with each edit.
 pub data Draft { title: Name, revision: Int = 0, changes: Changes = Changes {} }
 
-pub data Release { title: Name, released_by: Text, from: Moment }
+// `mark` is random, so it tells a release from one that has its number after a restore. It's none
+// if the release was saved before there were marks.
+pub data Release { title: Name, released_by: Text, from: Moment, mark: Text? = none }
 
 // All that's saved with a release. Its pages begin at `start`.
 pub type Publication {
@@ -80,6 +82,13 @@ pub const book_sized = http.Options { time_limit: 5m, cpu: 10s, memory: 1 << 30 
 
 // The number of the latest release, or 0 before the first.
 pub fn State.latest(self) -> Size { @releases.size() }
+
+// A release that was saved without a mark is known by its number and the microsecond of its time.
+// Holders keep these, so the form mustn't change.
+pub fn State.mark(self, number: Int) -> Text? {
+  release = try @releases.get(number)
+  release.mark else "{number}-{release.from.micros()}"
+}
 
 pub spec fn State.has_begun(self, number: Int, at: Moment) -> Bool {
   @releases.row(number) is some(release) and release.from <= at
@@ -194,6 +203,10 @@ pub State is saved_state.Stored {
     is_backdated = added is some(number) and releases.get(number) is some(new) and new.from < tx.now
     kept_dates = tx.keeps_rule("a release isn't dated before it's saved", not is_backdated)
     proved require kept_dates
+
+    is_unmarked = added is some(number) and releases.get(number) is some(new) and new.mark is none
+    kept_marks = tx.keeps_rule("a new release is saved with a mark", not is_unmarked)
+    proved require kept_marks
 
     kept_by_chief =
       tx.keeps_rule("only a chief releases cards", added is none or access.is_by_chief(tx))

@@ -5,8 +5,8 @@ import ./access { Role }
 import ./editions
 import ./riverton { hour, town }
 
-fn publish_town(edit state: State, from: Moment = hour(1)) {
-  release = Release { title: "First cards", released_by: "cy", from }
+fn publish_town(edit state: State, from: Moment = hour(1), mark: Text? = "random") {
+  release = Release { title: "First cards", released_by: "cy", from, mark }
   book = editions.calculate(town(), hour(0))
   _ = state.publish(release, Publication(town(), Report {}, book, start: hour(0)))
 }
@@ -48,6 +48,10 @@ test "a release never changes" {
 
 test "a release isn't dated before it's saved" {
   expect not is_allowed(:chief, state => publish_town(edit state, from: hour(1) - 1ms))
+}
+
+test "a new release is saved with a mark" {
+  expect not is_allowed(:chief, state => publish_town(edit state, mark: none))
 }
 
 test "each edit of a draft raises its revision" {
