@@ -564,6 +564,43 @@ test "if the clock is set back during a release, it isn't dated before its first
   })
 }
 
+// One of each kind of request whose reply may warn about the clock.
+const lookups: List<Text> = [
+  "/districts/harbor/card",
+  "/districts/harbor/card?at=2040-05-20T06:00:00Z",
+  "/pages",
+  "/stations/S1/pages?since=2",
+]
+
+fn warns(reply: scenarios.Reply) -> Bool {
+  expect reply.status() == 200
+  reply.contains(`"clock_warning":true`)
+}
+
+test "after a release under a fast clock, cards come with a warning until a chief releases again" {
+  with_server(() => {
+    _ = release_town_and_closure()
+    move_clock(may(11) - Clock.now())
+    cy = log_in("cy")
+    release(cy, draft(cy, "\{}"))
+    move_clock(may(3) - may(11))
+    for path in lookups + ["/districts/harbor/card?at={may(3)}", "/pages?since=3"] {
+      expect warns(cy.get(path))
+    }
+
+    // It's still the latest release's card, which crosses the closed bridge.
+    first_engine = "page.card.engines.vehicles.0"
+    expect cy.get("/districts/harbor/card").text_at("{first_engine}.vehicle") == "E1"
+
+    release(cy, draft(cy, "\{}"))
+    for path in lookups { expect cy.get(path).json_at("clock_warning") == "false" }
+    card = cy.get("/districts/harbor/card")
+    expect card.json_at("page.card.is_short") == "true"
+    expect card.text_at("{first_engine}.vehicle") == "E2"
+    expect card.int_at("{first_engine}.seconds") == 300
+  })
+}
+
 // Fetches a station's changed pages and files them. Returns the release that it then has.
 fn file_pages(reader: TestClient, station: Id, since: Int, edit binder: Book) -> Int {
   reply = reader.get("/stations/{station}/pages?since={since}")
