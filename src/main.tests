@@ -601,6 +601,48 @@ test "after a release under a fast clock, cards come with a warning until a chie
   })
 }
 
+test "however the clock jumps, a card is right for its reading or else warns" (seed: u64) {
+  set_time_limit(120s)
+  with_server(() => {
+    _ = release_town_and_closure()
+    move_clock(may(1) - Clock.now())
+    cy = log_in("cy")
+    plan = json.decode<Plan>(cy.get("/plan").json_at("plan"))
+    var rng = random.new(seed), today = 1, released_on = 1
+    for _ in 0..8 {
+      day = 1 + rng.below(12)
+      move_clock(may(day) - may(today))
+      today = day
+      if rng.below(2) == 0 {
+        release(cy, draft(cy, "\{}"))
+        released_on = today
+      }
+
+      reply = cy.get("/districts/harbor/card")
+      if not warns(reply) {
+        model.check_card(plan, "harbor", may(today), json.decode<Page>(reply.json_at("page")).card)
+      }
+
+      for path in lookups { expect warns(cy.get(path)) == (today < released_on) }
+    }
+  })
+}
+
+test "a release that's saved during a lookup isn't taken for a wrong clock" {
+  with_server(() => {
+    cy = release_town_and_closure()
+    path = draft(cy, new_name)
+    version = cy.get("{path}/review").json_at("version")
+    _ = simulate(only: [], () => tasks.map_index(1 + lookups.size, turn => {
+      if turn == lookups.size {
+        expect cy.post("{path}/release", version).status() == 201
+      } else {
+        expect not warns(cy.get(lookups[turn]))
+      }
+    }))
+  })
+}
+
 // Fetches a station's changed pages and files them. Returns the release that it then has.
 fn file_pages(reader: TestClient, station: Id, since: Int, edit binder: Book) -> Int {
   reply = reader.get("/stations/{station}/pages?since={since}")
