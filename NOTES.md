@@ -8,7 +8,6 @@ The spec is a short brief. These are the answers that the program goes by until 
 - **What is the tie order?** The vehicle's id, compared as text, so `E10` goes before `E2`.
 - **What is a justified exception?** It gives one vehicle a fixed place on one district's card, with a written reason. The chief approves it by releasing it.
 - **Which pages are a station's?** Those that list one of its vehicles. A station fetches them, and nothing is pushed to it.
-- **Which clock is right after it's set back?** The program can't tell, and keeps to the latest release. If that was made while the clock ran far ahead, its cards are those for that later time, and miss any closure that ends before then, so a card can list a closed road without a flag. A chief has to release again once the clock is right. The alternative is to refuse lookups while the clock is behind the latest release, which leaves dispatchers with no card.
 - **May an admin remove or demote another admin?** Yes, or one who has left would keep their rights. So a stolen admin's session can remove the others.
 
 ## Rules that must always hold
@@ -25,7 +24,7 @@ The spec is a short brief. These are the answers that the program goes by until 
 
 ## Other rules
 - A release is in force from the moment that it's saved, and its draft is then removed. Only closures can be dated ahead.
-- If the clock is set back to before the latest release, that release stays in force, with the pages for its first moment until the clock catches up. A release that's made meanwhile takes over at once, though it's dated before the last one.
+- If the clock is set back to before the latest release, that release stays in force, with the pages for its first moment until the clock catches up. Nobody is refused for it, and replies have `clock_warning`, whatever time they ask about. A release that's made meanwhile takes over at once, though it's dated before the last one.
 - A closure shuts a road in both directions, from its start up to but not including its end. One with no end lasts until a release changes it.
 - A vehicle that's exactly at a road's limit may use it, and one that arrives exactly at a district's time limit is in time.
 - Travel time is the sum of a route's roads, from the station's junction to the district's. It has no allowance for turning out.

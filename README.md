@@ -71,6 +71,13 @@ from a backup, the lost releases' numbers are used again, but their marks aren't
 such release with that mark, it answers 409 `start_over`. Then discard your pages, and fetch without
 `since`. A holder that sends no mark can be told that nothing has changed, and keep wrong cards.
 
+**If `clock_warning` is true, the cards may be wrong.** Card lookups and both `pages` replies have it,
+and it's true just when the server's clock is before the latest release's time. If that release was
+made while the clock ran ahead, its cards are those for the later time, so one can list a closed road
+with no flag. The server can't know which clock was right, and serves those cards all the same. A
+chief should check the clock and release again, for which an empty draft will do. There's no warning
+while the clock is still running ahead.
+
 A plan has six sections, and example/riverton.json shows the first four. `?` marks an optional field.
 
 | Section | An item's fields |
@@ -129,8 +136,7 @@ src/report.stet):
 plan is accepted, or is calculated without a panic. They take the word of Stet's store and of its
 graph library's claims. The proofs about saved pages start from an empty store, and nothing checks
 those pages as the server runs, so they don't cover releases that an older build saved. A page is
-right for its own times, so if the clock is wrong, the card that's served as current can be wrong too
-(NOTES.md).
+right for its own times, so if the clock is wrong, the card that's served as current can be wrong too.
 
 **Only tested:**
 - On random towns, against a plain model: which of two equally fast routes is shown, and how many
@@ -140,6 +146,8 @@ right for its own times, so if the clock is wrong, the card that's served as cur
   its order and `short_by`, new districts, and the times before a release's pages begin.
 - On random series of releases, backups and restores: that a release which reuses a number has another
   mark, and that a holder is told to start over just when its release was lost.
+- On random jumps of the clock: that `clock_warning` is true just when it should be, and that a card
+  without it is right for the clock's reading.
 - By examples: who may use each route and who counts as a chief, that any account can be removed and
   an admin is always left, a draft's problems and conflicts, the limits on sizes, that unchanged pages
   aren't sent, the marks of releases that an older build saved, that a draft which changes during the calculation isn't released, and the replies when

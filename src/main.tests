@@ -518,7 +518,8 @@ test "if the clock is set back, the latest release is still the one in force" {
     released_at = di.get("/releases").text_at("releases.0.from")
 
     move_clock(each(-1h, -3h))  // To between the two releases, or to before both.
-    expect card.int_at("release") == 2 and di.get("/districts/harbor/card").body == card.body
+    warned = card.body.replace(`"clock_warning":false`, `"clock_warning":true`)
+    expect card.int_at("release") == 2 and di.get("/districts/harbor/card").body == warned
     resent = di.get("/stations/S2/pages")
     expect resent.json_at("districts.0.pages.0.card") == pages.json_at("districts.0.pages.0.card")
     expect resent.text_at("districts.0.pages.0.from") == released_at
@@ -574,7 +575,7 @@ const lookups: List<Text> = [
 
 fn warns(reply: scenarios.Reply) -> Bool {
   expect reply.status() == 200
-  reply.contains(`"clock_warning":true`)
+  json.parse(reply.body).at("clock_warning").bool()
 }
 
 test "after a release under a fast clock, cards come with a warning until a chief releases again" {
@@ -593,7 +594,7 @@ test "after a release under a fast clock, cards come with a warning until a chie
     expect cy.get("/districts/harbor/card").text_at("{first_engine}.vehicle") == "E1"
 
     release(cy, draft(cy, "\{}"))
-    for path in lookups { expect cy.get(path).json_at("clock_warning") == "false" }
+    for path in lookups { expect not warns(cy.get(path)) }
     card = cy.get("/districts/harbor/card")
     expect card.json_at("page.card.is_short") == "true"
     expect card.text_at("{first_engine}.vehicle") == "E2"

@@ -1,5 +1,6 @@
 // The routes by which dispatchers and stations read what has been released.
 import error
+import format { Flat }
 import json { Json }
 import server/http { Request }
 import server/verbs { Verbs }
@@ -29,15 +30,31 @@ fn show_plan(_: Reader, request: Request) -> ReleasedPlan {
   })
 }
 
+// A reply that has pages. If the clock is before the latest release's time, one of the two is
+// wrong, and so may the pages be.
+data Served<T> { reply: Flat<T>, clock_warning: Bool }
+
+Served<T: Json> is Json
+
+// This reads the clock after the data, so that a release which was saved while the request waited
+// doesn't seem to be in the future.
+fn served<T: Owned>(take reply: T, latest: Moment?) -> Served<T> {
+  Served { reply: Flat(reply), clock_warning: latest is some(time) and Clock.now() < time }
+}
+
+fn latest_time(state: State) -> Moment? { state.releases.get(state.latest())?.from }
+
 data When is http.Query { at: Moment? }
 data PageInForce is Json { release: Int, page: Page }
 
-fn show_card(_: Reader, request: Request, district: Id, when: When) -> PageInForce {
+fn show_card(_: Reader, request: Request, district: Id, when: When) -> Served<PageInForce> {
   now = Clock.now()
-  database.read(
-    request,
-    state => error.found(page_in_force(state, district, when.at else present(state, now))),
-  )
+  (found, time) = database.read(request, state => {
+    at = when.at else present(state, now)
+    (error.found(page_in_force(state, district, at)), latest_time(state))
+  })
+
+  served(found, time)
 }
 
 fn page_in_force(state: State, district: Id, at: Moment) -> PageInForce? {
@@ -73,23 +90,25 @@ fn page_in_force(state: State, district: Id, at: Moment) -> PageInForce? {
 data Filed is http.Query { since: Size = 0, mark: Text? }
 data ChangedPages is Json { release: Int, mark: Text, districts: List<Replacement> }
 
-fn dispatch_pages(_: Reader, request: Request, filed: Filed) -> ChangedPages {
+fn dispatch_pages(_: Reader, request: Request, filed: Filed) -> Served<ChangedPages> {
   changed_pages(request, :dispatch, filed)
 }
 
-fn station_pages(_: Reader, request: Request, station: Id, filed: Filed) -> ChangedPages {
+fn station_pages(_: Reader, request: Request, station: Id, filed: Filed) -> Served<ChangedPages> {
   changed_pages(request, :station(station), filed)
 }
 
-fn changed_pages(request: Request, holder: Holder, filed: Filed) -> ChangedPages {
+fn changed_pages(request: Request, holder: Holder, filed: Filed) -> Served<ChangedPages> {
   claim before changes_since(_, _, since) {
     since == filed.since and check_filed(filed: filed) returned _
   }
 
-  turns.read(request, :pages, state => {
+  (changed, time) = turns.read(request, :pages, state => {
     check_filed(state, holder, filed)
-    changes_since(state, holder, filed.since)
+    (changes_since(state, holder, filed.since), latest_time(state))
   })
+
+  served(changed, time)
 }
 
 fn check_filed(state: State, holder: Holder, filed: Filed) {
@@ -163,5 +182,5 @@ fn present(state: State, now: Moment) -> Moment {
 
   claim if state.has_begun(state.releases.count_in(:all), now) { result == now }
 
-  max(now, state.releases.get(state.latest())?.from else now)
+  max(now, latest_time(state) else now)
 }
