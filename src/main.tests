@@ -1,6 +1,7 @@
 // These tests run the real server on a simulated network, disk and clock.
 import json
 import random
+import sim
 import tasks
 import server/access_test { Customer }
 import server/request_search
@@ -634,11 +635,14 @@ test "a release that's saved during a lookup isn't taken for a wrong clock" {
     cy = release_town_and_closure()
     path = draft(cy, new_name)
     version = cy.get("{path}/review").json_at("version")
-    _ = simulate(only: [], () => tasks.map_index(1 + lookups.size, turn => {
-      if turn == lookups.size {
+
+    // There are enough fetches that some wait for a turn, and time passes meanwhile.
+    sim.set_max_delay(1s)
+    _ = simulate(only: [], () => tasks.map_index(13, turn => {
+      if turn == 12 {
         expect cy.post("{path}/release", version).status() == 201
       } else {
-        expect not warns(cy.get(lookups[turn]))
+        expect not warns(cy.get(lookups.get(turn) else "/pages?since=1"))
       }
     }))
   })
