@@ -1,14 +1,7 @@
 # Notes
 
 ## Open questions
-The spec is a short brief. These are the answers that the program goes by until the owner says otherwise.
-
-- **When is a district short?** Each district requires a number of engines and of ladders, each within a time. It's short unless that many at the top of its card arrive in time. So an exception that puts a late vehicle among them flags the district, even if a backup further down would be in time.
-- **May a chief release cards that leave a district short?** Yes, since a closure can leave no choice. The flag is on the card.
-- **What is the tie order?** The vehicle's id, compared as text, so `E10` goes before `E2`.
-- **What is a justified exception?** It gives one vehicle a fixed place on one district's card, with a written reason. The chief approves it by releasing it.
-- **Which pages are a station's?** Those that list one of its vehicles. A station fetches them, and nothing is pushed to it.
-- **May an admin remove or demote another admin?** Yes, or one who has left would keep their rights. So a stolen admin's session can remove the others.
+- **Should a review from before a restore be refused?** Today it's accepted if its draft, revision and base release match again, though a restore lets those two numbers be reused for other edits or another release. So after a restore, a chief has to review each draft afresh. The alternative is a `version` that also has marks for the revision and the base release.
 
 ## Rules that must always hold
 1. A vehicle is never listed by a route that is closed to it or can't carry it, at any time that the page is in force.
@@ -23,6 +16,11 @@ The spec is a short brief. These are the answers that the program goes by until 
 10. A holder that sends its mark is never left unknowingly with a lost release's pages.
 
 ## Other rules
+- Each district requires a number of engines and of ladders, each within a time. It's short unless that many at the top of its card arrive in time. So an exception that puts a late vehicle among them flags the district, even if a backup further down would be in time.
+- A chief may release cards that leave a district short, since a closure can leave no choice.
+- The tie order is the vehicle's id, compared as text, so `E10` goes before `E2`.
+- An exception gives one vehicle a fixed place on one district's card, with a written reason. The chief approves it by releasing it.
+- A station's pages are those that list one of its vehicles. It fetches them, and nothing is pushed to it.
 - A release is in force from the moment that it's saved, and its draft is then removed. Only closures can be dated ahead.
 - If the clock is set back to before the latest release, that release stays in force, with the pages for its first moment until the clock catches up. Nobody is refused for it, and replies have `clock_warning`, whatever time they ask about. A release that's made meanwhile takes over at once, though it's dated before the last one.
 - A closure shuts a road in both directions, from its start up to but not including its end. One with no end lasts until a release changes it.
@@ -37,6 +35,7 @@ The spec is a short brief. These are the answers that the program goes by until 
 - If a release changes an item that a draft also changes, the draft has a problem until a planner sends that item again. Sending an item as it's released takes the draft's change back.
 - A release needs the draft's id, its revision and the base release. Nothing more has to show that the chief opened the review.
 - Any planner may edit or delete any draft, and any reader may fetch any station's pages. A chief may release their own draft, and has to be a chief still when the release is saved.
+- An admin may remove or demote another admin, so a stolen admin's session can remove the others.
 - If the admins are lost or can't be trusted, start the server with a new `ADMIN_NAME`. That admin can remove the others.
 - Two fetches of pages, two reviews or previews, and one release are worked on at a time. The rest wait their turn, and get 503 after 4 minutes. Looking up a card needs no turn.
 - A login lasts 30 days. An account can have 20 at once, and another ends the least recently used, so stations shouldn't share one.
@@ -45,4 +44,4 @@ The spec is a short brief. These are the answers that the program goes by until 
 - Every station is told to withdraw a district that has been removed, whether or not it has its pages.
 - A station that has been removed is told to withdraw its pages, if it asks since a release that had it.
 - A release's mark never changes. It's random, or for a release that was saved before there were marks, its number and time. Before the first release, the mark is `none`.
-- `start_over` comes ahead of `no_such_release` and an unknown station. A mark is ignored if `since` is absent or 0, and an empty one counts as no mark.
+- `start_over` comes ahead of `no_such_release` and an unknown station. A mark is ignored if `since` is absent or 0, and an empty one counts as no mark. One that's sent twice, or isn't UTF-8, gets 400.
