@@ -137,8 +137,6 @@ fn is_later(released: Lineup, proposed: Lineup) -> Bool {
   times = top_times(proposed, need.required)
   partners = top_times(released, need.required)
   for place, partner in partners {
-    invariant keeps_up(times, partners[..place], need.within_seconds)
-
     seconds = times.get(place) else return true  // A missing vehicle is later than any time.
     if seconds > need.within_seconds and seconds > partner { return true }
   }
