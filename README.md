@@ -121,15 +121,15 @@ src/report.stet):
   Even if the clock has been set back, the time that counts as now falls under the latest release.
 - A station that starts with no pages, and files what it's sent, holds just the cards that list its
   vehicles, from the latest release's time onward. That's so whichever releases it skips, and whatever
-  the clock says. The dispatchers hold every card.
+  the clock says, unless a restore has lost its release. The dispatchers hold every card.
 - A holder that sends `since` and a mark is only sent changes if that release has that mark, and the
   mark that it's sent is the latest release's.
 - The plan that's calculated for a release is the reviewed revision of the draft, applied to the
   reviewed release, and no version fits two drafts. "Reviewed" means the version that the chief sends,
   and not that they looked.
-- At any time that both have a page, a district is in lost coverage if the draft's card is short by more
-  than the released one. So it is if, at the released limit or any time after it, fewer of the vehicles
-  that were required would have arrived.
+- Whenever a district has both a released card and a draft's, it's in lost coverage if the draft's is
+  short by more. So it is if a caller who waits for the released limit, or longer, would have fewer of
+  the vehicles that were required than the released card brings by then.
 - No route loads or calculates a release's whole set of pages without waiting for a turn (src/main.stet).
 
 **Where the proofs stop.** They're about calls that return an answer, so they don't show that a good
@@ -150,8 +150,9 @@ right for its own times, so if the clock is wrong, the card that's served as cur
   without it is right for the clock's reading.
 - By examples: who may use each route and who counts as a chief, that any account can be removed and
   an admin is always left, a draft's problems and conflicts, the limits on sizes, that unchanged pages
-  aren't sent, the marks of releases that an older build saved, that a draft which changes during the calculation isn't released, and the replies when
-  the clock is set back. Some have races, crashes and a failing disk.
+  aren't sent, the marks of releases that an older build saved, that a report compares the draft with
+  the latest release, that a draft which changes during the calculation isn't released, and the replies
+  when the clock is set back. Some have races, crashes and a failing disk.
 - Through the built server, at the largest size: that stations which ask at once are all served in 1 GB.
 
 **Checked at run time,** on every change to the data: there are at most 100 drafts. The rules on who

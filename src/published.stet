@@ -30,8 +30,8 @@ fn show_plan(_: Reader, request: Request) -> ReleasedPlan {
   })
 }
 
-// A reply that has pages. If the clock is before the latest release's time, one of the two is
-// wrong, and so may the pages be.
+// A reply that has pages. If the clock is before the latest release's time, it's wrong now or
+// was wrong then, so the pages may be for another time.
 data Served<T> { reply: Flat<T>, clock_warning: Bool }
 
 Served<T: Json> is Json
