@@ -1,7 +1,7 @@
 # Notes
 
 ## Open questions
-- **Should a review from before a restore be refused?** Today it's accepted if its draft, revision and base release match again, though a restore lets those two numbers be reused for other edits or another release. So after a restore, a chief has to review each draft afresh. The alternative is a `version` that also has marks for the revision and the base release.
+None.
 
 ## Rules that must always hold
 1. A vehicle is never listed by a route that is closed to it or can't carry it, at any time that the page is in force.
@@ -34,6 +34,7 @@
 - A draft can be saved with problems, but not reviewed or released. Removing something that another item refers to is a problem, so an exception has to be removed along with its vehicle or district.
 - If a release changes an item that a draft also changes, the draft has a problem until a planner sends that item again. Sending an item as it's released takes the draft's change back.
 - A release needs the draft's id, its revision and the base release. Nothing more has to show that the chief opened the review.
+- After a restore, a chief has to review each draft afresh. A review from before it is still accepted if its draft, revision and base release match again, though those two numbers may have been reused for other edits or another release.
 - Any planner may edit or delete any draft, and any reader may fetch any station's pages. A chief may release their own draft, and has to be a chief still when the release is saved.
 - An admin may remove or demote another admin, so a stolen admin's session can remove the others.
 - If the admins are lost or can't be trusted, start the server with a new `ADMIN_NAME`. That admin can remove the others.

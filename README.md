@@ -71,6 +71,10 @@ from a backup, the lost releases' numbers are used again, but their marks aren't
 such release with that mark, it answers 409 `start_over`. Then discard your pages, and fetch without
 `since`. A holder that sends no mark can be told that nothing has changed, and keep wrong cards.
 
+**After a restore, a chief has to review each draft afresh.** Drafts' revisions are used again too, so
+the server can't tell that a `version` is from before the restore. If its numbers match again, it's
+accepted, and may release edits that the chief hasn't seen.
+
 **If `clock_warning` is true, the cards may be wrong.** Card lookups and both `pages` replies have it,
 and it's true just when the server's clock is before the latest release's time. If that release was
 made while the clock ran ahead, its cards are those for the later time, so one can list a closed road
