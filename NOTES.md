@@ -10,28 +10,36 @@ None.
 4. An exception is never lost silently: it's applied, or the card shows it as suspended.
 5. Only a chief releases cards, what's released is what the chief reviewed, and a release never changes afterward.
 6. Every district has exactly one page in force at every time from a release onward.
-7. A station that files its changed pages holds just the pages that list its vehicles, future editions included.
+7. A station that files its changed pages holds just the pages that list its own vehicles or one that's moved to it, future editions included. So a moved vehicle's own station, and the one where it is, both get every page that lists it there.
 8. A district whose required vehicles become late, or later still, is in lost coverage, even if the draft relaxes its requirement.
 9. One draft's review never releases another draft.
 10. A holder that sends its mark is never left unknowingly with a lost release's pages.
+11. A vehicle is never listed while it's out of service, or from any station but the one where it is at that time.
+12. An outage or a move never loses an exception or hides a shortage, and its end needs no further release.
 
 ## Other rules
 - Each district requires a number of engines and of ladders, each within a time. It's short unless that many at the top of its card arrive in time. So an exception that puts a late vehicle among them flags the district, even if a backup further down would be in time.
 - A chief may release cards that leave a district short, since a closure can leave no choice.
 - The tie order is the vehicle's id, compared as text, so `E10` goes before `E2`.
 - An exception gives one vehicle a fixed place on one district's card, with a written reason. The chief approves it by releasing it.
-- A station's pages are those that list one of its vehicles. It fetches them, and nothing is pushed to it.
-- A release is in force from the moment that it's saved, and its draft is then removed. Only closures can be dated ahead.
+- A station fetches its pages, and nothing is pushed to it. Being named in `out_of_service`, or in a suspended exception, doesn't give a station that page.
+- A release is in force from the moment that it's saved, and its draft is then removed. Only closures, outages and moves can be dated ahead.
 - If the clock is set back to before the latest release, that release stays in force, with the pages for its first moment until the clock catches up. Nobody is refused for it, and replies have `clock_warning`, whatever time they ask about. A release that's made meanwhile takes over at once, though it's dated before the last one.
-- A closure shuts a road in both directions, from its start up to but not including its end. One with no end lasts until a release changes it.
+- A closure, an outage or a move is in force from its start up to but not including its end. One with no end lasts until a release changes it. A district whose card it doesn't change gets no new page.
+- A closure shuts a road in both directions.
+- Outages may overlap each other or a move, and a vehicle is out while any is in force. The others move up.
+- `out_of_service` names the vehicles that are out, of those that the card would list at that time with no outages at all, in that card's order. Of several outages, the reason is that of the lowest id, compared as text. The field is left out if it's empty.
+- A moved vehicle starts from the station where it is, and its exceptions still apply. It has `moved_from` unless that's its own station, so a move to its own station changes no card.
+- Each move that shares a moment with another of the same vehicle has `moves_overlap`, once, even if they've ended or go to the same station. One may start just as another ends. One that ends before it starts has no moments, so it overlaps none.
+- Closures, outages and moves share the limits of 100 still to end and 5,000 in all. Each limit that's passed gives `too_many` for each of those sections that has an item which counts toward it, so a section can have it twice.
 - A vehicle that's exactly at a road's limit may use it, and one that arrives exactly at a district's time limit is in time.
-- Travel time is the sum of a route's roads, from the station's junction to the district's. It has no allowance for turning out.
+- Travel time is the sum of a route's roads, from the junction of the station where the vehicle is to the district's. It has no allowance for turning out.
 - Of equally fast routes, the card shows the one whose last road has the lowest id, and so on back to the station.
-- An exception's vehicle moves up if too few others can get there to fill the places ahead of it. If it can't get there itself, the exception is shown as suspended until it can.
+- An exception's vehicle moves up if too few others can get there to fill the places ahead of it. While it can't get there itself, or is out of service, the exception is shown as suspended.
 - Coverage is lost whenever a district is shorter than under the released cards, each by its own requirements, and a new district that's short counts too. It's also lost by the *released* requirement: take the times of that many vehicles from the top of each card, and pair them off fastest first. It's a loss if one of the draft's is over the released limit and later than its partner. A missing vehicle is later than any time, but no later than another missing one.
 - A loss's `short_by` is that of the draft's card, so it may be 0. One that runs on with the same `short_by` is one entry. A release's report is kept as it was made.
 - While the clock is behind the latest release, a draft's times before that release are compared with its first cards, and any shortage in those times is a loss.
-- A draft can be saved with problems, but not reviewed or released. Removing something that another item refers to is a problem, so an exception has to be removed along with its vehicle or district.
+- A draft can be saved with problems, but not reviewed or released. Removing something that another item refers to is a problem, so an exception, an outage or a move has to be removed along with its vehicle, district or station, even if it has ended.
 - If a release changes an item that a draft also changes, the draft has a problem until a planner sends that item again. Sending an item as it's released takes the draft's change back.
 - A release needs the draft's id, its revision and the base release. Nothing more has to show that the chief opened the review.
 - After a restore, a chief has to review each draft afresh. A review from before it is still accepted if its draft, revision and base release match again, though those two numbers may have been reused for other edits or another release.
