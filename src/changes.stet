@@ -2,7 +2,7 @@
 // released. Each change remembers what it replaces. If a release has altered that since, the change
 // is reported instead of quietly undoing the release.
 import json { Json }
-import ./plan { Closure, District, Exception, Id, Plan, Road, Station, Vehicle }
+import ./plan { Closure, District, Exception, Id, Outage, Plan, Road, Station, Vehicle }
 import ./problems { Problem, Section }
 
 // What a planner sends. Each item is replaced whole, and none removes it.
@@ -13,6 +13,7 @@ pub data Edits {
   districts: Map<Id, District?> = Map(),
   closures: Map<Id, Closure?> = Map(),
   exceptions: Map<Id, Exception?> = Map(),
+  outages: Map<Id, Outage?> = Map(),
 }
 
 pub Edits is Json
@@ -26,6 +27,7 @@ pub data Changes {
   districts: Map<Id, Change<District>> = Map(),
   closures: Map<Id, Change<Closure>> = Map(),
   exceptions: Map<Id, Change<Exception>> = Map(),
+  outages: Map<Id, Change<Outage>> = Map(),
 }
 
 pub Changes is Json
@@ -37,6 +39,7 @@ pub fn Changes.count(self) -> Int {
     + @districts.size
     + @closures.size
     + @exceptions.size
+    + @outages.size
 }
 
 pub fn Changes.record(edit self, edits: Edits, released: Plan) {
@@ -46,6 +49,7 @@ pub fn Changes.record(edit self, edits: Edits, released: Plan) {
   record_section(edit @districts, edits.districts, released.districts)
   record_section(edit @closures, edits.closures, released.closures)
   record_section(edit @exceptions, edits.exceptions, released.exceptions)
+  record_section(edit @outages, edits.outages, released.outages)
 }
 
 fn record_section<T: Equal + Copy + Owned>(
@@ -69,6 +73,7 @@ pub spec fn Changes.lead_from(self, released: Plan, proposed: Plan) -> Bool {
     and is_applied(@districts, released.districts, proposed.districts)
     and is_applied(@closures, released.closures, proposed.closures)
     and is_applied(@exceptions, released.exceptions, proposed.exceptions)
+    and is_applied(@outages, released.outages, proposed.outages)
 }
 
 // Each changed item is as the draft has it, and every other is as it was released.
@@ -95,6 +100,7 @@ pub fn Changes.propose(self, take plan: Plan, now: Moment) -> Proposal {
     + apply_section(@districts, edit plan.districts, :districts)
     + apply_section(@closures, edit plan.closures, :closures)
     + apply_section(@exceptions, edit plan.exceptions, :exceptions)
+    + apply_section(@outages, edit plan.outages, :outages)
 
   Proposal { problems: conflicts + problems.find(plan, now), plan }
 }

@@ -137,6 +137,7 @@ test "an edit that's out of range, misspelled or unjustified is refused" {
       `{"roads":{"r":{"from":"a","to":"b","seconds":1,"limits":{"weight":9000}}}}`,
       `{"roads":{"r/1":{"from":"a","to":"b","seconds":1}}}`,
       `{"closures":{"c":{"road":"r","from":"2027-03-02T00:00:00Z","closed_to":[],"reason":"Ice"}}}`,
+      `{"outages":{"o":{"vehicle":"v","from":"2027-03-02T00:00:00Z","reason":" "}}}`,
       `{"exceptions":{"x":{"district":"d","vehicle":"v","place":1,"reason":" "}}}`,
     ] {
       expect ann.patch(path, edits).status() == 400
@@ -463,6 +464,7 @@ fn release_plan(chief: TestClient, was: Plan, wanted: Plan) {
     districts: edits_between(was.districts, wanted.districts),
     closures: edits_between(was.closures, wanted.closures),
     exceptions: edits_between(was.exceptions, wanted.exceptions),
+    outages: edits_between(was.outages, wanted.outages),
   }
 
   release(chief, draft(chief, json.encode(edits)))
@@ -844,6 +846,26 @@ test "whatever is restored, a holder has the served cards, and only starts over 
       expect starts_over == not history.has(holder.made_in)
       holder.made_in = history[history.size - 1]
     }
+  })
+}
+
+const pump_repair = `{"outages":{"pump":{"vehicle":"E2","reason":"Pump repair",`
+  + `"from":"2040-05-10T06:00:00Z","until":"2040-05-12T06:00:00Z"}}}`
+
+test "an outage is drafted and released, and its vehicle can't then be removed without it" {
+  with_server(() => {
+    cy = release_town_and_closure()
+    path = draft(cy, pump_repair)
+    expect cy.get(path).text_at("changes.outages.pump.after.vehicle") == "E2"
+    release(cy, path)
+    expect cy.get("/plan").text_at("plan.outages.pump.reason") == "Pump repair"
+
+    removal = draft(cy, `{"vehicles":{"E2":null}}`)
+    expect cy.get(removal).json_at("problems")
+      == `[{"section":"outages","id":"pump","fault":"unknown_vehicle"}]`
+    expect cy.patch(removal, `{"outages":{"pump":null}}`).status() == 200
+    release(cy, removal)
+    expect cy.get("/plan").json_at("plan.outages") == "\{}"
   })
 }
 

@@ -1,5 +1,5 @@
 // A plan is all that cards are calculated from: the city's roads, stations, vehicles and districts,
-// its closures and its local exceptions.
+// its closures and outages, and its local exceptions.
 import json { Json }
 import ./rules
 
@@ -45,7 +45,16 @@ pub data Road {
   limits: Limits = Limits {},
 }
 
-// Closes a road in both directions, from `from` up to but not including `until`.
+// The time from `from` up to but not including `until`.
+pub data Interval { from: Moment, until: Moment? }
+
+pub fn Interval.has_ended(self, at: Moment) -> Bool { @until is some(until) and until <= at }
+
+pub fn Interval.includes(self, at: Moment) -> Bool { @from <= at and not @has_ended(at) }
+
+pub fn Interval.is_empty(self) -> Bool { @has_ended(@from) }
+
+// Closes a road in both directions.
 pub data Closure {
   road: Id,
   from: Moment,
@@ -54,11 +63,16 @@ pub data Closure {
   reason: Reason,
 }
 
+pub fn Closure.interval(self) -> Interval { Interval { from: @from, until: @until } }
+
 pub fn Closure.stops(self, kind: Kind, at: Moment) -> Bool {
-  @from <= at and not @has_ended(at) and @closed_to.has(kind)
+  @interval().includes(at) and @closed_to.has(kind)
 }
 
-pub fn Closure.has_ended(self, at: Moment) -> Bool { @until is some(until) and until <= at }
+// Takes a vehicle out of service.
+pub data Outage { vehicle: Id, from: Moment, until: Moment? = none, reason: Reason }
+
+pub fn Outage.interval(self) -> Interval { Interval { from: @from, until: @until } }
 
 // What a district needs of one kind of vehicle. Its card lists the backups after the required ones.
 pub data Need { required: VehicleCount, within_seconds: Seconds, backups: VehicleCount = 3 }
@@ -85,6 +99,7 @@ pub data Plan {
   districts: Map<Id, District> = Map(),
   closures: Map<Id, Closure> = Map(),
   exceptions: Map<Id, Exception> = Map(),
+  outages: Map<Id, Outage> = Map(),
 }
 
 pub Plan is Json

@@ -1,9 +1,9 @@
 // Finds the mistakes that keep a plan from being calculated or released.
 import json { Json }
-import ./plan { Exception, Id, Kind, Place, Plan }
+import ./plan { Exception, Id, Interval, Kind, Place, Plan }
 import ./rules
 
-pub type Section = roads | stations | vehicles | districts | closures | exceptions
+pub type Section = roads | stations | vehicles | districts | closures | exceptions | outages
 
 pub type Fault =
   | changed_by_later_release
@@ -24,25 +24,37 @@ pub Problem is Json
 pub fn find(plan: Plan, now: Moment) -> List<Problem> {
   claim if result.is_empty() { rules.exceptions_fit(plan) }
 
-  over_quotas(plan, now) + in_locations(plan) + in_closures(plan) + in_exceptions(plan)
+  over_quotas(plan, now)
+    + in_locations(plan)
+    + in_closures(plan)
+    + in_exceptions(plan)
+    + in_outages(plan)
 }
 
-// The quotas bound the time that a calculation takes. A closure that has ended adds no edition, so
-// a plan may keep many more of those.
+// The quotas bound the time that a calculation takes. A dated item that has ended adds no edition,
+// so a plan may keep many more of those.
 fn over_quotas(plan: Plan, now: Moment) -> List<Problem> {
-  quotas: List<(Section, Int, Int)> = [
-    (:roads, plan.roads.size, 10_000),
-    (:stations, plan.stations.size, 200),
-    (:vehicles, plan.vehicles.size, 200),
-    (:districts, plan.districts.size, 500),
-    (:closures, plan.closures.count((_, closure) => not closure.has_ended(now)), 100),
-    (:closures, plan.closures.size, 5_000),
-    (:exceptions, plan.exceptions.size, 1_000),
+  dated: List<(Section, List<Interval>)> = [
+    (:closures, plan.closures.map((_, closure) => closure.interval())),
+    (:outages, plan.outages.map((_, outage) => outage.interval())),
   ]
 
-  quotas
-    .filter(((_, count, quota)) => count > quota)
-    .map(((section, _, _)) => Problem { section, id: none, fault: :too_many })
+  to_end = dated.map(((section, all)) => (section, all.count(each => not each.has_ended(now))))
+  over_quota([(:roads, plan.roads.size)], 10_000)
+    + over_quota([(:stations, plan.stations.size)], 200)
+    + over_quota([(:vehicles, plan.vehicles.size)], 200)
+    + over_quota([(:districts, plan.districts.size)], 500)
+    + over_quota(to_end, 100)
+    + over_quota(dated.map(((section, all)) => (section, all.size)), 5_000)
+    + over_quota([(:exceptions, plan.exceptions.size)], 1_000)
+}
+
+// `counts` says how many items each section has that count toward this quota.
+fn over_quota(counts: [(Section, Int)], quota: Int) -> List<Problem> {
+  if counts.sum(((_, count)) => count) <= quota { return [] }
+  counts
+    .filter(((_, count)) => count > 0)
+    .map(((section, _)) => Problem { section, id: none, fault: :too_many })
 }
 
 fn in_locations(plan: Plan) -> List<Problem> {
@@ -77,8 +89,23 @@ fn in_closures(plan: Plan) -> List<Problem> {
       found.push(Problem { section: :closures, id, fault: :unknown_road })
     }
 
-    if closure.has_ended(closure.from) {
+    if closure.interval().is_empty() {
       found.push(Problem { section: :closures, id, fault: :ends_before_it_starts })
+    }
+  }
+
+  found
+}
+
+fn in_outages(plan: Plan) -> List<Problem> {
+  var found = List<Problem>()
+  for id, outage in plan.outages {
+    if not plan.vehicles.has(outage.vehicle) {
+      found.push(Problem { section: :outages, id, fault: :unknown_vehicle })
+    }
+
+    if outage.interval().is_empty() {
+      found.push(Problem { section: :outages, id, fault: :ends_before_it_starts })
     }
   }
 

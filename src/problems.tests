@@ -1,4 +1,4 @@
-import ./riverton { closure, exception, hour, town }
+import ./riverton { closure, exception, hour, outage, town }
 
 fn faults_after(change: fn(edit Plan)) -> List<Fault> {
   var plan = town()
@@ -46,4 +46,40 @@ test "only closures that haven't ended count toward their quota of 100" {
   expect faults_with_closures(100, until_hour: 1) == []
   expect faults_with_closures(101, until_hour: 1) == [:too_many]
   expect faults_with_closures(101, until_hour: 0) == []
+}
+
+test "an outage needs a vehicle and ends after it starts, but may overlap another" {
+  expect faults_after(plan => { plan.outages["o"] = outage("E9", 1, 2) }) == [:unknown_vehicle]
+  backward = outage("E1", 2, each(1, 2))
+  expect faults_after(plan => { plan.outages["o"] = backward }) == [:ends_before_it_starts]
+
+  overlapping = faults_after(plan => {
+    plan.outages["a"] = outage("E1", 1, 3)
+    plan.outages["b"] = outage("E1", 2, none)
+  })
+
+  expect overlapping == []
+}
+
+// How many items a section has that have ended, and how many that are still to end.
+type Dated { ended: Int = 0, to_end: Int = 0 }
+
+// Each item lasts an hour, and no two are at the same time.
+fn Dated.start_hours(self) -> List<Int> { List.filled_by(@ended + @to_end, n => n - @ended) }
+
+fn over_limit(closures: Dated, outages: Dated) -> List<Section> {
+  var plan = town()
+  for at in closures.start_hours() { plan.closures["{at}"] = closure("mill-st", at, at + 1) }
+  for at in outages.start_hours() { plan.outages["{at}"] = outage("E1", at, at + 1) }
+  found = find(plan, hour(0))
+  expect found.all(problem => problem.fault is :too_many and problem.id is none)
+  found.map(problem => problem.section)
+}
+
+test "dated sections share their quotas, and each is named if it has an item that counts" {
+  expect over_limit(Dated { to_end: 1 }, Dated { ended: 4_900, to_end: 99 }) == []
+  expect over_limit(Dated { to_end: 1 }, Dated { to_end: 100 }) == [:closures, :outages]
+  expect over_limit(Dated { ended: 1 }, Dated { to_end: 101 }) == [:outages]
+  expect over_limit(Dated { ended: 1 }, Dated { ended: 5_000 }) == [:closures, :outages]
+  expect over_limit(Dated { to_end: 5_001 }, Dated {}) == [:closures, :closures]
 }

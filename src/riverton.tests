@@ -6,7 +6,7 @@
 //     +-------200------- east (S2) -----300-----+
 //                          +--90-- hill
 import json
-import ./plan { Closure, Exception, Id, Place, Plan }
+import ./plan { Closure, Exception, Id, Outage, Place, Plan }
 
 const file: [u8] = embed "../example/riverton.json"
 
@@ -20,6 +20,10 @@ pub fn hour(number: Int) -> Moment { Moment.epoch() + 1h * number }
 
 pub fn closure(road: Id, from_hour: Int, until_hour: Int?) -> Closure {
   Closure { road, from: hour(from_hour), until: until_hour.map(hour), reason: "Repairs" }
+}
+
+pub fn outage(vehicle: Id, from_hour: Int, until_hour: Int?) -> Outage {
+  Outage { vehicle, from: hour(from_hour), until: until_hour.map(hour), reason: "Pump repair" }
 }
 
 pub fn exception(district: Id, vehicle: Id, place: Place) -> Exception {
