@@ -12,23 +12,30 @@ pub data Entry {
   exception: Reason?,  // Why the vehicle has this place, if it isn't for its travel time.
 }
 
+// A vehicle that the card would list if there were no outages, and why it's out of service.
+pub data Absence { vehicle: Id, reason: Reason }
+
 // The vehicles of one kind, in the order in which they're sent.
 pub type Lineup {
   pub readonly need: Need,
   pub readonly short_by: Int,
   pub readonly vehicles: List<Entry>,
-  pub readonly suspended_exceptions: List<Exception>,  // Their vehicles can't reach the district.
+  pub readonly suspended_exceptions: List<Exception>,  // Their vehicles are out, or cut off.
+  pub readonly out_of_service: List<Absence> = [],
 }
   claim @short_by == shortfall(@need, @vehicles)
 
-pub Lineup is Json, store.Row
+pub Lineup is Json { omits_defaults = true }
+pub Lineup is store.Row
 
 pub fn Lineup.new(
   need: Need,
   take vehicles: List<Entry>,
   take suspended_exceptions: List<Exception>,
+  take out_of_service: List<Absence>,
 ) -> Lineup {
-  Lineup { need, short_by: shortfall(need, vehicles), vehicles, suspended_exceptions }
+  short_by = shortfall(need, vehicles)
+  Lineup { need, short_by, vehicles, suspended_exceptions, out_of_service }
 }
 
 // A dispatcher sends the vehicles at the top, so a backup that would be in time doesn't count.
@@ -71,5 +78,7 @@ pub fn Card.rough_bytes(self) -> Int {
 fn Lineup.rough_bytes(self) -> Int {
   @vehicles.sum(
     entry => 100 + entry.route.sum(road => road.size + 3) + (entry.exception?.size else 0)
-  ) + @suspended_exceptions.sum(exception => 100 + exception.reason.size)
+  )
+    + @suspended_exceptions.sum(exception => 100 + exception.reason.size)
+    + @out_of_service.sum(absence => 100 + absence.reason.size)
 }

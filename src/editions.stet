@@ -1,5 +1,5 @@
 // Calculates every district's pages, from one moment onward. A new edition takes over whenever a
-// closure starts or ends, and gives a page to each district whose card it changes.
+// closure or an outage starts or ends, and gives a page to each district whose card it changes.
 import json { Json }
 import ./card { Card }
 import ./fleet { Fleet }
@@ -78,7 +78,7 @@ pub fn calculate(plan: Plan, start: Moment, max_bytes: Int = max_book_bytes) -> 
   }
 }
 
-// A time during which no closure starts or ends.
+// A time during which nothing starts or ends.
 type Period { from: Moment, until: Moment?, engines: Fleet, ladders: Fleet }
 
 spec fn Period.is_from(self, plan: Plan) -> Bool {
@@ -96,7 +96,7 @@ fn period_from(plan: Plan, from: Moment) -> Period {
   until = plan.next_change(from)
   (engines, ladders) = (fleet.survey(plan, :engine, from), fleet.survey(plan, :ladder, from))
 
-  // No closure starts or ends during the period, so what's found at its start holds for all of it.
+  // Nothing starts or ends during the period, so what's found at its start holds for all of it.
   prove every at: Moment {
     if rules.is_during(at, from, until) { engines.is_from(plan, at) and ladders.is_from(plan, at) }
   } by {

@@ -1,7 +1,7 @@
 import random
 import ./model
 import ./random_towns
-import ./riverton { closure, exception, hour, town }
+import ./riverton { closure, exception, hour, outage, town }
 
 // Describes each page by its hours and its engines, as in "0-2: E1 E2".
 fn outline(plan: Plan, district: Id) -> List<Text> {
@@ -43,7 +43,23 @@ test "an exception comes back when its vehicle can get through again" {
   expect outline(plan, "hill") == ["0-2: E1", "2-3: E2", "3-4: E1", "4-: E1"]
 }
 
+test "an outage gives a new page only when a card changes" {
+  var plan = town()
+  plan.outages["a"] = outage("E1", 2, 5)
+  plan.outages["b"] = outage("E1", each(3, 5), 8)
+  expect outline(plan, "harbor") == ["0-2: E1 E2", "2-8: E2", "8-: E1 E2"]
+  expect outline(plan, "hill") == ["0-: E2"]
+}
+
 expect calculate(town(), hour(0), max_bytes: 500) fails TooLarge {}
+
+test "the reasons for outages count toward a book's size" {
+  var plan = town()
+  plan.outages["o"] = outage("E2", 0, none)
+  expect calculate(plan, hour(0), max_bytes: 1_500).size == 2
+  plan.outages["o"].reason = "x".repeat(500)
+  expect calculate(plan, hour(0), max_bytes: 1_500) fails TooLarge {}
+}
 
 test "at any time a district has one page in force, and it agrees with the model" (seed: u64) {
   var rng = random.new(seed)

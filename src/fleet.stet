@@ -1,14 +1,19 @@
 // Works out districts' lineups for one moment.
 part proofs/fleet
 
-import ./card { Entry, Lineup }
+import ./card { Absence, Entry, Lineup }
 import ./order { Arrival }
-import ./plan { District, Exception, Id, Kind, Plan }
+import ./plan { District, Exception, Id, Kind, Need, Plan, Reason }
 import ./rules
 import ./streets { Junction, Reach, Streets }
 
 // Where the vehicles of one kind can get to at one moment.
-pub type Fleet { pub readonly kind: Kind, streets: Streets, reaches: Map<Id, Reach> }
+pub type Fleet {
+  pub readonly kind: Kind,
+  streets: Streets,
+  reaches: Map<Id, Reach>,  // Even for those that are out, since a card says who's missing from it.
+  out: Map<Id, Reason>,
+}
 
 pub spec fn Fleet.is_from(self, plan: Plan, at: Moment) -> Bool {
   @streets.are_open(plan, @kind, at)
@@ -45,7 +50,7 @@ pub fn survey(plan: Plan, kind: Kind, at: Moment) -> Fleet {
     reaches[id] = open.reach(vehicle, open.junction(station.junction))
   }
 
-  Fleet { kind, streets: open, reaches }
+  Fleet { kind, streets: open, reaches, out: plan.vehicles_out(at) }
 }
 
 // The plan has this district under `id`, with just these exceptions, which fit on its card.
@@ -82,14 +87,17 @@ pub fn Fleet.lineup(self, district: District, exceptions: [Exception]) -> Lineup
   claim (result.short_by > 0) == not rules.meets(district.need(@kind), result.vehicles)
 
   (need, end) = (district.need(@kind), @streets.junction(district.junction))
-  arrivals = @arrivals(end, exceptions)
+  var arrivals = @arrivals(end, exceptions)
+  absences = @absences(arrivals, need)
+  arrivals.retain(arrival => not @out.has(arrival.vehicle))
   ranked = order.rank(arrivals)
   vehicles = ranked.first_items(need.places()).map(arrival => @entry(arrival, end))
   suspended = exceptions.filter(exception => {
-    @reaches.get(exception.vehicle) is some(reach) and reach.seconds_to(end) is none
+    @reaches.get(exception.vehicle) is some(reach)
+      and (@out.has(exception.vehicle) or reach.seconds_to(end) is none)
   })
 
-  lineup = Lineup(need, vehicles, suspended)
+  lineup = Lineup(need, vehicles, suspended, absences)
   spec working = Working { district, exceptions, end, arrivals, ranked, lineup }
   prove working.is_done_by(self)
   prove every plan: Plan, at: Moment, id: Id {
@@ -132,6 +140,17 @@ fn Fleet.arrivals(self, end: Junction, exceptions: [Exception]) -> List<Arrival>
     vehicle,
     seconds: try reach.seconds_to(end),
     exception: exceptions.first_where(exception => exception.vehicle == vehicle),
+  })
+}
+
+// Those that are out, of the vehicles that the card would list if all of `arrivals` were in
+// service.
+fn Fleet.absences(self, arrivals: [Arrival], need: Need) -> List<Absence> {
+  if @out.is_empty() { return [] }  // This saves ranking them twice.
+
+  order.rank(arrivals).first_items(need.places()).filter_map(arrival => Absence {
+    vehicle: arrival.vehicle,
+    reason: try @out.get(arrival.vehicle),
   })
 }
 

@@ -10,7 +10,7 @@ import server/scenarios {
 }
 import ./access { Role }
 import ./binders { Replacement }
-import ./card { Card }
+import ./card { Absence, Card }
 import ./changes { Edits }
 import ./editions { Book, Page, pages_of }
 import ./model
@@ -19,8 +19,8 @@ import ./plan { District, Id, Need, Plan, Road, Station, Vehicle }
 import ./report { Report, Shortage }
 import ./riverton
 import ./scenes {
-  Backup, add_person, back_up, restore, bridge_works, closing, draft, hire, log_in, may, release,
-  release_town_and_closure,
+  Backup, add_person, back_up, restore, bridge_works, closing, draft, edits_of, hire, log_in, may,
+  out, release, release_town_and_closure,
 }
 
 with scenarios
@@ -866,6 +866,97 @@ test "an outage is drafted and released, and its vehicle can't then be removed w
     expect cy.patch(removal, `{"outages":{"pump":null}}`).status() == 200
     release(cy, removal)
     expect cy.get("/plan").json_at("plan.outages") == "\{}"
+  })
+}
+
+fn card_on(reader: TestClient, district: Id, day: Int) -> Card {
+  served_page(reader, district, may(day)).card
+}
+
+// Describes a card's engines, as in "E1 120, E2 300".
+fn engines_of(card: Card) -> Text {
+  card.engines.vehicles.map(entry => "{entry.vehicle} {entry.seconds}").join(", ")
+}
+
+fn hill_engine_lost(from: Int, until: Int) -> Shortage {
+  Shortage { ..harbor_engine_lost(from, until), district: "hill" }
+}
+
+fn binder_of(reader: TestClient, station: Id) -> Book {
+  var binder: Book = Map()
+  _ = file_pages(reader, station, 0, edit binder)
+  binder
+}
+
+test "a vehicle that's out is named on its cards but not listed, and is back when that ends" {
+  with_server(() => {
+    cy = release_town_and_closure()
+    districts: List<Id> = ["harbor", "hill"]
+    usual = districts.map(district => card_on(cy, district, 10))
+    expect lost_coverage(cy, pump_repair) == [hill_engine_lost(10, 12)]
+
+    release(cy, draft(cy, pump_repair))
+    (harbor, hill) = (card_on(cy, "harbor", 10), card_on(cy, "hill", 10))
+    expect engines_of(hill) == "E1 290" and hill.is_short
+    expect engines_of(harbor) == "E1 120" and not harbor.is_short
+
+    for index, district in districts {
+      reply = cy.get("/districts/{district}/card?at={may(10)}")
+      expect reply.json_at("page.card.engines.out_of_service")
+        == `[{"vehicle":"E2","reason":"Pump repair"}]`
+      expect not reply.json_at("page.card.ladders").contains("out_of_service")
+
+      for at in [may(10), may(12) - 1s] {
+        expect cards_held(binder_of(cy, "S1"), district, at) == [card_on(cy, district, 10)]
+        expect cards_held(binder_of(cy, "S2"), district, at) == []
+      }
+
+      for at in [may(10) - 1s, may(12)] {
+        expect served_page(cy, district, at).card == usual[index]
+      }
+    }
+  })
+}
+
+test "an outage leaves alone a card that wouldn't have listed its vehicle" {
+  with_server(() => {
+    cy = release_town_and_closure()
+    release(cy, draft(cy, pump_repair.replace("E2", "E1")))
+    harbor = card_on(cy, "harbor", 10)
+    expect engines_of(harbor) == "E2 300" and harbor.is_short
+    expect harbor.engines.out_of_service == [Absence { vehicle: "E1", reason: "Pump repair" }]
+
+    all = cy.get("/pages")
+    expect all.text_at("districts.1.district") == "hill"
+    expect all.int_at("districts.1.pages.size") == 1
+    expect not all.json_at("districts.1").contains("out_of_service")
+
+    changed = cy.get("/pages?since=2")
+    expect changed.int_at("districts.size") == 1
+    expect changed.text_at("districts.0.district") == "harbor"
+  })
+}
+
+test "overlapping outages give the reason of the lowest id, and can leave no engine" {
+  with_server(() => {
+    cy = release_town_and_closure()
+    outages = edits_of(edits => {
+      edits.outages["o2"] = out("E2", 10, 14, "Pump")
+      edits.outages["o10"] = out("E2", 12, 16, "Tires")
+      edits.outages["o3"] = out("E1", 13, none, "Crash")
+    })
+
+    expect lost_coverage(cy, outages)
+      == [Shortage { ..harbor_engine_lost(13, 14), until: none }, hill_engine_lost(10, 16)]
+
+    release(cy, draft(cy, outages))
+    expect card_on(cy, "hill", 11).engines.out_of_service[0].reason == "Pump"
+    expect card_on(cy, "hill", 12).engines.out_of_service[0].reason == "Tires"
+
+    (harbor, hill) = (card_on(cy, "harbor", 13), card_on(cy, "hill", 13))
+    for card in [harbor, hill] { expect engines_of(card) == "" and card.is_short }
+    expect harbor.engines.out_of_service.map(absence => absence.vehicle) == ["E1", "E2"]
+    expect hill.engines.out_of_service.map(absence => absence.vehicle) == ["E2"]
   })
 }
 

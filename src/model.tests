@@ -1,7 +1,7 @@
 // A slow, plain reading of the spec, which checks a card for one moment. It calls none of the
 // program's functions.
-import ./card { Card, Entry, Lineup }
-import ./plan { Exception, Id, Kind, Need, Plan, Road, Vehicle }
+import ./card { Absence, Card, Entry, Lineup }
+import ./plan { Exception, Id, Kind, Need, Plan, Reason, Road, Vehicle }
 
 pub fn check_card(plan: Plan, district_id: Id, at: Moment, card: Card) {
   district = plan.districts.get(district_id) else panic("the card's district is in the plan")
@@ -18,23 +18,36 @@ type Call { plan: Plan, at: Moment, junction: Id, exceptions: List<Exception> }
 
 fn Call.check_lineup(self, kind: Kind, need: Need, lineup: Lineup) {
   of_kind = @plan.vehicles.keys().filter(id => @vehicle(id).kind == kind)
-  var waiting = of_kind.filter(id => @fastest(id) is not none), in_time = 0
-  expect lineup.vehicles.size == min(waiting.size, need.required + need.backups)
+  able = of_kind.filter(id => @fastest(id) is not none)
+  in_service = able.filter(id => @why_out(id) is none)
+  expect lineup.vehicles.map(entry => entry.vehicle) == @listed(in_service, need)
+  expect lineup.out_of_service
+    == @listed(able, need).filter_map(vehicle => Absence { vehicle, reason: try @why_out(vehicle) })
 
+  var in_time = 0
   for index, entry in lineup.vehicles {
-    expect entry.vehicle == @next_to_send(waiting, place: index + 1)
     expect entry.seconds == @fastest(entry.vehicle)
     expect entry.exception == @exception_for(entry.vehicle)?.reason
     expect entry.station == @vehicle(entry.vehicle).station
     @drive(entry)
-    waiting.retain(id => id != entry.vehicle)
     if index < need.required and entry.seconds <= need.within_seconds { in_time += 1 }
   }
 
   expect lineup.need == need and lineup.short_by == need.required - in_time
 
-  cut_off = @exceptions.filter(each => of_kind.has(each.vehicle) and @fastest(each.vehicle) is none)
-  expect lineup.suspended_exceptions == cut_off.sorted_by(each => each.place)
+  unmet = @exceptions.filter(each => of_kind.has(each.vehicle) and not in_service.has(each.vehicle))
+  expect lineup.suspended_exceptions == unmet.sorted_by(each => each.place)
+}
+
+// Fills the card from the top, with these vehicles to choose from.
+fn Call.listed(self, available: [Id], need: Need) -> List<Id> {
+  var sent = List<Id>()
+  for place in 1..=need.required + need.backups {
+    waiting = available.filter(id => not sent.has(id))
+    sent.push(@next_to_send(waiting, place) else break)
+  }
+
+  sent
 }
 
 fn Call.next_to_send(self, waiting: [Id], place: Int) -> Id? {
@@ -99,13 +112,28 @@ fn far_end(road: Road, here: Id) -> Id? {
 
 fn Call.may_use(self, vehicle: Vehicle, id: Id, road: Road) -> Bool {
   is_closed = @plan.closures.values().any(closure => {
-    is_under_way = closure.from <= @at and @at < (closure.until else (@at + 1h))
+    is_under_way = @is_between(closure.from, closure.until)
     closure.road == id and closure.closed_to.has(vehicle.kind) and is_under_way
   })
 
   not is_closed
     and vehicle.weight_kg <= (road.limits.weight_kg else vehicle.weight_kg)
     and vehicle.height_cm <= (road.limits.height_cm else vehicle.height_cm)
+}
+
+fn Call.is_between(self, from: Moment, until: Moment?) -> Bool {
+  from <= @at and @at < (until else (@at + 1h))
+}
+
+fn Call.why_out(self, vehicle_id: Id) -> Reason? {
+  for id in @plan.outages.keys().sorted() {
+    outage = @plan.outages[id]
+    if outage.vehicle == vehicle_id and @is_between(outage.from, outage.until) {
+      return outage.reason
+    }
+  }
+
+  none
 }
 
 fn Call.vehicle(self, id: Id) -> Vehicle {

@@ -115,14 +115,33 @@ pub fn Plan.closed_roads(self, kind: Kind, at: Moment) -> Set<Id> {
   closed
 }
 
-// The first time after `after` at which a closure starts or ends.
+// The vehicles that are out of service, each with the reason of its outage that has the lowest id.
+pub fn Plan.vehicles_out(self, at: Moment) -> Map<Id, Reason> {
+  in_force = @outages.filter_map((id, outage) => {
+    if outage.interval().includes(at) { (id, outage) } else { none }
+  })
+
+  var reasons = Map<Id, Reason>()
+  for (_, outage) in in_force.sorted_by(((id, _)) => id) {
+    if not reasons.has(outage.vehicle) { reasons[outage.vehicle] = outage.reason }
+  }
+
+  reasons
+}
+
+// When each closure and outage is in force.
+fn Plan.intervals(self) -> List<Interval> {
+  @closures.map((_, closure) => closure.interval()) + @outages.map((_, outage) => outage.interval())
+}
+
+// The first time after `after` at which a closure or an outage starts or ends.
 pub fn Plan.next_change(self, after: Moment) -> Moment? {
   claim if result is some(time) { after < time }
   claim rules.is_steady(self, after, result)
 
   var next: Moment? = none
-  for _, closure in @closures {
-    change = if closure.from > after { closure.from } else { closure.until else continue }
+  for interval in @intervals() {
+    change = if interval.from > after { interval.from } else { interval.until else continue }
     if change > after { next = min(change, next else change) }
   }
 

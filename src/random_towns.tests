@@ -1,11 +1,11 @@
 // Small towns whose numbers are drawn from few values, so that ties, exact limits and overlapping
-// closures are common.
+// closures and outages are common.
 import random { Rng }
-import ./plan { Closure, District, Id, Kind, Limits, Need, Plan, Road, Station, Vehicle }
+import ./plan { Closure, District, Id, Kind, Limits, Need, Outage, Plan, Road, Station, Vehicle }
 import ./problems
-import ./riverton { closure, exception, hour }
+import ./riverton { closure, exception, hour, outage }
 
-// No closure starts or ends after this.
+// Nothing starts or ends after this.
 pub const last_hour = 9
 
 pub fn town(edit rng: Rng) -> Plan {
@@ -35,14 +35,22 @@ pub fn town(edit rng: Rng) -> Plan {
     if not problems.find(plan, hour(0)).is_empty() { _ = plan.exceptions.swap_remove("x{number}") }
   }
 
+  for _ in 0..rng.below(8) {
+    plan.outages["o{rng.below(20)}"] = any_outage(edit rng, plan)
+  }
+
   plan
 }
 
-// A town whose closures' hours are counted from `start`.
+// A town whose hours are counted from `start`.
 pub fn town_from(edit rng: Rng, start: Moment) -> Plan {
   var plan = town(edit rng)
   shift = start - hour(0)
   for _, edit each in plan.closures {
+    (each.from, each.until) = (each.from + shift, each.until.map(until => until + shift))
+  }
+
+  for _, edit each in plan.outages {
     (each.from, each.until) = (each.from + shift, each.until.map(until => until + shift))
   }
 
@@ -52,6 +60,10 @@ pub fn town_from(edit rng: Rng, start: Moment) -> Plan {
 // The same town after a few edits, so that most of its vehicles keep their times.
 pub fn amended(edit rng: Rng, take plan: Plan) -> Plan {
   plan.closures["c{rng.below(6)}"] = any_closure(edit rng, plan)
+  if rng.below(2) == 0 {
+    plan.outages["o{rng.below(20)}"] = any_outage(edit rng, plan)
+  }
+
   slowed = pick(edit rng, plan.roads.keys())
   plan.roads[slowed].seconds += rng.below(3)
 
@@ -62,11 +74,23 @@ pub fn amended(edit rng: Rng, take plan: Plan) -> Plan {
 }
 
 pub fn any_closure(edit rng: Rng, plan: Plan) -> Closure {
-  from = rng.below(8) - 1
-  until: Int? = if rng.below(4) == 0 { none } else { from + 1 + rng.below(3) }
+  (from, until) = hours(edit rng)
   var drawn = closure(pick(edit rng, plan.roads.keys()), from, until)
   if rng.below(3) == 0 { drawn.closed_to = [kind(edit rng)] }
   drawn
+}
+
+fn any_outage(edit rng: Rng, plan: Plan) -> Outage {
+  (from, until) = hours(edit rng)
+  Outage {
+    ..outage(pick(edit rng, plan.vehicles.keys()), from, until),
+    reason: "Job {rng.below(9)}",
+  }
+}
+
+fn hours(edit rng: Rng) -> (Int, Int?) {
+  from = rng.below(8) - 1
+  (from, if rng.below(4) == 0 { none } else { from + 1 + rng.below(3) })
 }
 
 fn road(edit rng: Rng) -> Road {

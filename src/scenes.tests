@@ -4,7 +4,7 @@ import time
 import server/scenarios { TestClient, anonymous, as_user, kill, main_host, start }
 import ./access { Role }
 import ./changes { Edits }
-import ./plan { Closure, Id, Kinds }
+import ./plan { Closure, Id, Kinds, Outage, Reason }
 import ./riverton
 
 pub const settings: List<Text> = ["ADMIN_NAME=admin", "ADMIN_PASSWORD=admin password"]
@@ -58,6 +58,18 @@ pub fn closing(road: Id, from: Int, until: Int, closed_to: Kinds = [:engine, :la
     reason: "Repairs",
   }
 
+  json.encode(edits)
+}
+
+// An outage between two days of that May.
+pub fn out(vehicle: Id, from: Int, until: Int?, reason: Reason = "Pump repair") -> Outage {
+  Outage { vehicle, from: may(from), until: until.map(may), reason }
+}
+
+// The edits that `add` makes.
+pub fn edits_of(add: fn(edit Edits)) -> Text {
+  var edits = Edits {}
+  add(edit edits)
   json.encode(edits)
 }
 
