@@ -2,7 +2,7 @@
 // released. Each change remembers what it replaces. If a release has altered that since, the change
 // is reported instead of quietly undoing the release.
 import json { Json }
-import ./plan { Closure, District, Exception, Id, Outage, Plan, Road, Station, Vehicle }
+import ./plan { Closure, District, Exception, Id, Move, Outage, Plan, Road, Station, Vehicle }
 import ./problems { Problem, Section }
 
 // What a planner sends. Each item is replaced whole, and none removes it.
@@ -14,6 +14,7 @@ pub data Edits {
   closures: Map<Id, Closure?> = Map(),
   exceptions: Map<Id, Exception?> = Map(),
   outages: Map<Id, Outage?> = Map(),
+  moves: Map<Id, Move?> = Map(),
 }
 
 pub Edits is Json
@@ -28,6 +29,7 @@ pub data Changes {
   closures: Map<Id, Change<Closure>> = Map(),
   exceptions: Map<Id, Change<Exception>> = Map(),
   outages: Map<Id, Change<Outage>> = Map(),
+  moves: Map<Id, Change<Move>> = Map(),
 }
 
 pub Changes is Json
@@ -40,6 +42,7 @@ pub fn Changes.count(self) -> Int {
     + @closures.size
     + @exceptions.size
     + @outages.size
+    + @moves.size
 }
 
 pub fn Changes.record(edit self, edits: Edits, released: Plan) {
@@ -50,6 +53,7 @@ pub fn Changes.record(edit self, edits: Edits, released: Plan) {
   record_section(edit @closures, edits.closures, released.closures)
   record_section(edit @exceptions, edits.exceptions, released.exceptions)
   record_section(edit @outages, edits.outages, released.outages)
+  record_section(edit @moves, edits.moves, released.moves)
 }
 
 fn record_section<T: Equal + Copy + Owned>(
@@ -74,6 +78,7 @@ pub spec fn Changes.lead_from(self, released: Plan, proposed: Plan) -> Bool {
     and is_applied(@closures, released.closures, proposed.closures)
     and is_applied(@exceptions, released.exceptions, proposed.exceptions)
     and is_applied(@outages, released.outages, proposed.outages)
+    and is_applied(@moves, released.moves, proposed.moves)
 }
 
 // Each changed item is as the draft has it, and every other is as it was released.
@@ -101,6 +106,7 @@ pub fn Changes.propose(self, take plan: Plan, now: Moment) -> Proposal {
     + apply_section(@closures, edit plan.closures, :closures)
     + apply_section(@exceptions, edit plan.exceptions, :exceptions)
     + apply_section(@outages, edit plan.outages, :outages)
+    + apply_section(@moves, edit plan.moves, :moves)
 
   Proposal { problems: conflicts + problems.find(plan, now), plan }
 }

@@ -16,11 +16,12 @@ import ./editions { Book, Page, pages_of }
 import ./model
 import ./random_towns
 import ./plan { District, Id, Need, Plan, Road, Station, Vehicle }
+import ./problems { Problem }
 import ./report { Report, Shortage }
 import ./riverton
 import ./scenes {
   Backup, add_person, back_up, restore, bridge_works, closing, draft, edits_of, hire, log_in, may,
-  out, release, release_town_and_closure,
+  moved, out, release, release_town_and_closure,
 }
 
 with scenarios
@@ -138,6 +139,7 @@ test "an edit that's out of range, misspelled or unjustified is refused" {
       `{"roads":{"r/1":{"from":"a","to":"b","seconds":1}}}`,
       `{"closures":{"c":{"road":"r","from":"2027-03-02T00:00:00Z","closed_to":[],"reason":"Ice"}}}`,
       `{"outages":{"o":{"vehicle":"v","from":"2027-03-02T00:00:00Z","reason":" "}}}`,
+      `{"moves":{"m":{"vehicle":"v","from":"2027-03-02T00:00:00Z","reason":"Cover"}}}`,
       `{"exceptions":{"x":{"district":"d","vehicle":"v","place":1,"reason":" "}}}`,
     ] {
       expect ann.patch(path, edits).status() == 400
@@ -465,6 +467,7 @@ fn release_plan(chief: TestClient, was: Plan, wanted: Plan) {
     closures: edits_between(was.closures, wanted.closures),
     exceptions: edits_between(was.exceptions, wanted.exceptions),
     outages: edits_between(was.outages, wanted.outages),
+    moves: edits_between(was.moves, wanted.moves),
   }
 
   release(chief, draft(chief, json.encode(edits)))
@@ -957,6 +960,68 @@ test "overlapping outages give the reason of the lowest id, and can leave no eng
     for card in [harbor, hill] { expect engines_of(card) == "" and card.is_short }
     expect harbor.engines.out_of_service.map(absence => absence.vehicle) == ["E1", "E2"]
     expect hill.engines.out_of_service.map(absence => absence.vehicle) == ["E2"]
+  })
+}
+
+fn problems_of(planner: TestClient, path: Str) -> List<Problem> {
+  json.decode<List<Problem>>(planner.get(path).json_at("problems"))
+}
+
+test "one move may start as another ends, and each that overlaps has that problem once" {
+  with_server(() => {
+    cy = release_town_and_closure()
+    usual = [card_on(cy, "harbor", 12), card_on(cy, "hill", 12)]
+    path = draft(cy, edits_of(edits => {
+      edits.moves["a"] = moved("E1", "S2", 10, 12)
+      edits.moves["b"] = moved("E1", "S1", 12, 14)
+    }))
+
+    expect problems_of(cy, path) == []
+    third = edits_of(edits => edits.moves["c"] = moved("E1", "S2", 11, 13))
+    expect cy.patch(path, third).status() == 200
+    ids: List<Id> = ["a", "b", "c"]
+    expect problems_of(cy, path)
+      == ids.map(id => Problem { section: :moves, id, fault: :moves_overlap })
+    refusal = cy.get("{path}/review")
+    expect refusal.status() == 409 and refusal.text_at("error") == "has_problems"
+
+    expect cy.patch(path, `{"moves":{"c":null}}`).status() == 200
+    release(cy, path)
+    expect [card_on(cy, "harbor", 12), card_on(cy, "hill", 12)] == usual
+  })
+}
+
+test "closures, outages and moves share the limit of 100 that are still to end" {
+  with_server(() => {
+    cy = release_town_and_closure()
+    path = draft(cy, edits_of(edits => {
+      for n in 0..60 { edits.outages["o{n}"] = out("L1", 10, 12) }
+      for n in 0..39 {
+        edits.moves["m{n}"] = moved("E{1 + n % 2}", "S1", 1 + n / 2, 2 + n / 2)
+      }
+    }))
+
+    expect problems_of(cy, path) == []
+    one_more = edits_of(edits => edits.outages["o60"] = out("L1", 10, 12))
+    expect cy.patch(path, one_more).status() == 200
+    expect cy.get(path).json_at("problems")
+      == `[{"section":"closures","fault":"too_many"},{"section":"outages","fault":"too_many"},`
+        + `{"section":"moves","fault":"too_many"}]`
+  })
+}
+
+test "two drafts' moves can't be released to overlap, and a move's station can't be removed" {
+  with_server(() => {
+    cy = release_town_and_closure()
+    first = draft(cy, edits_of(edits => edits.moves["a"] = moved("L1", "S2", 10, 12)))
+    second = draft(cy, edits_of(edits => edits.moves["b"] = moved("L1", "S1", 11, 13)))
+    release(cy, first)
+    expect cy.get("/plan").text_at("plan.moves.a.station") == "S2"
+    expect problems_of(cy, second).map(problem => problem.fault) == [:moves_overlap, :moves_overlap]
+
+    removal = draft(cy, `{"stations":{"S2":null},"vehicles":{"E2":null}}`)
+    expect problems_of(cy, removal)
+      == [Problem { section: :moves, id: "a", fault: :unknown_station }]
   })
 }
 

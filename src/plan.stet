@@ -1,5 +1,5 @@
 // A plan is all that cards are calculated from: the city's roads, stations, vehicles and districts,
-// its closures and outages, and its local exceptions.
+// its closures, outages and moves, and its local exceptions.
 import json { Json }
 import ./rules
 
@@ -74,6 +74,11 @@ pub data Outage { vehicle: Id, from: Moment, until: Moment? = none, reason: Reas
 
 pub fn Outage.interval(self) -> Interval { Interval { from: @from, until: @until } }
 
+// Has a vehicle start from another station.
+pub data Move { vehicle: Id, station: Id, from: Moment, until: Moment? = none, reason: Reason }
+
+pub fn Move.interval(self) -> Interval { Interval { from: @from, until: @until } }
+
 // What a district needs of one kind of vehicle. Its card lists the backups after the required ones.
 pub data Need { required: VehicleCount, within_seconds: Seconds, backups: VehicleCount = 3 }
 
@@ -100,6 +105,7 @@ pub data Plan {
   closures: Map<Id, Closure> = Map(),
   exceptions: Map<Id, Exception> = Map(),
   outages: Map<Id, Outage> = Map(),
+  moves: Map<Id, Move> = Map(),
 }
 
 pub Plan is Json

@@ -1,9 +1,9 @@
 // Finds the mistakes that keep a plan from being calculated or released.
 import json { Json }
-import ./plan { Exception, Id, Interval, Kind, Place, Plan }
+import ./plan { Exception, Id, Interval, Kind, Move, Place, Plan }
 import ./rules
 
-pub type Section = roads | stations | vehicles | districts | closures | exceptions | outages
+pub type Section = roads | stations | vehicles | districts | closures | exceptions | outages | moves
 
 pub type Fault =
   | changed_by_later_release
@@ -17,6 +17,7 @@ pub type Fault =
   | place_not_on_card
   | place_taken
   | vehicle_placed_twice
+  | moves_overlap
 
 pub data Problem { section: Section, id: Id?, fault: Fault }
 pub Problem is Json
@@ -29,6 +30,7 @@ pub fn find(plan: Plan, now: Moment) -> List<Problem> {
     + in_closures(plan)
     + in_exceptions(plan)
     + in_outages(plan)
+    + in_moves(plan)
 }
 
 // The quotas bound the time that a calculation takes. A dated item that has ended adds no edition,
@@ -37,6 +39,7 @@ fn over_quotas(plan: Plan, now: Moment) -> List<Problem> {
   dated: List<(Section, List<Interval>)> = [
     (:closures, plan.closures.map((_, closure) => closure.interval())),
     (:outages, plan.outages.map((_, outage) => outage.interval())),
+    (:moves, plan.moves.map((_, move) => move.interval())),
   ]
 
   to_end = dated.map(((section, all)) => (section, all.count(each => not each.has_ended(now))))
@@ -107,6 +110,51 @@ fn in_outages(plan: Plan) -> List<Problem> {
     if outage.interval().is_empty() {
       found.push(Problem { section: :outages, id, fault: :ends_before_it_starts })
     }
+  }
+
+  found
+}
+
+fn in_moves(plan: Plan) -> List<Problem> {
+  overlapping = overlapping_moves(plan.moves)
+  var found = List<Problem>()
+  for id, move in plan.moves {
+    if not plan.vehicles.has(move.vehicle) {
+      found.push(Problem { section: :moves, id, fault: :unknown_vehicle })
+    }
+
+    if not plan.stations.has(move.station) {
+      found.push(Problem { section: :moves, id, fault: :unknown_station })
+    }
+
+    if move.interval().is_empty() {
+      found.push(Problem { section: :moves, id, fault: :ends_before_it_starts })
+    }
+
+    if overlapping.has(id) {
+      found.push(Problem { section: :moves, id, fault: :moves_overlap })
+    }
+  }
+
+  found
+}
+
+// The ids of the moves that share a moment with another of the same vehicle. A draft may have too
+// many to try every pair, so this goes through them once, in order of their starts.
+fn overlapping_moves(moves: Map<Id, Move>) -> Set<Id> {
+  // For each vehicle, the move so far that ends last.
+  var last_to_end = Map<Id, Id>(), found = Set<Id>()
+  for id in moves.keys().sorted_by(id => moves[id].from) {
+    move = moves[id]
+    if move.interval().is_empty() { continue }
+
+    if last_to_end.get(move.vehicle) is some(earlier) {
+      if not moves[earlier].interval().has_ended(move.from) { found.extend([earlier, id]) }
+      end = moves[earlier].until else continue
+      if move.interval().has_ended(end) { continue }
+    }
+
+    last_to_end[move.vehicle] = id
   }
 
   found

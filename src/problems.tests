@@ -1,4 +1,5 @@
-import ./riverton { closure, exception, hour, outage, town }
+import random
+import ./riverton { closure, exception, hour, move, outage, town }
 
 fn faults_after(change: fn(edit Plan)) -> List<Fault> {
   var plan = town()
@@ -61,16 +62,50 @@ test "an outage needs a vehicle and ends after it starts, but may overlap anothe
   expect overlapping == []
 }
 
+fn faults_of_moves(moves: [Move]) -> List<Fault> {
+  faults_after(plan => for index, added in moves { plan.moves["m{index}"] = added })
+}
+
+test "a move needs a vehicle and a station, and ends after it starts" {
+  expect faults_of_moves([move("E9", "S9", 1, 2)]) == [:unknown_vehicle, :unknown_station]
+  expect faults_of_moves([move("E1", "S2", 2, each(1, 2))]) == [:ends_before_it_starts]
+  expect faults_of_moves([move("E1", "S2", 1, 2), move("E1", "S1", 2, none)]) == []
+}
+
+test "just the moves that share an hour with another of their vehicle overlap" (seed: u64) {
+  var rng = random.new(seed), plan = town()
+  for number in 0..rng.below(9) {
+    from = rng.below(12) - 4
+    until: Int? = if rng.below(8) == 0 { none } else { from + rng.below(6) - 1 }
+    plan.moves["m{number}"] = move("E{1 + rng.below(2)}", "S{1 + rng.below(2)}", from, until)
+  }
+
+  var sharing = Set<Id>()
+  for number in -4..8 {
+    in_force = plan.moves.keys().filter(id => {
+      plan.moves[id].from <= hour(number) < (plan.moves[id].until else hour(99))
+    })
+
+    for _, ids in in_force.group_by(id => plan.moves[id].vehicle) {
+      if ids.size > 1 { sharing.extend(ids) }
+    }
+  }
+
+  reported = find(plan, hour(0)).filter(problem => problem.fault is :moves_overlap)
+  expect reported.filter_map(problem => problem.id).sorted() == sharing.keys().sorted()
+}
+
 // How many items a section has that have ended, and how many that are still to end.
 type Dated { ended: Int = 0, to_end: Int = 0 }
 
 // Each item lasts an hour, and no two are at the same time.
 fn Dated.start_hours(self) -> List<Int> { List.filled_by(@ended + @to_end, n => n - @ended) }
 
-fn over_limit(closures: Dated, outages: Dated) -> List<Section> {
+fn over_limit(closures: Dated, outages: Dated, moves: Dated = Dated {}) -> List<Section> {
   var plan = town()
   for at in closures.start_hours() { plan.closures["{at}"] = closure("mill-st", at, at + 1) }
   for at in outages.start_hours() { plan.outages["{at}"] = outage("E1", at, at + 1) }
+  for at in moves.start_hours() { plan.moves["{at}"] = move("E1", "S2", at, at + 1) }
   found = find(plan, hour(0))
   expect found.all(problem => problem.fault is :too_many and problem.id is none)
   found.map(problem => problem.section)
@@ -82,4 +117,6 @@ test "dated sections share their quotas, and each is named if it has an item tha
   expect over_limit(Dated { ended: 1 }, Dated { to_end: 101 }) == [:outages]
   expect over_limit(Dated { ended: 1 }, Dated { ended: 5_000 }) == [:closures, :outages]
   expect over_limit(Dated { to_end: 5_001 }, Dated {}) == [:closures, :closures]
+  expect over_limit(Dated {}, Dated { to_end: 100 }, Dated { ended: 4_900 }) == []
+  expect over_limit(Dated {}, Dated { to_end: 100 }, Dated { ended: 4_901 }) == [:outages, :moves]
 }

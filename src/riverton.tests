@@ -6,7 +6,7 @@
 //     +-------200------- east (S2) -----300-----+
 //                          +--90-- hill
 import json
-import ./plan { Closure, Exception, Id, Outage, Place, Plan }
+import ./plan { Closure, Exception, Id, Move, Outage, Place, Plan }
 
 const file: [u8] = embed "../example/riverton.json"
 
@@ -24,6 +24,10 @@ pub fn closure(road: Id, from_hour: Int, until_hour: Int?) -> Closure {
 
 pub fn outage(vehicle: Id, from_hour: Int, until_hour: Int?) -> Outage {
   Outage { vehicle, from: hour(from_hour), until: until_hour.map(hour), reason: "Pump repair" }
+}
+
+pub fn move(vehicle: Id, station: Id, from_hour: Int, until_hour: Int?) -> Move {
+  Move { vehicle, station, from: hour(from_hour), until: until_hour.map(hour), reason: "Cover" }
 }
 
 pub fn exception(district: Id, vehicle: Id, place: Place) -> Exception {

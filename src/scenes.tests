@@ -4,7 +4,7 @@ import time
 import server/scenarios { TestClient, anonymous, as_user, kill, main_host, start }
 import ./access { Role }
 import ./changes { Edits }
-import ./plan { Closure, Id, Kinds, Outage, Reason }
+import ./plan { Closure, Id, Kinds, Move, Outage, Reason }
 import ./riverton
 
 pub const settings: List<Text> = ["ADMIN_NAME=admin", "ADMIN_PASSWORD=admin password"]
@@ -64,6 +64,11 @@ pub fn closing(road: Id, from: Int, until: Int, closed_to: Kinds = [:engine, :la
 // An outage between two days of that May.
 pub fn out(vehicle: Id, from: Int, until: Int?, reason: Reason = "Pump repair") -> Outage {
   Outage { vehicle, from: may(from), until: until.map(may), reason }
+}
+
+// A move between two days of that May.
+pub fn moved(vehicle: Id, station: Id, from: Int, until: Int) -> Move {
+  Move { vehicle, station, from: may(from), until: may(until), reason: "Cover" }
 }
 
 // The edits that `add` makes.
