@@ -6,7 +6,8 @@ import ./plan { Exception, Id, Kind, Name, Need, Reason }
 
 pub data Entry {
   vehicle: Id,
-  station: Id,
+  station: Id,             // Where the vehicle is.
+  moved_from: Id? = none,  // Its own station, if that's another.
   seconds: Int,
   route: List<Id>,
   exception: Reason?,  // Why the vehicle has this place, if it isn't for its travel time.
@@ -76,9 +77,12 @@ pub fn Card.rough_bytes(self) -> Int {
 }
 
 fn Lineup.rough_bytes(self) -> Int {
-  @vehicles.sum(
-    entry => 100 + entry.route.sum(road => road.size + 3) + (entry.exception?.size else 0)
-  )
+  @vehicles.sum(entry => entry.rough_bytes())
     + @suspended_exceptions.sum(exception => 100 + exception.reason.size)
     + @out_of_service.sum(absence => 100 + absence.reason.size)
+}
+
+fn Entry.rough_bytes(self) -> Int {
+  moved_bytes = if @moved_from is some(own) { 16 + own.size } else { 0 }
+  100 + moved_bytes + @route.sum(road => road.size + 3) + (@exception?.size else 0)
 }

@@ -1,5 +1,6 @@
 // Calculates every district's pages, from one moment onward. A new edition takes over whenever a
-// closure or an outage starts or ends, and gives a page to each district whose card it changes.
+// closure, an outage or a move starts or ends, and gives a page to each district whose card it
+// changes.
 import json { Json }
 import ./card { Card }
 import ./fleet { Fleet }

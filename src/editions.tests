@@ -1,7 +1,7 @@
 import random
 import ./model
 import ./random_towns
-import ./riverton { closure, exception, hour, outage, town }
+import ./riverton { closure, exception, hour, move, outage, town }
 
 // Describes each page by its hours and its engines, as in "0-2: E1 E2".
 fn outline(plan: Plan, district: Id) -> List<Text> {
@@ -49,6 +49,14 @@ test "an outage gives a new page only when a card changes" {
   plan.outages["b"] = outage("E1", each(3, 5), 8)
   expect outline(plan, "harbor") == ["0-2: E1 E2", "2-8: E2", "8-: E1 E2"]
   expect outline(plan, "hill") == ["0-: E2"]
+}
+
+test "a move gives a new page only when a card changes, and none if it's to its own station" {
+  var plan = town()
+  plan.moves["away"] = move("E2", "S1", 2, 5)
+  plan.moves["home"] = move("E2", "S2", 6, 8)
+  plan.moves["ladder"] = move("L1", "S2", 3, 4)
+  expect outline(plan, "hill") == ["0-2: E2", "2-5: E1", "5-: E2"]
 }
 
 expect calculate(town(), hour(0), max_bytes: 500) fails TooLarge {}

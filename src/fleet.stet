@@ -13,6 +13,7 @@ pub type Fleet {
   streets: Streets,
   reaches: Map<Id, Reach>,  // Even for those that are out, since a card says who's missing from it.
   out: Map<Id, Reason>,
+  moved: Map<Id, Id>,  // The stations that moves have sent vehicles to.
 }
 
 pub spec fn Fleet.is_from(self, plan: Plan, at: Moment) -> Bool {
@@ -34,6 +35,7 @@ pub fn survey(plan: Plan, kind: Kind, at: Moment) -> Fleet {
   claim result.is_from(plan, at)
 
   open = streets.open_to(plan, kind, at)
+  moved = plan.vehicles_moved(at)
   var reaches = Map<Id, Reach>()
   for id, vehicle in plan.vehicles {
     invariant every each, reach in reaches {
@@ -45,12 +47,12 @@ pub fn survey(plan: Plan, kind: Kind, at: Moment) -> Fleet {
     }
 
     if vehicle.kind != kind { continue }
-    station = plan.stations.get(vehicle.station)
-      else panic("a plan is only calculated if its vehicles have stations")
+    station = plan.stations.get(moved.get(id) else vehicle.station)
+      else panic("a plan is only calculated if its vehicles and moves have stations")
     reaches[id] = open.reach(vehicle, open.junction(station.junction))
   }
 
-  Fleet { kind, streets: open, reaches, out: plan.vehicles_out(at) }
+  Fleet { kind, streets: open, reaches, out: plan.vehicles_out(at), moved }
 }
 
 // The plan has this district under `id`, with just these exceptions, which fit on its card.
@@ -171,9 +173,12 @@ fn Fleet.entry(self, arrival: Arrival, end: Junction) -> Entry {
   }
 
   reach = @reaches.get(arrival.vehicle) else panic("every arrival is one of the fleet's")
+  own = reach.vehicle.station
+  station = @moved.get(arrival.vehicle) else own
   Entry {
     vehicle: arrival.vehicle,
-    station: reach.vehicle.station,
+    station,
+    moved_from: if station == own { none } else { own },
     seconds: arrival.seconds,
     route: @streets.route(reach, end),
     exception: arrival.exception?.reason,

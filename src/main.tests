@@ -10,7 +10,7 @@ import server/scenarios {
 }
 import ./access { Role }
 import ./binders { Replacement }
-import ./card { Absence, Card }
+import ./card { Absence, Card, Entry }
 import ./changes { Edits }
 import ./editions { Book, Page, pages_of }
 import ./model
@@ -1022,6 +1022,87 @@ test "two drafts' moves can't be released to overlap, and a move's station can't
     removal = draft(cy, `{"stations":{"S2":null},"vehicles":{"E2":null}}`)
     expect problems_of(cy, removal)
       == [Problem { section: :moves, id: "a", fault: :unknown_station }]
+  })
+}
+
+// The edits that add S3 at the harbor, and move E2 there between two days of May.
+fn covering_the_harbor(from: Int, until: Int) -> Text {
+  edits_of(edits => {
+    edits.stations["S3"] = Station { name: "Harbor Station", junction: "harbor" }
+    edits.moves["cover"] = moved("E2", "S3", from, until)
+  })
+}
+
+test "a chief sees that a move which covers one district uncovers another" {
+  with_server(() => {
+    cy = release_town_and_closure()
+    path = draft(cy, covering_the_harbor(1, 8))
+    report = json.decode<Report>(cy.get("{path}/review").json_at("report"))
+    expect report.shortages == [hill_engine_lost(1, 8)] and report.lost_coverage == report.shortages
+    expect cy.get("{path}/districts/harbor").text_at("pages.1.card.engines.vehicles.0.station")
+      == "S3"
+
+    release(cy, path)
+    harbor = cy.get("/districts/harbor/card?at={may(1)}")
+    expect harbor.json_at("page.card.is_short") == "false"
+    expect harbor.json_at("page.card.engines.vehicles")
+      == `[{"vehicle":"E2","station":"S3","moved_from":"S2","seconds":0,"route":[]},`
+        + `{"vehicle":"E1","station":"S1","seconds":500,"route":["ring-rd","dock-rd"]}]`
+    expect engines_of(card_on(cy, "hill", 1)) == "E1 290"
+  })
+}
+
+test "a moved vehicle's route is from where it is, under the same closures and limits" {
+  with_server(() => {
+    cy = release_town_and_closure()
+    to_the_mill = edits_of(edits => {
+      edits.stations["S4"] = Station { name: "Mill Station", junction: "mill" }
+      edits.moves["engine"] = moved("E1", "S4", 5, 12)
+      edits.moves["ladder"] = moved("L1", "S4", 5, 12)
+    })
+
+    expect lost_coverage(cy, to_the_mill) == []
+    release(cy, draft(cy, to_the_mill))
+    (closed, open) = (card_on(cy, "harbor", 5), card_on(cy, "harbor", 8))
+    expect engines_of(closed) == "E2 300, E1 560"
+    expect closed.engines.vehicles[1].route == ["mill-st", "ring-rd", "dock-rd"]
+    expect engines_of(open) == "E1 60, E2 300" and open.engines.vehicles[0].route == ["old-bridge"]
+    for card in [closed, open] { expect card.ladders.vehicles[0].seconds == 560 }
+
+    back = card_on(cy, "harbor", 12)
+    expect back.engines.vehicles[0] is Entry { station: "S1", moved_from: none, seconds: 120, .. }
+    expect back.ladders.vehicles[0] is Entry { station: "S1", moved_from: none, seconds: 500, .. }
+  })
+}
+
+test "an exception follows its vehicle's move, and is suspended while the vehicle is out" {
+  with_server(() => {
+    cy = release_town_and_closure()
+    (path, foam) = (draft(cy, covering_the_harbor(10, 16)), riverton.exception("hill", "E2", 1))
+    more = edits_of(edits => {
+      edits.exceptions["foam"] = foam
+      edits.outages["pump"] = out("E2", 12, 14)
+    })
+
+    expect cy.patch(path, more).status() == 200
+    report = json.decode<Report>(cy.get("{path}/review").json_at("report"))
+    expect report.lost_coverage == [hill_engine_lost(10, 16)]
+
+    release(cy, path)
+    for (day, station, seconds) in [(10, "S3", 390), (14, "S3", 390), (16, "S2", 90)] {
+      hill = card_on(cy, "hill", day)
+      expect engines_of(hill) == "E2 {seconds}" and hill.engines.vehicles[0].station == station
+      expect hill.engines.vehicles[0].exception == foam.reason
+      expect hill.engines.suspended_exceptions == []
+    }
+
+    in_the_shop = card_on(cy, "hill", 12)
+    expect engines_of(in_the_shop) == "E1 290"
+    expect in_the_shop.engines.suspended_exceptions == [foam]
+    expect in_the_shop.engines.out_of_service == [Absence { vehicle: "E2", reason: "Pump repair" }]
+    for station in ["S2", "S3"] {
+      expect cards_held(binder_of(cy, station), "hill", may(12)) == []
+    }
   })
 }
 

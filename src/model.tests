@@ -28,7 +28,9 @@ fn Call.check_lineup(self, kind: Kind, need: Need, lineup: Lineup) {
   for index, entry in lineup.vehicles {
     expect entry.seconds == @fastest(entry.vehicle)
     expect entry.exception == @exception_for(entry.vehicle)?.reason
-    expect entry.station == @vehicle(entry.vehicle).station
+    (own, station) = (@vehicle(entry.vehicle).station, @station_of(entry.vehicle))
+    expect entry.station == station
+    if station == own { expect entry.moved_from is none } else { expect entry.moved_from == own }
     @drive(entry)
     if index < need.required and entry.seconds <= need.within_seconds { in_time += 1 }
   }
@@ -66,7 +68,7 @@ fn Call.next_to_send(self, waiting: [Id], place: Int) -> Id? {
 // got the vehicle to any of its junctions as soon.
 fn Call.drive(self, entry: Entry) {
   vehicle = @vehicle(entry.vehicle)
-  var junction = @home(vehicle), seconds = 0
+  var junction = @start(entry.vehicle), seconds = 0
   for id in entry.route {
     road = @plan.roads.get(id) else panic("the route's road is in the plan")
     expect @may_use(vehicle, id, road)
@@ -89,8 +91,7 @@ fn Call.fastest_roads_into(self, junction: Id, vehicle_id: Id, seconds: Int) -> 
 
 // Tries every route that visits no junction twice.
 fn Call.fastest(self, vehicle_id: Id) -> Int? {
-  vehicle = @vehicle(vehicle_id)
-  @fastest_from(vehicle, @home(vehicle), visited: [])
+  @fastest_from(@vehicle(vehicle_id), @start(vehicle_id), visited: [])
 }
 
 fn Call.fastest_from(self, vehicle: Vehicle, here: Id, visited: List<Id>) -> Int? {
@@ -140,8 +141,16 @@ fn Call.vehicle(self, id: Id) -> Vehicle {
   @plan.vehicles.get(id) else panic("the vehicle is in the plan")
 }
 
-fn Call.home(self, vehicle: Vehicle) -> Id {
-  @plan.stations.get(vehicle.station)?.junction else panic("the station is in the plan")
+fn Call.station_of(self, vehicle_id: Id) -> Id {
+  for _, move in @plan.moves {
+    if move.vehicle == vehicle_id and @is_between(move.from, move.until) { return move.station }
+  }
+
+  @vehicle(vehicle_id).station
+}
+
+fn Call.start(self, vehicle_id: Id) -> Id {
+  @plan.stations.get(@station_of(vehicle_id))?.junction else panic("the station is in the plan")
 }
 
 fn Call.exception_for(self, vehicle_id: Id) -> Exception? {

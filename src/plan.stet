@@ -135,12 +135,24 @@ pub fn Plan.vehicles_out(self, at: Moment) -> Map<Id, Reason> {
   reasons
 }
 
-// When each closure and outage is in force.
-fn Plan.intervals(self) -> List<Interval> {
-  @closures.map((_, closure) => closure.interval()) + @outages.map((_, outage) => outage.interval())
+// The vehicles that a move is in force for, each with the station that it's sent to.
+pub fn Plan.vehicles_moved(self, at: Moment) -> Map<Id, Id> {
+  var stations = Map<Id, Id>()
+  for _, move in @moves {
+    if move.interval().includes(at) { stations[move.vehicle] = move.station }
+  }
+
+  stations
 }
 
-// The first time after `after` at which a closure or an outage starts or ends.
+// When each closure, outage and move is in force.
+fn Plan.intervals(self) -> List<Interval> {
+  @closures.map((_, closure) => closure.interval())
+    + @outages.map((_, outage) => outage.interval())
+    + @moves.map((_, move) => move.interval())
+}
+
+// The first time after `after` at which a closure, an outage or a move starts or ends.
 pub fn Plan.next_change(self, after: Moment) -> Moment? {
   claim if result is some(time) { after < time }
   claim rules.is_steady(self, after, result)

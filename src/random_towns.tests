@@ -3,7 +3,7 @@
 import random { Rng }
 import ./plan { Closure, District, Id, Kind, Limits, Need, Outage, Plan, Road, Station, Vehicle }
 import ./problems
-import ./riverton { closure, exception, hour, outage }
+import ./riverton { closure, exception, hour, move, outage }
 
 // Nothing starts or ends after this.
 pub const last_hour = 9
@@ -39,6 +39,7 @@ pub fn town(edit rng: Rng) -> Plan {
     plan.outages["o{rng.below(20)}"] = any_outage(edit rng, plan)
   }
 
+  for _ in 0..rng.below(8) { add_move(edit rng, edit plan) }
   plan
 }
 
@@ -47,6 +48,10 @@ pub fn town_from(edit rng: Rng, start: Moment) -> Plan {
   var plan = town(edit rng)
   shift = start - hour(0)
   for _, edit each in plan.closures {
+    (each.from, each.until) = (each.from + shift, each.until.map(until => until + shift))
+  }
+
+  for _, edit each in plan.moves {
     (each.from, each.until) = (each.from + shift, each.until.map(until => until + shift))
   }
 
@@ -64,6 +69,7 @@ pub fn amended(edit rng: Rng, take plan: Plan) -> Plan {
     plan.outages["o{rng.below(20)}"] = any_outage(edit rng, plan)
   }
 
+  if rng.below(2) == 0 { add_move(edit rng, edit plan) }
   slowed = pick(edit rng, plan.roads.keys())
   plan.roads[slowed].seconds += rng.below(3)
 
@@ -86,6 +92,14 @@ fn any_outage(edit rng: Rng, plan: Plan) -> Outage {
     ..outage(pick(edit rng, plan.vehicles.keys()), from, until),
     reason: "Job {rng.below(9)}",
   }
+}
+
+// Adds none if the one that it draws would overlap another.
+fn add_move(edit rng: Rng, edit plan: Plan) {
+  (from, until) = hours(edit rng)
+  id: Id = "m{plan.moves.size}"
+  plan.moves[id] = move(pick(edit rng, plan.vehicles.keys()), "s{rng.below(3)}", from, until)
+  if not problems.find(plan, hour(0)).is_empty() { _ = plan.moves.swap_remove(id) }
 }
 
 fn hours(edit rng: Rng) -> (Int, Int?) {

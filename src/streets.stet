@@ -111,7 +111,7 @@ pub fn Streets.junction(self, id: Id) -> Junction {
   @junctions.get(id) else panic("a plan is only calculated if each of its junctions is on a road")
 }
 
-// How long one vehicle takes from its station to each junction.
+// How long one vehicle takes from the station where it is to each junction.
 pub type Reach {
   pub readonly vehicle: Vehicle,
   pub readonly start: Junction,
