@@ -4,7 +4,8 @@ import ./editions { Book, Page, pages_of }
 import ./plan { Id }
 import ./rules
 
-// The dispatchers hold every page, and a station holds those that list one of its vehicles.
+// The dispatchers hold every page, and a station holds those that list one of its own vehicles,
+// wherever that is, or one that has been moved to it.
 pub type Holder = dispatch | station(Id)
 
 // Replaces all of a holder's pages for one district. If there are no pages, it withdraws them.

@@ -1,5 +1,6 @@
 import random
 import ./card { Card }
+import ./model
 import ./plan { Plan }
 import ./random_towns
 import ./riverton { closure, hour, town }
@@ -54,9 +55,8 @@ test "a station that files what it's sent has the right cards, even if it skips 
 
     for district in ["d0", "d1", "d2"] {
       for later in now..=random_towns.last_hour {
-        wanted = cards_at(latest.book, district, hour(later)).filter(card => {
-          (card.engines.vehicles + card.ladders.vehicles).any(entry => entry.station == "s0")
-        })
+        wanted = cards_at(latest.book, district, hour(later))
+          .filter(card => { model.is_for_station(plan, "s0", hour(later), card) })
 
         expect cards_at(binder, district, hour(later)) == wanted
       }

@@ -67,9 +67,11 @@ pub fn Card.lineup(self, kind: Kind) -> read Lineup {
 }
 
 pub fn Card.lists_station(self, station: Id) -> Bool {
-  @engines.vehicles.any(entry => entry.station == station)
-    or @ladders.vehicles.any(entry => entry.station == station)
+  @engines.vehicles.any(entry => entry.belongs_to(station))
+    or @ladders.vehicles.any(entry => entry.belongs_to(station))
 }
+
+fn Entry.belongs_to(self, station: Id) -> Bool { @station == station or @moved_from == station }
 
 // About how long the card is as JSON.
 pub fn Card.rough_bytes(self) -> Int {

@@ -493,8 +493,7 @@ test "what's served, and what a station files, agree with the model across relea
         for at in [began + 1h * (filed + 1), began + 1h * (filed + 1 + rng.below(8))] {
           card = served_page(cy, district, at).card
           model.check_card(plan, district, at, card)
-          is_listed =
-            (card.engines.vehicles + card.ladders.vehicles).any(entry => entry.station == "s0")
+          is_listed = model.is_for_station(plan, "s0", at, card)
           expect cards_held(binder, district, at) == [card].filter(_ => is_listed)
         }
       }
@@ -1049,6 +1048,27 @@ test "a chief sees that a move which covers one district uncovers another" {
       == `[{"vehicle":"E2","station":"S3","moved_from":"S2","seconds":0,"route":[]},`
         + `{"vehicle":"E1","station":"S1","seconds":500,"route":["ring-rd","dock-rd"]}]`
     expect engines_of(card_on(cy, "hill", 1)) == "E1 290"
+  })
+}
+
+test "a moved vehicle's own station, and the one where it is, both get its pages" {
+  with_server(() => {
+    cy = release_town_and_closure()
+    var own = binder_of(cy, "S2"), host: Book = Map()
+    release(cy, draft(cy, covering_the_harbor(1, 8)))
+    _ = file_pages(cy, "S2", 2, edit own)
+    _ = file_pages(cy, "S3", 2, edit host)
+
+    week = Page { from: may(1), until: may(8), card: card_on(cy, "harbor", 1) }
+    expect host == Map.of_pairs([("harbor", [week])]) and binder_of(cy, "S3") == host
+    expect pages_of(own, "harbor").has(week)
+    for at in [may(1), may(8) - 1s] { expect cards_held(own, "hill", at) == [] }
+    expect cards_held(own, "hill", may(8)) == [card_on(cy, "hill", 8)]
+
+    // If the move is called off, the page is withdrawn.
+    release(cy, draft(cy, `{"moves":{"cover":null}}`))
+    expect cy.get("/stations/S3/pages?since=3").json_at("districts")
+      == `[{"district":"harbor","pages":[]}]`
   })
 }
 

@@ -13,6 +13,13 @@ pub fn check_card(plan: Plan, district_id: Id, at: Moment, card: Card) {
   expect card.is_short == (card.engines.short_by + card.ladders.short_by > 0)
 }
 
+// Whether the card lists one of the station's own vehicles, or one that's there at that time.
+pub fn is_for_station(plan: Plan, station: Id, at: Moment, card: Card) -> Bool {
+  (card.engines.vehicles + card.ladders.vehicles).any(entry => {
+    [plan.vehicles[entry.vehicle].station, station_of(plan, entry.vehicle, at)].has(station)
+  })
+}
+
 // A call for help from one district.
 type Call { plan: Plan, at: Moment, junction: Id, exceptions: List<Exception> }
 
@@ -28,7 +35,7 @@ fn Call.check_lineup(self, kind: Kind, need: Need, lineup: Lineup) {
   for index, entry in lineup.vehicles {
     expect entry.seconds == @fastest(entry.vehicle)
     expect entry.exception == @exception_for(entry.vehicle)?.reason
-    (own, station) = (@vehicle(entry.vehicle).station, @station_of(entry.vehicle))
+    (own, station) = (@vehicle(entry.vehicle).station, station_of(@plan, entry.vehicle, @at))
     expect entry.station == station
     if station == own { expect entry.moved_from is none } else { expect entry.moved_from == own }
     @drive(entry)
@@ -113,7 +120,7 @@ fn far_end(road: Road, here: Id) -> Id? {
 
 fn Call.may_use(self, vehicle: Vehicle, id: Id, road: Road) -> Bool {
   is_closed = @plan.closures.values().any(closure => {
-    is_under_way = @is_between(closure.from, closure.until)
+    is_under_way = is_between(@at, closure.from, closure.until)
     closure.road == id and closure.closed_to.has(vehicle.kind) and is_under_way
   })
 
@@ -122,14 +129,14 @@ fn Call.may_use(self, vehicle: Vehicle, id: Id, road: Road) -> Bool {
     and vehicle.height_cm <= (road.limits.height_cm else vehicle.height_cm)
 }
 
-fn Call.is_between(self, from: Moment, until: Moment?) -> Bool {
-  from <= @at and @at < (until else (@at + 1h))
+fn is_between(at: Moment, from: Moment, until: Moment?) -> Bool {
+  from <= at and at < (until else (at + 1h))
 }
 
 fn Call.why_out(self, vehicle_id: Id) -> Reason? {
   for id in @plan.outages.keys().sorted() {
     outage = @plan.outages[id]
-    if outage.vehicle == vehicle_id and @is_between(outage.from, outage.until) {
+    if outage.vehicle == vehicle_id and is_between(@at, outage.from, outage.until) {
       return outage.reason
     }
   }
@@ -141,16 +148,17 @@ fn Call.vehicle(self, id: Id) -> Vehicle {
   @plan.vehicles.get(id) else panic("the vehicle is in the plan")
 }
 
-fn Call.station_of(self, vehicle_id: Id) -> Id {
-  for _, move in @plan.moves {
-    if move.vehicle == vehicle_id and @is_between(move.from, move.until) { return move.station }
+fn station_of(plan: Plan, vehicle_id: Id, at: Moment) -> Id {
+  for _, move in plan.moves {
+    if move.vehicle == vehicle_id and is_between(at, move.from, move.until) { return move.station }
   }
 
-  @vehicle(vehicle_id).station
+  plan.vehicles[vehicle_id].station
 }
 
 fn Call.start(self, vehicle_id: Id) -> Id {
-  @plan.stations.get(@station_of(vehicle_id))?.junction else panic("the station is in the plan")
+  @plan.stations.get(station_of(@plan, vehicle_id, @at))?.junction
+    else panic("the station is in the plan")
 }
 
 fn Call.exception_for(self, vehicle_id: Id) -> Exception? {

@@ -397,7 +397,7 @@ pub spec fn concerns(holder: Holder, card: Card) -> Bool {
   match holder {
     :dispatch => true
     :station(id) => any entry in card.engines.vehicles + card.ladders.vehicles {
-      entry.station == id
+      entry.station == id or entry.moved_from == id
     }
   }
 }
