@@ -1126,6 +1126,44 @@ test "an exception follows its vehicle's move, and is suspended while the vehicl
   })
 }
 
+// Riverton, its bridge's closure and a draft that renames S1, as the last build without outages and
+// moves saved them. The .json files are what it answered for its pages and release 2's report.
+const earlier_head: [u8] = embed "../test/before_outages/state.0"
+const earlier_journal: [u8] = embed "../test/before_outages/state.1"
+const earlier_end: [u8] = embed "../test/before_outages/state.end"
+const earlier_pages: [u8] = embed "../test/before_outages/pages.json"
+const earlier_report: [u8] = embed "../test/before_outages/report.json"
+
+test "data from before outages and moves opens as it was, and its draft changes no page" {
+  files: [(Str, [u8])] = [
+    ("data/state.0", earlier_head),
+    ("data/state.1", earlier_journal),
+    ("data/state.end", earlier_end),
+  ]
+
+  // The saved accounts' passwords don't work under a test's fast hashes.
+  new_admin: List<Text> = ["ADMIN_NAME=al", "ADMIN_PASSWORD=al password"]
+  scenarios.run(main, settings: new_admin, files: files, () => {
+    chief = `{"name":"bo","password":"bo password","role":"chief"}`
+    expect log_in("al").post("/people", chief).status() == 201
+    bo = log_in("bo")
+    path = "/drafts/{bo.get("/drafts").text_at("drafts.0.id")}"
+    for section in ["outages", "moves"] {
+      expect bo.get("/plan").json_at("plan.{section}") == "\{}"
+      expect bo.get(path).json_at("changes.{section}") == "\{}"
+    }
+
+    pages = bo.get("/pages")
+    expect pages.body == earlier_pages.trim_end().utf8_lossy()
+
+    release(bo, path)
+    expect bo.get("/plan").text_at("plan.stations.S1.name") == "Mill Station"
+    changed = bo.get("/pages?since=2&mark={pages.text_at("mark")}")
+    expect changed.int_at("release") == 3 and changed.json_at("districts") == "[]"
+    expect bo.get("/releases/2/report").body == earlier_report.trim_end().utf8_lossy()
+  })
+}
+
 // Every district lists 40 engines that come down the same 1,000 roads, in about 1.4 MB.
 fn long_street(district_count: Int) -> Plan {
   var plan = Plan {}
