@@ -40,7 +40,7 @@ pub fn calculate(plan: Plan, now: Moment) -> Book {
   editions.calculate(plan, now) catch _ {
     fail error.new(
       422,
-      "The cards are too large. List fewer backups or closures.",
+      "The cards are too large. List fewer backups, closures, outages or moves.",
       code: "too_large",
     )
   }
