@@ -4,7 +4,9 @@ import json { Json }
 import settings
 import tasks
 import web
-import ../src/plan { Closure, District, Exception, Id, Limits, Need, Plan, Road, Station, Vehicle }
+import ../src/plan {
+  Closure, District, Exception, Id, Limits, Move, Need, Outage, Plan, Road, Station, Vehicle,
+}
 
 const password = "a long password"
 
@@ -89,6 +91,49 @@ fn longest_cards() -> Plan {
   plan
 }
 
+// The same city with 5,000 closures, outages and moves, and a third each of the 100 that are still
+// to end. An outage or a move changes far more cards than a closure, so these are shorter, to fit.
+fn busiest_fleet(now: Moment) -> Plan {
+  var plan = largest_plan(now)
+  for _, edit district in plan.districts {
+    (district.engines.backups, district.ladders.backups) = (2, 2)
+  }
+
+  for n in 34..100 {
+    edit closure = plan.closures["C{n}"]
+    (closure.from, closure.until) = (Moment.epoch(), Moment.epoch() + 1h)
+  }
+
+  for n in 34..4_934 {
+    from = if n < 100 { now + 24h * (n + 1) } else { Moment.epoch() + 1h * n }
+    (vehicle, until) = ("V{n % 200}", from + 100h)
+    if n % 2 == 0 {
+      plan.outages["O{n}"] = Outage { vehicle, from, until, reason: "Pump repair" }
+    } else {
+      plan.moves["M{n}"] = Move {
+        vehicle,
+        station: "S{(n + 50) % 200}",
+        from,
+        until,
+        reason: "Cover",
+      }
+    }
+  }
+
+  plan
+}
+
+// As many moves as a draft can hold, which all overlap.
+fn most_moves() -> Plan {
+  var plan = Plan {}
+  for n in 0..40_000 {
+    from = Moment.epoch() + 1h * (n * 7919 % 40_000)
+    plan.moves["M{n}"] = Move { vehicle: "V0", station: "S1", from, reason: "Cover" }
+  }
+
+  plan
+}
+
 // Starts the server, and waits until it says that it's ready.
 fn start() -> exec.Child {
   program = settings.program("PROGRAM") else panic("PROGRAM isn't set")
@@ -139,6 +184,12 @@ fn release(api: web.Client, plan: Plan, is_reviewed: Bool) {
   _ = call(api, "POST", "/drafts/{id}/release", version)
 }
 
+fn count_problems(api: web.Client, plan: Plan) -> Int {
+  id = call(api, "POST", "/drafts", `{"title":"Mistakes"}`).at("id").text()
+  _ = call(api, "PATCH", "/drafts/{id}", json.encode(plan))
+  call(api, "GET", "/drafts/{id}").at("problems").items().count()
+}
+
 // These stations ask at the same time, as they may after a release. Fails unless each is served.
 fn fetch_at_once(api: web.Client, station_count: Int, since: Int) {
   began = Clock.monotonic()
@@ -149,8 +200,8 @@ fn fetch_at_once(api: web.Client, station_count: Int, since: Int) {
   Console.print("{station_count} stations since release {since} in {Clock.monotonic() - began}")
 }
 
-// Reviewing the plan with the most closures, and sending every station its changes, take over a
-// minute, so slow/ does those.
+// Reviewing the plan with the most closures, sending every station its changes, and releasing the
+// most outages and moves take over a minute, so slow/ does those.
 fn main() { try_largest_plans(is_full: false) }
 
 pub fn try_largest_plans(is_full: Bool) {
@@ -177,6 +228,16 @@ pub fn try_largest_plans(is_full: Bool) {
 
   fetch_at_once(api, if is_full { 200 } else { 40 }, since: 1)
   fetch_at_once(api, 200, since: 2)
+
+  // Each move overlaps, and both limits are passed by the moves and the released closures.
+  if count_problems(api, most_moves()) != 40_000 + 4 { panic("problems are missed") }
+
+  if is_full {
+    release(api, busiest_fleet(Clock.now()), is_reviewed: true)
+    _ = call(api, "GET", "/districts/D250/card")
+    _ = call(api, "GET", "/pages?since=2")
+    fetch_at_once(api, 200, since: 2)
+  }
 
   if exec.stop(server, :term, 10s) is not :exited(0) { panic("the server didn't stop cleanly") }
 }
