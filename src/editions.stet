@@ -51,7 +51,7 @@ pub spec fn is_book_of(plan: Plan, book: Book, from: Moment) -> Bool {
 
 // The plan mustn't have any of the problems that `problems.find` looks for.
 pub fn calculate(plan: Plan, start: Moment, max_bytes: Int = max_book_bytes) -> Book {
-  proved require rules.exceptions_fit(plan)
+  proved require rules.exceptions_fit(plan) and rules.moves_fit(plan)
   claim if succeeds { keeps_rules(plan, result) }
   claim if succeeds {
     every id, _ in plan.districts { spans(result, id, start, none) }
@@ -91,6 +91,7 @@ spec fn Period.is_from(self, plan: Plan) -> Bool {
 }
 
 fn period_from(plan: Plan, from: Moment) -> Period {
+  proved require rules.moves_fit(plan)
   claim result.is_from(plan)
   claim result.from == from and rules.is_during(from, from, result.until)
 

@@ -18,20 +18,29 @@ pub type Fleet {
 
 pub spec fn Fleet.is_from(self, plan: Plan, at: Moment) -> Bool {
   @streets.are_open(plan, @kind, at)
+    and plan.has_out(@out, at)
+    and plan.has_moved(@moved, at)
     and (every id, vehicle in plan.vehicles { vehicle.kind != @kind or @reaches.has(id) })
     and every id, reach in @reaches {
-      reach.vehicle.kind == @kind and is_reach_of(plan, id, @streets, reach)
+      reach.vehicle.kind == @kind and is_reach_of(plan, id, @moved, @streets, reach)
     }
 }
 
-spec fn is_reach_of(plan: Plan, vehicle: Id, open: Streets, reach: Reach) -> Bool {
+spec fn is_reach_of(
+  plan: Plan,
+  vehicle: Id,
+  moved: Map<Id, Id>,
+  open: Streets,
+  reach: Reach,
+) -> Bool {
   plan.vehicles.get(vehicle) == reach.vehicle
-    and plan.stations.get(reach.vehicle.station) is some(station)
+    and plan.stations.get(moved.get(vehicle) else reach.vehicle.station) is some(station)
     and open.is_named(reach.start, station.junction)
     and open.have_no_shortcut(reach)
 }
 
 pub fn survey(plan: Plan, kind: Kind, at: Moment) -> Fleet {
+  proved require rules.moves_fit(plan)
   claim result.is_from(plan, at)
 
   open = streets.open_to(plan, kind, at)
@@ -39,7 +48,7 @@ pub fn survey(plan: Plan, kind: Kind, at: Moment) -> Fleet {
   var reaches = Map<Id, Reach>()
   for id, vehicle in plan.vehicles {
     invariant every each, reach in reaches {
-      reach.vehicle.kind == kind and is_reach_of(plan, each, open, reach)
+      reach.vehicle.kind == kind and is_reach_of(plan, each, moved, open, reach)
     }
 
     invariant every each, done in plan.vehicles {
@@ -113,19 +122,24 @@ pub fn Fleet.lineup(self, district: District, exceptions: [Exception]) -> Lineup
   lineup
 }
 
-// Each vehicle that can get to `end` is there once, with its time and any exception that it has.
+// Each vehicle that can get to `end` is there once, with its time and any exception that it has,
+// unless it's one of those that are `out`.
 spec fn Fleet.are_arrivals(
   self,
   arrivals: [Arrival],
   end: Junction,
   exceptions: [Exception],
+  out: Map<Id, Reason>,
 ) -> Bool {
   arrivals.all_distinct(arrival => arrival.vehicle)
     and (every id, reach in @reaches {
-      reach.seconds_to(end) is none or any arrival in arrivals { arrival.vehicle == id }
+      out.has(id)
+        or reach.seconds_to(end) is none
+        or any arrival in arrivals { arrival.vehicle == id }
     })
     and every arrival in arrivals {
       @reaches.get(arrival.vehicle) is some(reach)
+        and not out.has(arrival.vehicle)
         and reach.seconds_to(end) == arrival.seconds
         and if arrival.exception is some(found) {
           exceptions.has(found) and found.vehicle == arrival.vehicle
@@ -136,7 +150,7 @@ spec fn Fleet.are_arrivals(
 }
 
 fn Fleet.arrivals(self, end: Junction, exceptions: [Exception]) -> List<Arrival> {
-  claim @are_arrivals(result, end, exceptions)
+  claim @are_arrivals(result, end, exceptions, Map())
 
   @reaches.filter_map((vehicle, reach) => Arrival {
     vehicle,
@@ -148,6 +162,11 @@ fn Fleet.arrivals(self, end: Junction, exceptions: [Exception]) -> List<Arrival>
 // Those that are out, of the vehicles that the card would list if all of `arrivals` were in
 // service.
 fn Fleet.absences(self, arrivals: [Arrival], need: Need) -> List<Absence> {
+  claim every absence in result {
+    @out.get(absence.vehicle) == absence.reason
+      and any arrival in arrivals { arrival.vehicle == absence.vehicle }
+  }
+
   if @out.is_empty() { return [] }  // This saves ranking them twice.
 
   order.rank(arrivals).first_items(need.places()).filter_map(arrival => Absence {
@@ -161,6 +180,10 @@ fn Fleet.entry(self, arrival: Arrival, end: Junction) -> Entry {
   claim result.vehicle == arrival.vehicle and @reaches.has(arrival.vehicle)
   claim every plan: Plan, at: Moment {
     if @is_from(plan, at) { rules.can_drive(plan, result, at) }
+  }
+
+  claim every plan: Plan, at: Moment {
+    if @is_from(plan, at) and not @out.has(arrival.vehicle) { rules.is_on_duty(plan, result, at) }
   }
 
   claim every plan: Plan, at: Moment, junction: Id {

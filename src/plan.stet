@@ -121,22 +121,42 @@ pub fn Plan.closed_roads(self, kind: Kind, at: Moment) -> Set<Id> {
   closed
 }
 
+pub spec fn Plan.has_out(self, reasons: Map<Id, Reason>, at: Moment) -> Bool {
+  (every _, outage in @outages {
+    if rules.is_during(at, outage.from, outage.until) { reasons.has(outage.vehicle) }
+  }) and every vehicle, reason in reasons { rules.is_out_for(self, vehicle, reason, at) }
+}
+
 // The vehicles that are out of service, each with the reason of its outage that has the lowest id.
 pub fn Plan.vehicles_out(self, at: Moment) -> Map<Id, Reason> {
-  in_force = @outages.filter_map((id, outage) => {
-    if outage.interval().includes(at) { (id, outage) } else { none }
-  })
+  claim @has_out(result, at)
 
+  in_force = @outages.keys().filter(id => @outages[id].interval().includes(at)).sorted()
   var reasons = Map<Id, Reason>()
-  for (_, outage) in in_force.sorted_by(((id, _)) => id) {
+  for done, id in in_force {
+    invariant every each in in_force[..done] { reasons.has(@outages[each].vehicle) }
+    invariant every vehicle, reason in reasons { rules.is_out_for(self, vehicle, reason, at) }
+
+    outage = @outages[id]
     if not reasons.has(outage.vehicle) { reasons[outage.vehicle] = outage.reason }
   }
 
   reasons
 }
 
+pub spec fn Plan.has_moved(self, stations: Map<Id, Id>, at: Moment) -> Bool {
+  (every _, move in @moves {
+    if rules.is_during(at, move.from, move.until) { stations.get(move.vehicle) == move.station }
+  })
+    and every vehicle, _ in stations {
+      any _, move in @moves { rules.sends(move, vehicle, at) }
+    }
+}
+
 // The vehicles that a move is in force for, each with the station that it's sent to.
 pub fn Plan.vehicles_moved(self, at: Moment) -> Map<Id, Id> {
+  claim if rules.moves_fit(self) { @has_moved(result, at) }
+
   var stations = Map<Id, Id>()
   for _, move in @moves {
     if move.interval().includes(at) { stations[move.vehicle] = move.station }
@@ -147,6 +167,10 @@ pub fn Plan.vehicles_moved(self, at: Moment) -> Map<Id, Id> {
 
 // When each closure, outage and move is in force.
 fn Plan.intervals(self) -> List<Interval> {
+  claim every _, closure in @closures { result.has(closure.interval()) }
+  claim every _, outage in @outages { result.has(outage.interval()) }
+  claim every _, move in @moves { result.has(move.interval()) }
+
   @closures.map((_, closure) => closure.interval())
     + @outages.map((_, outage) => outage.interval())
     + @moves.map((_, move) => move.interval())
@@ -158,7 +182,13 @@ pub fn Plan.next_change(self, after: Moment) -> Moment? {
   claim rules.is_steady(self, after, result)
 
   var next: Moment? = none
-  for interval in @intervals() {
+  intervals = @intervals()
+  for done, interval in intervals {
+    invariant if next is some(time) { after < time }
+    invariant every each in intervals[..done] {
+      rules.is_all_or_none(each.from, each.until, after, next)
+    }
+
     change = if interval.from > after { interval.from } else { interval.until else continue }
     if change > after { next = min(change, next else change) }
   }

@@ -23,7 +23,7 @@ pub data Problem { section: Section, id: Id?, fault: Fault }
 pub Problem is Json
 
 pub fn find(plan: Plan, now: Moment) -> List<Problem> {
-  claim if result.is_empty() { rules.exceptions_fit(plan) }
+  claim if result.is_empty() { rules.exceptions_fit(plan) and rules.moves_fit(plan) }
 
   over_quotas(plan, now)
     + in_locations(plan)
@@ -116,6 +116,8 @@ fn in_outages(plan: Plan) -> List<Problem> {
 }
 
 fn in_moves(plan: Plan) -> List<Problem> {
+  claim if result.is_empty() { rules.moves_fit(plan) }
+
   overlapping = overlapping_moves(plan.moves)
   var found = List<Problem>()
   for id, move in plan.moves {
@@ -139,12 +141,41 @@ fn in_moves(plan: Plan) -> List<Problem> {
   found
 }
 
+spec fn overlaps_another(moves: Map<Id, Move>, id: Id) -> Bool {
+  moves.get(id) is some(move)
+    and any other, each in moves { other != id and rules.overlap(move, each) }
+}
+
+spec fn ends_by(move: Move, time: Moment?) -> Bool {
+  if time is some(latest) { move.until is some(end) and end <= latest }
+}
+
 // The ids of the moves that share a moment with another of the same vehicle. A draft may have too
 // many to try every pair, so this goes through them once, in order of their starts.
 fn overlapping_moves(moves: Map<Id, Move>) -> Set<Id> {
+  claim every id: Id { result.has(id) == overlaps_another(moves, id) }
+
   // For each vehicle, the move so far that ends last.
   var last_to_end = Map<Id, Id>(), found = Set<Id>()
-  for id in moves.keys().sorted_by(id => moves[id].from) {
+  ids = moves.keys().sorted_by(id => moves[id].from)
+  for done, id in ids {
+    invariant every each in found { overlaps_another(moves, each) }
+    invariant every a in ids[..done] {
+      every b in ids[..done] {
+        if a != b and rules.overlap(moves[a], moves[b]) { found.has(a) }
+      }
+    }
+
+    invariant every vehicle, last in last_to_end {
+      ids[..done].has(last) and rules.sends(moves[last], vehicle, moves[last].from)
+    }
+
+    invariant every each in ids[..done] {
+      moves[each].interval().is_empty()
+        or (last_to_end.get(moves[each].vehicle) is some(last)
+          and ends_by(moves[each], moves[last].until))
+    }
+
     move = moves[id]
     if move.interval().is_empty() { continue }
 

@@ -20,7 +20,7 @@ pub fn add_routes(edit router: http.Router<Text>) {
 
 // The plan that a draft would release. Fails if it has any problem.
 pub fn proposed_plan(state: State, draft: Draft, now: Moment) -> Plan {
-  claim if succeeds { rules.exceptions_fit(result) }
+  claim if succeeds { rules.exceptions_fit(result) and rules.moves_fit(result) }
   claim every released: Plan {
     if succeeds and state.has_latest_plan(released) { draft.changes.lead_from(released, result) }
   }
@@ -34,7 +34,7 @@ pub fn proposed_plan(state: State, draft: Draft, now: Moment) -> Plan {
 }
 
 pub fn calculate(plan: Plan, now: Moment) -> Book {
-  proved require rules.exceptions_fit(plan)
+  proved require rules.exceptions_fit(plan) and rules.moves_fit(plan)
   claim if succeeds { editions.is_book_of(plan, result, now) }
 
   editions.calculate(plan, now) catch _ {

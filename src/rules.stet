@@ -3,7 +3,9 @@
 import ./binders { Holder, Replacement }
 import ./card { Card, Entry, Lineup }
 import ./editions { Page }
-import ./plan { District, Exception, Id, Kind, Limits, Need, Plan, Road, Vehicle }
+import ./plan {
+  District, Exception, Id, Kind, Limits, Move, Need, Outage, Plan, Reason, Road, Vehicle,
+}
 import ./report { Shortage }
 
 // ## Safe routes
@@ -48,14 +50,16 @@ pub spec fn has_safe_routes(plan: Plan, page: Page) -> Bool {
   }
 }
 
-// Each closure is in force for all of this period, or for none of it.
+// Each closure, outage and move is in force for all of this period, or for none of it.
 pub spec fn is_steady(plan: Plan, from: Moment, until: Moment?) -> Bool {
-  every _, closure in plan.closures {
-    every at: Moment {
-      if is_during(at, from, until) {
-        is_during(at, closure.from, closure.until) == is_during(from, closure.from, closure.until)
-      }
-    }
+  (every _, each in plan.closures { is_all_or_none(each.from, each.until, from, until) })
+    and (every _, each in plan.outages { is_all_or_none(each.from, each.until, from, until) })
+    and (every _, each in plan.moves { is_all_or_none(each.from, each.until, from, until) })
+}
+
+pub spec fn is_all_or_none(start: Moment, end: Moment?, from: Moment, until: Moment?) -> Bool {
+  every at: Moment {
+    if is_during(at, from, until) { is_during(at, start, end) == is_during(from, start, end) }
   }
 }
 
@@ -63,6 +67,84 @@ pub proof fn same_roads_are_closed(plan: Plan, from: Moment, until: Moment?, at:
   require is_steady(plan, from, until) and is_during(at, from, until)
   claim every road: Id, kind: Kind {
     is_closed(plan, road, kind, at) == is_closed(plan, road, kind, from)
+  }
+}
+
+// ## Outages and moves
+
+pub spec fn takes_out(outage: Outage, vehicle: Id, at: Moment) -> Bool {
+  outage.vehicle == vehicle and is_during(at, outage.from, outage.until)
+}
+
+pub spec fn is_out(plan: Plan, vehicle: Id, at: Moment) -> Bool {
+  any _, outage in plan.outages { takes_out(outage, vehicle, at) }
+}
+
+// Of the vehicle's outages that are in force, the one with the lowest id has this reason.
+pub spec fn is_out_for(plan: Plan, vehicle: Id, reason: Reason, at: Moment) -> Bool {
+  any id, outage in plan.outages {
+    takes_out(outage, vehicle, at)
+      and outage.reason == reason
+      and every other, each in plan.outages {
+        if takes_out(each, vehicle, at) { id <= other }
+      }
+  }
+}
+
+pub spec fn sends(move: Move, vehicle: Id, at: Moment) -> Bool {
+  move.vehicle == vehicle and is_during(at, move.from, move.until)
+}
+
+pub spec fn overlap(a: Move, b: Move) -> Bool {
+  opaque
+
+  claim result
+    == (sends(a, a.vehicle, max(a.from, b.from)) and sends(b, a.vehicle, max(a.from, b.from)))
+
+  any at: Moment { sends(a, a.vehicle, at) and sends(b, a.vehicle, at) }
+}
+
+// No vehicle has two moves at once.
+pub spec fn moves_fit(plan: Plan) -> Bool {
+  every id, move in plan.moves {
+    every other, each in plan.moves { other == id or not overlap(move, each) }
+  }
+}
+
+// The station where a vehicle is.
+pub spec fn station_at(plan: Plan, vehicle: Id, at: Moment) -> Id? {
+  opaque
+
+  claim if any _, move in plan.moves { sends(move, vehicle, at) } {
+    any _, move in plan.moves { sends(move, vehicle, at) and result == move.station }
+  } else {
+    result == plan.vehicles.get(vehicle)?.station
+  }
+
+  if plan.moves.values().first_where(move => sends(move, vehicle, at)) is some(move) {
+    move.station
+  } else {
+    plan.vehicles.get(vehicle)?.station
+  }
+}
+
+// "A vehicle is never listed while it's out of service, or from any station but the one where it is
+// at that time." If that isn't its own, the entry says which is.
+pub spec fn is_on_duty(plan: Plan, entry: Entry, at: Moment) -> Bool {
+  not is_out(plan, entry.vehicle, at)
+    and station_at(plan, entry.vehicle, at) == entry.station
+    and (every _, move in plan.moves {
+      if sends(move, entry.vehicle, at) { move.station == entry.station }
+    })
+    and plan.vehicles.get(entry.vehicle)?.station == (entry.moved_from else entry.station)
+    and entry.moved_from != entry.station
+}
+
+// Only vehicles that are out are named as out of service, under their own kind.
+pub spec fn names_only_absent(plan: Plan, kind: Kind, lineup: Lineup, at: Moment) -> Bool {
+  every absence in lineup.out_of_service {
+    is_of_kind(plan, absence.vehicle, kind)
+      and is_out_for(plan, absence.vehicle, absence.reason, at)
   }
 }
 
@@ -86,25 +168,28 @@ pub spec fn seconds_along(plan: Plan, route: [Id]) -> Int {
   route.sum(id => plan.roads.get(id)?.seconds else 0)
 }
 
-// The entry's route leads from its vehicle's own station to `end`, in the time that's listed.
+// The entry's route leads from its station to `end`, in the time that's listed.
 pub spec fn arrives_as_listed(plan: Plan, entry: Entry, end: Id) -> Bool {
-  plan.vehicles.get(entry.vehicle)?.station == entry.station
-    and plan.stations.get(entry.station) is some(station)
+  plan.stations.get(entry.station) is some(station)
     and leads(plan, station.junction, entry.route, end)
     and seconds_along(plan, entry.route) == entry.seconds
 }
 
-// The vehicle could take this route from its station to `end`.
-pub spec fn is_usable(plan: Plan, vehicle: Vehicle, route: [Id], end: Id, at: Moment) -> Bool {
-  plan.stations.get(vehicle.station) is some(station)
+// The vehicle could take this route from the station where it is to `end`.
+pub spec fn is_usable(plan: Plan, vehicle_id: Id, route: [Id], end: Id, at: Moment) -> Bool {
+  plan.vehicles.get(vehicle_id) is some(vehicle)
+    and station_at(plan, vehicle_id, at) is some(start)
+    and plan.stations.get(start) is some(station)
     and leads(plan, station.junction, route, end)
     and every road in route { may_use(plan, vehicle, road, at) }
 }
 
 // No route would get the entry's vehicle to `end` sooner than is listed.
 pub spec fn is_fastest(plan: Plan, entry: Entry, end: Id, at: Moment) -> Bool {
-  plan.vehicles.get(entry.vehicle) is some(vehicle) and every route: List<Id> {
-    if is_usable(plan, vehicle, route, end, at) { entry.seconds <= seconds_along(plan, route) }
+  plan.vehicles.has(entry.vehicle) and every route: List<Id> {
+    if is_usable(plan, entry.vehicle, route, end, at) {
+      entry.seconds <= seconds_along(plan, route)
+    }
   }
 }
 
@@ -129,8 +214,8 @@ pub spec fn room(district: District, kind: Kind) -> Int {
   need_of(district, kind).required + need_of(district, kind).backups
 }
 
-// A vehicle that could get there is only left off a full card, and would have come after all that
-// are listed for their times.
+// A vehicle that's in service and could get there is only left off a full card, and would have come
+// after all that are listed for their times.
 pub spec fn leaves_none_off(
   plan: Plan,
   district: District,
@@ -142,7 +227,8 @@ pub spec fn leaves_none_off(
     every route: List<Id> {
       if vehicle.kind == kind
           and not is_listed(id, entries)
-          and is_usable(plan, vehicle, route, district.junction, at) {
+          and not is_out(plan, id, at)
+          and is_usable(plan, id, route, district.junction, at) {
         entries.size == room(district, kind)
           and are_all_ahead(entries, seconds_along(plan, route), id)
       }
@@ -224,8 +310,8 @@ pub spec fn is_placed_after(plan: Plan, entry: Entry, exception: Exception) -> B
 }
 
 pub spec fn is_cut_off(plan: Plan, vehicle_id: Id, end: Id, at: Moment) -> Bool {
-  plan.vehicles.get(vehicle_id) is some(vehicle)
-    and every route: List<Id> { not is_usable(plan, vehicle, route, end, at) }
+  plan.vehicles.has(vehicle_id)
+    and every route: List<Id> { not is_usable(plan, vehicle_id, route, end, at) }
 }
 
 // "An exception is never lost silently: it's applied, or the card shows it as suspended."
@@ -237,7 +323,8 @@ pub spec fn loses_no_exception(plan: Plan, district_id: Id, kind: Kind, lineup: 
   }
 }
 
-// Only the district's own exceptions are suspended, and only while their vehicles are cut off.
+// Only the district's own exceptions are suspended, and only while their vehicles are out or cut
+// off.
 pub spec fn suspends_rightly(
   plan: Plan,
   district_id: Id,
@@ -249,7 +336,8 @@ pub spec fn suspends_rightly(
     and every exception in lineup.suspended_exceptions {
       has_exception(plan, district_id, exception)
         and is_of_kind(plan, exception.vehicle, kind)
-        and is_cut_off(plan, exception.vehicle, district.junction, at)
+        and (is_out(plan, exception.vehicle, at)
+          or is_cut_off(plan, exception.vehicle, district.junction, at))
     }
 }
 
@@ -328,7 +416,7 @@ pub spec fn is_worse(released: Lineup, proposed: Lineup) -> Bool {
 
 // ## Whole pages
 
-// The lineup is right for the roads that are open at one time.
+// The lineup is right for the closures, outages and moves that are in force at one time.
 pub spec fn is_right_at(
   plan: Plan,
   district_id: Id,
@@ -339,11 +427,13 @@ pub spec fn is_right_at(
   plan.districts.get(district_id) is some(district)
     and lineup.need == need_of(district, kind)
     and (every entry in lineup.vehicles {
-      arrives_as_listed(plan, entry, district.junction)
+      is_on_duty(plan, entry, at)
+        and arrives_as_listed(plan, entry, district.junction)
         and is_fastest(plan, entry, district.junction, at)
     })
     and leaves_none_off(plan, district, kind, lineup.vehicles, at)
     and keeps_exceptions(plan, district_id, kind, lineup, at)
+    and names_only_absent(plan, kind, lineup, at)
 }
 
 pub spec fn keeps_all(plan: Plan, district_id: Id, page: Page) -> Bool {
@@ -400,6 +490,23 @@ pub spec fn concerns(holder: Holder, card: Card) -> Bool {
       entry.station == id or entry.moved_from == id
     }
   }
+}
+
+// "A moved vehicle's own station, and the one where it is, both get every page that lists it
+// there." No other station does.
+pub proof fn both_stations_get_the_page(
+  plan: Plan,
+  district: Id,
+  page: Page,
+  at: Moment,
+  station: Id,
+) {
+  require keeps_all(plan, district, page) and is_during(at, page.from, page.until)
+  claim concerns(:station(station), page.card)
+    == any entry in page.card.engines.vehicles + page.card.ladders.vehicles {
+      plan.vehicles.get(entry.vehicle)?.station == station
+        or station_at(plan, entry.vehicle, at) == station
+    }
 }
 
 pub spec fn cards_at(pages: [Page], at: Moment) -> [Card] {

@@ -4,14 +4,14 @@ part of fleet
 // A vehicle that has a usable route is within reach, in no more time than that route takes.
 proof fn finds_every_route(fleet: Fleet, end: Id) {
   claim every plan: Plan, at: Moment, route: List<Id> {
-    every _, reach in fleet.reaches {
-      if fleet.is_from(plan, at) and rules.is_usable(plan, reach.vehicle, route, end, at) {
+    every id, reach in fleet.reaches {
+      if fleet.is_from(plan, at) and rules.is_usable(plan, id, route, end, at) {
         fleet.streets.seconds_to(reach, end) is some(seconds)
           and seconds <= rules.seconds_along(plan, route)
       }
     }
   } by {
-    if plan.stations.get(reach.vehicle.station) is some(station) {
+    if plan.stations.get(fleet.moved.get(id) else reach.vehicle.station) is some(station) {
       streets.no_route_is_faster(fleet.streets, reach, plan, at, station.junction, route, end)
     }
   }
@@ -29,22 +29,27 @@ spec data Working {
 
 spec fn Working.is_done_by(self, fleet: Fleet) -> Bool {
   fleet.streets.is_named(@end, @district.junction)
-    and fleet.are_arrivals(@arrivals, @end, @exceptions)
-    and fleet.are_arrivals(@ranked, @end, @exceptions)
+    and fleet.are_arrivals(@arrivals, @end, @exceptions, fleet.out)
+    and fleet.are_arrivals(@ranked, @end, @exceptions, fleet.out)
     and (if order.have_own_places(@arrivals) { order.follows_places(@ranked) })
     and order.follows_times(@ranked)
+    and (every absence in @lineup.out_of_service {
+      fleet.reaches.has(absence.vehicle) and fleet.out.get(absence.vehicle) == absence.reason
+    })
     and @lineup.need == rules.need_of(@district, fleet.kind)
     and are_first(@lineup.vehicles, @ranked, rules.room(@district, fleet.kind))
     and every exception: Exception {
       @lineup.suspended_exceptions.has(exception)
         == (@exceptions.has(exception)
           and fleet.reaches.get(exception.vehicle) is some(reach)
-          and reach.seconds_to(@end) is none)
+          and (fleet.out.has(exception.vehicle) or reach.seconds_to(@end) is none))
     }
 }
 
 spec fn Working.is_for(self, fleet: Fleet, plan: Plan, at: Moment, id: Id) -> Bool {
-  (every entry in @lineup.vehicles { rules.arrives_as_listed(plan, entry, @district.junction) })
+  (every entry in @lineup.vehicles {
+    rules.is_on_duty(plan, entry, at) and rules.arrives_as_listed(plan, entry, @district.junction)
+  })
     and @is_done_by(fleet)
     and fleet.is_from(plan, at)
     and is_district_of(plan, id, @district, @exceptions)
@@ -69,7 +74,9 @@ proof fn is_right(fleet: Fleet, working: Working, plan: Plan, at: Moment, id: Id
   }
 
   prove every vehicle, reach in fleet.reaches {
-    if reach.seconds_to(working.end) is some(seconds) and not rules.is_listed(vehicle, entries) {
+    if reach.seconds_to(working.end) is some(seconds)
+        and not fleet.out.has(vehicle)
+        and not rules.is_listed(vehicle, entries) {
       entries.size == rules.room(district, fleet.kind)
         and rules.are_all_ahead(entries, seconds, vehicle)
     }
@@ -84,10 +91,11 @@ proof fn is_right(fleet: Fleet, working: Working, plan: Plan, at: Moment, id: Id
   keeps_exceptions(fleet, working, plan, at, id)
 }
 
-// A vehicle that's within reach and isn't listed has no exception, and is ranked below the card's
-// end.
+// A vehicle that's in service and within reach, and isn't listed, has no exception and is ranked
+// below the card's end.
 proof fn is_behind(fleet: Fleet, working: Working, plan: Plan, at: Moment, id: Id, vehicle: Id) {
   require working.is_for(fleet, plan, at, id)
+    and not fleet.out.has(vehicle)
     and not rules.is_listed(vehicle, working.lineup.vehicles)
   claim if fleet.reaches.get(vehicle) is some(reach)
       and reach.seconds_to(working.end) is some(seconds) {
@@ -119,7 +127,9 @@ proof fn keeps_exceptions(fleet: Fleet, working: Working, plan: Plan, at: Moment
 
   prove rules.loses_no_exception(plan, id, fleet.kind, lineup)
   prove every exception in lineup.suspended_exceptions {
-    rules.is_cut_off(plan, exception.vehicle, working.district.junction, at)
+    if not fleet.out.has(exception.vehicle) {
+      rules.is_cut_off(plan, exception.vehicle, working.district.junction, at)
+    }
   } by {
     is_cut_off(fleet, plan, at, working.district.junction, exception.vehicle)
   }
@@ -136,6 +146,7 @@ proof fn applies(
   require working.is_for(fleet, plan, at, id) and working.exceptions.has(exception)
   require fleet.reaches.get(exception.vehicle) is some(reach)
     and reach.seconds_to(working.end) is not none
+    and not fleet.out.has(exception.vehicle)
   claim rules.is_applied(plan, exception, working.lineup.vehicles)
 
   (ranked, entries) = (working.ranked, working.lineup.vehicles)
