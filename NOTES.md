@@ -1,7 +1,7 @@
 # Notes
 
 ## Open questions
-None.
+- **Is 32 MB of pages still enough?** The ticket doesn't change that limit, so it stays. An outage or a move changes far more cards than a closure, so a very large city with long cards can get `too_large` well short of the 100 that are allowed (README.md has figures). Much more would mean saving a release in several changes, since one can write only 64 MiB.
 
 ## Rules that must always hold
 1. A vehicle is never listed by a route that is closed to it or can't carry it, at any time that the page is in force.

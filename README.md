@@ -5,7 +5,8 @@ An HTTP service that drafts and publishes the order in which fire stations cover
 Planners draft changes to the city's plan. The service finds each vehicle's fastest route around
 closures and bridge limits, keeps local exceptions, and reports the districts that lose timely
 coverage. A chief releases the cards, and each station fetches its changed pages. A page is a card
-with the times when it's in force, so the editions for after a closure come with the release.
+with the times when it's in force, so the editions for the start and end of a closure, a vehicle's
+time out of service or its move to another station come with the release.
 
 ## Run it
 ```sh
@@ -77,12 +78,12 @@ accepted, and may release edits that the chief hasn't seen.
 
 **If `clock_warning` is true, the cards may be wrong.** Card lookups and both `pages` replies have it,
 and it's true just when the server's clock is before the latest release's time. If that release was
-made while the clock ran ahead, its cards are those for the later time, so one can list a closed road
-with no flag. The server can't know which clock was right, and serves those cards all the same. A
-chief should check the clock and release again, for which an empty draft will do. There's no warning
-while the clock is still running ahead.
+made while the clock ran ahead, its cards are those for the later time, so one can list a closed road,
+or a vehicle that's out or elsewhere, with no flag. The server can't know which clock was right, and
+serves those cards all the same. A chief should check the clock and release again, for which an empty
+draft will do. There's no warning while the clock is still running ahead.
 
-A plan has six sections, and example/riverton.json shows the first four. `?` marks an optional field.
+A plan has eight sections, and example/riverton.json shows the first four. `?` marks an optional field.
 
 | Section | An item's fields |
 |-|-|
@@ -92,23 +93,39 @@ A plan has six sections, and example/riverton.json shows the first four. `?` mar
 | `districts` | `name`, `junction`, and for `engines` and `ladders`: `required`, `within_seconds`, `backups`? (3) |
 | `closures` | `road`, `from`, `until`?, `closed_to`? (a list of kinds), `reason` |
 | `exceptions` | `district`, `vehicle`, `place` (from 1, within its kind), `reason` |
+| `outages` | `vehicle`, `from`, `until`?, `reason` |
+| `moves` | `vehicle`, `station`, `from`, `until`?, `reason` |
 
-A plan can have 10,000 roads, 200 stations, 200 vehicles, 500 districts, 1,000 exceptions and 5,000
-closures, of which 100 are still to end. A release's pages can take about 32 MB. At those sizes, a
-review or a release takes 20 to 35 seconds, or minutes if thousands of roads meet at one junction. If
-all 200 stations fetch a new release at once, the last waits about 40 seconds. Give the server 1 GB of
-memory, and more for its drafts: one that changes a whole city takes about 13 MB.
+During an outage the vehicle is on no card, and its exceptions are shown as suspended. Where it would
+have been listed, the card's `engines` or `ladders` has `out_of_service`, with each `vehicle` and
+`reason`. During a move the vehicle starts from that station. Its entry's `station` is where it is,
+`moved_from` is its own, and both get the page. Two moves of one vehicle can't overlap.
+
+A plan can have 10,000 roads, 200 stations, 200 vehicles, 500 districts and 1,000 exceptions. It can
+have 5,000 closures, outages and moves together, of which 100 are still to end. A release's pages can
+take about 32 MB. At those sizes, a review or a release takes 20 to 35 seconds, or minutes if thousands
+of roads meet at one junction. If all 200 stations fetch a new release at once, the last waits about 40
+seconds. Give the server 1 GB of memory, and more for its drafts: one that changes a whole city takes
+about 13 MB.
+
+An outage or a move changes every card that lists its vehicle, so a large city can reach 32 MB, and get
+422 `too_large`, with fewer than 100 of them. In test/run.stet's city, with ten vehicles of each kind on
+a card, 40 outages or 20 moves fit, and 100 don't. With five of each kind, 100 fit.
 
 ## How sure it is
 **Proved, of every page** that's calculated, at every time that it's in force (src/rules.stet has the
 exact terms):
 - No road on a listed route is closed to its vehicle, or has a limit that the vehicle is over.
-- Each route leads from the vehicle's own station to the district in its listed seconds, and no route
-  that the vehicle may use is faster.
-- Vehicles that show no exception are in order of their times, and then of their ids. One that can
-  get there is only left off a full card, and only if it would come after all of those.
-- Each of the plan's exceptions is applied, or is shown as suspended because its vehicle has no way
-  there. A card shows no exception that the plan doesn't have.
+- No listed vehicle is out of service. Each is listed from the station where it is, and has
+  `moved_from`, naming its own, just when that's another.
+- Each route leads from that station to the district in its listed seconds, and no route that the
+  vehicle may use is faster.
+- Vehicles that show no exception are in order of their times, and then of their ids. One that's in
+  service and can get there is only left off a full card, and only if it would come after all of those.
+- Each of the plan's exceptions is applied, or is shown as suspended because its vehicle is out or has
+  no way there. A card shows no exception that the plan doesn't have.
+- A vehicle that's named in `out_of_service` is out, and its reason is that of its outage in force with
+  the lowest id. Which of those that are out get named, and in what order, is only tested.
 - A card is flagged just when the vehicles at its top are too few or too late. No vehicle is listed
   twice, or as the other kind.
 
@@ -119,18 +136,20 @@ exact terms):
   changes afterward.
 - Each edit of a draft raises its revision.
 
-**Proved, of the functions that the routes call** (src/published.stet, src/releases.stet and
-src/report.stet):
+**Proved, of the functions that the routes call** (src/published.stet, src/releases.stet,
+src/problems.stet and src/report.stet):
 - Looking up a card finds the page in force at that time, for each district of the release in force.
   Even if the clock has been set back, the time that counts as now falls under the latest release.
-- A station that starts with no pages, and files what it's sent, holds just the cards that list its
-  vehicles, from the latest release's time onward. That's so whichever releases it skips, and whatever
-  the clock says, unless a restore has lost its release. The dispatchers hold every card.
+- A station that starts with no pages, and files what it's sent, holds just the cards that list one of
+  its own vehicles or one that's moved to it, from the latest release's time onward. That's so whichever
+  releases it skips, and whatever the clock says, unless a restore has lost its release. The dispatchers
+  hold every card.
 - A holder that sends `since` and a mark is only sent changes if that release has that mark, and the
   mark that it's sent is the latest release's.
 - The plan that's calculated for a release is the reviewed revision of the draft, applied to the
   reviewed release, and no version fits two drafts. "Reviewed" means the version that the chief sends,
   and not that they looked.
+- A plan in which two moves of one vehicle share a moment has a problem, and is never calculated.
 - Whenever a district has both a released card and a draft's, it's in lost coverage if the draft's is
   short by more. So it is if a caller who waits for the released limit, or longer, would have fewer of
   the vehicles that were required than the released card brings by then.
@@ -143,9 +162,10 @@ those pages as the server runs, so they don't cover releases that an older build
 right for its own times, so if the clock is wrong, the card that's served as current can be wrong too.
 
 **Only tested:**
-- On random towns, against a plain model: which of two equally fast routes is shown, and how many
-  vehicles a card is short by. So is the whole way from a planner's edits to the JSON that
-  dispatchers and stations get, across releases and a power loss.
+- On random towns, against a plain model: which of two equally fast routes is shown, how many
+  vehicles a card is short by, and who's in `out_of_service`. So is the whole way from a planner's edits
+  to the JSON that dispatchers and stations get, across releases and a power loss.
+- On random moves: that `moves_overlap` is reported once for each that overlaps, and for no other.
 - On random towns: the report of shortages, and the rest of lost coverage: that nothing else is listed,
   its order and `short_by`, new districts, and the times before a release's pages begin.
 - On random series of releases, backups and restores: that a release which reuses a number has another
@@ -154,9 +174,10 @@ right for its own times, so if the clock is wrong, the card that's served as cur
   without it is right for the clock's reading.
 - By examples: who may use each route and who counts as a chief, that any account can be removed and
   an admin is always left, a draft's problems and conflicts, the limits on sizes, that unchanged pages
-  aren't sent, the marks of releases that an older build saved, that a report compares the draft with
-  the latest release, that a draft which changes during the calculation isn't released, and the replies
-  when the clock is set back. Some have races, crashes and a failing disk.
+  aren't sent, that a card which doesn't change gets no new page, the marks, pages and drafts that an
+  older build saved, that a report compares the draft with the latest release, that a draft which
+  changes during the calculation isn't released, and the replies when the clock is set back. Some have
+  races, crashes and a failing disk.
 - Through the built server, at the largest size: that stations which ask at once are all served in 1 GB.
 
 **Checked at run time,** on every change to the data: there are at most 100 drafts. The rules on who
