@@ -184,7 +184,6 @@ pub fn Plan.next_change(self, after: Moment) -> Moment? {
   var next: Moment? = none
   intervals = @intervals()
   for done, interval in intervals {
-    invariant if next is some(time) { after < time }
     invariant every each in intervals[..done] {
       rules.is_all_or_none(each.from, each.until, after, next)
     }

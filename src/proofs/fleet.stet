@@ -84,9 +84,7 @@ proof fn is_right(fleet: Fleet, working: Working, plan: Plan, at: Moment, id: Id
     is_behind(fleet, working, plan, at, id, vehicle)
   }
 
-  prove rules.leaves_none_off(plan, district, fleet.kind, entries, at) by {
-    finds_every_route(fleet, district.junction)
-  }
+  prove rules.leaves_none_off(plan, district, fleet.kind, entries, at)
 
   keeps_exceptions(fleet, working, plan, at, id)
 }
@@ -151,11 +149,9 @@ proof fn applies(
 
   (ranked, entries) = (working.ranked, working.lineup.vehicles)
   prove order.have_own_places(working.arrivals)
-  prove any arrival in ranked { arrival.vehicle == exception.vehicle }
   if ranked.find_where(arrival => arrival.vehicle == exception.vehicle) is some(index) {
     prove ranked[index].exception == exception
     prove index < exception.place <= rules.room(working.district, fleet.kind)
-    prove rules.shows(entries[index], exception)
     prove index + 1 == exception.place or every later in index + 1..entries.size {
       rules.is_placed_after(plan, entries[later], exception)
     }
