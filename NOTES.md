@@ -1,7 +1,7 @@
 # Notes
 
 ## Open questions
-- **Is 32 MB of pages still enough?** The ticket doesn't change that limit, so it stays. An outage or a move changes far more cards than a closure, so a very large city with long cards can get `too_large` well short of the 100 that are allowed (README.md has figures). Much more would mean saving a release in several changes, since one can write only 64 MiB.
+None.
 
 ## Rules that must always hold
 1. A vehicle is never listed by a route that is closed to it or can't carry it, at any time that the page is in force.
@@ -48,6 +48,7 @@
 - If the admins are lost or can't be trusted, start the server with a new `ADMIN_NAME`. That admin can remove the others.
 - Two fetches of pages, two reviews or previews, and one release are worked on at a time. The rest wait their turn, and get 503 after 4 minutes. Looking up a card needs no turn.
 - A login lasts 30 days. An account can have 20 at once, and another ends the least recently used, so stations shouldn't share one.
+- A release's pages are limited to about 32 MB. A draft that needs more gets `too_large`, even if it has fewer closures, outages and moves than are allowed.
 - There can be 100 drafts, each with 40,000 changes.
 - A station is sent its pages from the latest release's time onward, so one that fetches late may get some that have ended. If that release is dated before the one that it has, it's sent every district.
 - Every station is told to withdraw a district that has been removed, whether or not it has its pages.
