@@ -79,7 +79,9 @@ pub fn Card.rough_bytes(self) -> Int {
 }
 
 fn Lineup.rough_bytes(self) -> Int {
-  @vehicles.sum(entry => entry.rough_bytes())
+  limit_bytes = if @need.backups_within_seconds is none { 0 } else { 31 }
+  limit_bytes
+    + @vehicles.sum(entry => entry.rough_bytes())
     + @suspended_exceptions.sum(exception => 100 + exception.reason.size)
     + @out_of_service.sum(absence => 100 + absence.reason.size)
 }

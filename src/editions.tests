@@ -69,6 +69,14 @@ test "the reasons for outages count toward a book's size" {
   expect calculate(plan, hour(0), max_bytes: 1_500) fails TooLarge {}
 }
 
+test "a limit on backups counts toward a book's size" {
+  var plan = town()
+  bytes = calculate(plan, hour(0)).values().sum(pages => pages[0].card.rough_bytes())
+  expect calculate(plan, hour(0), max_bytes: bytes).size == 2
+  plan.districts["hill"].engines.backups_within_seconds = 86_400
+  expect calculate(plan, hour(0), max_bytes: bytes) fails TooLarge {}
+}
+
 test "at any time a district has one page in force, and it agrees with the model" (seed: u64) {
   var rng = random.new(seed)
   plan = random_towns.town(edit rng)

@@ -15,7 +15,7 @@ import ./changes { Edits }
 import ./editions { Book, Page, pages_of }
 import ./model
 import ./random_towns
-import ./plan { District, Id, Need, Plan, Road, Station, Vehicle }
+import ./plan { District, Id, Need, Plan, Road, Seconds, Station, Vehicle }
 import ./problems { Problem }
 import ./report { Report, Shortage }
 import ./riverton
@@ -1126,6 +1126,17 @@ test "an exception follows its vehicle's move, and is suspended while the vehicl
   })
 }
 
+// Starts the server on these files, and gives the scene a new chief.
+fn with_saved_data(files: [(Str, [u8])], scene: fn(TestClient)) {
+  // The saved accounts' passwords don't work under a test's fast hashes.
+  new_admin: List<Text> = ["ADMIN_NAME=al", "ADMIN_PASSWORD=al password"]
+  scenarios.run(main, settings: new_admin, files: files, () => {
+    chief = `{"name":"bo","password":"bo password","role":"chief"}`
+    expect log_in("al").post("/people", chief).status() == 201
+    scene(log_in("bo"))
+  })
+}
+
 // Riverton, its bridge's closure and a draft that renames S1, as the last build without outages and
 // moves saved them. The .json files are what it answered for its pages and release 2's report.
 const earlier_head: [u8] = embed "../test/before_outages/state.0"
@@ -1141,12 +1152,7 @@ test "data from before outages and moves opens as it was, and its draft changes 
     ("data/state.end", earlier_end),
   ]
 
-  // The saved accounts' passwords don't work under a test's fast hashes.
-  new_admin: List<Text> = ["ADMIN_NAME=al", "ADMIN_PASSWORD=al password"]
-  scenarios.run(main, settings: new_admin, files: files, () => {
-    chief = `{"name":"bo","password":"bo password","role":"chief"}`
-    expect log_in("al").post("/people", chief).status() == 201
-    bo = log_in("bo")
+  with_saved_data(files, bo => {
     path = "/drafts/{bo.get("/drafts").text_at("drafts.0.id")}"
     for section in ["outages", "moves"] {
       expect bo.get("/plan").json_at("plan.{section}") == "\{}"
@@ -1161,6 +1167,70 @@ test "data from before outages and moves opens as it was, and its draft changes 
     changed = bo.get("/pages?since=2&mark={pages.text_at("mark")}")
     expect changed.int_at("release") == 3 and changed.json_at("districts") == "[]"
     expect bo.get("/releases/2/report").body == earlier_report.trim_end().utf8_lossy()
+  })
+}
+
+// The edits that give the harbor's engines this limit on their backups.
+fn limiting_the_harbor(seconds: Seconds?) -> Text {
+  var harbor = riverton.town().districts["harbor"]
+  harbor.engines.backups_within_seconds = seconds
+  edits_of(edits => edits.districts["harbor"] = harbor)
+}
+
+test "a limit on backups is a whole number from 1 to 86,400" {
+  with_server(() => {
+    cy = release_town_and_closure()
+    path = draft(cy, limiting_the_harbor(299))
+    saved = cy.get(path).body
+    for wrong in ["0", "86401", "1.5"] {
+      expect cy.patch(path, limiting_the_harbor(299).replace("299", wrong)).status() == 400
+      expect cy.get(path).body == saved
+    }
+
+    for seconds in [1, 86_400] {
+      expect cy.patch(path, limiting_the_harbor(seconds)).status() == 200
+      expect cy.get(path).int_at("changes.districts.harbor.after.engines.backups_within_seconds")
+        == seconds
+      expect problems_of(cy, path) == []
+    }
+  })
+}
+
+// Riverton, its bridge's closure, a draft that renames S1 and one that gives the hill a backup, as
+// the last build without limits on backups saved them. The .json files are what it answered.
+const unlimited_head: [u8] = embed "../test/before_backup_limits/state.0"
+const unlimited_journal: [u8] = embed "../test/before_backup_limits/state.1"
+const unlimited_end: [u8] = embed "../test/before_backup_limits/state.end"
+const unlimited_pages: [u8] = embed "../test/before_backup_limits/pages.json"
+const unlimited_report: [u8] = embed "../test/before_backup_limits/report.json"
+
+test "data from before limits on backups opens with none, and its draft changes no page" {
+  files: [(Str, [u8])] = [
+    ("data/state.0", unlimited_head),
+    ("data/state.1", unlimited_journal),
+    ("data/state.end", unlimited_end),
+  ]
+
+  with_saved_data(files, bo => {
+    listed = bo.get("/drafts")
+    renaming = "/drafts/{listed.text_at("drafts.0.id")}"
+    for_the_hill = "/drafts/{listed.text_at("drafts.1.id")}"
+    for path in ["/plan", for_the_hill] {
+      expect bo.get(path).contains("backups")
+        and not bo.get(path).contains("backups_within_seconds")
+    }
+
+    pages = bo.get("/pages")
+    expect pages.body == unlimited_pages.trim_end().utf8_lossy()
+
+    release(bo, renaming)
+    expect bo.get("/plan").text_at("plan.stations.S1.name") == "Mill Station"
+    changed = bo.get("/pages?since=2&mark={pages.text_at("mark")}")
+    expect changed.int_at("release") == 3 and changed.json_at("districts") == "[]"
+    expect bo.get("/releases/2/report").body == unlimited_report.trim_end().utf8_lossy()
+
+    release(bo, for_the_hill)
+    expect engines_of(card_on(bo, "hill", 10)) == "E2 90, E1 290"
   })
 }
 

@@ -80,7 +80,12 @@ pub data Move { vehicle: Id, station: Id, from: Moment, until: Moment? = none, r
 pub fn Move.interval(self) -> Interval { Interval { from: @from, until: @until } }
 
 // What a district needs of one kind of vehicle. Its card lists the backups after the required ones.
-pub data Need { required: VehicleCount, within_seconds: Seconds, backups: VehicleCount = 3 }
+pub data Need {
+  required: VehicleCount,
+  within_seconds: Seconds,
+  backups: VehicleCount = 3,
+  backups_within_seconds: Seconds? = none,
+}
 
 pub fn Need.places(self) -> Size { @required + @backups }
 

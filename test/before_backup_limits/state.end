@@ -1,0 +1,2 @@
+
+169644823 15417 26 2 9077
