@@ -21,7 +21,7 @@ pub type Lineup {
   pub readonly need: Need,
   pub readonly short_by: Int,
   pub readonly vehicles: List<Entry>,
-  pub readonly suspended_exceptions: List<Exception>,  // Their vehicles are out, or cut off.
+  pub readonly suspended_exceptions: List<Exception>,  // For vehicles that aren't listed.
   pub readonly out_of_service: List<Absence> = [],
 }
   claim @short_by == shortfall(@need, @vehicles)

@@ -1,5 +1,7 @@
 import random
+import ./card { Lineup }
 import ./model
+import ./plan { Kind }
 import ./random_towns
 import ./riverton { closure, exception, hour, move, outage, town }
 
@@ -92,4 +94,35 @@ test "at any time a district has one page in force, and it agrees with the model
       }
     }
   }
+}
+
+test "limits on backups change no required place or flag, and lose no exception" (seed: u64) {
+  var rng = random.new(seed)
+  plan = random_towns.town(edit rng)
+  var unlimited = copy plan
+  for _, edit district in unlimited.districts {
+    (district.engines.backups_within_seconds, district.ladders.backups_within_seconds) =
+      (none, none)
+  }
+
+  for number in 0..=random_towns.last_hour {
+    (book, usual_book) = (calculate(plan, hour(number)), calculate(unlimited, hour(number)))
+    for district, pages in book {
+      (card, usual) = (pages[0].card, usual_book[district][0].card)
+      expect card.is_short == usual.is_short
+      for kind in Kind.all {
+        (lineup, was) = (card.lineup(kind), usual.lineup(kind))
+        required = was.need.required
+        expect lineup.vehicles.first_items(required) == was.vehicles.first_items(required)
+        expect exceptions_shown(lineup) == exceptions_shown(was)
+        if lineup.need.backups_within_seconds is none { expect lineup == was }
+      }
+    }
+  }
+}
+
+// The vehicles whose exceptions are applied or suspended.
+fn exceptions_shown(lineup: Lineup) -> List<Id> {
+  applied = lineup.vehicles.filter(entry => entry.exception is not none).map(entry => entry.vehicle)
+  (applied + lineup.suspended_exceptions.map(each => each.vehicle)).sorted()
 }

@@ -101,11 +101,11 @@ pub fn Fleet.lineup(self, district: District, exceptions: [Exception]) -> Lineup
   var arrivals = @arrivals(end, exceptions)
   absences = @absences(arrivals, need)
   arrivals.retain(arrival => not @out.has(arrival.vehicle))
-  ranked = order.rank(arrivals)
+  ranked = order.shortlist(arrivals, need)
   vehicles = ranked.first_items(need.places()).map(arrival => @entry(arrival, end))
   suspended = exceptions.filter(exception => {
-    @reaches.get(exception.vehicle) is some(reach)
-      and (@out.has(exception.vehicle) or reach.seconds_to(end) is none)
+    @reaches.has(exception.vehicle)
+      and not vehicles.any(entry => entry.vehicle == exception.vehicle)
   })
 
   lineup = Lineup(need, vehicles, suspended, absences)
@@ -169,7 +169,7 @@ fn Fleet.absences(self, arrivals: [Arrival], need: Need) -> List<Absence> {
 
   if @out.is_empty() { return [] }  // This saves ranking them twice.
 
-  order.rank(arrivals).first_items(need.places()).filter_map(arrival => Absence {
+  order.shortlist(arrivals, need).first_items(need.places()).filter_map(arrival => Absence {
     vehicle: arrival.vehicle,
     reason: try @out.get(arrival.vehicle),
   })

@@ -57,3 +57,18 @@ test "an exception can't list a vehicle that's cut off, and is shown as suspende
   expect ids(ladders) == "" and ladders.suspended_exceptions == [foam]
   expect lineup_of(plan, "harbor", :engine, [foam]).suspended_exceptions == []
 }
+
+test "a distant backup's exception is shown as suspended, and a nearer vehicle has its place" {
+  var plan = town()
+  plan.vehicles["E3"] = plan.vehicles["E1"]
+  plan.districts["harbor"].engines.backups = 1
+  foam = exception("harbor", "E2", 2)
+
+  plan.districts["harbor"].engines.backups_within_seconds = 300
+  near = lineup_of(plan, "harbor", :engine, [foam])
+  expect ids(near) == "E1 E2" and near.suspended_exceptions == []
+
+  plan.districts["harbor"].engines.backups_within_seconds = 299
+  distant = lineup_of(plan, "harbor", :engine, [foam])
+  expect ids(distant) == "E1 E3" and distant.suspended_exceptions == [foam]
+}

@@ -27,7 +27,8 @@ fn Call.check_lineup(self, kind: Kind, need: Need, lineup: Lineup) {
   of_kind = @plan.vehicles.keys().filter(id => @vehicle(id).kind == kind)
   able = of_kind.filter(id => @fastest(id) is not none)
   in_service = able.filter(id => @why_out(id) is none)
-  expect lineup.vehicles.map(entry => entry.vehicle) == @listed(in_service, need)
+  listed = @listed(in_service, need)
+  expect lineup.vehicles.map(entry => entry.vehicle) == listed
   expect lineup.out_of_service
     == @listed(able, need).filter_map(vehicle => Absence { vehicle, reason: try @why_out(vehicle) })
 
@@ -44,7 +45,11 @@ fn Call.check_lineup(self, kind: Kind, need: Need, lineup: Lineup) {
 
   expect lineup.need == need and lineup.short_by == need.required - in_time
 
-  unmet = @exceptions.filter(each => of_kind.has(each.vehicle) and not in_service.has(each.vehicle))
+  left_off = in_service.filter(id => @is_distant(id, need) and not listed.has(id))
+  unmet = @exceptions.filter(each => {
+    of_kind.has(each.vehicle) and (not in_service.has(each.vehicle) or left_off.has(each.vehicle))
+  })
+
   expect lineup.suspended_exceptions == unmet.sorted_by(each => each.place)
 }
 
@@ -52,11 +57,18 @@ fn Call.check_lineup(self, kind: Kind, need: Need, lineup: Lineup) {
 fn Call.listed(self, available: [Id], need: Need) -> List<Id> {
   var sent = List<Id>()
   for place in 1..=need.required + need.backups {
-    waiting = available.filter(id => not sent.has(id))
+    is_backup = place > need.required
+    waiting = available.filter(id => not sent.has(id) and not (is_backup and @is_distant(id, need)))
     sent.push(@next_to_send(waiting, place) else break)
   }
 
   sent
+}
+
+fn Call.is_distant(self, vehicle_id: Id, need: Need) -> Bool {
+  need.backups_within_seconds is some(limit)
+    and @fastest(vehicle_id) is some(seconds)
+    and seconds > limit
 }
 
 fn Call.next_to_send(self, waiting: [Id], place: Int) -> Id? {

@@ -1,5 +1,5 @@
 // Puts the vehicles that can reach a district in the order in which they're sent.
-import ./plan { Exception, Id }
+import ./plan { Exception, Id, Need }
 
 // A vehicle that can reach the district, and its exception there if it has one.
 pub data Arrival { vehicle: Id, seconds: Int, exception: Exception? }
@@ -74,6 +74,15 @@ pub fn rank(arrivals: [Arrival]) -> List<Arrival> {
   }
 
   order
+}
+
+// The same order, without the backups that are too far off. Those that are left are ranked again,
+// so that an exception keeps its place when one that was ahead of it has gone.
+pub fn shortlist(arrivals: [Arrival], need: Need) -> List<Arrival> {
+  ranked = rank(arrivals)
+  limit = need.backups_within_seconds else return ranked
+  required = ranked.first_items(need.required)
+  rank(ranked.filter(arrival => arrival.seconds <= limit or required.has(arrival)))
 }
 
 fn Arrival.place(self) -> Int {

@@ -1,4 +1,4 @@
-import ./plan { Place }
+import ./plan { Place, Seconds, VehicleCount }
 import ./riverton
 
 fn arrival(vehicle: Id, seconds: Int, place: Place? = none) -> Arrival {
@@ -26,4 +26,32 @@ test "an exception can move a vehicle up or down" {
 test "exceptions keep their own order when there are too few vehicles to go ahead of them" {
   expect order_of([arrival("A", 1, place: 9), arrival("B", 2, place: 5), arrival("C", 3)])
     == "C B A"
+}
+
+fn shortlist_of(arrivals: [Arrival], required: VehicleCount, limit: Seconds?) -> Text {
+  need = Need { required, within_seconds: 240, backups_within_seconds: limit }
+  shortlist(arrivals, need).map(each => each.vehicle).join(" ")
+}
+
+test "a backup that's over the limit is left off, and a required vehicle isn't" {
+  arrivals = [arrival("A", 10), arrival("B", 20), arrival("C", 30)]
+  expect shortlist_of(arrivals, required: 1, limit: each(none, 30)) == "A B C"
+  expect shortlist_of(arrivals, required: 1, limit: 29) == "A B"
+  expect shortlist_of(arrivals, required: 2, limit: 1) == "A B"
+  expect shortlist_of(arrivals, required: 9, limit: 1) == "A B C"
+  expect shortlist_of(arrivals, required: 0, limit: 1) == ""
+  expect shortlist_of([], required: 1, limit: 1) == ""
+}
+
+test "an exception keeps its place when a distant backup ahead of it is left off" {
+  arrivals = [arrival("A", 1), arrival("B", 2), arrival("X", 99, place: 2), arrival("Y", 3, 3)]
+  expect shortlist_of(arrivals, required: 1, limit: none) == "A X Y B"
+  expect shortlist_of(arrivals, required: 1, limit: 50) == "A B Y"
+}
+
+test "the limit doesn't change who has a required place, whatever the exceptions" {
+  expect shortlist_of([arrival("A", 1), arrival("X", 99, place: 1)], 1, limit: 50) == "X A"
+  expect shortlist_of([arrival("X", 99, place: 3)], 1, limit: 50) == "X"
+  expect shortlist_of([arrival("A", 99), arrival("X", 1, place: 2)], 1, limit: 50) == "A X"
+  expect shortlist_of([arrival("A", 99), arrival("X", 60, place: 2)], 1, limit: 50) == "A"
 }

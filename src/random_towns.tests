@@ -121,7 +121,12 @@ fn vehicle(edit rng: Rng) -> Vehicle {
 }
 
 fn need(edit rng: Rng) -> Need {
-  Need { required: rng.below(3), within_seconds: 1 + rng.below(6), backups: rng.below(3) }
+  Need {
+    required: rng.below(3),
+    within_seconds: 1 + rng.below(6),
+    backups: rng.below(3),
+    backups_within_seconds: if rng.below(2) == 0 { none } else { 1 + rng.below(4) },
+  }
 }
 
 fn kind(edit rng: Rng) -> Kind { Kind.all[rng.below(2)] }
