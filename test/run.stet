@@ -123,6 +123,16 @@ fn busiest_fleet(now: Moment) -> Plan {
   plan
 }
 
+// The highest limit on backups is the most work, since every vehicle is left to be ranked again.
+fn with_highest_limits(take plan: Plan) -> Plan {
+  for _, edit district in plan.districts {
+    district.engines.backups_within_seconds = 86_400
+    district.ladders.backups_within_seconds = 86_400
+  }
+
+  plan
+}
+
 // As many moves as a draft can hold, which all overlap.
 fn most_moves() -> Plan {
   var plan = Plan {}
@@ -238,6 +248,12 @@ pub fn try_largest_plans(is_full: Bool) {
     _ = call(api, "GET", "/pages?since=2")
     fetch_at_once(api, 200, since: 2)
   }
+
+  limited = with_highest_limits(if is_full { busiest_fleet(Clock.now()) } else { longest_cards() })
+  release(api, limited, is_reviewed: true)
+  _ = call(api, "GET", "/districts/D250/card")
+  _ = call(api, "GET", "/stations/S7/pages?since=2")
+  _ = call(api, "GET", "/pages?since=2")
 
   if exec.stop(server, :term, 10s) is not :exited(0) { panic("the server didn't stop cleanly") }
 }
