@@ -1,5 +1,6 @@
 // Puts the vehicles that can reach a district in the order in which they're sent.
 import ./plan { Exception, Id, Need }
+import ./rules
 
 // A vehicle that can reach the district, and its exception there if it has one.
 pub data Arrival { vehicle: Id, seconds: Int, exception: Exception? }
@@ -76,13 +77,106 @@ pub fn rank(arrivals: [Arrival]) -> List<Arrival> {
   order
 }
 
+// It's too far off to be a backup, and has no claim to a required place.
+pub spec fn may_be_left_off(arrival: Arrival, kept: [Arrival], need: Need) -> Bool {
+  rules.is_distant(need, arrival.seconds)
+    and kept.size >= need.required
+    and if arrival.exception is some(exception) {
+      exception.place > need.required
+    } else {
+      every each in kept { each.exception is not none or not is_ahead(arrival, each) }
+    }
+}
+
+pub spec fn drops_just_distant_backups(kept: [Arrival], arrivals: [Arrival], need: Need) -> Bool {
+  (every place in need.required..kept.size { not rules.is_distant(need, kept[place].seconds) })
+    and every arrival in arrivals { kept.has(arrival) or may_be_left_off(arrival, kept, need) }
+}
+
+// No vehicle is there twice, and no two exceptions compete for a place.
+pub spec fn can_be_ranked(arrivals: [Arrival]) -> Bool {
+  arrivals.all_distinct(arrival => arrival.vehicle) and have_own_places(arrivals)
+}
+
 // The same order, without the backups that are too far off. Those that are left are ranked again,
 // so that an exception keeps its place when one that was ahead of it has gone.
 pub fn shortlist(arrivals: [Arrival], need: Need) -> List<Arrival> {
+  claim follows_times(result)
+  claim every arrival in result { arrivals.has(arrival) }
+  claim if arrivals.all_distinct(each => each.vehicle) { result.all_distinct(each => each.vehicle) }
+  claim if need.backups_within_seconds is none { result == rank(arrivals) }
+  claim if can_be_ranked(arrivals) {
+    follows_places(result)
+      and drops_just_distant_backups(result, arrivals, need)
+      and result.first_items(need.required) == rank(arrivals).first_items(need.required)
+  }
+
   ranked = rank(arrivals)
   limit = need.backups_within_seconds else return ranked
   required = ranked.first_items(need.required)
-  rank(ranked.filter(arrival => arrival.seconds <= limit or required.has(arrival)))
+  left = ranked.filter(arrival => arrival.seconds <= limit or required.has(arrival))
+  kept = rank(left)
+  prove every arrival in kept { ranked.has(arrival) }
+  prove if arrivals.all_distinct(each => each.vehicle) { kept.all_distinct(each => each.vehicle) }
+  prove if can_be_ranked(arrivals) { have_own_places(left) } by { keep_own_places(arrivals, left) }
+
+  prove if can_be_ranked(arrivals) { kept.first_items(need.required) == required } by {
+    begin_alike(ranked, kept, required.size)
+  }
+
+  prove if can_be_ranked(arrivals) { drops_just_distant_backups(kept, ranked, need) } by {
+    drops_rightly(ranked, kept, need)
+  }
+
+  kept
+}
+
+proof fn keep_own_places(all: [Arrival], some_of: [Arrival]) {
+  require have_own_places(all) and some_of.all_distinct(each => each.vehicle)
+  require every arrival in some_of { all.has(arrival) }
+  claim have_own_places(some_of)
+}
+
+spec fn is_ranked(order: [Arrival]) -> Bool {
+  order.all_distinct(arrival => arrival.vehicle) and follows_times(order) and follows_places(order)
+}
+
+// Leaving out vehicles from further down doesn't change who has the first places.
+proof fn begin_alike(all: [Arrival], kept: [Arrival], count: Size) {
+  require is_ranked(all) and is_ranked(kept) and count <= all.size
+  require every arrival in kept { all.has(arrival) }
+  require every place in 0..count { kept.has(all[place]) }
+  decreases count
+  claim count <= kept.size and every place in 0..count { kept[place] == all[place] }
+
+  if count > 0 {
+    last = count - 1
+    begin_alike(all, kept, last)
+    if kept.find(all[last]) is some(in_kept) {
+      prove in_kept >= last
+      if all.find(kept[last]) is some(in_all) {
+        prove in_all >= last
+        prove kept[last] == all[last]
+      }
+    }
+  }
+}
+
+proof fn drops_rightly(all: [Arrival], kept: [Arrival], need: Need) {
+  require is_ranked(all) and is_ranked(kept)
+  require kept.first_items(need.required) == all.first_items(need.required)
+  require every arrival in kept {
+    all.first_items(need.required).has(arrival) or not rules.is_distant(need, arrival.seconds)
+  }
+
+  require every arrival in all { kept.has(arrival) or rules.is_distant(need, arrival.seconds) }
+  claim drops_just_distant_backups(kept, all, need)
+
+  prove every index, arrival in all {
+    if not kept.has(arrival) {
+      index >= need.required and may_be_left_off(arrival, kept, need)
+    }
+  }
 }
 
 fn Arrival.place(self) -> Int {

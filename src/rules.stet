@@ -214,26 +214,54 @@ pub spec fn room(district: District, kind: Kind) -> Int {
   need_of(district, kind).required + need_of(district, kind).backups
 }
 
-// A vehicle that's in service and could get there is only left off a full card, and would have come
-// after all that are listed for their times.
+// A vehicle that takes this long is too far off to be a backup.
+pub spec fn is_distant(need: Need, seconds: Int) -> Bool {
+  need.backups_within_seconds is some(limit) and seconds > limit
+}
+
+// "A backup that would take longer than this is left off the card."
+pub spec fn has_no_distant_backup(need: Need, entries: [Entry]) -> Bool {
+  every place in need.required..entries.size { not is_distant(need, entries[place].seconds) }
+}
+
+// The card has no place left for a vehicle that takes this long. The limit on backups is no reason
+// to leave a required place empty.
+pub spec fn has_no_place_for(
+  district: District,
+  kind: Kind,
+  entries: [Entry],
+  seconds: Int,
+) -> Bool {
+  need = need_of(district, kind)
+  entries.size == room(district, kind)
+    or (entries.size >= need.required and is_distant(need, seconds))
+}
+
+// A vehicle that's in service and could get there is only left off if there's no place for it. It
+// would have come after all that are listed for their times, unless the card shows its exception.
 pub spec fn leaves_none_off(
   plan: Plan,
   district: District,
   kind: Kind,
-  entries: [Entry],
+  lineup: Lineup,
   at: Moment,
 ) -> Bool {
+  entries = lineup.vehicles
   entries.size <= room(district, kind) and every id, vehicle in plan.vehicles {
     every route: List<Id> {
       if vehicle.kind == kind
           and not is_listed(id, entries)
           and not is_out(plan, id, at)
           and is_usable(plan, id, route, district.junction, at) {
-        entries.size == room(district, kind)
-          and are_all_ahead(entries, seconds_along(plan, route), id)
+        has_no_place_for(district, kind, entries, seconds_along(plan, route))
+          and (are_all_ahead(entries, seconds_along(plan, route), id) or is_suspended(id, lineup))
       }
     }
   }
+}
+
+pub spec fn is_suspended(vehicle: Id, lineup: Lineup) -> Bool {
+  any exception in lineup.suspended_exceptions { exception.vehicle == vehicle }
 }
 
 pub spec fn is_listed(vehicle: Id, entries: [Entry]) -> Bool {
@@ -323,8 +351,26 @@ pub spec fn loses_no_exception(plan: Plan, district_id: Id, kind: Kind, lineup: 
   }
 }
 
-// Only the district's own exceptions are suspended, and only while their vehicles are out or cut
-// off.
+// The exception is for a backup's place, and its vehicle is left off because every route is too
+// slow for one.
+pub spec fn is_distant_backup(
+  plan: Plan,
+  exception: Exception,
+  end: Id,
+  lineup: Lineup,
+  at: Moment,
+) -> Bool {
+  exception.place > lineup.need.required
+    and not is_listed(exception.vehicle, lineup.vehicles)
+    and every route: List<Id> {
+      if is_usable(plan, exception.vehicle, route, end, at) {
+        is_distant(lineup.need, seconds_along(plan, route))
+      }
+    }
+}
+
+// Only the district's own exceptions are suspended, and only while their vehicles are out, cut off
+// or too far off to be backups.
 pub spec fn suspends_rightly(
   plan: Plan,
   district_id: Id,
@@ -337,7 +383,8 @@ pub spec fn suspends_rightly(
       has_exception(plan, district_id, exception)
         and is_of_kind(plan, exception.vehicle, kind)
         and (is_out(plan, exception.vehicle, at)
-          or is_cut_off(plan, exception.vehicle, district.junction, at))
+          or is_cut_off(plan, exception.vehicle, district.junction, at)
+          or is_distant_backup(plan, exception, district.junction, lineup, at))
     }
 }
 
@@ -431,7 +478,8 @@ pub spec fn is_right_at(
         and arrives_as_listed(plan, entry, district.junction)
         and is_fastest(plan, entry, district.junction, at)
     })
-    and leaves_none_off(plan, district, kind, lineup.vehicles, at)
+    and has_no_distant_backup(lineup.need, lineup.vehicles)
+    and leaves_none_off(plan, district, kind, lineup, at)
     and keeps_exceptions(plan, district_id, kind, lineup, at)
     and names_only_absent(plan, kind, lineup, at)
 }

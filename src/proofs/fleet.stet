@@ -30,8 +30,11 @@ spec data Working {
 spec fn Working.is_done_by(self, fleet: Fleet) -> Bool {
   fleet.streets.is_named(@end, @district.junction)
     and fleet.are_arrivals(@arrivals, @end, @exceptions, fleet.out)
-    and fleet.are_arrivals(@ranked, @end, @exceptions, fleet.out)
-    and (if order.have_own_places(@arrivals) { order.follows_places(@ranked) })
+    and (every arrival in @ranked { @arrivals.has(arrival) })
+    and (if order.have_own_places(@arrivals) {
+      order.follows_places(@ranked)
+        and order.drops_just_distant_backups(@ranked, @arrivals, @lineup.need)
+    })
     and order.follows_times(@ranked)
     and (every absence in @lineup.out_of_service {
       fleet.reaches.has(absence.vehicle) and fleet.out.get(absence.vehicle) == absence.reason
@@ -41,8 +44,8 @@ spec fn Working.is_done_by(self, fleet: Fleet) -> Bool {
     and every exception: Exception {
       @lineup.suspended_exceptions.has(exception)
         == (@exceptions.has(exception)
-          and fleet.reaches.get(exception.vehicle) is some(reach)
-          and (fleet.out.has(exception.vehicle) or reach.seconds_to(@end) is none))
+          and fleet.reaches.has(exception.vehicle)
+          and not rules.is_listed(exception.vehicle, @lineup.vehicles))
     }
 }
 
@@ -77,34 +80,47 @@ proof fn is_right(fleet: Fleet, working: Working, plan: Plan, at: Moment, id: Id
     if reach.seconds_to(working.end) is some(seconds)
         and not fleet.out.has(vehicle)
         and not rules.is_listed(vehicle, entries) {
-      entries.size == rules.room(district, fleet.kind)
-        and rules.are_all_ahead(entries, seconds, vehicle)
+      rules.has_no_place_for(district, fleet.kind, entries, seconds)
+        and (rules.are_all_ahead(entries, seconds, vehicle)
+          or rules.is_suspended(vehicle, working.lineup))
     }
   } by {
     is_behind(fleet, working, plan, at, id, vehicle)
   }
 
-  prove rules.leaves_none_off(plan, district, fleet.kind, entries, at)
+  prove rules.leaves_none_off(plan, district, fleet.kind, working.lineup, at)
+  prove order.have_own_places(working.arrivals)
+  prove rules.has_no_distant_backup(working.lineup.need, entries)
 
   keeps_exceptions(fleet, working, plan, at, id)
 }
 
-// A vehicle that's in service and within reach, and isn't listed, has no exception and is ranked
-// below the card's end.
+// A vehicle that's in service and within reach, and isn't listed, is either a distant backup, or
+// has no exception and is ranked below the card's end.
 proof fn is_behind(fleet: Fleet, working: Working, plan: Plan, at: Moment, id: Id, vehicle: Id) {
   require working.is_for(fleet, plan, at, id)
     and not fleet.out.has(vehicle)
     and not rules.is_listed(vehicle, working.lineup.vehicles)
   claim if fleet.reaches.get(vehicle) is some(reach)
       and reach.seconds_to(working.end) is some(seconds) {
-    working.lineup.vehicles.size == rules.room(working.district, fleet.kind)
-      and rules.are_all_ahead(working.lineup.vehicles, seconds, vehicle)
+    rules.has_no_place_for(working.district, fleet.kind, working.lineup.vehicles, seconds)
+      and (rules.are_all_ahead(working.lineup.vehicles, seconds, vehicle)
+        or rules.is_suspended(vehicle, working.lineup))
   }
 
-  if working.ranked.find_where(arrival => arrival.vehicle == vehicle) is some(index) {
-    prove index >= working.lineup.vehicles.size
-    if working.ranked[index].exception is some(exception) {
-      applies(fleet, working, plan, at, id, exception)
+  prove order.have_own_places(working.arrivals)
+
+  if working.arrivals.first_where(each => each.vehicle == vehicle) is some(arrival) {
+    if working.ranked.find(arrival) is some(index) {
+      prove index >= working.lineup.vehicles.size
+      if arrival.exception is some(exception) { applies(fleet, working, plan, at, id, exception) }
+    } else {
+      prove order.may_be_left_off(arrival, working.ranked, working.lineup.need)
+      if arrival.exception is some(exception) {
+        prove working.lineup.suspended_exceptions.has(exception)
+      } else {
+        prove rules.are_all_ahead(working.lineup.vehicles, arrival.seconds, vehicle)
+      }
     }
   }
 }
@@ -127,9 +143,10 @@ proof fn keeps_exceptions(fleet: Fleet, working: Working, plan: Plan, at: Moment
   prove every exception in lineup.suspended_exceptions {
     if not fleet.out.has(exception.vehicle) {
       rules.is_cut_off(plan, exception.vehicle, working.district.junction, at)
+        or rules.is_distant_backup(plan, exception, working.district.junction, lineup, at)
     }
   } by {
-    is_cut_off(fleet, plan, at, working.district.junction, exception.vehicle)
+    is_cut_off_or_distant(fleet, working, plan, at, id, exception)
   }
 }
 
@@ -142,9 +159,7 @@ proof fn applies(
   exception: Exception,
 ) {
   require working.is_for(fleet, plan, at, id) and working.exceptions.has(exception)
-  require fleet.reaches.get(exception.vehicle) is some(reach)
-    and reach.seconds_to(working.end) is not none
-    and not fleet.out.has(exception.vehicle)
+  require any arrival in working.ranked { arrival.vehicle == exception.vehicle }
   claim rules.is_applied(plan, exception, working.lineup.vehicles)
 
   (ranked, entries) = (working.ranked, working.lineup.vehicles)
@@ -158,11 +173,28 @@ proof fn applies(
   }
 }
 
-proof fn is_cut_off(fleet: Fleet, plan: Plan, at: Moment, end: Id, vehicle: Id) {
-  require fleet.is_from(plan, at)
-    and fleet.reaches.get(vehicle) is some(reach)
-    and fleet.streets.seconds_to(reach, end) is none
-  claim rules.is_cut_off(plan, vehicle, end, at)
+proof fn is_cut_off_or_distant(
+  fleet: Fleet,
+  working: Working,
+  plan: Plan,
+  at: Moment,
+  id: Id,
+  exception: Exception,
+) {
+  require working.is_for(fleet, plan, at, id)
+    and working.lineup.suspended_exceptions.has(exception)
+    and not fleet.out.has(exception.vehicle)
+  claim rules.is_cut_off(plan, exception.vehicle, working.district.junction, at)
+    or rules.is_distant_backup(plan, exception, working.district.junction, working.lineup, at)
 
-  finds_every_route(fleet, end)
+  finds_every_route(fleet, working.district.junction)
+  prove order.have_own_places(working.arrivals)
+  if working.arrivals.first_where(each => each.vehicle == exception.vehicle) is some(arrival) {
+    prove arrival.exception == exception
+    if working.ranked.has(arrival) { applies(fleet, working, plan, at, id, exception) }
+    prove order.may_be_left_off(arrival, working.ranked, working.lineup.need)
+    prove rules.is_distant_backup(plan, exception, working.district.junction, working.lineup, at)
+  } else {
+    prove rules.is_cut_off(plan, exception.vehicle, working.district.junction, at)
+  }
 }
