@@ -97,10 +97,29 @@ pub fn Fleet.lineup(self, district: District, exceptions: [Exception]) -> Lineup
   claim rules.is_in_order(result.vehicles)
   claim (result.short_by > 0) == not rules.meets(district.need(@kind), result.vehicles)
 
+  // "This limit never empties a required place, or changes whether a card is flagged." Those places
+  // go by a ranking that isn't given the limit, and the flag goes by those places.
+  claim every plan: Plan, at: Moment, id: Id {
+    if @is_from(plan, at) and is_district_of(plan, id, district, exceptions) {
+      required = rules.need_of(district, @kind).required
+      unlimited = order.rank(@in_service(district.junction, exceptions))
+      are_first(result.vehicles.first_items(required), unlimited, required)
+    }
+  }
+
   (need, end) = (district.need(@kind), @streets.junction(district.junction))
   var arrivals = @arrivals(end, exceptions)
   absences = @absences(arrivals, need)
   arrivals.retain(arrival => not @out.has(arrival.vehicle))
+  prove arrivals == @in_service(district.junction, exceptions)
+  prove every plan: Plan, at: Moment, id: Id {
+    if @is_from(plan, at) and is_district_of(plan, id, district, exceptions) {
+      order.have_own_places(arrivals)
+    }
+  } by {
+    have_own_places(self, arrivals, end, district, exceptions, plan, at, id)
+  }
+
   ranked = order.shortlist(arrivals, need)
   vehicles = ranked.first_items(need.places()).map(arrival => @entry(arrival, end))
   suspended = exceptions.filter(exception => {

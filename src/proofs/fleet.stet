@@ -17,6 +17,34 @@ proof fn finds_every_route(fleet: Fleet, end: Id) {
   }
 }
 
+// The vehicles that are in service and can get to that junction.
+spec fn Fleet.in_service(self, junction: Id, exceptions: [Exception]) -> [Arrival] {
+  @arrivals(@streets.junction(junction), exceptions).filter(each => not @out.has(each.vehicle))
+}
+
+// The plan's exceptions don't compete, so nor do those of the arrivals.
+proof fn have_own_places(
+  fleet: Fleet,
+  arrivals: [Arrival],
+  end: Junction,
+  district: District,
+  exceptions: [Exception],
+  plan: Plan,
+  at: Moment,
+  id: Id,
+) {
+  require fleet.is_from(plan, at) and is_district_of(plan, id, district, exceptions)
+  require fleet.are_arrivals(arrivals, end, exceptions, fleet.out)
+  claim order.have_own_places(arrivals)
+
+  prove every arrival in arrivals {
+    if arrival.exception is some(exception) {
+      rules.has_exception(plan, id, exception)
+        and rules.is_of_kind(plan, exception.vehicle, fleet.kind)
+    }
+  }
+}
+
 // The values that `Fleet.lineup` works with.
 spec data Working {
   district: District,
