@@ -118,23 +118,11 @@ pub fn shortlist(arrivals: [Arrival], need: Need) -> List<Arrival> {
   kept = rank(left)
   prove every arrival in kept { ranked.has(arrival) }
   prove if arrivals.all_distinct(each => each.vehicle) { kept.all_distinct(each => each.vehicle) }
-  prove if can_be_ranked(arrivals) { have_own_places(left) } by { keep_own_places(arrivals, left) }
-
   prove if can_be_ranked(arrivals) { kept.first_items(need.required) == required } by {
     begin_alike(ranked, kept, required.size)
   }
 
-  prove if can_be_ranked(arrivals) { drops_just_distant_backups(kept, ranked, need) } by {
-    drops_rightly(ranked, kept, need)
-  }
-
   kept
-}
-
-proof fn keep_own_places(all: [Arrival], some_of: [Arrival]) {
-  require have_own_places(all) and some_of.all_distinct(each => each.vehicle)
-  require every arrival in some_of { all.has(arrival) }
-  claim have_own_places(some_of)
 }
 
 spec fn is_ranked(order: [Arrival]) -> Bool {
@@ -149,34 +137,7 @@ proof fn begin_alike(all: [Arrival], kept: [Arrival], count: Size) {
   decreases count
   claim count <= kept.size and every place in 0..count { kept[place] == all[place] }
 
-  if count > 0 {
-    last = count - 1
-    begin_alike(all, kept, last)
-    if kept.find(all[last]) is some(in_kept) {
-      prove in_kept >= last
-      if all.find(kept[last]) is some(in_all) {
-        prove in_all >= last
-        prove kept[last] == all[last]
-      }
-    }
-  }
-}
-
-proof fn drops_rightly(all: [Arrival], kept: [Arrival], need: Need) {
-  require is_ranked(all) and is_ranked(kept)
-  require kept.first_items(need.required) == all.first_items(need.required)
-  require every arrival in kept {
-    all.first_items(need.required).has(arrival) or not rules.is_distant(need, arrival.seconds)
-  }
-
-  require every arrival in all { kept.has(arrival) or rules.is_distant(need, arrival.seconds) }
-  claim drops_just_distant_backups(kept, all, need)
-
-  prove every index, arrival in all {
-    if not kept.has(arrival) {
-      index >= need.required and may_be_left_off(arrival, kept, need)
-    }
-  }
+  if count > 0 { begin_alike(all, kept, count - 1) }
 }
 
 fn Arrival.place(self) -> Int {

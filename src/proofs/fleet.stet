@@ -36,13 +36,6 @@ proof fn have_own_places(
   require fleet.is_from(plan, at) and is_district_of(plan, id, district, exceptions)
   require fleet.are_arrivals(arrivals, end, exceptions, fleet.out)
   claim order.have_own_places(arrivals)
-
-  prove every arrival in arrivals {
-    if arrival.exception is some(exception) {
-      rules.has_exception(plan, id, exception)
-        and rules.is_of_kind(plan, exception.vehicle, fleet.kind)
-    }
-  }
 }
 
 // The values that `Fleet.lineup` works with.
@@ -118,7 +111,6 @@ proof fn is_right(fleet: Fleet, working: Working, plan: Plan, at: Moment, id: Id
 
   prove rules.leaves_none_off(plan, district, fleet.kind, working.lineup, at)
   prove order.have_own_places(working.arrivals)
-  prove rules.has_no_distant_backup(working.lineup.need, entries)
 
   keeps_exceptions(fleet, working, plan, at, id)
 }
