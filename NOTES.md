@@ -1,7 +1,7 @@
 # Notes
 
 ## Open questions
-- **Should an exception keep a distant backup on its card?** The ticket leaves off every backup that's over `backups_within_seconds`, and doesn't mention exceptions. So such a vehicle is left off, and to keep rule 4, its exception is shown as suspended. The required places have to stay as they were, so it doesn't take one of those, even from a slower vehicle. The other choice is to list it despite the limit, and its station would then keep filing that page.
+- **Should an exception keep a distant backup on its card?** The ticket leaves off every backup that's over `backups_within_seconds`, and doesn't mention exceptions. So such a vehicle is left off, and to keep rule 4, its exception is shown as suspended. The required places have to stay as they were, so it doesn't take one of those, even from a slower vehicle: with a limit of 299 and E2 placed second, Riverton's harbor lists only E1, at 500 seconds, while its bridge is closed, though E2 would take 300. The other choice is to list it despite the limit, and its station would then keep filing that page.
 
 ## Rules that must always hold
 1. A vehicle is never listed by a route that is closed to it or can't carry it, at any time that the page is in force.

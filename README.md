@@ -90,11 +90,15 @@ A plan has eight sections, and example/riverton.json shows the first four. `?` m
 | `roads` | `from` and `to` (junctions), `seconds`, `one_way`?, `limits`? (`weight_kg`?, `height_cm`?) |
 | `stations` | `name`, `junction` |
 | `vehicles` | `station`, `kind` (`engine` or `ladder`), `weight_kg`, `height_cm` |
-| `districts` | `name`, `junction`, and for `engines` and `ladders`: `required`, `within_seconds`, `backups`? (3) |
+| `districts` | `name`, `junction`, and for `engines` and `ladders`: `required`, `within_seconds`, `backups`? (3), `backups_within_seconds`? (1 to 86,400) |
 | `closures` | `road`, `from`, `until`?, `closed_to`? (a list of kinds), `reason` |
 | `exceptions` | `district`, `vehicle`, `place` (from 1, within its kind), `reason` |
 | `outages` | `vehicle`, `from`, `until`?, `reason` |
 | `moves` | `vehicle`, `station`, `from`, `until`?, `reason` |
+
+The backups are the places after the `required` ones. In each edition, a backup that would take longer
+than `backups_within_seconds` is left off the card, so it doesn't bring its station that page. If it has
+an exception, that's shown as suspended. The required places are filled however late their vehicles are.
 
 During an outage the vehicle is on no card, and its exceptions are shown as suspended. Where it would
 have been listed, the card's `engines` or `ladders` has `out_of_service`, with each `vehicle` and
@@ -104,9 +108,9 @@ have been listed, the card's `engines` or `ladders` has `out_of_service`, with e
 A plan can have 10,000 roads, 200 stations, 200 vehicles, 500 districts and 1,000 exceptions. It can
 have 5,000 closures, outages and moves together, of which 100 are still to end. A release's pages can
 take about 32 MB. At those sizes, a review or a release takes 20 to 35 seconds, or minutes if thousands
-of roads meet at one junction. If all 200 stations fetch a new release at once, the last waits about 40
-seconds. Give the server 1 GB of memory, and more for its drafts: one that changes a whole city takes
-about 13 MB.
+of roads meet at one junction. Limits on backups can add a fifth to that. If all 200 stations fetch a
+new release at once, the last waits about 40 seconds. Give the server 1 GB of memory, and more for its
+drafts: one that changes a whole city takes about 13 MB.
 
 An outage or a move changes every card that lists its vehicle, so a large city can reach 32 MB, and get
 422 `too_large`, with fewer than 100 of them. In test/run.stet's city, with ten vehicles of each kind on
@@ -120,10 +124,14 @@ exact terms):
   `moved_from`, naming its own, just when that's another.
 - Each route leads from that station to the district in its listed seconds, and no route that the
   vehicle may use is faster.
+- No backup takes longer than its district's `backups_within_seconds`.
 - Vehicles that show no exception are in order of their times, and then of their ids. One that's in
-  service and can get there is only left off a full card, and only if it would come after all of those.
-- Each of the plan's exceptions is applied, or is shown as suspended because its vehicle is out or has
-  no way there. A card shows no exception that the plan doesn't have.
+  service and can get there is only left off if the card is full, or if it's over that limit and the
+  required places are filled. It would come after all of those, unless its exception is shown as
+  suspended.
+- Each of the plan's exceptions is applied, or is shown as suspended. That's only because its vehicle is
+  out or has no way there, or because it's for a backup's place and its vehicle is over the limit. A card
+  shows no exception that the plan doesn't have.
 - A vehicle that's named in `out_of_service` is out, and its reason is that of its outage in force with
   the lowest id. Which of those that are out get named, and in what order, is only tested.
 - A card is flagged just when the vehicles at its top are too few or too late. No vehicle is listed
@@ -136,8 +144,10 @@ exact terms):
   changes afterward.
 - Each edit of a draft raises its revision.
 
-**Proved, of the functions that the routes call** (src/published.stet, src/releases.stet,
-src/problems.stet and src/report.stet):
+**Proved, of the functions that the routes call** (src/fleet.stet, src/order.stet, src/published.stet,
+src/releases.stet, src/problems.stet and src/report.stet):
+- The required places go to the same vehicles whatever the limit on backups is, so it changes no flag.
+  With no limit, the ranking of the vehicles is left as it is.
 - Looking up a card finds the page in force at that time, for each district of the release in force.
   Even if the clock has been set back, the time that counts as now falls under the latest release.
 - A station that starts with no pages, and files what it's sent, holds just the cards that list one of
@@ -165,6 +175,8 @@ right for its own times, so if the clock is wrong, the card that's served as cur
 - On random towns, against a plain model: which of two equally fast routes is shown, how many
   vehicles a card is short by, and who's in `out_of_service`. So is the whole way from a planner's edits
   to the JSON that dispatchers and stations get, across releases and a power loss.
+- On random towns, with and without their limits on backups: that where a district sets none for a kind
+  of vehicle, that part of its card is the same in every field.
 - On random moves: that `moves_overlap` is reported once for each that overlaps, and for no other.
 - On random towns: the report of shortages, and the rest of lost coverage: that nothing else is listed,
   its order and `short_by`, new districts, and the times before a release's pages begin.
