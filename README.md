@@ -125,13 +125,13 @@ exact terms):
 - Each route leads from that station to the district in its listed seconds, and no route that the
   vehicle may use is faster.
 - No backup takes longer than its district's `backups_within_seconds`.
-- Vehicles that show no exception are in order of their times, and then of their ids. One that's in
-  service and can get there is only left off if the card is full, or if it's over that limit and the
-  required places are filled. It would come after all of those, unless its exception is shown as
-  suspended.
-- Each of the plan's exceptions is applied, or is shown as suspended. That's only because its vehicle is
-  out or has no way there, or because it's for a backup's place and its vehicle is over the limit. A card
-  shows no exception that the plan doesn't have.
+- Vehicles that show no exception are in order of their times, and then of their ids.
+- A vehicle that's in service and can get there is only left off if the card is full, or if the required
+  places are filled and it's too far off to be a backup. It's only left off in favor of a slower one
+  where the card shows an exception for one of the two.
+- Each of the plan's exceptions is applied, or is shown as suspended, and a card shows no others.
+- An exception is only suspended if its vehicle is out or has no way there, or if it's for a backup's
+  place and the vehicle is too far off to be one. That vehicle may still be faster than a required one.
 - A vehicle that's named in `out_of_service` is out, and its reason is that of its outage in force with
   the lowest id. Which of those that are out get named, and in what order, is only tested.
 - A card is flagged just when the vehicles at its top are too few or too late. No vehicle is listed
@@ -146,8 +146,8 @@ exact terms):
 
 **Proved, of the functions that the routes call** (src/fleet.stet, src/order.stet, src/published.stet,
 src/releases.stet, src/problems.stet and src/report.stet):
-- The required places go to the same vehicles whatever the limit on backups is, so it changes no flag.
-  With no limit, the ranking of the vehicles is left as it is.
+- The required places go to the same vehicles whatever `backups_within_seconds` is, so it changes no
+  flag. Where it isn't set, the step that leaves off distant backups drops and moves no vehicle.
 - Looking up a card finds the page in force at that time, for each district of the release in force.
   Even if the clock has been set back, the time that counts as now falls under the latest release.
 - A station that starts with no pages, and files what it's sent, holds just the cards that list one of
@@ -156,20 +156,23 @@ src/releases.stet, src/problems.stet and src/report.stet):
   hold every card.
 - A holder that sends `since` and a mark is only sent changes if that release has that mark, and the
   mark that it's sent is the latest release's.
-- The plan that's calculated for a release is the reviewed revision of the draft, applied to the
-  reviewed release, and no version fits two drafts. "Reviewed" means the version that the chief sends,
-  and not that they looked.
+- The plan that's calculated for a release is the one that the chief's `version` names: that revision of
+  that draft, applied to that release. No version fits two drafts. This doesn't show that the chief saw
+  those edits, since they may not have looked, and after a restore the same version can name other edits.
 - A plan in which two moves of one vehicle share a moment has a problem, and is never calculated.
-- Whenever a district has both a released card and a draft's, it's in lost coverage if the draft's is
-  short by more. So it is if a caller who waits for the released limit, or longer, would have fewer of
-  the vehicles that were required than the released card brings by then.
-- No route loads or calculates a release's whole set of pages without waiting for a turn (src/main.stet).
+- At any time when a district has both a released card and a draft's, it's in lost coverage if:
+  - the draft's card has a higher `short_by`, or
+  - a caller would have fewer vehicles after waiting for the released `within_seconds`, or for any longer
+    time. This counts as many vehicles from the top of each card as the released one requires.
+- The functions that load or calculate all of a release's pages only run when it's that request's turn
+  (src/main.stet).
 
 **Where the proofs stop.** They're about calls that return an answer, so they don't show that a good
-plan is accepted, or is calculated without a panic. They take the word of Stet's store and of its
-graph library's claims. The proofs about saved pages start from an empty store, and nothing checks
-those pages as the server runs, so they don't cover releases that an older build saved. A page is
-right for its own times, so if the clock is wrong, the card that's served as current can be wrong too.
+plan is accepted, or that a request ends without a panic and within the server's memory. They take the
+word of Stet's store and of its graph library's claims. The proofs about saved pages start from an empty
+store, and nothing checks those pages as the server runs, so they don't cover releases that an older
+build saved. A page is right for its own times, so if the clock is wrong, the card that's served as
+current can be wrong too.
 
 **Only tested:**
 - On random towns, against a plain model: which of two equally fast routes is shown, how many
@@ -187,10 +190,11 @@ right for its own times, so if the clock is wrong, the card that's served as cur
 - By examples: who may use each route and who counts as a chief, that any account can be removed and
   an admin is always left, a draft's problems and conflicts, the limits on sizes, that unchanged pages
   aren't sent, that a card which doesn't change gets no new page, the marks, pages and drafts that an
-  older build saved, that a report compares the draft with the latest release, that a draft which
-  changes during the calculation isn't released, and the replies when the clock is set back. Some have
-  races, crashes and a failing disk.
-- Through the built server, at the largest size: that stations which ask at once are all served in 1 GB.
+  older build saved, that a report compares the draft with the latest release, that a preview of one
+  district keeps its exceptions, that a draft which changes during the calculation isn't released, and
+  the replies when the clock is set back. Some have races, crashes and a failing disk.
+- Through the built server, in test/run.stet's city: that stations which ask at once are all served in
+  1 GB. That isn't so for every plan within the limits, and REVIEWS.md has one where they get 507.
 
 **Checked at run time,** on every change to the data: there are at most 100 drafts. The rules on who
 adds a release, its mark, its date, its never changing and a draft's revision are checked there too.
