@@ -1344,6 +1344,53 @@ test "a distant backup's exception is suspended, and applies while its vehicle i
   })
 }
 
+test "an exception keeps the only engine that's in time on the card, however low the limit" {
+  with_server(() => {
+    (cy, foam) = (release_town_and_closure(), riverton.exception("harbor", "E2", 2))
+    release(cy, draft(cy, town_with(plan => {
+      edit engines = plan.districts["harbor"].engines
+      (engines.within_seconds, engines.backups_within_seconds) = (400, 299)
+      plan.exceptions["foam"] = foam
+    })))
+
+    expect_foam_engine_second(cy)
+  })
+}
+
+fn expect_foam_engine_second(reader: TestClient) {
+  for (day, engines, is_short) in [(1, "E1 500, E2 300", true), (8, "E1 120, E2 300", false)] {
+    card = card_on(reader, "harbor", day)
+    expect engines_of(card) == engines and card.is_short == is_short
+    expect card.engines.vehicles[1].exception == "Carries foam"
+    expect card.engines.suspended_exceptions == []
+    expect cards_held(binder_of(reader, "S2"), "harbor", may(day)) == [card]
+  }
+}
+
+test "a distant exception moves up past backups that are left off, and is missed while it's out" {
+  with_server(() => {
+    (cy, foam) = (release_town_and_closure(), riverton.exception("harbor", "E2", 3))
+    release(cy, draft(cy, town_with(plan => {
+      plan.districts["harbor"].engines.backups_within_seconds = 299
+      plan.vehicles["E3"] = plan.vehicles["E2"]
+      plan.exceptions["foam"] = foam
+      plan.outages["pump"] = out("E2", 10, 12)
+    })))
+
+    closed = card_on(cy, "harbor", 1)
+    expect engines_of(closed) == "E3 300, E2 300" and closed.is_short
+    for day in [8, 12] {
+      expect engines_of(card_on(cy, "harbor", day)) == "E1 120, E2 300"
+    }
+
+    in_the_shop = card_on(cy, "harbor", 10)
+    expect engines_of(in_the_shop) == "E1 120"
+    expect in_the_shop.engines.suspended_exceptions == [foam]
+    expect in_the_shop.engines.out_of_service == [Absence { vehicle: "E2", reason: "Pump repair" }]
+    expect cards_held(binder_of(cy, "S2"), "harbor", may(10)) == []
+  })
+}
+
 test "it's a loss if a required engine becomes a backup that's left off" {
   with_server(() => {
     cy = release_town_and_closure()
