@@ -45,11 +45,7 @@ fn Call.check_lineup(self, kind: Kind, need: Need, lineup: Lineup) {
 
   expect lineup.need == need and lineup.short_by == need.required - in_time
 
-  left_off = in_service.filter(id => @is_distant(id, need) and not listed.has(id))
-  unmet = @exceptions.filter(each => {
-    of_kind.has(each.vehicle) and (not in_service.has(each.vehicle) or left_off.has(each.vehicle))
-  })
-
+  unmet = @exceptions.filter(each => of_kind.has(each.vehicle) and not in_service.has(each.vehicle))
   expect lineup.suspended_exceptions == unmet.sorted_by(each => each.place)
 }
 
@@ -65,8 +61,10 @@ fn Call.listed(self, available: [Id], need: Need) -> List<Id> {
   sent
 }
 
+// An exception outranks the limit on backups.
 fn Call.is_distant(self, vehicle_id: Id, need: Need) -> Bool {
   need.backups_within_seconds is some(limit)
+    and @exception_for(vehicle_id) is none
     and @fastest(vehicle_id) is some(seconds)
     and seconds > limit
 }

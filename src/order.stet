@@ -77,20 +77,18 @@ pub fn rank(arrivals: [Arrival]) -> List<Arrival> {
   order
 }
 
-// It's too far off to be a backup, and has no claim to a required place.
+// It's too far off to be a backup, and has no exception and no claim to a required place.
 pub spec fn may_be_left_off(arrival: Arrival, kept: [Arrival], need: Need) -> Bool {
   rules.is_distant(need, arrival.seconds)
+    and arrival.exception is none
     and kept.size >= need.required
-    and if arrival.exception is some(exception) {
-      exception.place > need.required
-    } else {
-      every each in kept { each.exception is not none or not is_ahead(arrival, each) }
-    }
+    and every each in kept { each.exception is not none or not is_ahead(arrival, each) }
 }
 
 pub spec fn drops_just_distant_backups(kept: [Arrival], arrivals: [Arrival], need: Need) -> Bool {
-  (every place in need.required..kept.size { not rules.is_distant(need, kept[place].seconds) })
-    and every arrival in arrivals { kept.has(arrival) or may_be_left_off(arrival, kept, need) }
+  (every place in need.required..kept.size {
+    kept[place].exception is not none or not rules.is_distant(need, kept[place].seconds)
+  }) and every arrival in arrivals { kept.has(arrival) or may_be_left_off(arrival, kept, need) }
 }
 
 // No vehicle is there twice, and no two exceptions compete for a place.

@@ -219,9 +219,11 @@ pub spec fn is_distant(need: Need, seconds: Int) -> Bool {
   need.backups_within_seconds is some(limit) and seconds > limit
 }
 
-// "A backup that would take longer than this is left off the card."
+// "A backup that would take longer than this is left off the card", unless it has an exception.
 pub spec fn has_no_distant_backup(need: Need, entries: [Entry]) -> Bool {
-  every place in need.required..entries.size { not is_distant(need, entries[place].seconds) }
+  every place in need.required..entries.size {
+    entries[place].exception is not none or not is_distant(need, entries[place].seconds)
+  }
 }
 
 // The card has no place left for a vehicle that takes this long. The limit on backups is no reason
@@ -238,7 +240,7 @@ pub spec fn has_no_place_for(
 }
 
 // A vehicle that's in service and could get there is only left off if there's no place for it. It
-// would have come after all that are listed for their times, unless the card shows its exception.
+// would have come after all that are listed for their times.
 pub spec fn leaves_none_off(
   plan: Plan,
   district: District,
@@ -254,14 +256,10 @@ pub spec fn leaves_none_off(
           and not is_out(plan, id, at)
           and is_usable(plan, id, route, district.junction, at) {
         has_no_place_for(district, kind, entries, seconds_along(plan, route))
-          and (are_all_ahead(entries, seconds_along(plan, route), id) or is_suspended(id, lineup))
+          and are_all_ahead(entries, seconds_along(plan, route), id)
       }
     }
   }
-}
-
-pub spec fn is_suspended(vehicle: Id, lineup: Lineup) -> Bool {
-  any exception in lineup.suspended_exceptions { exception.vehicle == vehicle }
 }
 
 pub spec fn is_listed(vehicle: Id, entries: [Entry]) -> Bool {
@@ -351,26 +349,25 @@ pub spec fn loses_no_exception(plan: Plan, district_id: Id, kind: Kind, lineup: 
   }
 }
 
-// The exception is for a backup's place, and its vehicle is left off because every route is too
-// slow for one.
-pub spec fn is_distant_backup(
+// "An exception's vehicle is on its card whenever it's in service and can get there."
+pub spec fn hides_no_excepted_vehicle(
   plan: Plan,
-  exception: Exception,
-  end: Id,
-  lineup: Lineup,
+  district_id: Id,
+  kind: Kind,
+  entries: [Entry],
   at: Moment,
 ) -> Bool {
-  exception.place > lineup.need.required
-    and not is_listed(exception.vehicle, lineup.vehicles)
-    and every route: List<Id> {
-      if is_usable(plan, exception.vehicle, route, end, at) {
-        is_distant(lineup.need, seconds_along(plan, route))
-      }
+  plan.districts.get(district_id) is some(district) and every _, exception in plan.exceptions {
+    if exception.district == district_id and is_of_kind(plan, exception.vehicle, kind) {
+      is_listed(exception.vehicle, entries)
+        or is_out(plan, exception.vehicle, at)
+        or is_cut_off(plan, exception.vehicle, district.junction, at)
     }
+  }
 }
 
-// Only the district's own exceptions are suspended, and only while their vehicles are out, cut off
-// or too far off to be backups.
+// Only the district's own exceptions are suspended, and only while their vehicles are out or cut
+// off.
 pub spec fn suspends_rightly(
   plan: Plan,
   district_id: Id,
@@ -383,8 +380,7 @@ pub spec fn suspends_rightly(
       has_exception(plan, district_id, exception)
         and is_of_kind(plan, exception.vehicle, kind)
         and (is_out(plan, exception.vehicle, at)
-          or is_cut_off(plan, exception.vehicle, district.junction, at)
-          or is_distant_backup(plan, exception, district.junction, lineup, at))
+          or is_cut_off(plan, exception.vehicle, district.junction, at))
     }
 }
 
@@ -397,6 +393,7 @@ pub spec fn keeps_exceptions(
 ) -> Bool {
   invents_no_exception(plan, district_id, lineup.vehicles)
     and loses_no_exception(plan, district_id, kind, lineup)
+    and hides_no_excepted_vehicle(plan, district_id, kind, lineup.vehicles, at)
     and suspends_rightly(plan, district_id, kind, lineup, at)
 }
 

@@ -102,8 +102,7 @@ proof fn is_right(fleet: Fleet, working: Working, plan: Plan, at: Moment, id: Id
         and not fleet.out.has(vehicle)
         and not rules.is_listed(vehicle, entries) {
       rules.has_no_place_for(district, fleet.kind, entries, seconds)
-        and (rules.are_all_ahead(entries, seconds, vehicle)
-          or rules.is_suspended(vehicle, working.lineup))
+        and rules.are_all_ahead(entries, seconds, vehicle)
     }
   } by {
     is_behind(fleet, working, plan, at, id, vehicle)
@@ -115,8 +114,8 @@ proof fn is_right(fleet: Fleet, working: Working, plan: Plan, at: Moment, id: Id
   keeps_exceptions(fleet, working, plan, at, id)
 }
 
-// A vehicle that's in service and within reach, and isn't listed, is either a distant backup, or
-// has no exception and is ranked below the card's end.
+// A vehicle that's in service and within reach, and isn't listed, has no exception. It's either a
+// distant backup, or is ranked below the card's end.
 proof fn is_behind(fleet: Fleet, working: Working, plan: Plan, at: Moment, id: Id, vehicle: Id) {
   require working.is_for(fleet, plan, at, id)
     and not fleet.out.has(vehicle)
@@ -124,8 +123,7 @@ proof fn is_behind(fleet: Fleet, working: Working, plan: Plan, at: Moment, id: I
   claim if fleet.reaches.get(vehicle) is some(reach)
       and reach.seconds_to(working.end) is some(seconds) {
     rules.has_no_place_for(working.district, fleet.kind, working.lineup.vehicles, seconds)
-      and (rules.are_all_ahead(working.lineup.vehicles, seconds, vehicle)
-        or rules.is_suspended(vehicle, working.lineup))
+      and rules.are_all_ahead(working.lineup.vehicles, seconds, vehicle)
   }
 
   prove order.have_own_places(working.arrivals)
@@ -136,11 +134,7 @@ proof fn is_behind(fleet: Fleet, working: Working, plan: Plan, at: Moment, id: I
       if arrival.exception is some(exception) { applies(fleet, working, plan, at, id, exception) }
     } else {
       prove order.may_be_left_off(arrival, working.ranked, working.lineup.need)
-      if arrival.exception is some(exception) {
-        prove working.lineup.suspended_exceptions.has(exception)
-      } else {
-        prove rules.are_all_ahead(working.lineup.vehicles, arrival.seconds, vehicle)
-      }
+      prove rules.are_all_ahead(working.lineup.vehicles, arrival.seconds, vehicle)
     }
   }
 }
@@ -163,10 +157,9 @@ proof fn keeps_exceptions(fleet: Fleet, working: Working, plan: Plan, at: Moment
   prove every exception in lineup.suspended_exceptions {
     if not fleet.out.has(exception.vehicle) {
       rules.is_cut_off(plan, exception.vehicle, working.district.junction, at)
-        or rules.is_distant_backup(plan, exception, working.district.junction, lineup, at)
     }
   } by {
-    is_cut_off_or_distant(fleet, working, plan, at, id, exception)
+    is_cut_off(fleet, working, plan, at, id, exception)
   }
 }
 
@@ -193,7 +186,7 @@ proof fn applies(
   }
 }
 
-proof fn is_cut_off_or_distant(
+proof fn is_cut_off(
   fleet: Fleet,
   working: Working,
   plan: Plan,
@@ -205,16 +198,11 @@ proof fn is_cut_off_or_distant(
     and working.lineup.suspended_exceptions.has(exception)
     and not fleet.out.has(exception.vehicle)
   claim rules.is_cut_off(plan, exception.vehicle, working.district.junction, at)
-    or rules.is_distant_backup(plan, exception, working.district.junction, working.lineup, at)
 
   finds_every_route(fleet, working.district.junction)
   prove order.have_own_places(working.arrivals)
   if working.arrivals.first_where(each => each.vehicle == exception.vehicle) is some(arrival) {
     prove arrival.exception == exception
-    if working.ranked.has(arrival) { applies(fleet, working, plan, at, id, exception) }
-    prove order.may_be_left_off(arrival, working.ranked, working.lineup.need)
-    prove rules.is_distant_backup(plan, exception, working.district.junction, working.lineup, at)
-  } else {
-    prove rules.is_cut_off(plan, exception.vehicle, working.district.junction, at)
+    applies(fleet, working, plan, at, id, exception)
   }
 }
