@@ -1,7 +1,7 @@
 # Notes
 
 ## Open questions
-- **Should an exception keep a distant backup on its card?** The ticket leaves off every backup that's over `backups_within_seconds`, and doesn't mention exceptions. So such a vehicle is left off, and to keep rule 4, its exception is shown as suspended. The required places have to stay as they were, so it doesn't take one of those, even from a slower vehicle: with a limit of 299 and E2 placed second, Riverton's harbor lists only E1, at 500 seconds, while its bridge is closed, though E2 would take 300. The other choice is to list it despite the limit, and its station would then keep filing that page.
+None.
 
 ## Rules that must always hold
 1. A vehicle is never listed by a route that is closed to it or can't carry it, at any time that the page is in force.
@@ -18,10 +18,11 @@
 12. An outage or a move never loses an exception or hides a shortage, and its end needs no further release.
 13. `backups_within_seconds` never empties a required place, or changes whether a card is flagged.
 14. A district that doesn't set `backups_within_seconds` has just the cards that it would have if there were no such field.
+15. An exception's vehicle is on its card whenever it's in service and can get there.
 
 ## Other rules
 - Each district requires a number of engines and of ladders, each within a time. It's short unless that many at the top of its card arrive in time. So an exception that puts a late vehicle among them flags the district, even if a backup further down would be in time.
-- The backups are the places after the required ones. One that would take longer than the district's `backups_within_seconds` for its kind is left off, by each edition's own times, and the others move up. That limit may be below `within_seconds`. The required places are filled as if there were none, however late their vehicles are.
+- The backups are the places after the required ones. One that would take longer than the district's `backups_within_seconds` for its kind is left off, by each edition's own times, unless it has an exception there. The others move up. That limit may be below `within_seconds`. The required places are filled as if there were none, however late their vehicles are.
 - A chief may release cards that leave a district short, since a closure can leave no choice.
 - The tie order is the vehicle's id, compared as text, so `E10` goes before `E2`.
 - An exception gives one vehicle a fixed place on one district's card, with a written reason. The chief approves it by releasing it.
@@ -31,14 +32,14 @@
 - A closure, an outage or a move is in force from its start up to but not including its end. One with no end lasts until a release changes it. A district whose card it doesn't change gets no new page.
 - A closure shuts a road in both directions.
 - Outages may overlap each other or a move, and a vehicle is out while any is in force. The others move up.
-- `out_of_service` names the vehicles that are out, of those that the card would list at that time with no outages at all, in that card's order. That card has the limit on backups too. Of several outages, the reason is that of the lowest id, compared as text. The field is left out if it's empty.
+- `out_of_service` names the vehicles that are out, of those that the card would list at that time with no outages at all, in that card's order. That card has the limit on backups, and the exceptions that outrank it. Of several outages, the reason is that of the lowest id, compared as text. The field is left out if it's empty.
 - A moved vehicle starts from the station where it is, and its exceptions still apply. It has `moved_from` unless that's its own station, so a move to its own station changes no card.
 - Each move that shares a moment with another of the same vehicle has `moves_overlap`, once, even if they've ended or go to the same station. One may start just as another ends. One that ends before it starts has no moments, so it overlaps none.
 - Closures, outages and moves share the limits of 100 still to end and 5,000 in all. Each limit that's passed gives `too_many` for each of those sections that has an item which counts toward it, so a section can have it twice.
 - A vehicle that's exactly at a road's limit may use it, one that arrives exactly at a district's time limit is in time, and a backup that's exactly at its limit stays.
 - Travel time is the sum of a route's roads, from the junction of the station where the vehicle is to the district's. It has no allowance for turning out.
 - Of equally fast routes, the card shows the one whose last road has the lowest id, and so on back to the station.
-- An exception's vehicle moves up if too few others can get there to fill the places ahead of it. While it can't get there itself, is out of service, or would be a backup that's over the limit, the exception is shown as suspended, and another vehicle may have its place. If it has moved up into a required place, that limit doesn't apply to it.
+- An exception's vehicle moves up if too few others are listed to fill the places ahead of it. While it can't get there itself or is out of service, the exception is shown as suspended, and another vehicle may have its place.
 - Coverage is lost whenever a district is shorter than under the released cards, each by its own requirements, and a new district that's short counts too. It's also lost by the *released* requirement: take the times of that many vehicles from the top of each card, and pair them off fastest first. It's a loss if one of the draft's is over the released limit and later than its partner. A missing vehicle is later than any time, but no later than another missing one.
 - A loss's `short_by` is that of the draft's card, so it may be 0. One that runs on with the same `short_by` is one entry. A release's report is kept as it was made.
 - While the clock is behind the latest release, a draft's times before that release are compared with its first cards, and any shortage in those times is a loss.

@@ -97,8 +97,8 @@ A plan has eight sections, and example/riverton.json shows the first four. `?` m
 | `moves` | `vehicle`, `station`, `from`, `until`?, `reason` |
 
 The backups are the places after the `required` ones. In each edition, a backup that would take longer
-than `backups_within_seconds` is left off the card, so it doesn't bring its station that page. If it has
-an exception, that's shown as suspended. The required places are filled however late their vehicles are.
+than `backups_within_seconds` is left off the card, so it doesn't bring its station that page. An
+exception outranks that limit, and the required places are filled however late their vehicles are.
 
 During an outage the vehicle is on no card, and its exceptions are shown as suspended. Where it would
 have been listed, the card's `engines` or `ladders` has `out_of_service`, with each `vehicle` and
@@ -124,14 +124,14 @@ exact terms):
   `moved_from`, naming its own, just when that's another.
 - Each route leads from that station to the district in its listed seconds, and no route that the
   vehicle may use is faster.
-- No backup takes longer than its district's `backups_within_seconds`.
+- No backup takes longer than its district's `backups_within_seconds`, unless it shows an exception.
 - Vehicles that show no exception are in order of their times, and then of their ids.
 - A vehicle that's in service and can get there is only left off if the card is full, or if the required
   places are filled and it's too far off to be a backup. It's only left off in favor of a slower one
-  where the card shows an exception for one of the two.
+  that shows an exception.
 - Each of the plan's exceptions is applied, or is shown as suspended, and a card shows no others.
-- An exception is only suspended if its vehicle is out or has no way there, or if it's for a backup's
-  place and the vehicle is too far off to be one. That vehicle may still be faster than a required one.
+- An exception's vehicle is listed whenever it's in service and can get there, and only otherwise is
+  the exception suspended.
 - A vehicle that's named in `out_of_service` is out, and its reason is that of its outage in force with
   the lowest id. Which of those that are out get named, and in what order, is only tested.
 - A card is flagged just when the vehicles at its top are too few or too late. No vehicle is listed

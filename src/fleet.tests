@@ -58,17 +58,11 @@ test "an exception can't list a vehicle that's cut off, and is shown as suspende
   expect lineup_of(plan, "harbor", :engine, [foam]).suspended_exceptions == []
 }
 
-test "a distant backup's exception is shown as suspended, and a nearer vehicle has its place" {
+test "an exception keeps a distant backup in its place, ahead of a nearer vehicle" {
   var plan = town()
   plan.vehicles["E3"] = plan.vehicles["E1"]
   plan.districts["harbor"].engines.backups = 1
-  foam = exception("harbor", "E2", 2)
-
-  plan.districts["harbor"].engines.backups_within_seconds = 300
-  near = lineup_of(plan, "harbor", :engine, [foam])
-  expect ids(near) == "E1 E2" and near.suspended_exceptions == []
-
-  plan.districts["harbor"].engines.backups_within_seconds = 299
-  distant = lineup_of(plan, "harbor", :engine, [foam])
-  expect ids(distant) == "E1 E3" and distant.suspended_exceptions == [foam]
+  plan.districts["harbor"].engines.backups_within_seconds = each(299, 300)
+  lineup = lineup_of(plan, "harbor", :engine, [exception("harbor", "E2", 2)])
+  expect ids(lineup) == "E1 E2" and lineup.suspended_exceptions == []
 }

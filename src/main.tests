@@ -1317,7 +1317,7 @@ test "a station withdraws a card's pages once its only vehicle there is too far 
   })
 }
 
-test "a distant backup's exception is suspended, and applies while its vehicle is near or required" {
+test "an exception applies whether its vehicle is a distant backup, a near one or required" {
   with_server(() => {
     cy = release_town_and_closure()
     (path, foam) = (draft(cy, covering_the_harbor(10, 12)), riverton.exception("harbor", "E2", 2))
@@ -1330,16 +1330,16 @@ test "a distant backup's exception is suspended, and applies while its vehicle i
     }
 
     release(cy, path)
-    for (day, engines) in [(1, "E1 500"), (8, "E1 120")] {
-      card = card_on(cy, "harbor", day)
-      expect engines_of(card) == engines and card.engines.suspended_exceptions == [foam]
-      expect cards_held(binder_of(cy, "S2"), "harbor", may(day)) == []
-    }
-
-    for (day, engines) in [(10, "E1 120, E2 0"), (14, "E2 300")] {
+    for (day, engines) in [
+      (1, "E1 500, E2 300"),
+      (8, "E1 120, E2 300"),
+      (10, "E1 120, E2 0"),
+      (14, "E2 300"),
+    ] {
       card = card_on(cy, "harbor", day)
       expect engines_of(card) == engines and card.engines.suspended_exceptions == []
       expect card.engines.vehicles.last()?.exception == foam.reason
+      expect cards_held(binder_of(cy, "S2"), "harbor", may(day)) == [card]
     }
   })
 }

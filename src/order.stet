@@ -96,8 +96,8 @@ pub spec fn can_be_ranked(arrivals: [Arrival]) -> Bool {
   arrivals.all_distinct(arrival => arrival.vehicle) and have_own_places(arrivals)
 }
 
-// The same order, without the backups that are too far off. Those that are left are ranked again,
-// so that an exception keeps its place when one that was ahead of it has gone.
+// The same order, without the backups that are too far off and have no exception. Those that are
+// left are ranked again, so that an exception keeps its place when one ahead of it has gone.
 pub fn shortlist(arrivals: [Arrival], need: Need) -> List<Arrival> {
   claim follows_times(result)
   claim every arrival in result { arrivals.has(arrival) }
@@ -112,7 +112,10 @@ pub fn shortlist(arrivals: [Arrival], need: Need) -> List<Arrival> {
   ranked = rank(arrivals)
   limit = need.backups_within_seconds else return ranked
   required = ranked.first_items(need.required)
-  left = ranked.filter(arrival => arrival.seconds <= limit or required.has(arrival))
+  left = ranked.filter(arrival => {
+    arrival.seconds <= limit or arrival.exception is not none or required.has(arrival)
+  })
+
   kept = rank(left)
   prove every arrival in kept { ranked.has(arrival) }
   prove if arrivals.all_distinct(each => each.vehicle) { kept.all_distinct(each => each.vehicle) }

@@ -43,15 +43,16 @@ test "a backup that's over the limit is left off, and a required vehicle isn't" 
   expect shortlist_of([], required: 1, limit: 1) == ""
 }
 
-test "an exception keeps its place when a distant backup ahead of it is left off" {
+test "an exception keeps its place, however distant its vehicle" {
   arrivals = [arrival("A", 1), arrival("B", 2), arrival("X", 99, place: 2), arrival("Y", 3, 3)]
-  expect shortlist_of(arrivals, required: 1, limit: none) == "A X Y B"
-  expect shortlist_of(arrivals, required: 1, limit: 50) == "A B Y"
+  expect shortlist_of(arrivals, required: 1, limit: each(none, 50)) == "A X Y B"
+  expect shortlist_of(arrivals, required: 1, limit: 1) == "A X Y"
 }
 
 test "the limit doesn't change who has a required place, whatever the exceptions" {
   expect shortlist_of([arrival("A", 1), arrival("X", 99, place: 1)], 1, limit: 50) == "X A"
   expect shortlist_of([arrival("X", 99, place: 3)], 1, limit: 50) == "X"
   expect shortlist_of([arrival("A", 99), arrival("X", 1, place: 2)], 1, limit: 50) == "A X"
-  expect shortlist_of([arrival("A", 99), arrival("X", 60, place: 2)], 1, limit: 50) == "A"
+  expect shortlist_of([arrival("A", 99), arrival("X", 60, place: 2)], 1, limit: 50) == "A X"
+  expect shortlist_of([arrival("A", 98), arrival("B", 99), arrival("X", 60, 3)], 1, 50) == "A X"
 }

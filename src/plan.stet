@@ -80,7 +80,8 @@ pub data Move { vehicle: Id, station: Id, from: Moment, until: Moment? = none, r
 pub fn Move.interval(self) -> Interval { Interval { from: @from, until: @until } }
 
 // What a district needs of one kind of vehicle. Its card lists the backups after the required ones,
-// and leaves off any backup that would take longer than `backups_within_seconds`.
+// and leaves off any backup that would take longer than `backups_within_seconds`, unless it has an
+// exception.
 pub data Need {
   required: VehicleCount,
   within_seconds: Seconds,
