@@ -1438,6 +1438,35 @@ test "data from before limits on backups opens with none, and its draft changes 
   })
 }
 
+// Riverton, its bridge's closure, a release that places E2 second at the harbor but over its limit,
+// and a draft that renames S1, as the last build that left such a vehicle off saved them.
+const hidden_head: [u8] = embed "../test/before_distant_exceptions/state.0"
+const hidden_journal: [u8] = embed "../test/before_distant_exceptions/state.1"
+const hidden_end: [u8] = embed "../test/before_distant_exceptions/state.end"
+const hidden_pages: [u8] = embed "../test/before_distant_exceptions/pages.json"
+
+test "a saved release that left off an exception's vehicle keeps its pages, and the next lists it" {
+  files: [(Str, [u8])] = [
+    ("data/state.0", hidden_head),
+    ("data/state.1", hidden_journal),
+    ("data/state.end", hidden_end),
+  ]
+
+  with_saved_data(files, bo => {
+    expect bo.get("/pages").body == hidden_pages.trim_end().utf8_lossy()
+    expect engines_of(card_on(bo, "harbor", 1)) == "E1 500"
+
+    renaming = "/drafts/{bo.get("/drafts").text_at("drafts.0.id")}"
+    expect problems_of(bo, renaming) == []
+    release(bo, renaming)
+    expect_foam_engine_second(bo)
+
+    changed = bo.get("/stations/S2/pages?since=3")
+    expect changed.int_at("districts.size") == 1
+    expect changed.text_at("districts.0.district") == "harbor"
+  })
+}
+
 // Every district lists 40 engines that come down the same 1,000 roads, in about 1.4 MB.
 fn long_street(district_count: Int) -> Plan {
   var plan = Plan {}

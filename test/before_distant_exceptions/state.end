@@ -1,0 +1,2 @@
+
+2726730740 17445 26 2 9361
