@@ -24,7 +24,7 @@ fn add_road(edit plan: Plan, from: Int, to: Int) {
   plan.roads["road-{number}"] = Road { from: junction(from), to: junction(to), seconds, limits }
 }
 
-fn largest_plan(now: Moment) -> Plan {
+pub fn largest_plan(now: Moment) -> Plan {
   var plan = Plan {}
   for at in 0..side * side {
     if at % side > 0 { add_road(edit plan, at, at - 1) }
@@ -144,8 +144,8 @@ fn most_moves() -> Plan {
   plan
 }
 
-// Starts the server, and waits until it says that it's ready.
-fn start() -> exec.Child {
+// Starts the server on that folder, and waits until it says that it's ready.
+pub fn start(folder: Setting) -> exec.Child {
   program = settings.program("PROGRAM") else panic("PROGRAM isn't set")
   options = exec.Start {
     output: :pipe,
@@ -154,6 +154,7 @@ fn start() -> exec.Child {
     settings: [
       exec.EnvVar { name: "ADMIN_NAME", value: "admin" },
       exec.EnvVar { name: "ADMIN_PASSWORD", value: password },
+      exec.EnvVar { name: "DATA", value: folder },
       exec.EnvVar { name: "STET_MEMORY", value: "1G" },
     ],
   }
@@ -164,7 +165,7 @@ fn start() -> exec.Child {
 }
 
 // Fails unless the call succeeds, and prints how long it took.
-fn call(api: web.Client, method: Str, path: Url, body: Str = "") -> json.Doc {
+pub fn call(api: web.Client, method: Str, path: Url, body: Str = "") -> json.Doc {
   began = Clock.monotonic()
   var request = web.Request { method, max_body: 64 << 20 }
   if body != "" { request.body = :bytes("application/json", body) }
@@ -179,7 +180,18 @@ fn log_in(edit api: web.Client, url: Url, name: Str) {
     web.bearer_from_secret(call(api, "POST", "/login", credentials).at("token").text(), url)
 }
 
-fn release(api: web.Client, plan: Plan, is_reviewed: Bool) {
+// Adds a chief to a new server, and logs in as them.
+pub fn hire_chief() -> web.Client {
+  url = settings.url("URL") else panic("URL isn't set")
+  var api = web.Client { site: web.site(url), timeout: 5m }
+  log_in(edit api, url, "admin")
+  chief = json.object().put("name", "cy").put("password", password).put("role", "chief")
+  _ = call(api, "POST", "/people", chief.finish())
+  log_in(edit api, url, "cy")
+  api
+}
+
+pub fn release(api: web.Client, plan: Plan, is_reviewed: Bool) {
   base = call(api, "GET", "/plan").at("release").int()
   id = call(api, "POST", "/drafts", `{"title":"The whole city"}`).at("id").text()
   _ = call(api, "PATCH", "/drafts/{id}", json.encode(plan))
@@ -201,7 +213,7 @@ fn count_problems(api: web.Client, plan: Plan) -> Int {
 }
 
 // These stations ask at the same time, as they may after a release. Fails unless each is served.
-fn fetch_at_once(api: web.Client, station_count: Int, since: Int) {
+pub fn fetch_at_once(api: web.Client, station_count: Int, since: Int) {
   began = Clock.monotonic()
   _ = tasks.map_index(station_count, n => {
     api.request("/stations/S{n}/pages?since={since}", web.Request { max_body: 64 << 20 }).body.size
@@ -215,20 +227,15 @@ fn fetch_at_once(api: web.Client, station_count: Int, since: Int) {
 fn main() { try_largest_plans(is_full: false) }
 
 pub fn try_largest_plans(is_full: Bool) {
-  url = settings.url("URL") else panic("URL isn't set")
-  var api = web.Client { site: web.site(url), timeout: 5m }, server = start()
-  log_in(edit api, url, "admin")
-  chief = json.object().put("name", "cy").put("password", password).put("role", "chief")
-  _ = call(api, "POST", "/people", chief.finish())
-  log_in(edit api, url, "cy")
-
+  var server = start("data")
+  api = hire_chief()
   release(api, longest_cards(), is_reviewed: true)
   _ = call(api, "GET", "/pages")
   release(api, largest_plan(Clock.now()), is_reviewed: is_full)
 
   // The release is really on the disk.
   _ = exec.stop(server, :kill, 0s)
-  server = start()
+  server = start("data")
   _ = call(api, "GET", "/releases/2/report")
   _ = call(api, "GET", "/districts/D250/card")
   _ = call(api, "GET", "/stations/S7/pages")
