@@ -6,10 +6,10 @@ import time
 import ../src/plan { District, Id, Kind, Need, Outage, Plan, Road, Station, Vehicle }
 import ./run { call, fetch_at_once, release }
 
-fn at(text: Str) -> Moment { time.parse(text) else panic("it's a time") }
+pub fn at(text: Str) -> Moment { time.parse(text) else panic("it's a time") }
 
 // These roads run in a line, from 80 vehicles at S0 to districts that each list them all.
-fn line_of(roads: [Id], district_count: Int) -> Plan {
+pub fn line_of(roads: [Id], district_count: Int) -> Plan {
   var plan = Plan {}
   for n, id in roads {
     plan.roads[id] = Road { from: "j{n}", to: "j{n + 1}", seconds: 5 }
