@@ -3,13 +3,14 @@
 import json { Json }
 import server/store
 import ./plan { Exception, Id, Kind, Name, Need, Reason }
+import ./route { Route }
 
 pub data Entry {
   vehicle: Id,
   station: Id,             // Where the vehicle is.
   moved_from: Id? = none,  // Its own station, if that's another.
   seconds: Int,
-  route: List<Id>,
+  route: Route,
   exception: Reason?,  // Why the vehicle has this place, if it isn't for its travel time.
 }
 
@@ -88,5 +89,5 @@ fn Lineup.rough_bytes(self) -> Int {
 
 fn Entry.rough_bytes(self) -> Int {
   moved_bytes = if @moved_from is some(own) { 16 + own.size } else { 0 }
-  100 + moved_bytes + @route.sum(road => road.size + 3) + (@exception?.size else 0)
+  100 + moved_bytes + @route.rough_bytes() + (@exception?.size else 0)
 }

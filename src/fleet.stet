@@ -4,6 +4,7 @@ part proofs/fleet
 import ./card { Absence, Entry, Lineup }
 import ./order { Arrival }
 import ./plan { District, Exception, Id, Kind, Need, Plan, Reason }
+import ./route { Route }
 import ./rules
 import ./streets { Junction, Reach, Streets }
 
@@ -222,7 +223,7 @@ fn Fleet.entry(self, arrival: Arrival, end: Junction) -> Entry {
     station,
     moved_from: if station == own { none } else { own },
     seconds: arrival.seconds,
-    route: @streets.route(reach, end),
+    route: Route(@streets.route(reach, end)),
     exception: arrival.exception?.reason,
   }
 }

@@ -22,7 +22,7 @@ test "a lineup has its own kind of vehicle, and as many as the district asks for
       vehicle: "L1",
       station: "S1",
       seconds: 500,
-      route: ["ring-rd", "dock-rd"],
+      route: Route(["ring-rd", "dock-rd"]),
       exception: none,
     },
   ]

@@ -1085,8 +1085,9 @@ test "a moved vehicle's route is from where it is, under the same closures and l
     release(cy, draft(cy, to_the_mill))
     (closed, open) = (card_on(cy, "harbor", 5), card_on(cy, "harbor", 8))
     expect engines_of(closed) == "E2 300, E1 560"
-    expect closed.engines.vehicles[1].route == ["mill-st", "ring-rd", "dock-rd"]
-    expect engines_of(open) == "E1 60, E2 300" and open.engines.vehicles[0].route == ["old-bridge"]
+    expect closed.engines.vehicles[1].route.list() == ["mill-st", "ring-rd", "dock-rd"]
+    expect engines_of(open) == "E1 60, E2 300"
+      and open.engines.vehicles[0].route.list() == ["old-bridge"]
     for card in [closed, open] { expect card.ladders.vehicles[0].seconds == 560 }
 
     back = card_on(cy, "harbor", 12)

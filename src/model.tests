@@ -86,7 +86,7 @@ fn Call.next_to_send(self, waiting: [Id], place: Int) -> Id? {
 fn Call.drive(self, entry: Entry) {
   vehicle = @vehicle(entry.vehicle)
   var junction = @start(entry.vehicle), seconds = 0
-  for id in entry.route {
+  for id in entry.route.list() {
     road = @plan.roads.get(id) else panic("the route's road is in the plan")
     expect @may_use(vehicle, id, road)
     junction = far_end(road, junction) else panic("the road leads on from here")

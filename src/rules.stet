@@ -35,7 +35,7 @@ pub spec fn may_use(plan: Plan, vehicle: Vehicle, id: Id, at: Moment) -> Bool {
 
 pub spec fn can_drive(plan: Plan, entry: Entry, at: Moment) -> Bool {
   plan.vehicles.get(entry.vehicle) is some(vehicle)
-    and every road in entry.route { may_use(plan, vehicle, road, at) }
+    and every road in entry.route.roads() { may_use(plan, vehicle, road, at) }
 }
 
 pub spec fn can_all_drive(plan: Plan, card: Card, at: Moment) -> Bool {
@@ -171,8 +171,8 @@ pub spec fn seconds_along(plan: Plan, route: [Id]) -> Int {
 // The entry's route leads from its station to `end`, in the time that's listed.
 pub spec fn arrives_as_listed(plan: Plan, entry: Entry, end: Id) -> Bool {
   plan.stations.get(entry.station) is some(station)
-    and leads(plan, station.junction, entry.route, end)
-    and seconds_along(plan, entry.route) == entry.seconds
+    and leads(plan, station.junction, entry.route.roads(), end)
+    and seconds_along(plan, entry.route.roads()) == entry.seconds
 }
 
 // The vehicle could take this route from the station where it is to `end`.
