@@ -20,8 +20,10 @@ import ./releases
 import ./reviews
 import ./state { database }
 
-// A book may take 100 MB, so no route loads or calculates one until it's that request's turn.
+// A book may take 60 MB, and it may all be one district's. So no route loads or calculates pages
+// until it's that request's turn.
 claim before state.State.book(_, _) inside slots.run_when_free { true }
+claim before published.page_in_force(_, _, _) inside slots.run_when_free { true }
 claim before editions.calculate(_, _, _) inside slots.run_when_free { true }
 
 fn add_routes(edit router: http.Router<Text>) {

@@ -451,6 +451,18 @@ test "stations and planners who ask at the same time each get a turn, even after
   })
 }
 
+test "dispatchers who look up cards and reports at the same time each get a turn too" {
+  with_server(() => {
+    cy = release_town_and_closure()
+    paths: List<Text> = [
+      "/districts/none/card", "/districts/hill/card", "/releases/9/report", "/releases/2/report",
+    ]
+    statuses =
+      simulate(only: [], () => tasks.map_index(12, turn => cy.get(paths[turn / 3]).status()))
+    expect statuses == [404, 404, 404, 200, 200, 200, 404, 404, 404, 200, 200, 200]
+  })
+}
+
 // The edits that turn one section into another.
 fn edits_between<T: Copy + Owned>(was: Map<Id, T>, wanted: Map<Id, T>) -> Map<Id, T?> {
   var edits = Map<Id, T?>()

@@ -49,7 +49,7 @@ data PageInForce is Json { release: Int, page: Page }
 
 fn show_card(_: Reader, request: Request, district: Id, when: When) -> Served<PageInForce> {
   now = Clock.now()
-  (found, time) = database.read(request, state => {
+  (found, time) = turns.read(request, :cards, state => {
     at = when.at else present(state, now)
     (error.found(page_in_force(state, district, at)), latest_time(state))
   })
@@ -77,13 +77,14 @@ fn page_in_force(state: State, district: Id, at: Moment) -> PageInForce? {
   }
 
   release = try state.release_at(at)
-  pages = try state.pages.get((release, district))
-  page = pages.first_where(each => each.is_in_force(at))
+  state.pages.read((release, district), pages => {
+    page = pages.first_where(each => each.is_in_force(at))
 
-  // The panic below is never reached.
-  prove if state.is_valid() { page is not none } by { rules.one_page_is_in_force(pages, at) }
+    // The panic below is never reached.
+    prove if state.is_valid() { page is not none } by { rules.one_page_is_in_force(pages, at) }
 
-  PageInForce { release, page: page else panic("a release's pages cover all the time after it") }
+    PageInForce { release, page: page else panic("a release's pages cover all the time after it") }
+  })
 }
 
 // The release whose pages the caller already has. With 0, they get all of theirs.

@@ -124,5 +124,5 @@ fn list(_: Reader, request: Request, cursor: Cursor) -> Releases {
 }
 
 fn show_report(_: Reader, request: Request, number: Int) -> Report {
-  database.read(request, state => error.found(state.reports.get(number)))
+  turns.read(request, :reports, state => error.found(state.reports.get(number)))
 }

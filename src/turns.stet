@@ -1,14 +1,17 @@
-// Requests that load or calculate whole books take turns, so that however many arrive together, the
-// server has memory for them and for the dispatchers' lookups.
+// Requests that load or calculate large parts of a release take turns, so that however many arrive
+// together, the server has memory for them all.
 import error
 import server/http { Request }
 import server/marks
 import server/slots
 import ./state { database, State }
 
-// Each kind of work has its own queue, so that reviews don't hold up a release or a station.
+// Each kind of work has its own queue, so that reviews don't hold up a release, a station or a
+// dispatcher.
 pub table Queue | at_once: Int {
+  cards         | 4
   pages         | 2
+  reports       | 1
   reviews       | 2
   releases      | 1
 }
