@@ -12,6 +12,8 @@ pub type Holder = dispatch | station(Id)
 pub data Replacement { district: Id, pages: List<Page> }
 pub Replacement is Json
 
+pub fn Replacement.rough_bytes(self) -> Int { @pages.sum(page => page.card.rough_bytes()) }
+
 // A release's pages, and its time.
 pub data Released { book: Book, from: Moment }
 

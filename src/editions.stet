@@ -24,7 +24,7 @@ pub fn pages_of(book: Book, district: Id) -> [Page] {
 }
 
 // Keeps a book small enough to save in one change, and to send in one reply.
-const max_book_bytes = 32_000_000
+pub const max_book_bytes = 32_000_000
 
 pub data TooLarge {}
 

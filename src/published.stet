@@ -2,22 +2,22 @@
 import error
 import format { Flat }
 import json { Json }
-import server/http { Request }
+import server/http { Request, Stream }
 import server/verbs { Verbs }
 import ./access { Reader }
 import ./binders { Holder, Released, Replacement }
 import ./editions { Page }
 import ./plan { Id, Plan }
 import ./rules
-import ./state { book_sized, database, State }
+import ./state { database, State }
 import ./turns
 
 pub fn add_routes(edit router: http.Router<Text>) {
   router.read("GET /plan", show_plan)
-  router.with(book_sized, group => {
-    group.read("GET /districts/:district/card", show_card)
-    group.read("GET /pages", dispatch_pages)
-    group.read("GET /stations/:station/pages", station_pages)
+  router.with(turns.download, group => {
+    group.stream("GET /districts/:district/card", show_card)
+    group.stream("GET /pages", dispatch_pages)
+    group.stream("GET /stations/:station/pages", station_pages)
   })
 }
 
@@ -47,7 +47,11 @@ fn latest_time(state: State) -> Moment? { state.releases.get(state.latest())?.fr
 data When is http.Query { at: Moment? }
 data PageInForce is Json { release: Int, page: Page }
 
-fn show_card(_: Reader, request: Request, district: Id, when: When) -> Served<PageInForce> {
+fn show_card(_: Reader, edit out: Stream, request: Request, district: Id, when: When) {
+  turns.send_json(edit out, () => look_up(request, district, when))
+}
+
+fn look_up(request: Request, district: Id, when: When) -> Served<PageInForce> {
   now = Clock.now()
   (found, time) = turns.read(request, :cards, state => {
     at = when.at else present(state, now)
@@ -89,14 +93,43 @@ fn page_in_force(state: State, district: Id, at: Moment) -> PageInForce? {
 
 // The release whose pages the caller already has. With 0, they get all of theirs.
 data Filed is http.Query { since: Size = 0, mark: Text? }
-data ChangedPages is Json { release: Int, mark: Text, districts: List<Replacement> }
+data ChangedPages { release: Int, mark: Text, districts: List<Replacement> }
 
-fn dispatch_pages(_: Reader, request: Request, filed: Filed) -> Served<ChangedPages> {
-  changed_pages(request, :dispatch, filed)
+fn dispatch_pages(_: Reader, edit out: Stream, request: Request, filed: Filed) {
+  send_pages(edit out, request, :dispatch, filed)
 }
 
-fn station_pages(_: Reader, request: Request, station: Id, filed: Filed) -> Served<ChangedPages> {
-  changed_pages(request, :station(station), filed)
+fn station_pages(_: Reader, edit out: Stream, request: Request, station: Id, filed: Filed) {
+  send_pages(edit out, request, :station(station), filed)
+}
+
+fn send_pages(edit out: Stream, request: Request, holder: Holder, filed: Filed) {
+  turns.send(
+    make: () => changed_pages(request, holder, filed),
+    bytes: made => made.reply.value.districts.sum(each => each.rough_bytes()),
+    write: made => out.send_with(http.json(200, ""), to => write_pages(made, edit to)),
+  )
+}
+
+// This writes a page at a time, since escapes can make a book's JSON five times its size.
+fn write_pages(changed: Served<ChangedPages>, edit to: http.BodyWriter) {
+  ChangedPages { release, mark, districts } = changed.reply.value
+  to.add("\{\"release\":{release},\"mark\":{json.quote(mark)},\"districts\":[")
+  for number, each in districts {
+    to.add("{comma_before(number)}\{\"district\":{json.quote(each.district)},\"pages\":[")
+    for place, page in each.pages {
+      to.add(comma_before(place))
+      turns.add_json(edit to, json.encode(page))
+    }
+
+    to.add("]}")
+  }
+
+  to.add("],\"clock_warning\":{changed.clock_warning}}")
+}
+
+fn comma_before(index: Int) -> Str {
+  if index == 0 { "" } else { "," }
 }
 
 fn changed_pages(request: Request, holder: Holder, filed: Filed) -> Served<ChangedPages> {

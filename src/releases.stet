@@ -1,21 +1,19 @@
 // The routes by which a chief releases a draft, and the record of what has been released.
 import error
 import json { Json }
-import server/http { Created, Reply, Request, Response }
+import server/http { Created, Reply, Request, Response, Stream }
 import server/verbs { Verbs }
 import ./access { Chief, Reader }
 import ./plan { Plan }
-import ./report { Report }
+import ./report
 import ./reviews { Version }
 import ./state { book_sized, database, Draft, Publication, Release, State }
 import ./turns
 
 pub fn add_routes(edit router: http.Router<Text>) {
   router.read("GET /releases", list)
-  router.with(book_sized, group => {
-    group.write("POST /drafts/:id/release", release_draft)
-    group.read("GET /releases/:number/report", show_report)
-  })
+  router.with(book_sized, group => group.write("POST /drafts/:id/release", release_draft))
+  router.with(turns.download, group => group.stream("GET /releases/:number/report", show_report))
 }
 
 data ReleaseSummary is Json { number: Int, title: Text, released_by: Text, from: Moment }
@@ -123,6 +121,8 @@ fn list(_: Reader, request: Request, cursor: Cursor) -> Releases {
   })
 }
 
-fn show_report(_: Reader, request: Request, number: Int) -> Report {
-  turns.read(request, :reports, state => error.found(state.reports.get(number)))
+fn show_report(_: Reader, edit out: Stream, request: Request, number: Int) {
+  turns.send_json(edit out, () => {
+    turns.read(request, :reports, state => error.found(state.reports.get(number)))
+  })
 }
