@@ -50,7 +50,7 @@ None.
 - Any planner may edit or delete any draft, and any reader may fetch any station's pages. A chief may release their own draft, and has to be a chief still when the release is saved.
 - An admin may remove or demote another admin, so a stolen admin's session can remove the others.
 - If the admins are lost or can't be trusted, start the server with a new `ADMIN_NAME`. That admin can remove the others.
-- Four lookups of cards, two fetches of pages, two reviews or previews, one report and one release are worked on at a time. The rest wait their turn, behind others of their own kind only, and get 503 after 4 minutes.
+- Four lookups of cards, two fetches of pages, two reviews or previews, one report and one release are worked on at a time, or one of each while memory is tight. The rest wait their turn, behind others of their own kind only, and get 503 after 4 minutes.
 - Replies of over 64 KB that are still being read share 128 MB. One that doesn't fit waits for room, also for up to 4 minutes. A client may take as long as it needs to read cards, pages or a report, unless it reads nothing for a minute.
 - A login lasts 30 days. An account can have 20 at once, and another ends the least recently used, so stations shouldn't share one.
 - A release's pages are limited to about 32 MB. A draft that needs more gets `too_large`, even if it has fewer closures, outages and moves than are allowed.

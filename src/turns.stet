@@ -2,6 +2,7 @@
 // arrive together, the server has memory for them all.
 import error
 import json { Json }
+import runtime
 import server/http { Request, Stream }
 import server/marks
 import server/slots
@@ -18,6 +19,18 @@ pub table Queue | at_once: Int {
   releases      | 1
 }
 
+// With the largest books, those turns together take about this much memory.
+const spare_bytes = 500_000_000
+
+// If that much isn't spare, each queue has one turn at a time. The server starts to refuse requests
+// at three quarters of its limit.
+fn Queue.turns_now(self) -> Int {
+  is_tight = runtime.read(:memory) is some(used)
+    and runtime.read(:memory_limit) is some(limit)
+    and used + spare_bytes > limit / 4 * 3
+  if is_tight { 1 } else { @at_once }
+}
+
 // Leaves a minute of `state.book_sized`'s time limit for the work itself.
 const max_wait = 4m
 
@@ -30,8 +43,12 @@ pub fn read<T: Copy + Owned>(
   queue: Queue,
   f: pure fn(State) -> T fails error.Error allowing marks.Rows,
 ) -> T {
-  slots.run_when_free(queue.name, () => queue.at_once, max_wait, () => database.read(request, f))
-    else fail busy()
+  slots.run_when_free(
+    queue.name,
+    () => queue.turns_now(),
+    max_wait,
+    () => database.read(request, f),
+  ) else fail busy()
 }
 
 // A reply is kept until its client has read it, which may take minutes. That mustn't hold up the

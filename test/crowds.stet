@@ -23,11 +23,18 @@ fn close_daily(edit plan: Plan, road: Id, days: Int) {
   }
 }
 
-fn one_district() -> Plan {
+pub fn one_district() -> Plan {
   var plan = line_of(shortest_ids(), district_count: 1)
   plan.roads["bypass"] = Road { from: "j0", to: "j1", seconds: 9 }
   close_daily(edit plan, "0", days: 9)
   plan
+}
+
+// A single card, whose routes are as long as they can be.
+fn one_card() -> Plan {
+  // allow(slow-guard): an id is only a few bytes long.
+  roads: List<Id> = List.filled_by(10_000, n => if n == 0 { "0" } else { n.zero_pad(32) })
+  line_of(roads, district_count: 1)
 }
 
 const escaped_reason: Reason = "\u{1}".repeat(500)
@@ -52,7 +59,7 @@ fn longest_json() -> Plan {
 }
 
 // Every other page is short of both kinds, so its report takes 25 MB too.
-fn most_pages() -> Plan {
+pub fn most_pages() -> Plan {
   var plan = line_of(["0"], district_count: 1)
   plan.vehicles.retain((id, _) => id == "e0" or id == "l0")
   need = Need { required: 1, within_seconds: 5, backups: 0 }
@@ -77,7 +84,7 @@ fn fetch_slowly(api: web.Client, path: Url) {
 }
 
 // Fails unless every request succeeds.
-fn serve_everyone_at_once(folder: Setting, plan: Plan) {
+pub fn serve_everyone_at_once(folder: Setting, plan: Plan) {
   server = run.start(folder)
   api = run.hire_chief()
   release(api, plan, is_reviewed: false)
@@ -87,16 +94,18 @@ fn serve_everyone_at_once(folder: Setting, plan: Plan) {
   release(api, faster, is_reviewed: false)
 
   draft = call(api, "POST", "/drafts", `{"title":"Nothing"}`).at("id").text()
-  _ = tasks.map_index(150, turn => {
+  _ = tasks.map_index(80, turn => {
     // A HEAD takes as much work as a GET, and spares this script from reading the reply.
     head = web.Request { method: "HEAD" }
     match turn {
-      0 => release(api, Plan {}, is_reviewed: false)
-      1..=2 => _ = api.request("/drafts/{draft}/review", head)
-      3..=4 => _ = api.request("/drafts/{draft}/districts/D0", head)
-      5..=6 => fetch_slowly(api, "/pages?since=1")
-      7..=17 => fetch_slowly(api, "/stations/S0/pages?since=1")
-      18..=59 => _ = api.request("/releases/1/report", head)
+      0 => for _ in 0..3 { release(api, Plan {}, is_reviewed: false) }
+      1..=3 => fetch_slowly(api, "/drafts/{draft}/review")
+      4..=5 => fetch_slowly(api, "/drafts/{draft}/districts/D0")
+      6..=7 => fetch_slowly(api, "/pages?since=1")
+      8..=15 => fetch_slowly(api, "/stations/S0/pages?since=1")
+      16..=17 => fetch_slowly(api, "/releases/1/report")
+      18..=19 => fetch_slowly(api, "/districts/D0/card")
+      20..=39 => _ = api.request("/releases/1/report", head)
       else => _ = api.request("/districts/D0/card", head)
     }
   })
@@ -104,9 +113,9 @@ fn serve_everyone_at_once(folder: Setting, plan: Plan) {
   _ = exec.stop(server, :term, 10s)
 }
 
+// All five plans take over a minute, so slow/ has the other two.
 fn main() {
   serve_everyone_at_once("roads", most_roads_named())
-  serve_everyone_at_once("district", one_district())
+  serve_everyone_at_once("card", one_card())
   serve_everyone_at_once("json", longest_json())
-  serve_everyone_at_once("pages", most_pages())
 }
