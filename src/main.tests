@@ -15,8 +15,8 @@ import ./changes { Edits }
 import ./editions { Book, Page, pages_of }
 import ./model
 import ./random_towns
-import ./plan { District, Id, Need, Plan, Road, Seconds, Station, Vehicle }
-import ./problems { Problem }
+import ./plan { District, Id, Kilograms, Need, Plan, Road, Seconds, Station, Vehicle }
+import ./problems { Problem, Section }
 import ./report { Report, Shortage }
 import ./riverton
 import ./scenes {
@@ -1477,6 +1477,65 @@ test "a saved release that left off an exception's vehicle keeps its pages, and 
     changed = bo.get("/stations/S2/pages?since=3")
     expect changed.int_at("districts.size") == 1
     expect changed.text_at("districts.0.district") == "harbor"
+  })
+}
+
+// The edits that give old-bridge this weight limit.
+fn bridge_limit(weight_kg: Kilograms?) -> Text {
+  var bridge = riverton.town().roads["old-bridge"]
+  bridge.limits.weight_kg = weight_kg
+  edits_of(edits => edits.roads["old-bridge"] = bridge)
+}
+
+fn conflict(section: Section, id: Id) -> Problem {
+  Problem { section, id, fault: :changed_by_later_release }
+}
+
+test "a stale draft can't lift a weight limit that was put back, until a planner sends that again" {
+  with_server(() => {
+    cy = release_town_and_closure()
+    stale = draft(cy, bridge_limit(none))
+    release(cy, draft(cy, bridge_limit(none)))
+    expect problems_of(cy, stale) == []
+
+    release(cy, draft(cy, bridge_limit(20_000)))
+    expect problems_of(cy, stale) == [conflict(:roads, "old-bridge")]
+    kill()
+    start([])
+    expect problems_of(cy, stale) == [conflict(:roads, "old-bridge")]
+    expect cy.patch(stale, new_name).status() == 200
+    expect problems_of(cy, stale) == [conflict(:roads, "old-bridge")]
+
+    id = stale.trim_prefix("/drafts/")
+    version = json.object().put("draft", id).put("revision", 2).put("base_release", 4).finish()
+    for refusal in [cy.get("{stale}/review"), cy.post("{stale}/release", version)] {
+      expect refusal.status() == 409 and refusal.text_at("error") == "has_problems"
+    }
+
+    expect card_on(cy, "harbor", 8).ladders.vehicles[0].seconds == 500
+
+    expect cy.patch(stale, bridge_limit(none)).status() == 200
+    release(cy, stale)
+    expect card_on(cy, "harbor", 8).ladders.vehicles[0].seconds == 120
+  })
+}
+
+test "a conflict doesn't clear when a release puts the item back as it was" {
+  with_server(() => {
+    cy = release_town_and_closure()
+    (lifting, renaming) = (draft(cy, bridge_limit(none)), draft(cy, new_name))
+    repair = draft(cy, edits_of(edits => edits.outages["o"] = out("E1", 10, 12)))
+
+    for (weight_kg, outage) in [(10_000, some(out("E2", 10, 12))), (20_000, none)] {
+      path = draft(cy, bridge_limit(weight_kg))
+      expect cy.patch(path, edits_of(edits => edits.outages["o"] = outage)).status() == 200
+      release(cy, path)
+    }
+
+    expect problems_of(cy, lifting) == [conflict(:roads, "old-bridge")]
+    expect problems_of(cy, repair) == [conflict(:outages, "o")]
+    expect problems_of(cy, renaming) == []
+    expect problems_of(cy, draft(cy, bridge_limit(none))) == []
   })
 }
 
