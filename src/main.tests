@@ -1539,6 +1539,78 @@ test "a conflict doesn't clear when a release puts the item back as it was" {
   })
 }
 
+// Items that fit Riverton in any combination, with 1 or 2 for each #. Every section has an x.
+const optional_items: List<(Section, Id, Text)> = [
+  (:roads, "x", `{"from":"west","to":"hill","seconds":#}`),
+  (:roads, "y", `{"from":"mill","to":"hill","seconds":#}`),
+  (:stations, "x", `{"name":"#","junction":"mill"}`),
+  (:vehicles, "x", `{"station":"S1","kind":"engine","weight_kg":#,"height_cm":300}`),
+  (
+    :districts,
+    "x",
+    `{"name":"#","junction":"mill","engines":{"required":1,"within_seconds":60},`
+      + `"ladders":{"required":1,"within_seconds":60}}`,
+  ),
+  (:closures, "x", `{"road":"dock-rd","from":"2040-05-01T06:00:00Z","reason":"#"}`),
+  (:exceptions, "x", `{"district":"harbor","vehicle":"E2","place":#,"reason":"Foam"}`),
+  (:outages, "x", `{"vehicle":"E1","from":"2040-05-01T06:00:00Z","reason":"#"}`),
+  (:moves, "x", `{"vehicle":"L1","station":"S#","from":"2040-05-01T06:00:00Z","reason":"Cover"}`),
+]
+
+// What a planner has sent to a draft, by position in `optional_items`. A value of 0 removes the
+// item.
+type SentItems { path: Text, values: Map<Int, Int> = Map(), changed_since: Set<Int> = Set() }
+
+fn SentItems.send(edit self, planner: TestClient, item: Int, value: Int, released: [Int]) {
+  (section, id, template) = optional_items[item]
+  body = if value == 0 { "null" } else { template.replace("#", "{value}") }
+  expect planner.patch(@path, "\{\"{section}\":\{\"{id}\":{body}}}").status() == 200
+
+  _ = @changed_since.swap_remove(item)
+  if value == released[item] { _ = @values.swap_remove(item) } else { @values[item] = value }
+}
+
+// The items whose later changes it would undo.
+fn SentItems.conflicts(self, released: [Int]) -> List<Problem> {
+  @values.filter_map((item, value) => {
+    (section, id, _) = optional_items[item]
+    if @changed_since.has(item) and value != released[item] { conflict(section, id) } else { none }
+  })
+}
+
+test "a draft has a conflict just when it would undo a release since the item was sent" (
+  seed: u64,
+) {
+  set_time_limit(120s)
+  with_server(() => {
+    cy = release_town_and_closure()
+    var rng = random.new(seed), released = List.filled(optional_items.size, 0)
+    var drafts = List.filled_by(3, _ => SentItems { path: draft(cy, "\{}") })
+    for _ in 0..16 {
+      // The first draft is released most often, so the others grow stale.
+      turn = if rng.below(2) == 0 { 0 } else { rng.below(3) }
+      for item in 0..optional_items.size {
+        if rng.below(2) == 0 { drafts[turn].send(cy, item, rng.below(3), released) }
+      }
+
+      if rng.below(1 + 2 * turn) == 0 and drafts[turn].conflicts(released).is_empty() {
+        done = replace(edit drafts[turn], SentItems { path: draft(cy, "\{}") })
+        release(cy, done.path)
+        for item, value in done.values {
+          if replace(edit released[item], value) == value { continue }
+          for edit each in drafts { each.changed_since.add(item) }
+        }
+      }
+
+      for each in drafts {
+        (found, wanted) = (problems_of(cy, each.path), each.conflicts(released))
+        expect found.size == wanted.size and wanted.all(problem => found.has(problem))
+        if not wanted.is_empty() { expect cy.get("{each.path}/review").status() == 409 }
+      }
+    }
+  })
+}
+
 // Every district lists 40 engines that come down the same 1,000 roads, in about 1.4 MB.
 fn long_street(district_count: Int) -> Plan {
   var plan = Plan {}
