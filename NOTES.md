@@ -19,6 +19,8 @@ None.
 13. `backups_within_seconds` never empties a required place, or changes whether a card is flagged.
 14. A district that doesn't set `backups_within_seconds` has just the cards that it would have if there were no such field.
 15. An exception's vehicle is on its card whenever it's in service and can get there.
+16. In the memory that README.md advises, a released plan never keeps a station from its pages, or a chief from releasing a draft that's within the limits.
+17. A draft never undoes a later release's change to an item, unless a planner has sent that item since.
 
 ## Other rules
 - Each district requires a number of engines and of ladders, each within a time. It's short unless that many at the top of its card arrive in time. So an exception that puts a late vehicle among them flags the district, even if a backup further down would be in time.
@@ -44,7 +46,7 @@ None.
 - A loss's `short_by` is that of the draft's card, so it may be 0. One that runs on with the same `short_by` is one entry. A release's report is kept as it was made.
 - While the clock is behind the latest release, a draft's times before that release are compared with its first cards, and any shortage in those times is a loss.
 - A draft can be saved with problems, but not reviewed or released. Removing something that another item refers to is a problem, so an exception, an outage or a move has to be removed along with its vehicle, district or station, even if it has ended.
-- If a release changes an item that a draft also changes, the draft has a problem until a planner sends that item again. Sending an item as it's released takes the draft's change back.
+- A draft's item has `changed_by_later_release` if any release has added, changed or removed it since a planner last sent it to that draft, even if another has put it back. There's no problem while the released item is just as the draft has it. A release from a build that didn't note its changes only counts while the item differs from what the draft replaced. Sending an item as it's released takes the draft's change back.
 - A release needs the draft's id, its revision and the base release. Nothing more has to show that the chief opened the review.
 - After a restore, a chief has to review each draft afresh. A review from before it is still accepted if its draft, revision and base release match again, though those two numbers may have been reused for other edits or another release.
 - Any planner may edit or delete any draft, and any reader may fetch any station's pages. A chief may release their own draft, and has to be a chief still when the release is saved.

@@ -50,8 +50,9 @@ data DraftDetail is Json { title: Text, revision: Int, changes: Changes, problem
 fn show(_: Planner, request: Request, id: Str) -> DraftDetail {
   now = Clock.now()
   database.read(request, state => {
-    Draft { title, revision, changes } = error.found(state.drafts.get(id))
-    proposal = changes.propose(state.plan(state.latest()), now)
+    draft = error.found(state.drafts.get(id))
+    proposal = draft.changes.propose(state.plan(state.latest()), now, state.overtaken(draft))
+    Draft { title, revision, changes } = take draft
     DraftDetail { title, revision, problems: proposal.problems, changes }
   })
 }
@@ -59,7 +60,7 @@ fn show(_: Planner, request: Request, id: Str) -> DraftDetail {
 fn amend(planner: Planner, request: Request, id: Str, edits: Edits) -> Response {
   database.write(request, planner.caller, (state, _) => {
     var draft = error.found(state.drafts.get(id))
-    draft.changes.record(edits, state.plan(state.latest()))
+    draft.changes.record(edits, state.plan(state.latest()), base: state.latest())
     if draft.changes.count() > max_changes {
       fail error.conflict(
         "A draft can have {max_changes} changes at most.",

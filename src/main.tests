@@ -1539,6 +1539,42 @@ test "a conflict doesn't clear when a release puts the item back as it was" {
   })
 }
 
+// Riverton, its bridge's closure and two drafts, as the last build that didn't note each release's
+// changes saved them. The first lifts old-bridge's limit, which release 3 has lowered since. The
+// second speeds up dock-rd, which release 3 slowed and release 4 put back.
+const stale_head: [u8] = embed "../test/before_lasting_conflicts/state.0"
+const stale_journal: [u8] = embed "../test/before_lasting_conflicts/state.1"
+const stale_end: [u8] = embed "../test/before_lasting_conflicts/state.end"
+
+test "saved drafts open with the problems that they had, and later releases count against them" {
+  files: [(Str, [u8])] = [
+    ("data/state.0", stale_head),
+    ("data/state.1", stale_journal),
+    ("data/state.end", stale_end),
+  ]
+
+  with_saved_data(files, bo => {
+    listed = bo.get("/drafts")
+    lifting = "/drafts/{listed.text_at("drafts.0.id")}"
+    faster = "/drafts/{listed.text_at("drafts.1.id")}"
+    expect problems_of(bo, lifting) == [conflict(:roads, "old-bridge")]
+    expect problems_of(bo, faster) == []
+    expect bo.get(faster).json_at("changes.roads.dock-rd")
+      == `{"before":{"from":"east","to":"harbor","seconds":300,"one_way":false,"limits":{}},`
+        + `"after":{"from":"east","to":"harbor","seconds":280,"one_way":false,"limits":{}}}`
+
+    release(bo, draft(bo, bridge_limit(20_000)))
+    expect problems_of(bo, lifting) == [conflict(:roads, "old-bridge")]
+    expect problems_of(bo, faster) == []
+
+    for seconds in [310, 300] {
+      release(bo, draft(bo, town_with(plan => plan.roads["dock-rd"].seconds = seconds)))
+    }
+
+    expect problems_of(bo, faster) == [conflict(:roads, "dock-rd")]
+  })
+}
+
 // Items that fit Riverton in any combination, with 1 or 2 for each #. Every section has an x.
 const optional_items: List<(Section, Id, Text)> = [
   (:roads, "x", `{"from":"west","to":"hill","seconds":#}`),

@@ -3,7 +3,7 @@ import server/http
 import server/saved_state { Tx }
 import server/store { OnDisk, Table }
 import ./access
-import ./changes { Changes }
+import ./changes { Changes, Item }
 import ./editions { Book, Page }
 import ./plan { Id, Name, Plan }
 import ./report { Report }
@@ -45,6 +45,9 @@ pub type State {
   pub readonly reports: Table<Int, Report, OnDisk> = Table(),
   pub readonly pages: Table<(Int, Id), List<Page>, OnDisk> = Table(),  // by release and district
   pub readonly plans: Table<Int, Plan, OnDisk> = Table(),
+
+  // What each release added, changed or removed. One that an older build saved has no row.
+  changed_items: Table<Int, List<Item>, OnDisk> = Table(),
 }
 
 pub State is store.Tables
@@ -124,6 +127,19 @@ pub fn State.plan(self, release: Int) -> Plan {
   @plans.get(release) else panic("every release has a plan")
 }
 
+// The draft's items that a release has changed since a planner last sent them.
+pub fn State.overtaken(self, draft: Draft) -> Set<Item> {
+  bases = draft.changes.bases()
+  var found = Set<Item>()
+  for row in @changed_items.all().after(bases.values().min() else @latest()) {
+    for item in row.value() {
+      if bases.get(item) is some(base) and base < row.key() { found.add(item) }
+    }
+  }
+
+  found
+}
+
 pub fn State.book(self, release: Int) -> Book {
   claim every district: Id { result.get(district) == @pages.row((release, district)) }
 
@@ -147,6 +163,7 @@ pub fn State.publish(edit self, release: Release, publication: Publication) -> I
   claim @has_latest_plan(publication.plan)
 
   number = @latest() + 1
+  @changed_items.insert(number, changes.between(@plan(number - 1), publication.plan))
   @releases.insert(number, release)
   @plans.insert(number, publication.plan)
   @reports.insert(number, publication.report)
@@ -189,7 +206,7 @@ pub State is saved_state.Stored {
 
   fn rules(before: State, after: State, edit tx: Tx) {
     // A new table won't compile until it's listed here.
-    State { drafts, releases, reports, pages, plans } = after
+    State { drafts, releases, reports, pages, plans, changed_items } = after
 
     // The only rows that a change may touch are new ones, of the release that it adds.
     added: Int? = if after.latest() > before.latest() { before.latest() + 1 } else { none }
@@ -197,6 +214,10 @@ pub State is saved_state.Stored {
       and reports.all_changes(before.reports, (key, was, _) => key == added and was is none)
       and pages.all_changes(before.pages, (key, was, _) => key.0 == added and was is none)
       and plans.all_changes(before.plans, (key, was, _) => key == added and was is none)
+      and changed_items.all_changes(
+        before.changed_items,
+        (key, was, _) => key == added and was is none,
+      )
     kept_only_adds = tx.keeps_rule("a release never changes", only_adds)
     proved require kept_only_adds
 

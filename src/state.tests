@@ -40,6 +40,7 @@ test "only a chief releases cards" {
 test "a release never changes" {
   expect not is_allowed(:chief, state => state.releases.remove(1))
   expect not is_allowed(:chief, state => state.reports.remove(1))
+  expect not is_allowed(:chief, state => state.changed_items.put(1, []))
   expect not is_allowed(:chief, state => state.plans.put(1, Plan {}))
   expect not is_allowed(:chief, state => state.pages.put((1, "harbor"), []))
   expect not is_allowed(:chief, state => state.pages.put((1, "docks"), []))

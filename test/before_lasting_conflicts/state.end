@@ -1,0 +1,2 @@
+
+938093755 18828 31 2 9362
