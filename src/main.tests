@@ -1647,6 +1647,59 @@ test "a draft has a conflict just when it would undo a release since the item wa
   })
 }
 
+fn expect_unknown(name: Str, reply: scenarios.Reply) {
+  expect reply.status() == 400 and reply.text_at("error") == "bad_request"
+  expect reply.text_at("field") == name
+}
+
+test "a mistyped lookup is refused, and isn't answered with today's card" {
+  with_server(() => {
+    (cy, harbor) = (release_town_and_closure(), "/districts/harbor/card")
+    mistyped: List<(Text, Text)> = [
+      ("time", "{harbor}?time=2040-05-02T06:00:00Z"),
+      ("At", "{harbor}?At=2040-05-02T06:00:00Z"),
+      ("time", "{harbor}?time"),
+      ("marks", "/stations/S1/pages?since=2&marks=x"),
+    ]
+
+    for (name, path) in mistyped {
+      expect_unknown(name, cy.get(path))
+      expect cy.get(path).text_at("message").contains(name)
+      expect anonymous().get(path).status() == 401
+    }
+
+    closed = json.decode<Page>(cy.get("{harbor}?at=2040-05-02T06:00:00Z").json_at("page"))
+    expect engines_of(closed.card) == "E2 300, E1 500"
+    expect cy.get("{harbor}?at=").body == cy.get(harbor).body
+    for path in ["{harbor}?at=2040-05-02T06:00:00Z", "{harbor}?at="] {
+      expect anonymous().get(path).status() == 401
+    }
+  })
+}
+
+test "a release that's meant as a dry run isn't made" {
+  with_server(() => {
+    cy = release_town_and_closure()
+    path = draft(cy, new_name)
+    version = cy.get("{path}/review").json_at("version")
+    expect_unknown("dry_run", cy.post("{path}/release?dry_run=true", version))
+    expect cy.get(path).status() == 200 and cy.get("/plan").int_at("release") == 2
+  })
+}
+
+test "logins, accounts and the health check ignore their queries" {
+  with_server(() => {
+    (ann, admin) = (hire("ann", :reader), log_in("admin"))
+    expect anonymous().get("/healthz?x=1").status() == 200
+    expect anonymous().post("/login?x=1", "name=ann&password=ann+password", :form).status() == 200
+    expect admin.get("/people?x=1").status() == 200
+
+    change = `{"old_password":"ann password","password":"only-ann-knows"}`
+    expect ann.put("/me/password?x=1", change).status() == 200
+    expect admin.post("/logout?x=1", "").status() == 204
+  })
+}
+
 // Every district lists 40 engines that come down the same 1,000 roads, in about 1.4 MB.
 fn long_street(district_count: Int) -> Plan {
   var plan = Plan {}
