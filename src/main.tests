@@ -1687,6 +1687,71 @@ test "a release that's meant as a dry run isn't made" {
   })
 }
 
+// A route, the least role that may use it, and a query that has every parameter it takes.
+data Asked { method: Str, path: Text, body: Text = "", role: Role, query: Str = "" }
+
+// Every route for cards, pages, the plan, drafts and releases. Each of these requests would
+// succeed.
+fn every_route(chief: TestClient) -> List<Asked> {
+  (path, spare) = (draft(chief, new_name), draft(chief, new_name))
+  version = chief.get("{path}/review").json_at("version")
+  [
+    Asked { method: "GET", path: "/plan", role: :reader },
+    Asked { method: "GET", path: "/districts/hill/card", role: :reader, query: "at=" },
+    Asked { method: "GET", path: "/pages", role: :reader, query: "since=1&mark=" },
+    Asked { method: "GET", path: "/stations/S1/pages", role: :reader, query: "since=1&mark=" },
+    Asked { method: "GET", path: "/releases", role: :reader, query: "from=" },
+    Asked { method: "GET", path: "/releases/1/report", role: :reader },
+    Asked { method: "GET", path: "/drafts", role: :planner },
+    Asked { method: "GET", path, role: :planner },
+    Asked { method: "GET", path: "{path}/review", role: :planner },
+    Asked { method: "GET", path: "{path}/districts/hill", role: :planner },
+    Asked { method: "POST", path: "/drafts", body: `{"title":"More"}`, role: :planner },
+    Asked { method: "PATCH", path: spare, body: no_first_engine, role: :planner },
+    Asked { method: "DELETE", path: spare, role: :planner },
+    Asked { method: "POST", path: "{path}/release", body: version, role: :chief },
+  ]
+}
+
+fn Asked.send(self, client: TestClient, query: Str) -> scenarios.Reply {
+  client.call(@method, "{@path}?{query}", @body)
+}
+
+test "every route refuses a parameter that it doesn't take, once its caller is let in" (
+  drawn: Text,
+  value: Text,
+) {
+  set_time_limit(120s)
+  with_server(() => {
+    (cy, admin) = (release_town_and_closure(), log_in("admin"))
+    (di, ann) = (hire("di", :reader), hire("ann", :planner))
+    for route in every_route(cy) {
+      saved = [cy.get("/drafts").body, cy.get("/releases").body]
+      taken = route.query.split('&').map(pair => pair.cut('=').0)
+      names: List<Text> = ["x{drawn.first_bytes(20)}", "at", "since", "mark", "from", "Since", "id"]
+      for name in names.filter(each => not taken.has(each)) {
+        unknown = name.percent_encode()
+        with_value = "{unknown}={value.first_bytes(20).percent_encode()}"
+        for query in [unknown, "{route.query}&{with_value}", "{unknown}=&{route.query}"] {
+          expect_unknown(name, route.send(cy, query))
+        }
+      }
+
+      expect route.send(anonymous(), "x").status() == 401
+      for (client, is_let_in) in [
+        (di, route.role is :reader),
+        (ann, route.role is not :chief),
+        (admin, route.role is not :chief),
+      ] {
+        expect route.send(client, "x").status() == if is_let_in { 400 } else { 403 }
+      }
+
+      expect [cy.get("/drafts").body, cy.get("/releases").body] == saved
+      expect route.send(cy, route.query).status() is 200..=204
+    }
+  })
+}
+
 test "logins, accounts and the health check ignore their queries" {
   with_server(() => {
     (ann, admin) = (hire("ann", :reader), log_in("admin"))
