@@ -63,6 +63,10 @@ Each role may also use the routes above its own, except that an admin can't rele
 | chief | `POST /drafts/:id/release` | Takes the review's `version` (`draft`, `revision`, `base_release`). One that's out of date, or another draft's, gets 409 `review_again` |
 | admin | `POST /people`, `GET /people`, `PUT /people/:id/role`, `DELETE /people/:id` | Manages the accounts, including other admins' but not their own |
 
+On the routes for cards, pages, the plan, drafts and releases, a query parameter that isn't shown here
+gets 400 `bad_request`, even with no value, and nothing is changed. The reply's `field` names it. Names
+are case-sensitive, and 401 and 403 come first.
+
 The `pages` routes list the districts that have changed. Each one's pages replace all that the holder
 has for it, and an empty list withdraws them. Without `since`, the reply is for a holder that has no
 pages, so discard any old ones first.

@@ -1,11 +1,13 @@
 // Who may do what. Each role may do all that the ones before it may, except that an admin doesn't
-// release cards.
+// release cards. Once a reader, a planner or a chief is let in, their query is checked too, so that
+// no route can leave that out.
 import error
 import json { Json }
 import server/http
 import server/members
 import server/saved_state { Tx }
 import server/verbs
+import ./queries
 
 // Accounts are saved with their rank, so a role's rank mustn't change.
 pub table Role | rank: Int {
@@ -21,10 +23,32 @@ pub fn role_of(rank: Int) -> Role {
   Role.all.first_where(role => role.rank == rank) else panic("every account has a role's rank")
 }
 
-// Dispatchers and station crews, who read what has been released.
-pub type Reader = http.SignedIn<Text>
+// Anyone who has an account, on the routes that are about it.
+pub type AccountHolder = http.SignedIn<Text>
 
-pub type Planner = verbs.HasRole<Text, 1>
+pub data Given { request: http.Request }
+
+// Dispatchers and station crews, who read what has been released. Q is the route's query.
+pub check Reader<Q = queries.Empty> {}
+
+pub Reader<Q: record of Owned> is verbs.Caller<Text> {
+  checks = []
+  fn admit(take _by: http.SignedIn<Text>, given: Given, edit _tx: verbs.NoDatabase) -> Reader<Q> {
+    queries.check<Q>(given.request)
+    Reader<Q> {}
+  }
+}
+
+pub check Planner { pub caller: http.SignedIn<Text> }
+
+pub Planner is verbs.Caller<Text> {
+  checks = []
+  role = Role.planner.rank
+  fn admit(take by: http.SignedIn<Text>, given: Given, edit _tx: verbs.NoDatabase) -> Planner {
+    queries.check<queries.Empty>(given.request)
+    Planner { caller: by }
+  }
+}
 
 fn may_release(rank: Int) -> Bool { rank == Role.chief.rank }
 
@@ -38,8 +62,9 @@ pub check Chief { pub caller: http.SignedIn<Text> }
 
 pub Chief is verbs.Caller<Text> {
   checks = ["chief"]
-  fn admit(take by: http.SignedIn<Text>, _given: (), edit _tx: verbs.NoDatabase) -> Chief {
+  fn admit(take by: http.SignedIn<Text>, given: Given, edit _tx: verbs.NoDatabase) -> Chief {
     if not may_release(by.role) { fail error.forbidden() }
+    queries.check<queries.Empty>(given.request)
     Chief { caller: by }
   }
 }

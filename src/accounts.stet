@@ -4,7 +4,7 @@ import server/account { Password }
 import server/http { Anyone, Created, NoLimit, Reply, Request, Response }
 import server/members { Member }
 import server/verbs { Verbs }
-import ./access { Admin, Reader, Role }
+import ./access { AccountHolder, Admin, Role }
 import ./state { database }
 
 pub fn add_routes(edit router: http.Router<Text>) {
@@ -26,8 +26,8 @@ fn log_in(_: Anyone<NoLimit>, request: Request) -> Response {
   members.log_in_by_name(request, database)
 }
 
-fn log_out(reader: Reader, request: Request) -> Response {
-  members.log_out(request, reader, database)
+fn log_out(holder: AccountHolder, request: Request) -> Response {
+  members.log_out(request, holder, database)
 }
 
 data Person is Json { id: Text, name: Text, role: Role }
@@ -38,10 +38,10 @@ fn person(member: Member) -> Person {
 
 data PasswordChange is Json { old_password: Password, password: Password }
 
-fn change_password(reader: Reader, request: Request, change: PasswordChange) -> Response {
+fn change_password(holder: AccountHolder, request: Request, change: PasswordChange) -> Response {
   members.new_password(
     request,
-    reader,
+    holder,
     change.old_password,
     change.password,
     database,

@@ -47,7 +47,7 @@ fn latest_time(state: State) -> Moment? { state.releases.get(state.latest())?.fr
 data When is http.Query { at: Moment? }
 data PageInForce is Json { release: Int, page: Page }
 
-fn show_card(_: Reader, edit out: Stream, request: Request, district: Id, when: When) {
+fn show_card(_: Reader<When>, edit out: Stream, request: Request, district: Id, when: When) {
   turns.send_json(edit out, () => look_up(request, district, when))
 }
 
@@ -95,11 +95,11 @@ fn page_in_force(state: State, district: Id, at: Moment) -> PageInForce? {
 data Filed is http.Query { since: Size = 0, mark: Text? }
 data ChangedPages { release: Int, mark: Text, districts: List<Replacement> }
 
-fn dispatch_pages(_: Reader, edit out: Stream, request: Request, filed: Filed) {
+fn dispatch_pages(_: Reader<Filed>, edit out: Stream, request: Request, filed: Filed) {
   send_pages(edit out, request, :dispatch, filed)
 }
 
-fn station_pages(_: Reader, edit out: Stream, request: Request, station: Id, filed: Filed) {
+fn station_pages(_: Reader<Filed>, edit out: Stream, request: Request, station: Id, filed: Filed) {
   send_pages(edit out, request, :station(station), filed)
 }
 

@@ -112,7 +112,7 @@ fn review_again() -> error.Error {
 data Cursor is http.Query { from: Text = "" }
 data Releases is Json { releases: List<ReleaseSummary>, next: Text? }
 
-fn list(_: Reader, request: Request, cursor: Cursor) -> Releases {
+fn list(_: Reader<Cursor>, request: Request, cursor: Cursor) -> Releases {
   database.read(request, state => {
     page = state.releases.all()
       .reversed()
