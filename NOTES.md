@@ -53,7 +53,7 @@ None.
 - An admin may remove or demote another admin, so a stolen admin's session can remove the others.
 - If the admins are lost or can't be trusted, start the server with a new `ADMIN_NAME`. That admin can remove the others.
 - Four lookups of cards, two fetches of pages, two reviews or previews, one report and one release are worked on at a time, or one of each while memory is tight. The rest wait their turn, behind others of their own kind only, and get 503 after 4 minutes.
-- Replies of over 64 KB that are still being read share 128 MB. One that doesn't fit waits for room, also for up to 4 minutes. A client may take as long as it needs to read cards, pages or a report, unless it reads nothing for a minute.
+- Replies of cards, pages and reports that are over 64 KB, and still being read, share about 128 MB. One that doesn't fit waits for room, also for up to 4 minutes. A client may take as long as it needs to read one, unless it reads nothing for a minute.
 - Of several unknown query parameters, the first is named. It's refused before the path's ids, the other parameters or the body are looked at.
 - A login lasts 30 days. An account can have 20 at once, and another ends the least recently used, so stations shouldn't share one.
 - A release's pages are limited to about 32 MB. A draft that needs more gets `too_large`, even if it has fewer closures, outages and moves than are allowed.

@@ -1,7 +1,7 @@
 // The routes that calculate a draft's cards, for a planner or a chief to look over.
 import error
 import json { Json }
-import server/http { Request, Stream }
+import server/http { Request }
 import server/verbs { Verbs }
 import ./access { Planner }
 import ./editions { Book, Page }
@@ -13,8 +13,8 @@ import ./turns
 
 pub fn add_routes(edit router: http.Router<Text>) {
   router.with(book_sized, group => {
-    group.stream("GET /drafts/:id/review", review)
-    group.stream("GET /drafts/:id/districts/:district", preview)
+    group.read("GET /drafts/:id/review", review)
+    group.read("GET /drafts/:id/districts/:district", preview)
   })
 }
 
@@ -56,11 +56,7 @@ pub fn version(state: State, id: Str, draft: Draft) -> Version {
 
 data Review is Json { version: Version, report: Report }
 
-fn review(_: Planner, edit out: Stream, request: Request, id: Str) {
-  turns.send_json(edit out, () => review_of(request, id))
-}
-
-fn review_of(request: Request, id: Str) -> Review {
+fn review(_: Planner, request: Request, id: Str) -> Review {
   now = Clock.now()
   turns.read(request, :reviews, state => {
     draft = error.found(state.drafts.get(id))
@@ -74,11 +70,7 @@ fn review_of(request: Request, id: Str) -> Review {
 
 data Preview is Json { pages: List<Page> }
 
-fn preview(_: Planner, edit out: Stream, request: Request, id: Str, district: Id) {
-  turns.send_json(edit out, () => preview_of(request, id, district))
-}
-
-fn preview_of(request: Request, id: Str, district: Id) -> Preview {
+fn preview(_: Planner, request: Request, id: Str, district: Id) -> Preview {
   now = Clock.now()
   turns.read(request, :reviews, state => {
     var plan = proposed_plan(state, error.found(state.drafts.get(id)), now)

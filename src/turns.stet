@@ -34,7 +34,8 @@ fn Queue.turns_now(self) -> Int {
 // Leaves a minute of `state.book_sized`'s time limit for the work itself.
 const max_wait = 4m
 
-// The limits for a route that sends part of a release. A slow link may take as long as it needs.
+// The limits for a stream that sends part of a release. A slow link may take as long as it needs.
+// A stream can't compute past its `cpu`, so a route that calculates cards can't be one.
 pub const download = http.Options { ..book_sized, time_limit: forever }
 
 // Like `database.read`, once it's this request's turn.
