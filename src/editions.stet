@@ -7,8 +7,9 @@ import ./fleet { Fleet }
 import ./plan { District, Id, Plan }
 import ./rules
 
-// A card, and when it's in force: from `from` up to but not including `until`.
-pub data Page { from: Moment, until: Moment?, card: Card }
+// A card, and when it's in force: from `from` up to but not including `until`. The card is frozen
+// so that replies and the store share it with its book, and don't each hold a copy.
+pub data Page { from: Moment, until: Moment?, card: Frozen<Card> }
 pub Page is Json
 
 pub fn Page.has_ended(self, at: Moment) -> Bool { @until is some(until) and until <= at }
@@ -121,7 +122,7 @@ fn Period.page(self, plan: Plan, id: Id, district: District) -> Page {
     @ladders.lineup(district, exceptions),
   )
 
-  Page { from: @from, until: @until, card }
+  Page { from: @from, until: @until, card: Frozen.of(card) }
 }
 
 // If the card hasn't changed, the last page just stays in force for longer. Returns about how many

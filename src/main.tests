@@ -503,7 +503,7 @@ test "what's served, and what a station files, agree with the model across relea
 
       for district in plan.districts.keys() {
         for at in [began + 1h * (filed + 1), began + 1h * (filed + 1 + rng.below(8))] {
-          card = served_page(cy, district, at).card
+          card = served_page(cy, district, at).card.value
           model.check_card(plan, district, at, card)
           is_listed = model.is_for_station(plan, "s0", at, card)
           expect cards_held(binder, district, at) == [card].filter(_ => is_listed)
@@ -926,7 +926,7 @@ test "a vehicle that's out is named on its cards but not listed, and is back whe
       }
 
       for at in [may(10) - 1s, may(12)] {
-        expect served_page(cy, district, at).card == usual[index]
+        expect served_page(cy, district, at).card.value == usual[index]
       }
     }
   })
@@ -1071,7 +1071,7 @@ test "a moved vehicle's own station, and the one where it is, both get its pages
     _ = file_pages(cy, "S2", 2, edit own)
     _ = file_pages(cy, "S3", 2, edit host)
 
-    week = Page { from: may(1), until: may(8), card: card_on(cy, "harbor", 1) }
+    week = Page { from: may(1), until: may(8), card: Frozen.of(card_on(cy, "harbor", 1)) }
     expect host == Map.of_pairs([("harbor", [week])]) and binder_of(cy, "S3") == host
     expect pages_of(own, "harbor").has(week)
     for at in [may(1), may(8) - 1s] { expect cards_held(own, "hill", at) == [] }
@@ -1250,7 +1250,7 @@ test "a distant engine's station only holds the page on which it's required" {
       expect engines_of(card) == "E1 120" and not card.is_short
     }
 
-    week = Page { from: may(1), until: may(8), card: card_on(cy, "harbor", 1) }
+    week = Page { from: may(1), until: may(8), card: Frozen.of(card_on(cy, "harbor", 1)) }
     expect engines_of(week.card) == "E2 300"
     expect json.decode<List<Replacement>>(cy.get("/stations/S2/pages?since=2").json_at("districts"))
       == [Replacement { district: "harbor", pages: [week] }]
