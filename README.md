@@ -114,7 +114,8 @@ have 5,000 closures, outages and moves together, of which 100 are still to end. 
 take about 32 MB. At those sizes, a review or a release takes 20 to 35 seconds, or minutes if thousands
 of roads meet at one junction. Limits on backups can add a fifth to that. If all 200 stations fetch a
 new release at once, the last waits about 40 seconds. Give the server 1 GB of memory, and more for its
-drafts: one that changes a whole city takes about 13 MB.
+drafts: one that changes a whole city takes about 13 MB. Requests that need much of it wait their turn,
+and get 503 `busy` if that takes 4 minutes.
 
 An outage or a move changes every card that lists its vehicle, so a large city can reach 32 MB, and get
 422 `too_large`, with fewer than 100 of them. In test/run.stet's city, with ten vehicles of each kind on
@@ -168,8 +169,9 @@ src/releases.stet, src/problems.stet and src/report.stet):
   - the draft's card has a higher `short_by`, or
   - a caller would have fewer vehicles after waiting for the released `within_seconds`, or for any longer
     time. This counts as many vehicles from the top of each card as the released one requires.
-- The functions that load or calculate all of a release's pages only run when it's that request's turn
-  (src/main.stet).
+- The functions that look up a card, or load or calculate all of a release's pages, only run when it's
+  that request's turn (src/main.stet).
+- A route gives back the roads that it was made from (src/route.stet).
 
 **Where the proofs stop.** They're about calls that return an answer, so they don't show that a good
 plan is accepted, or that a request ends without a panic and within the server's memory. They take the
@@ -189,16 +191,21 @@ current can be wrong too.
   its order and `short_by`, new districts, and the times before a release's pages begin.
 - On random series of releases, backups and restores: that a release which reuses a number has another
   mark, and that a holder is told to start over just when its release was lost.
+- On random series of edits and releases, in every section: that a draft has `changed_by_later_release`
+  just when it would undo what a release did after the item was sent.
+- On random names, for each route: that an unknown query parameter is refused, after any 401 or 403, and
+  changes nothing.
 - On random jumps of the clock: that `clock_warning` is true just when it should be, and that a card
   without it is right for the clock's reading.
 - By examples: who may use each route and who counts as a chief, that any account can be removed and
-  an admin is always left, a draft's problems and conflicts, the limits on sizes, that unchanged pages
+  an admin is always left, a draft's other problems, the limits on sizes, that unchanged pages
   aren't sent, that a card which doesn't change gets no new page, the marks, pages and drafts that an
   older build saved, that a report compares the draft with the latest release, that a preview of one
   district keeps its exceptions, that a draft which changes during the calculation isn't released, and
   the replies when the clock is set back. Some have races, crashes and a failing disk.
-- Through the built server, in test/run.stet's city: that stations which ask at once are all served in
-  1 GB. That isn't so for every plan within the limits, and REVIEWS.md has one where they get 507.
+- Through the built server, in 1 GB: the largest city, the plans in REVIEWS.md, and five plans that each
+  fill 32 MB in their own way. With each of those five, stations on slow links, lookups, reports, reviews
+  and releases all arrive at once, and all succeed. The slowest of these tests are in slow/.
 
 **Checked at run time,** on every change to the data: there are at most 100 drafts. The rules on who
 adds a release, its mark, its date, its never changing and a draft's revision are checked there too.

@@ -1,4 +1,6 @@
 # Reviews
+Both bugs below have since been mended. So have three of the things for the owner to decide: the hidden
+engine, the conflict that cleared by itself and the misnamed query parameter.
 
 ## 2027-01-09, at d4fe1e5
 One bug, which refuses requests and loses no data. No card was found to be wrong.
