@@ -202,7 +202,6 @@ proof fn is_cut_off(
   finds_every_route(fleet, working.district.junction)
   prove order.have_own_places(working.arrivals)
   if working.arrivals.first_where(each => each.vehicle == exception.vehicle) is some(arrival) {
-    prove arrival.exception == exception
     applies(fleet, working, plan, at, id, exception)
   }
 }
