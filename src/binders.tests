@@ -12,7 +12,7 @@ fn released_at(hour_number: Int, plan: Plan) -> Released {
 // Describes what a holder is sent if a road closes from hour 2, as in "harbor: 3" for three pages.
 fn sent(holder: Holder, road: Id, until_hour: Int?, release_hour: Int = 1) -> List<Text> {
   var plan = town()
-  plan.closures["works"] = closure(road, 2, until_hour)
+  plan.closures["works"] = closure(road, hour(2), until_hour.map(hour))
   replacements(holder, released_at(0, town()), released_at(release_hour, plan))
     .map(each => "{each.district}: {each.pages.size}")
 }

@@ -18,46 +18,46 @@ fn outline(plan: Plan, district: Id) -> List<Text> {
 
 test "a closure gives new pages only to the districts that it affects" {
   var plan = town()
-  plan.closures["works"] = closure("old-bridge", 2, 5)
+  plan.closures["works"] = closure("old-bridge", hour(2), hour(5))
   expect outline(plan, "harbor") == ["0-2: E1 E2", "2-5: E2 E1", "5-: E1 E2"]
   expect outline(plan, "hill") == ["0-: E2"]
 }
 
 test "a road stays closed through closures that overlap or touch" {
   var plan = town()
-  plan.closures["later"] = closure("old-bridge", each(3, 5), 8)
-  plan.closures["begun"] = closure("old-bridge", each(-1, 0), 5)
-  plan.closures["over"] = closure("dock-rd", -9, 0)
+  plan.closures["later"] = closure("old-bridge", hour(each(3, 5)), hour(8))
+  plan.closures["begun"] = closure("old-bridge", hour(each(-1, 0)), hour(5))
+  plan.closures["over"] = closure("dock-rd", hour(-9), hour(0))
   expect outline(plan, "harbor") == ["0-8: E2 E1", "8-: E1 E2"]
 }
 
 test "a closure with no end stays in force, however far off it starts" {
   var plan = town()
-  plan.closures["demolition"] = closure("old-bridge", 9_000_000, none)
+  plan.closures["demolition"] = closure("old-bridge", hour(9_000_000), none)
   expect outline(plan, "harbor") == ["0-9000000: E1 E2", "9000000-: E2 E1"]
 }
 
 test "an exception comes back when its vehicle can get through again" {
   var plan = town()
   plan.exceptions["foam"] = exception("hill", "E1", 1)
-  plan.closures["a"] = closure("mill-st", 1, 3)
-  plan.closures["b"] = closure("ring-rd", 2, 4)
+  plan.closures["a"] = closure("mill-st", hour(1), hour(3))
+  plan.closures["b"] = closure("ring-rd", hour(2), hour(4))
   expect outline(plan, "hill") == ["0-2: E1", "2-3: E2", "3-4: E1", "4-: E1"]
 }
 
 test "an outage gives a new page only when a card changes" {
   var plan = town()
-  plan.outages["a"] = outage("E1", 2, 5)
-  plan.outages["b"] = outage("E1", each(3, 5), 8)
+  plan.outages["a"] = outage("E1", hour(2), hour(5))
+  plan.outages["b"] = outage("E1", hour(each(3, 5)), hour(8))
   expect outline(plan, "harbor") == ["0-2: E1 E2", "2-8: E2", "8-: E1 E2"]
   expect outline(plan, "hill") == ["0-: E2"]
 }
 
 test "a move gives a new page only when a card changes, and none if it's to its own station" {
   var plan = town()
-  plan.moves["away"] = move("E2", "S1", 2, 5)
-  plan.moves["home"] = move("E2", "S2", 6, 8)
-  plan.moves["ladder"] = move("L1", "S2", 3, 4)
+  plan.moves["away"] = move("E2", "S1", hour(2), hour(5))
+  plan.moves["home"] = move("E2", "S2", hour(6), hour(8))
+  plan.moves["ladder"] = move("L1", "S2", hour(3), hour(4))
   expect outline(plan, "hill") == ["0-2: E2", "2-5: E1", "5-: E2"]
 }
 
@@ -65,7 +65,7 @@ expect calculate(town(), hour(0), max_bytes: 500) fails TooLarge {}
 
 test "the reasons for outages count toward a book's size" {
   var plan = town()
-  plan.outages["o"] = outage("E2", 0, none)
+  plan.outages["o"] = outage("E2", hour(0), none)
   expect calculate(plan, hour(0), max_bytes: 1_500).size == 2
   plan.outages["o"].reason = "x".repeat(500)
   expect calculate(plan, hour(0), max_bytes: 1_500) fails TooLarge {}

@@ -9,7 +9,7 @@ fn ids(lineup: Lineup) -> Text { lineup.vehicles.map(entry => entry.vehicle).joi
 
 fn town_without(road: Id) -> Plan {
   var plan = town()
-  plan.closures["works"] = closure(road, 0, none)
+  plan.closures["works"] = closure(road, hour(0), none)
   plan
 }
 

@@ -18,10 +18,10 @@ import ./random_towns
 import ./plan { District, Id, Kilograms, Need, Plan, Road, Seconds, Station, Vehicle }
 import ./problems { Problem, Section }
 import ./report { Report, Shortage }
-import ./riverton
+import ./riverton { may, move, outage }
 import ./scenes {
-  Backup, add_person, back_up, restore, bridge_works, closing, draft, edits_of, hire, log_in, may,
-  moved, out, release, release_town_and_closure,
+  Backup, add_person, back_up, restore, bridge_works, closing, draft, edits_of, hire, log_in,
+  release, release_town_and_closure,
 }
 
 with scenarios
@@ -955,9 +955,9 @@ test "overlapping outages give the reason of the lowest id, and can leave no eng
   with_server(() => {
     cy = release_town_and_closure()
     outages = edits_of(edits => {
-      edits.outages["o2"] = out("E2", 10, 14, "Pump")
-      edits.outages["o10"] = out("E2", 12, 16, "Tires")
-      edits.outages["o3"] = out("E1", 13, none, "Crash")
+      edits.outages["o2"] = outage("E2", may(10), may(14), "Pump")
+      edits.outages["o10"] = outage("E2", may(12), may(16), "Tires")
+      edits.outages["o3"] = outage("E1", may(13), none, "Crash")
     })
 
     expect lost_coverage(cy, outages)
@@ -983,12 +983,12 @@ test "one move may start as another ends, and each that overlaps has that proble
     cy = release_town_and_closure()
     usual = [card_on(cy, "harbor", 12), card_on(cy, "hill", 12)]
     path = draft(cy, edits_of(edits => {
-      edits.moves["a"] = moved("E1", "S2", 10, 12)
-      edits.moves["b"] = moved("E1", "S1", 12, 14)
+      edits.moves["a"] = move("E1", "S2", may(10), may(12))
+      edits.moves["b"] = move("E1", "S1", may(12), may(14))
     }))
 
     expect problems_of(cy, path) == []
-    third = edits_of(edits => edits.moves["c"] = moved("E1", "S2", 11, 13))
+    third = edits_of(edits => edits.moves["c"] = move("E1", "S2", may(11), may(13)))
     expect cy.patch(path, third).status() == 200
     ids: List<Id> = ["a", "b", "c"]
     expect problems_of(cy, path)
@@ -1006,14 +1006,14 @@ test "closures, outages and moves share the limit of 100 that are still to end" 
   with_server(() => {
     cy = release_town_and_closure()
     path = draft(cy, edits_of(edits => {
-      for n in 0..60 { edits.outages["o{n}"] = out("L1", 10, 12) }
+      for n in 0..60 { edits.outages["o{n}"] = outage("L1", may(10), may(12)) }
       for n in 0..39 {
-        edits.moves["m{n}"] = moved("E{1 + n % 2}", "S1", 1 + n / 2, 2 + n / 2)
+        edits.moves["m{n}"] = move("E{1 + n % 2}", "S1", may(1 + n / 2), may(2 + n / 2))
       }
     }))
 
     expect problems_of(cy, path) == []
-    one_more = edits_of(edits => edits.outages["o60"] = out("L1", 10, 12))
+    one_more = edits_of(edits => edits.outages["o60"] = outage("L1", may(10), may(12)))
     expect cy.patch(path, one_more).status() == 200
     expect cy.get(path).json_at("problems")
       == `[{"section":"closures","fault":"too_many"},{"section":"outages","fault":"too_many"},`
@@ -1024,8 +1024,8 @@ test "closures, outages and moves share the limit of 100 that are still to end" 
 test "two drafts' moves can't be released to overlap, and a move's station can't be removed" {
   with_server(() => {
     cy = release_town_and_closure()
-    first = draft(cy, edits_of(edits => edits.moves["a"] = moved("L1", "S2", 10, 12)))
-    second = draft(cy, edits_of(edits => edits.moves["b"] = moved("L1", "S1", 11, 13)))
+    first = draft(cy, edits_of(edits => edits.moves["a"] = move("L1", "S2", may(10), may(12))))
+    second = draft(cy, edits_of(edits => edits.moves["b"] = move("L1", "S1", may(11), may(13))))
     release(cy, first)
     expect cy.get("/plan").text_at("plan.moves.a.station") == "S2"
     expect problems_of(cy, second).map(problem => problem.fault) == [:moves_overlap, :moves_overlap]
@@ -1040,7 +1040,7 @@ test "two drafts' moves can't be released to overlap, and a move's station can't
 fn covering_the_harbor(from: Int, until: Int) -> Text {
   edits_of(edits => {
     edits.stations["S3"] = Station { name: "Harbor Station", junction: "harbor" }
-    edits.moves["cover"] = moved("E2", "S3", from, until)
+    edits.moves["cover"] = move("E2", "S3", may(from), may(until))
   })
 }
 
@@ -1089,8 +1089,8 @@ test "a moved vehicle's route is from where it is, under the same closures and l
     cy = release_town_and_closure()
     to_the_mill = edits_of(edits => {
       edits.stations["S4"] = Station { name: "Mill Station", junction: "mill" }
-      edits.moves["engine"] = moved("E1", "S4", 5, 12)
-      edits.moves["ladder"] = moved("L1", "S4", 5, 12)
+      edits.moves["engine"] = move("E1", "S4", may(5), may(12))
+      edits.moves["ladder"] = move("L1", "S4", may(5), may(12))
     })
 
     expect lost_coverage(cy, to_the_mill) == []
@@ -1114,7 +1114,7 @@ test "an exception follows its vehicle's move, and is suspended while the vehicl
     (path, foam) = (draft(cy, covering_the_harbor(10, 16)), riverton.exception("hill", "E2", 1))
     more = edits_of(edits => {
       edits.exceptions["foam"] = foam
-      edits.outages["pump"] = out("E2", 12, 14)
+      edits.outages["pump"] = outage("E2", may(12), may(14))
     })
 
     expect cy.patch(path, more).status() == 200
@@ -1337,7 +1337,7 @@ test "an exception applies whether its vehicle is a distant backup, a near one o
     for more in [
       limiting_the_harbor(299),
       edits_of(edits => edits.exceptions["foam"] = foam),
-      edits_of(edits => edits.outages["pump"] = out("E1", 14, 16)),
+      edits_of(edits => edits.outages["pump"] = outage("E1", may(14), may(16))),
     ] {
       expect cy.patch(path, more).status() == 200
     }
@@ -1387,7 +1387,7 @@ test "a distant exception moves up past backups that are left off, and is missed
       plan.districts["harbor"].engines.backups_within_seconds = 299
       plan.vehicles["E3"] = plan.vehicles["E2"]
       plan.exceptions["foam"] = foam
-      plan.outages["pump"] = out("E2", 10, 12)
+      plan.outages["pump"] = outage("E2", may(10), may(12))
     })))
 
     closed = card_on(cy, "harbor", 1)
@@ -1524,11 +1524,14 @@ test "a conflict doesn't clear when a release puts the item back as it was" {
   with_server(() => {
     cy = release_town_and_closure()
     (lifting, renaming) = (draft(cy, bridge_limit(none)), draft(cy, new_name))
-    repair = draft(cy, edits_of(edits => edits.outages["o"] = out("E1", 10, 12)))
+    repair = draft(cy, edits_of(edits => edits.outages["o"] = outage("E1", may(10), may(12))))
 
-    for (weight_kg, outage) in [(10_000, some(out("E2", 10, 12))), (20_000, none)] {
+    for (weight_kg, other_repair) in [
+      (10_000, some(outage("E2", may(10), may(12)))),
+      (20_000, none),
+    ] {
       path = draft(cy, bridge_limit(weight_kg))
-      expect cy.patch(path, edits_of(edits => edits.outages["o"] = outage)).status() == 200
+      expect cy.patch(path, edits_of(edits => edits.outages["o"] = other_repair)).status() == 200
       release(cy, path)
     }
 

@@ -9,9 +9,9 @@ test "a road carries a vehicle that's just at its limits" {
 }
 
 test "a closure includes its start but not its end, and stops only the kinds that it names" {
-  works = Closure { ..closure("mill-st", 2, 4), closed_to: [:ladder] }
+  works = Closure { ..closure("mill-st", hour(2), hour(4)), closed_to: [:ladder] }
   expect works.stops(:ladder, each(hour(2), hour(4) - 1ms))
   expect not works.stops(:ladder, each(hour(2) - 1ms, hour(4)))
   expect not works.stops(:engine, hour(3))
-  expect closure("mill-st", 2, none).stops(:engine, hour(1_000_000))
+  expect closure("mill-st", hour(2), none).stops(:engine, hour(1_000_000))
 }

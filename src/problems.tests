@@ -17,13 +17,14 @@ test "nothing may refer to what isn't there" {
   expect faults_after(plan => { _ = plan.roads.swap_remove("hill-rd") }) == [:junction_on_no_road]
   expect faults_after(plan => plan.roads.clear()).size == 4
   expect faults_after(plan => { _ = plan.stations.swap_remove("S2") }) == [:unknown_station]
-  expect faults_after(plan => { plan.closures["c"] = closure("mil-st", 1, 2) }) == [:unknown_road]
+  expect faults_after(plan => { plan.closures["c"] = closure("mil-st", hour(1), hour(2)) })
+    == [:unknown_road]
   expect faults_of([exception("docks", "E1", 1)]) == [:unknown_district]
   expect faults_of([exception("harbor", "E9", 1)]) == [:unknown_vehicle]
 }
 
 test "a closure ends after it starts" {
-  works = closure("mill-st", 2, each(1, 2))
+  works = closure("mill-st", hour(2), hour(each(1, 2)))
   expect faults_after(plan => { plan.closures["c"] = works }) == [:ends_before_it_starts]
 }
 
@@ -38,7 +39,7 @@ test "exceptions have to fit on their card together" {
 fn faults_with_closures(count: Int, until_hour: Int) -> List<Fault> {
   faults_after(plan => {
     for number in 0..count {
-      plan.closures["c{number}"] = closure("mill-st", -5, until_hour)
+      plan.closures["c{number}"] = closure("mill-st", hour(-5), hour(until_hour))
     }
   })
 }
@@ -50,13 +51,14 @@ test "only closures that haven't ended count toward their quota of 100" {
 }
 
 test "an outage needs a vehicle and ends after it starts, but may overlap another" {
-  expect faults_after(plan => { plan.outages["o"] = outage("E9", 1, 2) }) == [:unknown_vehicle]
-  backward = outage("E1", 2, each(1, 2))
+  expect faults_after(plan => { plan.outages["o"] = outage("E9", hour(1), hour(2)) })
+    == [:unknown_vehicle]
+  backward = outage("E1", hour(2), hour(each(1, 2)))
   expect faults_after(plan => { plan.outages["o"] = backward }) == [:ends_before_it_starts]
 
   overlapping = faults_after(plan => {
-    plan.outages["a"] = outage("E1", 1, 3)
-    plan.outages["b"] = outage("E1", 2, none)
+    plan.outages["a"] = outage("E1", hour(1), hour(3))
+    plan.outages["b"] = outage("E1", hour(2), none)
   })
 
   expect overlapping == []
@@ -67,9 +69,11 @@ fn faults_of_moves(moves: [Move]) -> List<Fault> {
 }
 
 test "a move needs a vehicle and a station, and ends after it starts" {
-  expect faults_of_moves([move("E9", "S9", 1, 2)]) == [:unknown_vehicle, :unknown_station]
-  expect faults_of_moves([move("E1", "S2", 2, each(1, 2))]) == [:ends_before_it_starts]
-  expect faults_of_moves([move("E1", "S2", 1, 2), move("E1", "S1", 2, none)]) == []
+  expect faults_of_moves([move("E9", "S9", hour(1), hour(2))])
+    == [:unknown_vehicle, :unknown_station]
+  expect faults_of_moves([move("E1", "S2", hour(2), hour(each(1, 2)))]) == [:ends_before_it_starts]
+  expect faults_of_moves([move("E1", "S2", hour(1), hour(2)), move("E1", "S1", hour(2), none)])
+    == []
 }
 
 test "just the moves that share an hour with another of their vehicle overlap" (seed: u64) {
@@ -77,7 +81,8 @@ test "just the moves that share an hour with another of their vehicle overlap" (
   for number in 0..rng.below(9) {
     from = rng.below(12) - 4
     until: Int? = if rng.below(8) == 0 { none } else { from + rng.below(6) - 1 }
-    plan.moves["m{number}"] = move("E{1 + rng.below(2)}", "S{1 + rng.below(2)}", from, until)
+    plan.moves["m{number}"] =
+      move("E{1 + rng.below(2)}", "S{1 + rng.below(2)}", hour(from), until.map(hour))
   }
 
   var sharing = Set<Id>()
@@ -103,9 +108,15 @@ fn Dated.start_hours(self) -> List<Int> { List.filled_by(@ended + @to_end, n => 
 
 fn over_limit(closures: Dated, outages: Dated, moves: Dated = Dated {}) -> List<Section> {
   var plan = town()
-  for at in closures.start_hours() { plan.closures["{at}"] = closure("mill-st", at, at + 1) }
-  for at in outages.start_hours() { plan.outages["{at}"] = outage("E1", at, at + 1) }
-  for at in moves.start_hours() { plan.moves["{at}"] = move("E1", "S2", at, at + 1) }
+  for at in closures.start_hours() {
+    plan.closures["{at}"] = closure("mill-st", hour(at), hour(at + 1))
+  }
+
+  for at in outages.start_hours() { plan.outages["{at}"] = outage("E1", hour(at), hour(at + 1)) }
+  for at in moves.start_hours() {
+    plan.moves["{at}"] = move("E1", "S2", hour(at), hour(at + 1))
+  }
+
   found = find(plan, hour(0))
   expect found.all(problem => problem.fault is :too_many and problem.id is none)
   found.map(problem => problem.section)

@@ -88,10 +88,7 @@ pub fn any_closure(edit rng: Rng, plan: Plan) -> Closure {
 
 fn any_outage(edit rng: Rng, plan: Plan) -> Outage {
   (from, until) = hours(edit rng)
-  Outage {
-    ..outage(pick(edit rng, plan.vehicles.keys()), from, until),
-    reason: "Job {rng.below(9)}",
-  }
+  outage(pick(edit rng, plan.vehicles.keys()), from, until, "Job {rng.below(9)}")
 }
 
 // Adds none if the one that it draws would overlap another.
@@ -102,9 +99,9 @@ fn add_move(edit rng: Rng, edit plan: Plan) {
   if not problems.find(plan, hour(0)).is_empty() { _ = plan.moves.swap_remove(id) }
 }
 
-fn hours(edit rng: Rng) -> (Int, Int?) {
+fn hours(edit rng: Rng) -> (Moment, Moment?) {
   from = rng.below(8) - 1
-  (from, if rng.below(4) == 0 { none } else { from + 1 + rng.below(3) })
+  (hour(from), if rng.below(4) == 0 { none } else { hour(from + 1 + rng.below(3)) })
 }
 
 fn road(edit rng: Rng) -> Road {

@@ -8,7 +8,7 @@ fn book_of(plan: Plan) -> Book { editions.calculate(plan, hour(0)) }
 
 fn bridge_closed(from_hour: Int, until_hour: Int?) -> Book {
   var plan = town()
-  plan.closures["works"] = closure("old-bridge", from_hour, until_hour)
+  plan.closures["works"] = closure("old-bridge", hour(from_hour), until_hour.map(hour))
   book_of(plan)
 }
 

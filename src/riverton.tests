@@ -6,7 +6,8 @@
 //     +-------200------- east (S2) -----300-----+
 //                          +--90-- hill
 import json
-import ./plan { Closure, Exception, Id, Move, Outage, Place, Plan }
+import time
+import ./plan { Closure, Exception, Id, Move, Outage, Place, Plan, Reason }
 
 const file: [u8] = embed "../example/riverton.json"
 
@@ -18,16 +19,21 @@ pub fn town() -> Plan {
 
 pub fn hour(number: Int) -> Moment { Moment.epoch() + 1h * number }
 
-pub fn closure(road: Id, from_hour: Int, until_hour: Int?) -> Closure {
-  Closure { road, from: hour(from_hour), until: until_hour.map(hour), reason: "Repairs" }
+// 06:00 on that day of May 2040.
+pub fn may(day: Int) -> Moment {
+  time.parse("2040-05-{day.zero_pad(2)}T06:00:00Z") else panic("May has that day")
 }
 
-pub fn outage(vehicle: Id, from_hour: Int, until_hour: Int?) -> Outage {
-  Outage { vehicle, from: hour(from_hour), until: until_hour.map(hour), reason: "Pump repair" }
+pub fn closure(road: Id, from: Moment, until: Moment?) -> Closure {
+  Closure { road, from, until, reason: "Repairs" }
 }
 
-pub fn move(vehicle: Id, station: Id, from_hour: Int, until_hour: Int?) -> Move {
-  Move { vehicle, station, from: hour(from_hour), until: until_hour.map(hour), reason: "Cover" }
+pub fn outage(vehicle: Id, from: Moment, until: Moment?, reason: Reason = "Pump repair") -> Outage {
+  Outage { vehicle, from, until, reason }
+}
+
+pub fn move(vehicle: Id, station: Id, from: Moment, until: Moment?) -> Move {
+  Move { vehicle, station, from, until, reason: "Cover" }
 }
 
 pub fn exception(district: Id, vehicle: Id, place: Place) -> Exception {

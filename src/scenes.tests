@@ -1,11 +1,10 @@
 // Helpers for tests that run the real server on a simulated network, disk and clock.
 import json
-import time
 import server/scenarios { TestClient, anonymous, as_user, kill, main_host, start }
 import ./access { Role }
 import ./changes { Edits }
-import ./plan { Closure, Id, Kinds, Move, Outage, Reason }
-import ./riverton
+import ./plan { Closure, Id, Kinds }
+import ./riverton { closure, may }
 
 pub const settings: List<Text> = ["ADMIN_NAME=admin", "ADMIN_PASSWORD=admin password"]
 
@@ -42,33 +41,10 @@ pub fn release(chief: TestClient, draft_path: Str) {
   expect chief.post("{draft_path}/release", version).status() == 201
 }
 
-// 06:00 on that day of May 2040.
-pub fn may(day: Int) -> Moment {
-  time.parse("2040-05-{day.zero_pad(2)}T06:00:00Z") else panic("May has that day")
-}
-
 // The edits that close a road between two days of that May.
 pub fn closing(road: Id, from: Int, until: Int, closed_to: Kinds = [:engine, :ladder]) -> Text {
-  var edits = Edits {}
-  edits.closures[road] = Closure {
-    road,
-    from: may(from),
-    until: may(until),
-    closed_to,
-    reason: "Repairs",
-  }
-
-  json.encode(edits)
-}
-
-// An outage between two days of that May.
-pub fn out(vehicle: Id, from: Int, until: Int?, reason: Reason = "Pump repair") -> Outage {
-  Outage { vehicle, from: may(from), until: until.map(may), reason }
-}
-
-// A move between two days of that May.
-pub fn moved(vehicle: Id, station: Id, from: Int, until: Int) -> Move {
-  Move { vehicle, station, from: may(from), until: may(until), reason: "Cover" }
+  works = Closure { ..closure(road, may(from), may(until)), closed_to }
+  edits_of(edits => edits.closures[road] = works)
 }
 
 // The edits that `add` makes.

@@ -24,8 +24,8 @@ test "it does so even if the bridge is exactly as fast, and has the lower id" {
 
 test "a closure forces a detour, or cuts a junction off, until it ends" {
   var plan = town()
-  plan.closures["a"] = closure("old-bridge", 0, 2)
-  plan.closures["b"] = closure("dock-rd", 1, 2)
+  plan.closures["a"] = closure("old-bridge", hour(0), hour(2))
+  plan.closures["b"] = closure("dock-rd", hour(1), hour(2))
   expect trip(plan, "E1", "west", "harbor", hour(0)) == "500 s by ring-rd dock-rd"
   expect trip(plan, "E1", "west", "harbor", hour(1)) is none
   expect trip(plan, "E1", "west", "harbor", hour(2)) == "120 s by mill-st old-bridge"
