@@ -1,5 +1,5 @@
 import random
-import ./card { Card }
+import ./editions { cards_at }
 import ./model
 import ./plan { Plan }
 import ./random_towns
@@ -30,10 +30,6 @@ test "a station that no longer covers a district is told to withdraw its pages" 
 
 test "a closure that's over by the release changes no page" {
   expect sent(:dispatch, "old-bridge", 5, release_hour: 5) == []
-}
-
-fn cards_at(book: Book, district: Id, at: Moment) -> List<Card> {
-  pages_of(book, district).filter(page => page.is_in_force(at)).map(page => page.card)
 }
 
 test "a station that files what it's sent has the right cards, even if it skips releases" (

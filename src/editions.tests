@@ -5,6 +5,11 @@ import ./plan { Kind }
 import ./random_towns
 import ./riverton { closure, exception, hour, move, outage, town }
 
+// The cards that are in force for a district at that time.
+pub fn cards_at(book: Book, district: Id, at: Moment) -> List<Card> {
+  pages_of(book, district).filter(page => page.is_in_force(at)).map(page => page.card)
+}
+
 // Describes each page by its hours and its engines, as in "0-2: E1 E2".
 fn outline(plan: Plan, district: Id) -> List<Text> {
   book = calculate(plan, hour(0))

@@ -18,6 +18,7 @@ import ./random_towns
 import ./plan { District, Id, Kilograms, Need, Plan, Road, Seconds, Station, Vehicle }
 import ./problems { Problem, Section }
 import ./report { Report, Shortage }
+import ./scenes/helpers/holding { Holding, holding_of }
 import ./riverton { may, move, outage }
 import ./scenes {
   Backup, add_person, back_up, restore, bridge_works, closing, draft, edits_of, hire, log_in,
@@ -494,19 +495,21 @@ test "what's served, and what a station files, agree with the model across relea
   set_time_limit(120s)
   with_server(() => {
     (cy, began) = (hire("cy", :chief), Clock.now())
-    var rng = random.new(seed), plans: List<Plan> = [Plan {}], binder: Book = Map()
+    var rng = random.new(seed), plans: List<Plan> = [Plan {}]
+    var station = Holding { route: "/stations/s0/pages" }
     for filed in 0..3 {
       plan = random_towns.town_from(edit rng, began)
       release_plan(cy, plans[filed], plan)
       plans.push(plan)
-      expect file_pages(cy, "s0", filed, edit binder) == filed + 1
+      station.fetch(cy)
+      expect station.since == filed + 1
 
       for district in plan.districts.keys() {
         for at in [began + 1h * (filed + 1), began + 1h * (filed + 1 + rng.below(8))] {
           card = served_page(cy, district, at).card.value
           model.check_card(plan, district, at, card)
           is_listed = model.is_for_station(plan, "s0", at, card)
-          expect cards_held(binder, district, at) == [card].filter(_ => is_listed)
+          expect station.cards_at(district, at) == [card].filter(_ => is_listed)
         }
       }
 
@@ -664,35 +667,20 @@ test "a release that's saved during a lookup isn't taken for a wrong clock" {
   })
 }
 
-// Fetches a station's changed pages and files them. Returns the release that it then has.
-fn file_pages(reader: TestClient, station: Id, since: Int, edit binder: Book) -> Int {
-  reply = reader.get("/stations/{station}/pages?since={since}")
-  for each in json.decode<List<Replacement>>(reply.json_at("districts")) {
-    binder[each.district] = each.pages
-  }
-
-  reply.int_at("release")
-}
-
-fn cards_held(binder: Book, district: Id, at: Moment) -> List<Card> {
-  pages_of(binder, district).filter(page => page.is_in_force(at)).map(page => page.card)
-}
-
 test "a station that fetches while the clock runs ahead still gets a closure's pages" {
   with_server(() => {
     cy = hire("cy", :chief)
-    var binder: Book = Map()
     release(cy, draft(cy, riverton.as_json()))
-    var filed = file_pages(cy, "S1", 0, edit binder)
+    var station = holding_of(cy, "S1")
     release(cy, draft(cy, bridge_works))
 
     move_clock(240h)
-    filed = file_pages(cy, "S1", filed, edit binder)
+    station.fetch(cy)
     move_clock(-240h)
-    _ = file_pages(cy, "S1", filed, edit binder)
+    station.fetch(cy)
 
     during_works = Clock.now() + 48h
-    expect cards_held(binder, "harbor", during_works)
+    expect station.cards_at("harbor", during_works)
       == [served_page(cy, "harbor", during_works).card]
   })
 }
@@ -701,7 +689,6 @@ test "releasing again once the clock is right withdraws pages for a closure that
   last_edit = each("\{}", `{"districts":{"hill":null}}`)
   with_server(() => {
     cy = hire("cy", :chief)
-    var binder: Book = Map()
     path = draft(cy, riverton.as_json())
 
     // S1 only covers the hill while its road is closed.
@@ -711,20 +698,20 @@ test "releasing again once the clock is right withdraws pages for a closure that
     }
 
     release(cy, path)
-    var filed = file_pages(cy, "S1", 0, edit binder)
+    var station = holding_of(cy, "S1")
     during_works = Clock.now() + 48h
-    expect cards_held(binder, "hill", during_works).size == 1
+    expect station.cards_at("hill", during_works).size == 1
 
     move_clock(240h)
     path_ahead = draft(cy, `{"closures":{"works":null}}`)
     expect cy.patch(path_ahead, last_edit).status() == 200
     release(cy, path_ahead)
-    filed = file_pages(cy, "S1", filed, edit binder)
+    station.fetch(cy)
 
     move_clock(-240h)
     release(cy, draft(cy, "\{}"))
-    _ = file_pages(cy, "S1", filed, edit binder)
-    expect cards_held(binder, "hill", during_works) == []
+    station.fetch(cy)
+    expect station.cards_at("hill", during_works) == []
   })
 }
 
@@ -801,32 +788,6 @@ test "a release that was saved before there were marks has one, which never chan
   )
 }
 
-// What a holder keeps between fetches, and the turn of the test in which its release was made.
-type Holding {
-  route: Text,
-  binder: Book = Map(),
-  since: Int = 0,
-  mark: Text = "",
-  made_in: Int = 0,
-}
-
-// Does as README.md says. Returns whether it had to start over.
-fn Holding.fetch(edit self, reader: TestClient) -> Bool {
-  var reply = reader.get("{@route}?since={@since}&mark={@mark}")
-  starts_over = reply.status() == 409
-  if starts_over {
-    @binder = Map()
-    reply = reader.get(@route)
-  }
-
-  for each in json.decode<List<Replacement>>(reply.json_at("districts")) {
-    @binder[each.district] = each.pages
-  }
-
-  (@since, @mark) = (reply.int_at("release"), reply.text_at("mark"))
-  starts_over
-}
-
 test "whatever is restored, a holder has the served cards, and only starts over if it must" (
   seed: u64,
 ) {
@@ -834,7 +795,9 @@ test "whatever is restored, a holder has the served cards, and only starts over 
   with_server(() => {
     cy = release_town_and_closure()
     var rng = random.new(seed)
-    var holders = [Holding { route: "/pages" }, Holding { route: "/stations/S2/pages" }]
+    routes: List<Text> = ["/pages", "/stations/S2/pages"]
+    var holders = routes.map(route => Holding { route, sends_mark: true })
+    var made_in = [0, 0]  // The turn that made each holder's release.
 
     // The turns that made the releases which the server has, and those that each backup has.
     var history: List<Int> = [0], backups: List<(Backup, List<Int>)> = [(back_up(), history)]
@@ -851,14 +814,17 @@ test "whatever is restored, a holder has the served cards, and only starts over 
         if rng.below(3) == 0 { backups.push((back_up(), history)) }
       }
 
-      edit holder = holders[rng.below(2)]
-      starts_over = holder.fetch(cy)
+      which = rng.below(2)
+      edit holder = holders[which]
+      starts_over = is_told_to_start_over(cy, holder.next_request())
+      if starts_over { holder = Holding { route: routes[which], sends_mark: true } }
+      holder.fetch(cy)
       for at in [may(2), may(9)] {
-        expect cards_held(holder.binder, "harbor", at) == [served_page(cy, "harbor", at).card]
+        expect holder.cards_at("harbor", at) == [served_page(cy, "harbor", at).card]
       }
 
-      expect starts_over == not history.has(holder.made_in)
-      holder.made_in = history[history.size - 1]
+      expect starts_over == not history.has(made_in[which])
+      made_in[which] = history[history.size - 1]
     }
   })
 }
@@ -896,12 +862,6 @@ fn hill_engine_lost(from: Int, until: Int) -> Shortage {
   Shortage { ..harbor_engine_lost(from, until), district: "hill" }
 }
 
-fn binder_of(reader: TestClient, station: Id) -> Book {
-  var binder: Book = Map()
-  _ = file_pages(reader, station, 0, edit binder)
-  binder
-}
-
 test "a vehicle that's out is named on its cards but not listed, and is back when that ends" {
   with_server(() => {
     cy = release_town_and_closure()
@@ -921,8 +881,8 @@ test "a vehicle that's out is named on its cards but not listed, and is back whe
       expect not reply.json_at("page.card.ladders").contains("out_of_service")
 
       for at in [may(10), may(12) - 1s] {
-        expect cards_held(binder_of(cy, "S1"), district, at) == [card_on(cy, district, 10)]
-        expect cards_held(binder_of(cy, "S2"), district, at) == []
+        expect holding_of(cy, "S1").cards_at(district, at) == [card_on(cy, district, 10)]
+        expect holding_of(cy, "S2").cards_at(district, at) == []
       }
 
       for at in [may(10) - 1s, may(12)] {
@@ -1066,16 +1026,17 @@ test "a chief sees that a move which covers one district uncovers another" {
 test "a moved vehicle's own station, and the one where it is, both get its pages" {
   with_server(() => {
     cy = release_town_and_closure()
-    var own = binder_of(cy, "S2"), host: Book = Map()
+    var own = holding_of(cy, "S2"), host = Holding { route: "/stations/S3/pages", since: 2 }
     release(cy, draft(cy, covering_the_harbor(1, 8)))
-    _ = file_pages(cy, "S2", 2, edit own)
-    _ = file_pages(cy, "S3", 2, edit host)
+    own.fetch(cy)
+    host.fetch(cy)
 
     week = Page { from: may(1), until: may(8), card: Frozen.of(card_on(cy, "harbor", 1)) }
-    expect host == Map.of_pairs([("harbor", [week])]) and binder_of(cy, "S3") == host
-    expect pages_of(own, "harbor").has(week)
-    for at in [may(1), may(8) - 1s] { expect cards_held(own, "hill", at) == [] }
-    expect cards_held(own, "hill", may(8)) == [card_on(cy, "hill", 8)]
+    expect host.binder == Map.of_pairs([("harbor", [week])])
+    expect holding_of(cy, "S3").binder == host.binder
+    expect pages_of(own.binder, "harbor").has(week)
+    for at in [may(1), may(8) - 1s] { expect own.cards_at("hill", at) == [] }
+    expect own.cards_at("hill", may(8)) == [card_on(cy, "hill", 8)]
 
     // If the move is called off, the page is withdrawn.
     release(cy, draft(cy, `{"moves":{"cover":null}}`))
@@ -1134,7 +1095,7 @@ test "an exception follows its vehicle's move, and is suspended while the vehicl
     expect in_the_shop.engines.suspended_exceptions == [foam]
     expect in_the_shop.engines.out_of_service == [Absence { vehicle: "E2", reason: "Pump repair" }]
     for station in ["S2", "S3"] {
-      expect cards_held(binder_of(cy, station), "hill", may(12)) == []
+      expect holding_of(cy, station).cards_at("hill", may(12)) == []
     }
   })
 }
@@ -1300,8 +1261,8 @@ test "a move can bring a vehicle onto a card, and take another off" {
     expect engines_of(covered) == engines
     expect engines_of(after) == "E1 120" and not after.is_short
     for station in ["S2", "S3"] {
-      expect cards_held(binder_of(cy, station), "harbor", may(10)) == [covered]
-      expect cards_held(binder_of(cy, station), "harbor", may(12)) == []
+      expect holding_of(cy, station).cards_at("harbor", may(10)) == [covered]
+      expect holding_of(cy, station).cards_at("harbor", may(12)) == []
     }
   })
 }
@@ -1320,7 +1281,7 @@ test "a station withdraws a card's pages once its only vehicle there is too far 
     release(cy, draft(cy, hill_ladder_within(290)))
     near = card_on(cy, "hill", 10)
     expect near.ladders.vehicles.map(entry => "{entry.vehicle} {entry.seconds}") == ["L1 290"]
-    expect cards_held(binder_of(cy, "S1"), "hill", may(10)) == [near]
+    expect holding_of(cy, "S1").cards_at("hill", may(10)) == [near]
 
     release(cy, draft(cy, hill_ladder_within(289)))
     distant = card_on(cy, "hill", 10)
@@ -1352,7 +1313,7 @@ test "an exception applies whether its vehicle is a distant backup, a near one o
       card = card_on(cy, "harbor", day)
       expect engines_of(card) == engines and card.engines.suspended_exceptions == []
       expect card.engines.vehicles.last()?.exception == foam.reason
-      expect cards_held(binder_of(cy, "S2"), "harbor", may(day)) == [card]
+      expect holding_of(cy, "S2").cards_at("harbor", may(day)) == [card]
     }
   })
 }
@@ -1376,7 +1337,7 @@ fn expect_foam_engine_second(reader: TestClient) {
     expect engines_of(card) == engines and card.is_short == is_short
     expect card.engines.vehicles[1].exception == "Carries foam"
     expect card.engines.suspended_exceptions == []
-    expect cards_held(binder_of(reader, "S2"), "harbor", may(day)) == [card]
+    expect holding_of(reader, "S2").cards_at("harbor", may(day)) == [card]
   }
 }
 
@@ -1400,7 +1361,7 @@ test "a distant exception moves up past backups that are left off, and is missed
     expect engines_of(in_the_shop) == "E1 120"
     expect in_the_shop.engines.suspended_exceptions == [foam]
     expect in_the_shop.engines.out_of_service == [Absence { vehicle: "E2", reason: "Pump repair" }]
-    expect cards_held(binder_of(cy, "S2"), "harbor", may(10)) == []
+    expect holding_of(cy, "S2").cards_at("harbor", may(10)) == []
   })
 }
 
