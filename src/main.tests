@@ -10,24 +10,35 @@ import server/scenarios {
 }
 import ./access { Role }
 import ./binders { Replacement }
-import ./card { Absence, Card, Entry }
+import ./card { Absence, Entry }
 import ./changes { Edits }
-import ./editions { Book, Page, pages_of }
+import ./editions { Page, pages_of }
 import ./model
-import ./random_towns
-import ./plan { District, Id, Kilograms, Need, Plan, Road, Seconds, Station, Vehicle }
+import ./plan { District, Id, Need, Plan, Road, Seconds, Station, Vehicle }
 import ./problems { Problem, Section }
+import ./random_towns
 import ./report { Report, Shortage }
-import ./scenes/helpers/holding { Holding, holding_of }
 import ./riverton { may, move, outage }
-import ./scenes {
-  Backup, add_person, back_up, restore, bridge_works, closing, draft, edits_of, hire, log_in,
-  release, release_town_and_closure,
+import ./scenes/helpers/answers {
+  card_on, conflict, engines_of, expect_foam_engine_second, harbor_engine_lost, hill_engine_lost,
+  is_told_to_start_over, lost_coverage, problems_of, served_page,
+}
+import ./scenes/helpers/holding { Holding, holding_of }
+import ./scenes/helpers/steps {
+  Backup, add_person, back_up, draft, first_version, hire, log_in, release,
+  release_town_and_closure, restore,
+}
+import ./scenes/helpers/town_edits {
+  bridge_limit, bridge_works, closing, covering_the_harbor, edits_of, new_name, no_first_engine,
+  pump_repair, town_with,
 }
 
 with scenarios
 
-fn with_server(scene: fn()) { scenarios.run(main, settings: scenes.settings, scene) }
+// Starts the server on an empty disk, with an account named admin.
+pub fn with_server(scene: fn()) {
+  scenarios.run(main, settings: ["ADMIN_NAME=admin", "ADMIN_PASSWORD=admin password"], scene)
+}
 
 test "a draft is saved once for each idempotency key, even across a crash" {
   with_server(() => {
@@ -179,22 +190,6 @@ test "a review highlights lost coverage, and waits until the draft has no proble
   })
 }
 
-fn lost_coverage(planner: TestClient, edits: Str) -> List<Shortage> {
-  review = planner.get("{draft(planner, edits)}/review")
-  json.decode<Report>(review.json_at("report")).lost_coverage
-}
-
-fn harbor_engine_lost(from: Int, until: Int) -> Shortage {
-  Shortage { district: "harbor", kind: :engine, from: may(from), until: may(until), short_by: 1 }
-}
-
-// The edits that make a change to Riverton.
-fn town_with(change: fn(edit Plan)) -> Text {
-  var plan = riverton.town()
-  change(edit plan)
-  json.encode(plan)
-}
-
 test "it's a loss if an engine that's already late is cut off, and the release records it" {
   with_server(() => {
     (cy, edits) = (release_town_and_closure(), closing("dock-rd", 3, 10, [:engine]))
@@ -260,12 +255,6 @@ test "a district's preview shows its own exceptions, and no other's" {
   })
 }
 
-// The version of a draft that has had one edit, before any release.
-fn first_version(path: Str) -> Text {
-  id = path.trim_prefix("/drafts/")
-  json.object().put("draft", id).put("revision", 1).put("base_release", 0).finish()
-}
-
 test "a chief releases a draft, and a planner or an admin can't" {
   with_server(() => {
     (ann, cy) = (hire("ann", :planner), hire("cy", :chief))
@@ -306,8 +295,6 @@ test "a release is refused if the draft or the cards have changed since the revi
     release(cy, path)
   })
 }
-
-const new_name = `{"stations":{"S1":{"name":"Mill Station","junction":"west"}}}`
 
 test "one draft's review doesn't release another, and nor does a version that names none" {
   with_server(() => {
@@ -487,10 +474,6 @@ fn release_plan(chief: TestClient, was: Plan, wanted: Plan) {
   expect json.decode<Plan>(chief.get("/plan").json_at("plan")) == wanted
 }
 
-fn served_page(reader: TestClient, district: Id, at: Moment) -> Page {
-  json.decode<Page>(reader.get("/districts/{district}/card?at={at}").json_at("page"))
-}
-
 test "what's served, and what a station files, agree with the model across releases" (seed: u64) {
   set_time_limit(120s)
   with_server(() => {
@@ -525,8 +508,6 @@ test "what's served, and what a station files, agree with the model across relea
     }
   })
 }
-
-const no_first_engine = `{"vehicles":{"E1":null}}`
 
 test "if the clock is set back, the latest release is still the one in force" {
   with_server(() => {
@@ -715,11 +696,6 @@ test "releasing again once the clock is right withdraws pages for a closure that
   })
 }
 
-fn is_told_to_start_over(reader: TestClient, path: Str) -> Bool {
-  reply = reader.get(path)
-  reply.status() == 409 and reply.text_at("error") == "start_over"
-}
-
 test "a holder of a release that a restore lost has to start over, even once its number is reused" {
   with_server(() => {
     cy = release_town_and_closure()
@@ -829,9 +805,6 @@ test "whatever is restored, a holder has the served cards, and only starts over 
   })
 }
 
-const pump_repair = `{"outages":{"pump":{"vehicle":"E2","reason":"Pump repair",`
-  + `"from":"2040-05-10T06:00:00Z","until":"2040-05-12T06:00:00Z"}}}`
-
 test "an outage is drafted and released, and its vehicle can't then be removed without it" {
   with_server(() => {
     cy = release_town_and_closure()
@@ -847,19 +820,6 @@ test "an outage is drafted and released, and its vehicle can't then be removed w
     release(cy, removal)
     expect cy.get("/plan").json_at("plan.outages") == "\{}"
   })
-}
-
-fn card_on(reader: TestClient, district: Id, day: Int) -> Card {
-  served_page(reader, district, may(day)).card
-}
-
-// Describes a card's engines, as in "E1 120, E2 300".
-fn engines_of(card: Card) -> Text {
-  card.engines.vehicles.map(entry => "{entry.vehicle} {entry.seconds}").join(", ")
-}
-
-fn hill_engine_lost(from: Int, until: Int) -> Shortage {
-  Shortage { ..harbor_engine_lost(from, until), district: "hill" }
 }
 
 test "a vehicle that's out is named on its cards but not listed, and is back when that ends" {
@@ -934,10 +894,6 @@ test "overlapping outages give the reason of the lowest id, and can leave no eng
   })
 }
 
-fn problems_of(planner: TestClient, path: Str) -> List<Problem> {
-  json.decode<List<Problem>>(planner.get(path).json_at("problems"))
-}
-
 test "one move may start as another ends, and each that overlaps has that problem once" {
   with_server(() => {
     cy = release_town_and_closure()
@@ -993,14 +949,6 @@ test "two drafts' moves can't be released to overlap, and a move's station can't
     removal = draft(cy, `{"stations":{"S2":null},"vehicles":{"E2":null}}`)
     expect problems_of(cy, removal)
       == [Problem { section: :moves, id: "a", fault: :unknown_station }]
-  })
-}
-
-// The edits that add S3 at the harbor, and move E2 there between two days of May.
-fn covering_the_harbor(from: Int, until: Int) -> Text {
-  edits_of(edits => {
-    edits.stations["S3"] = Station { name: "Harbor Station", junction: "harbor" }
-    edits.moves["cover"] = move("E2", "S3", may(from), may(until))
   })
 }
 
@@ -1331,16 +1279,6 @@ test "an exception keeps the only engine that's in time on the card, however low
   })
 }
 
-fn expect_foam_engine_second(reader: TestClient) {
-  for (day, engines, is_short) in [(1, "E1 500, E2 300", true), (8, "E1 120, E2 300", false)] {
-    card = card_on(reader, "harbor", day)
-    expect engines_of(card) == engines and card.is_short == is_short
-    expect card.engines.vehicles[1].exception == "Carries foam"
-    expect card.engines.suspended_exceptions == []
-    expect holding_of(reader, "S2").cards_at("harbor", may(day)) == [card]
-  }
-}
-
 test "a distant exception moves up past backups that are left off, and is missed while it's out" {
   with_server(() => {
     (cy, foam) = (release_town_and_closure(), riverton.exception("harbor", "E2", 3))
@@ -1439,17 +1377,6 @@ test "a saved release that left off an exception's vehicle keeps its pages, and 
     expect changed.int_at("districts.size") == 1
     expect changed.text_at("districts.0.district") == "harbor"
   })
-}
-
-// The edits that give old-bridge this weight limit.
-fn bridge_limit(weight_kg: Kilograms?) -> Text {
-  var bridge = riverton.town().roads["old-bridge"]
-  bridge.limits.weight_kg = weight_kg
-  edits_of(edits => edits.roads["old-bridge"] = bridge)
-}
-
-fn conflict(section: Section, id: Id) -> Problem {
-  Problem { section, id, fault: :changed_by_later_release }
 }
 
 test "a stale draft can't lift a weight limit that was put back, until a planner sends that again" {

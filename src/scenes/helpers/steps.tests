@@ -1,16 +1,9 @@
-// Helpers for tests that run the real server on a simulated network, disk and clock.
+// What people do in a scene: log in, draft, release, back up and restore.
 import json
 import server/scenarios { TestClient, anonymous, as_user, kill, main_host, start }
-import ./access { Role }
-import ./changes { Edits }
-import ./plan { Closure, Id, Kinds }
-import ./riverton { closure, may }
-
-pub const settings: List<Text> = ["ADMIN_NAME=admin", "ADMIN_PASSWORD=admin password"]
-
-// Scenes begin on March 1.
-pub const bridge_works = `{"closures":{"works":{"road":"old-bridge","reason":"New deck",`
-  + `"from":"2027-03-03T00:00:00Z","until":"2027-03-05T00:00:00Z"}}}`
+import ../../access { Role }
+import ../../riverton
+import ./town_edits { closing }
 
 pub fn log_in(name: Str) -> TestClient {
   as_user(name)
@@ -35,23 +28,16 @@ pub fn draft(planner: TestClient, edits: Str) -> Text {
   "/drafts/{id}"
 }
 
+// The version of a draft that has had one edit, before any release.
+pub fn first_version(path: Str) -> Text {
+  id = path.trim_prefix("/drafts/")
+  json.object().put("draft", id).put("revision", 1).put("base_release", 0).finish()
+}
+
 // Reviews a draft and releases it.
 pub fn release(chief: TestClient, draft_path: Str) {
   version = chief.get("{draft_path}/review").json_at("version")
   expect chief.post("{draft_path}/release", version).status() == 201
-}
-
-// The edits that close a road between two days of that May.
-pub fn closing(road: Id, from: Int, until: Int, closed_to: Kinds = [:engine, :ladder]) -> Text {
-  works = Closure { ..closure(road, may(from), may(until)), closed_to }
-  edits_of(edits => edits.closures[road] = works)
-}
-
-// The edits that `add` makes.
-pub fn edits_of(add: fn(edit Edits)) -> Text {
-  var edits = Edits {}
-  add(edit edits)
-  json.encode(edits)
 }
 
 // Release 1 is Riverton, and release 2 closes its bridge from May 1 to 8. Returns the chief.
