@@ -36,8 +36,12 @@ import ./scenes/helpers/town_edits {
 with scenarios
 
 // Starts the server on an empty disk, with an account named admin.
-pub fn with_server(scene: fn()) {
-  scenarios.run(main, settings: ["ADMIN_NAME=admin", "ADMIN_PASSWORD=admin password"], scene)
+pub fn with_server(scene: fn()) { with_server_on([], admin: "admin", scene) }
+
+// Starts it on a disk that has these files, and adds an admin of that name.
+pub fn with_server_on(files: [(Str, [u8])], admin: Str, scene: fn()) {
+  settings: List<Text> = ["ADMIN_NAME={admin}", "ADMIN_PASSWORD={admin} password"]
+  scenarios.run(main, settings: settings, files: files, scene)
 }
 
 test "a draft is saved once for each idempotency key, even across a crash" {
@@ -733,37 +737,6 @@ test "a mark is safe in a URL, and only matters beside a release's number" {
   })
 }
 
-// Riverton and its bridge's closure, as the last build without marks saved them.
-const old_head: [u8] = embed "../test/before_marks/state.0"
-const old_journal: [u8] = embed "../test/before_marks/state.1"
-const old_end: [u8] = embed "../test/before_marks/state.end"
-
-test "a release that was saved before there were marks has one, which never changes" {
-  files: [(Str, [u8])] = [
-    ("data/state.0", old_head),
-    ("data/state.1", old_journal),
-    ("data/state.end", old_end),
-  ]
-  scenarios.run(
-    main,
-    settings: ["ADMIN_NAME=al", "ADMIN_PASSWORD=al password"],
-    files: files,
-    () => {
-      (al, mark) = (log_in("al"), "2-1799500057268358")
-      expect al.get("/pages").text_at("mark") == mark
-      kill()
-      start([])
-      expect al.get("/pages").text_at("mark") == mark
-
-      expect al.get("/pages?since=2&mark={mark}").json_at("districts") == "[]"
-      expect is_told_to_start_over(al, "/pages?since=2&mark=2-1799500057268359")
-      expect is_told_to_start_over(al, "/pages?since=1&mark={mark}")
-      refusal = al.get("/pages?since=9")
-      expect refusal.status() == 400 and refusal.text_at("error") == "no_such_release"
-    },
-  )
-}
-
 test "whatever is restored, a holder has the served cards, and only starts over if it must" (
   seed: u64,
 ) {
@@ -1048,50 +1021,6 @@ test "an exception follows its vehicle's move, and is suspended while the vehicl
   })
 }
 
-// Starts the server on these files, and gives the scene a new chief.
-fn with_saved_data(files: [(Str, [u8])], scene: fn(TestClient)) {
-  // The saved accounts' passwords don't work under a test's fast hashes.
-  new_admin: List<Text> = ["ADMIN_NAME=al", "ADMIN_PASSWORD=al password"]
-  scenarios.run(main, settings: new_admin, files: files, () => {
-    chief = `{"name":"bo","password":"bo password","role":"chief"}`
-    expect log_in("al").post("/people", chief).status() == 201
-    scene(log_in("bo"))
-  })
-}
-
-// Riverton, its bridge's closure and a draft that renames S1, as the last build without outages and
-// moves saved them. The .json files are what it answered for its pages and release 2's report.
-const earlier_head: [u8] = embed "../test/before_outages/state.0"
-const earlier_journal: [u8] = embed "../test/before_outages/state.1"
-const earlier_end: [u8] = embed "../test/before_outages/state.end"
-const earlier_pages: [u8] = embed "../test/before_outages/pages.json"
-const earlier_report: [u8] = embed "../test/before_outages/report.json"
-
-test "data from before outages and moves opens as it was, and its draft changes no page" {
-  files: [(Str, [u8])] = [
-    ("data/state.0", earlier_head),
-    ("data/state.1", earlier_journal),
-    ("data/state.end", earlier_end),
-  ]
-
-  with_saved_data(files, bo => {
-    path = "/drafts/{bo.get("/drafts").text_at("drafts.0.id")}"
-    for section in ["outages", "moves"] {
-      expect bo.get("/plan").json_at("plan.{section}") == "\{}"
-      expect bo.get(path).json_at("changes.{section}") == "\{}"
-    }
-
-    pages = bo.get("/pages")
-    expect pages.body == earlier_pages.trim_end().utf8_lossy()
-
-    release(bo, path)
-    expect bo.get("/plan").text_at("plan.stations.S1.name") == "Mill Station"
-    changed = bo.get("/pages?since=2&mark={pages.text_at("mark")}")
-    expect changed.int_at("release") == 3 and changed.json_at("districts") == "[]"
-    expect bo.get("/releases/2/report").body == earlier_report.trim_end().utf8_lossy()
-  })
-}
-
 // The edits that give the harbor's engines this limit on their backups.
 fn limiting_the_harbor(seconds: Seconds?) -> Text {
   var harbor = riverton.town().districts["harbor"]
@@ -1312,73 +1241,6 @@ test "it's a loss if a required engine becomes a backup that's left off" {
   })
 }
 
-// Riverton, its bridge's closure, a draft that renames S1 and one that gives the hill a backup, as
-// the last build without limits on backups saved them. The .json files are what it answered.
-const unlimited_head: [u8] = embed "../test/before_backup_limits/state.0"
-const unlimited_journal: [u8] = embed "../test/before_backup_limits/state.1"
-const unlimited_end: [u8] = embed "../test/before_backup_limits/state.end"
-const unlimited_pages: [u8] = embed "../test/before_backup_limits/pages.json"
-const unlimited_report: [u8] = embed "../test/before_backup_limits/report.json"
-
-test "data from before limits on backups opens with none, and its draft changes no page" {
-  files: [(Str, [u8])] = [
-    ("data/state.0", unlimited_head),
-    ("data/state.1", unlimited_journal),
-    ("data/state.end", unlimited_end),
-  ]
-
-  with_saved_data(files, bo => {
-    listed = bo.get("/drafts")
-    renaming = "/drafts/{listed.text_at("drafts.0.id")}"
-    for_the_hill = "/drafts/{listed.text_at("drafts.1.id")}"
-    for path in ["/plan", for_the_hill] {
-      expect bo.get(path).contains("backups")
-        and not bo.get(path).contains("backups_within_seconds")
-    }
-
-    pages = bo.get("/pages")
-    expect pages.body == unlimited_pages.trim_end().utf8_lossy()
-
-    release(bo, renaming)
-    expect bo.get("/plan").text_at("plan.stations.S1.name") == "Mill Station"
-    changed = bo.get("/pages?since=2&mark={pages.text_at("mark")}")
-    expect changed.int_at("release") == 3 and changed.json_at("districts") == "[]"
-    expect bo.get("/releases/2/report").body == unlimited_report.trim_end().utf8_lossy()
-
-    release(bo, for_the_hill)
-    expect engines_of(card_on(bo, "hill", 10)) == "E2 90, E1 290"
-  })
-}
-
-// Riverton, its bridge's closure, a release that places E2 second at the harbor but over its limit,
-// and a draft that renames S1, as the last build that left such a vehicle off saved them.
-const hidden_head: [u8] = embed "../test/before_distant_exceptions/state.0"
-const hidden_journal: [u8] = embed "../test/before_distant_exceptions/state.1"
-const hidden_end: [u8] = embed "../test/before_distant_exceptions/state.end"
-const hidden_pages: [u8] = embed "../test/before_distant_exceptions/pages.json"
-
-test "a saved release that left off an exception's vehicle keeps its pages, and the next lists it" {
-  files: [(Str, [u8])] = [
-    ("data/state.0", hidden_head),
-    ("data/state.1", hidden_journal),
-    ("data/state.end", hidden_end),
-  ]
-
-  with_saved_data(files, bo => {
-    expect bo.get("/pages").body == hidden_pages.trim_end().utf8_lossy()
-    expect engines_of(card_on(bo, "harbor", 1)) == "E1 500"
-
-    renaming = "/drafts/{bo.get("/drafts").text_at("drafts.0.id")}"
-    expect problems_of(bo, renaming) == []
-    release(bo, renaming)
-    expect_foam_engine_second(bo)
-
-    changed = bo.get("/stations/S2/pages?since=3")
-    expect changed.int_at("districts.size") == 1
-    expect changed.text_at("districts.0.district") == "harbor"
-  })
-}
-
 test "a stale draft can't lift a weight limit that was put back, until a planner sends that again" {
   with_server(() => {
     cy = release_town_and_closure()
@@ -1427,42 +1289,6 @@ test "a conflict doesn't clear when a release puts the item back as it was" {
     expect problems_of(cy, repair) == [conflict(:outages, "o")]
     expect problems_of(cy, renaming) == []
     expect problems_of(cy, draft(cy, bridge_limit(none))) == []
-  })
-}
-
-// Riverton, its bridge's closure and two drafts, as the last build that didn't note each release's
-// changes saved them. The first lifts old-bridge's limit, which release 3 has lowered since. The
-// second speeds up dock-rd, which release 3 slowed and release 4 put back.
-const stale_head: [u8] = embed "../test/before_lasting_conflicts/state.0"
-const stale_journal: [u8] = embed "../test/before_lasting_conflicts/state.1"
-const stale_end: [u8] = embed "../test/before_lasting_conflicts/state.end"
-
-test "saved drafts open with the problems that they had, and later releases count against them" {
-  files: [(Str, [u8])] = [
-    ("data/state.0", stale_head),
-    ("data/state.1", stale_journal),
-    ("data/state.end", stale_end),
-  ]
-
-  with_saved_data(files, bo => {
-    listed = bo.get("/drafts")
-    lifting = "/drafts/{listed.text_at("drafts.0.id")}"
-    faster = "/drafts/{listed.text_at("drafts.1.id")}"
-    expect problems_of(bo, lifting) == [conflict(:roads, "old-bridge")]
-    expect problems_of(bo, faster) == []
-    expect bo.get(faster).json_at("changes.roads.dock-rd")
-      == `{"before":{"from":"east","to":"harbor","seconds":300,"one_way":false,"limits":{}},`
-        + `"after":{"from":"east","to":"harbor","seconds":280,"one_way":false,"limits":{}}}`
-
-    release(bo, draft(bo, bridge_limit(20_000)))
-    expect problems_of(bo, lifting) == [conflict(:roads, "old-bridge")]
-    expect problems_of(bo, faster) == []
-
-    for seconds in [310, 300] {
-      release(bo, draft(bo, town_with(plan => plan.roads["dock-rd"].seconds = seconds)))
-    }
-
-    expect problems_of(bo, faster) == [conflict(:roads, "dock-rd")]
   })
 }
 
