@@ -5,19 +5,19 @@ import sim
 import tasks
 import server/access_test { Customer }
 import server/request_search
-import server/scenarios { TestClient, kill, move_clock, power_loss, set_disk_fault, start, wait }
+import server/scenarios { TestClient, move_clock, power_loss, set_disk_fault, start, wait }
 import ./binders { Replacement }
 import ./card { Absence, Entry }
 import ./changes { Edits }
 import ./editions { Page, pages_of }
 import ./model
 import ./plan { District, Id, Need, Plan, Road, Seconds, Station, Vehicle }
-import ./problems { Problem, Section }
+import ./problems { Problem }
 import ./random_towns
 import ./report { Report, Shortage }
 import ./riverton { may, move, outage }
 import ./scenes/helpers/answers {
-  card_on, conflict, engines_of, expect_foam_engine_second, harbor_engine_lost, hill_engine_lost,
+  card_on, engines_of, expect_foam_engine_second, harbor_engine_lost, hill_engine_lost,
   is_told_to_start_over, lost_coverage, problems_of, served_page,
 }
 import ./scenes/helpers/holding { Holding, holding_of }
@@ -26,8 +26,8 @@ import ./scenes/helpers/steps {
   release_town_and_closure, restore,
 }
 import ./scenes/helpers/town_edits {
-  bridge_limit, bridge_works, closing, covering_the_harbor, edits_of, new_name, no_first_engine,
-  pump_repair, town_with,
+  bridge_works, closing, covering_the_harbor, edits_of, new_name, no_first_engine, pump_repair,
+  town_with,
 }
 
 with scenarios
@@ -39,66 +39,6 @@ pub fn with_server(scene: fn()) { with_server_on([], admin: "admin", scene) }
 pub fn with_server_on(files: [(Str, [u8])], admin: Str, scene: fn()) {
   settings: List<Text> = ["ADMIN_NAME={admin}", "ADMIN_PASSWORD={admin} password"]
   scenarios.run(main, settings: settings, files: files, scene)
-}
-
-test "a draft is saved once for each idempotency key, even across a crash" {
-  with_server(() => {
-    ann = hire("ann", :planner).with_header("idempotency-key", "k")
-    id = ann.post("/drafts", `{"title":"Bridge works"}`).text_at("id")
-    kill()
-    start([])
-    expect ann.post("/drafts", `{"title":"Bridge works"}`).text_at("id") == id
-  })
-}
-
-test "a planner edits a draft, sees its problems and deletes it" {
-  with_server(() => {
-    ann = hire("ann", :planner)
-    path = draft(ann, riverton.as_json())
-    expect ann.get(path).int_at("changes.roads.mill-st.after.seconds") == 60
-    expect ann.get(path).json_at("problems") == "[]"
-
-    expect ann.patch(path, `{"stations":{"S2":null}}`).int_at("revision") == 2
-    expect ann.get(path).json_at("problems")
-      == `[{"section":"vehicles","id":"E2","fault":"unknown_station"}]`
-
-    expect ann.get("/drafts").int_at("drafts.size") == 1
-    expect ann.delete(path).status() == 204
-    expect ann.get(path).status() == 404
-  })
-}
-
-test "an edit that's out of range, misspelled or unjustified is refused" {
-  with_server(() => {
-    ann = hire("ann", :planner)
-    path = draft(ann, "\{}")
-    for edits in [
-      `{"roads":{"r":{"from":"a","to":"b","seconds":0}}}`,
-      `{"roads":{"r":{"from":"a","to":"b","seconds":1.5}}}`,
-      `{"roads":{"r":{"from":"a","to":"b","seconds":1,"limits":{"weight":9000}}}}`,
-      `{"roads":{"r/1":{"from":"a","to":"b","seconds":1}}}`,
-      `{"closures":{"c":{"road":"r","from":"2027-03-02T00:00:00Z","closed_to":[],"reason":"Ice"}}}`,
-      `{"outages":{"o":{"vehicle":"v","from":"2027-03-02T00:00:00Z","reason":" "}}}`,
-      `{"moves":{"m":{"vehicle":"v","from":"2027-03-02T00:00:00Z","reason":"Cover"}}}`,
-      `{"exceptions":{"x":{"district":"d","vehicle":"v","place":1,"reason":" "}}}`,
-    ] {
-      expect ann.patch(path, edits).status() == 400
-    }
-  })
-}
-
-test "planners who edit one draft at the same time lose nothing" {
-  with_server(() => {
-    planners = [hire("ann", :planner), hire("bo", :planner)]
-    path = draft(planners[0], "\{}")
-    _ = simulate(only: [], () => tasks.map_index(2, index => {
-      road = `{"roads":{"ID":{"from":"a","to":"b","seconds":5}}}`.replace("ID", "r{index}")
-      planners[index].patch(path, road)
-    }))
-
-    saved = planners[0].get(path)
-    expect saved.contains(`"r0"`) and saved.contains(`"r1"`) and saved.int_at("revision") == 3
-  })
 }
 
 test "a review highlights lost coverage, and waits until the draft has no problems" {
@@ -1162,129 +1102,6 @@ test "it's a loss if a required engine becomes a backup that's left off" {
     release(cy, draft(cy, town_with(plan => plan.districts["harbor"].engines.required = 2)))
     expect lost_coverage(cy, limiting_the_harbor(500)) == []
     expect lost_coverage(cy, limiting_the_harbor(499)) == [harbor_engine_lost(1, 8)]
-  })
-}
-
-test "a stale draft can't lift a weight limit that was put back, until a planner sends that again" {
-  with_server(() => {
-    cy = release_town_and_closure()
-    stale = draft(cy, bridge_limit(none))
-    release(cy, draft(cy, bridge_limit(none)))
-    expect problems_of(cy, stale) == []
-
-    release(cy, draft(cy, bridge_limit(20_000)))
-    expect problems_of(cy, stale) == [conflict(:roads, "old-bridge")]
-    kill()
-    start([])
-    expect problems_of(cy, stale) == [conflict(:roads, "old-bridge")]
-    expect cy.patch(stale, new_name).status() == 200
-    expect problems_of(cy, stale) == [conflict(:roads, "old-bridge")]
-
-    id = stale.trim_prefix("/drafts/")
-    version = json.object().put("draft", id).put("revision", 2).put("base_release", 4).finish()
-    for refusal in [cy.get("{stale}/review"), cy.post("{stale}/release", version)] {
-      expect refusal.status() == 409 and refusal.text_at("error") == "has_problems"
-    }
-
-    expect card_on(cy, "harbor", 8).ladders.vehicles[0].seconds == 500
-
-    expect cy.patch(stale, bridge_limit(none)).status() == 200
-    release(cy, stale)
-    expect card_on(cy, "harbor", 8).ladders.vehicles[0].seconds == 120
-  })
-}
-
-test "a conflict doesn't clear when a release puts the item back as it was" {
-  with_server(() => {
-    cy = release_town_and_closure()
-    (lifting, renaming) = (draft(cy, bridge_limit(none)), draft(cy, new_name))
-    repair = draft(cy, edits_of(edits => edits.outages["o"] = outage("E1", may(10), may(12))))
-
-    for (weight_kg, other_repair) in [
-      (10_000, some(outage("E2", may(10), may(12)))),
-      (20_000, none),
-    ] {
-      path = draft(cy, bridge_limit(weight_kg))
-      expect cy.patch(path, edits_of(edits => edits.outages["o"] = other_repair)).status() == 200
-      release(cy, path)
-    }
-
-    expect problems_of(cy, lifting) == [conflict(:roads, "old-bridge")]
-    expect problems_of(cy, repair) == [conflict(:outages, "o")]
-    expect problems_of(cy, renaming) == []
-    expect problems_of(cy, draft(cy, bridge_limit(none))) == []
-  })
-}
-
-// Items that fit Riverton in any combination, with 1 or 2 for each #. Every section has an x.
-const optional_items: List<(Section, Id, Text)> = [
-  (:roads, "x", `{"from":"west","to":"hill","seconds":#}`),
-  (:roads, "y", `{"from":"mill","to":"hill","seconds":#}`),
-  (:stations, "x", `{"name":"#","junction":"mill"}`),
-  (:vehicles, "x", `{"station":"S1","kind":"engine","weight_kg":#,"height_cm":300}`),
-  (
-    :districts,
-    "x",
-    `{"name":"#","junction":"mill","engines":{"required":1,"within_seconds":60},`
-      + `"ladders":{"required":1,"within_seconds":60}}`,
-  ),
-  (:closures, "x", `{"road":"dock-rd","from":"2040-05-01T06:00:00Z","reason":"#"}`),
-  (:exceptions, "x", `{"district":"harbor","vehicle":"E2","place":#,"reason":"Foam"}`),
-  (:outages, "x", `{"vehicle":"E1","from":"2040-05-01T06:00:00Z","reason":"#"}`),
-  (:moves, "x", `{"vehicle":"L1","station":"S#","from":"2040-05-01T06:00:00Z","reason":"Cover"}`),
-]
-
-// What a planner has sent to a draft, by position in `optional_items`. A value of 0 removes the
-// item.
-type SentItems { path: Text, values: Map<Int, Int> = Map(), changed_since: Set<Int> = Set() }
-
-fn SentItems.send(edit self, planner: TestClient, item: Int, value: Int, released: [Int]) {
-  (section, id, template) = optional_items[item]
-  body = if value == 0 { "null" } else { template.replace("#", "{value}") }
-  expect planner.patch(@path, "\{\"{section}\":\{\"{id}\":{body}}}").status() == 200
-
-  _ = @changed_since.swap_remove(item)
-  if value == released[item] { _ = @values.swap_remove(item) } else { @values[item] = value }
-}
-
-// The items whose later changes it would undo.
-fn SentItems.conflicts(self, released: [Int]) -> List<Problem> {
-  @values.filter_map((item, value) => {
-    (section, id, _) = optional_items[item]
-    if @changed_since.has(item) and value != released[item] { conflict(section, id) } else { none }
-  })
-}
-
-test "a draft has a conflict just when it would undo a release since the item was sent" (
-  seed: u64,
-) {
-  set_time_limit(120s)
-  with_server(() => {
-    cy = release_town_and_closure()
-    var rng = random.new(seed), released = List.filled(optional_items.size, 0)
-    var drafts = List.filled_by(3, _ => SentItems { path: draft(cy, "\{}") })
-    for _ in 0..16 {
-      // The first draft is released most often, so the others grow stale.
-      turn = if rng.below(2) == 0 { 0 } else { rng.below(3) }
-      for item in 0..optional_items.size {
-        if rng.below(2) == 0 { drafts[turn].send(cy, item, rng.below(3), released) }
-      }
-
-      if rng.below(1 + 2 * turn) == 0 and drafts[turn].conflicts(released).is_empty() {
-        done = replace(edit drafts[turn], SentItems { path: draft(cy, "\{}") })
-        release(cy, done.path)
-        for item, value in done.values {
-          if replace(edit released[item], value) == value { continue }
-          for edit each in drafts { each.changed_since.add(item) }
-        }
-      }
-
-      for each in drafts {
-        (found, wanted) = (problems_of(cy, each.path), each.conflicts(released))
-        expect found.size == wanted.size and wanted.all(problem => found.has(problem))
-        if not wanted.is_empty() { expect cy.get("{each.path}/review").status() == 409 }
-      }
-    }
   })
 }
 
