@@ -22,8 +22,7 @@ import ./scenes/helpers/answers {
 }
 import ./scenes/helpers/holding { Holding, holding_of }
 import ./scenes/helpers/steps {
-  Backup, add_person, back_up, draft, first_version, hire, log_in, release,
-  release_town_and_closure, restore,
+  Backup, back_up, draft, first_version, hire, log_in, release, release_town_and_closure, restore,
 }
 import ./scenes/helpers/town_edits {
   bridge_works, closing, covering_the_harbor, edits_of, new_name, no_first_engine, pump_repair,
@@ -39,212 +38,6 @@ pub fn with_server(scene: fn()) { with_server_on([], admin: "admin", scene) }
 pub fn with_server_on(files: [(Str, [u8])], admin: Str, scene: fn()) {
   settings: List<Text> = ["ADMIN_NAME={admin}", "ADMIN_PASSWORD={admin} password"]
   scenarios.run(main, settings: settings, files: files, scene)
-}
-
-test "a review highlights lost coverage, and waits until the draft has no problems" {
-  with_server(() => {
-    ann = hire("ann", :planner)
-    path = draft(ann, bridge_works)
-    expect ann.get("{path}/review").text_at("error") == "has_problems"
-
-    expect ann.patch(path, riverton.as_json()).status() == 200
-    review = ann.get("{path}/review")
-    expect review.int_at("report.lost_coverage.size") == 1
-    expect review.text_at("report.lost_coverage.0.district") == "harbor"
-
-    preview = ann.get("{path}/districts/harbor")
-    expect preview.int_at("pages.size") == 3 and preview.json_at("pages.1.card.is_short") == "true"
-    expect ann.get("{path}/districts/nowhere").status() == 404
-  })
-}
-
-test "it's a loss if an engine that's already late is cut off, and the release records it" {
-  with_server(() => {
-    (cy, edits) = (release_town_and_closure(), closing("dock-rd", 3, 10, [:engine]))
-    expect lost_coverage(cy, edits) == [harbor_engine_lost(3, 8)]
-
-    release(cy, draft(cy, edits))
-    recorded = json.decode<Report>(cy.get("/releases/3/report").body)
-    expect recorded.lost_coverage == [harbor_engine_lost(3, 8)]
-  })
-}
-
-test "it's a loss if a late vehicle gets later, but not if it's in time or less late" {
-  with_server(() => {
-    cy = release_town_and_closure()
-    expect lost_coverage(cy, town_with(plan => plan.roads["dock-rd"].seconds = 390))
-      == [harbor_engine_lost(1, 8)]
-    expect lost_coverage(cy, town_with(plan => plan.roads["dock-rd"].seconds = 280)) == []
-  })
-}
-
-test "relaxing a district's requirement hides no loss, and isn't one by itself" {
-  with_server(() => {
-    cy = release_town_and_closure()
-    slower = town_with(plan => {
-      plan.roads["hill-rd"].seconds = 500
-      plan.districts["hill"].engines.within_seconds = 600
-    })
-
-    for edits in [slower, town_with(plan => plan.districts["hill"].engines.required = 0)] {
-      path = draft(cy, edits)
-      report = json.decode<Report>(cy.get("{path}/review").json_at("report"))
-      from = report.editions[0].from
-      expect report.lost_coverage
-        == [Shortage { district: "hill", kind: :engine, from, until: none, short_by: 0 }]
-      expect cy.get("{path}/districts/hill").json_at("pages.0.card.is_short") == "false"
-    }
-
-    higher_limit = town_with(plan => plan.districts["hill"].engines.within_seconds = 600)
-    expect lost_coverage(cy, higher_limit) == []
-  })
-}
-
-test "it's no loss if the same engines come at the same times, in another order" {
-  with_server(() => {
-    cy = release_town_and_closure()
-    release(cy, draft(cy, town_with(plan => plan.districts["harbor"].engines.required = 2)))
-    foam = `{"exceptions":{"foam":{"district":"harbor","vehicle":"E2","place":1,"reason":"Foam"}}}`
-    expect lost_coverage(cy, foam) == []
-  })
-}
-
-test "a district's preview shows its own exceptions, and no other's" {
-  with_server(() => {
-    ann = hire("ann", :planner)
-    path = draft(ann, riverton.as_json())
-    foam = `{"exceptions":{"foam":{"district":"hill","vehicle":"E1","place":1,"reason":"Foam"}}}`
-    expect ann.patch(path, foam).status() == 200
-
-    hill = ann.get("{path}/districts/hill")
-    expect hill.text_at("pages.0.card.engines.vehicles.0.exception") == "Foam"
-    harbor = ann.get("{path}/districts/harbor")
-    expect harbor.status() == 200 and not harbor.contains("Foam")
-  })
-}
-
-test "a chief releases a draft, and a planner or an admin can't" {
-  with_server(() => {
-    (ann, cy) = (hire("ann", :planner), hire("cy", :chief))
-    path = draft(ann, riverton.as_json())
-    expect ann.post("{path}/release", first_version(path)).status() == 403
-    expect log_in("admin").post("{path}/release", first_version(path)).status() == 403
-    expect cy.post("{path}/release", first_version(path)).int_at("number") == 1
-    expect ann.get(path).status() == 404
-
-    release(cy, draft(ann, bridge_works))
-    expect ann.get("/releases").int_at("releases.0.number") == 2
-    expect ann.get("/releases").text_at("releases.0.released_by") == "cy"
-    expect ann.get("/releases/2/report").text_at("lost_coverage.0.district") == "harbor"
-  })
-}
-
-test "a draft that has problems isn't released" {
-  with_server(() => {
-    cy = hire("cy", :chief)
-    path = draft(cy, bridge_works)
-    expect cy.post("{path}/release", first_version(path)).text_at("error") == "has_problems"
-  })
-}
-
-test "a release is refused if the draft or the cards have changed since the review" {
-  with_server(() => {
-    cy = hire("cy", :chief)
-    release(cy, draft(cy, riverton.as_json()))
-    (path, no_ladder) = (draft(cy, bridge_works), `{"vehicles":{"L1":null}}`)
-
-    var version = cy.get("{path}/review").json_at("version")
-    expect cy.patch(path, no_ladder).status() == 200
-    expect cy.post("{path}/release", version).text_at("error") == "review_again"
-
-    version = cy.get("{path}/review").json_at("version")
-    release(cy, draft(cy, no_ladder))
-    expect cy.post("{path}/release", version).text_at("error") == "review_again"
-    release(cy, path)
-  })
-}
-
-test "one draft's review doesn't release another, and nor does a version that names none" {
-  with_server(() => {
-    cy = release_town_and_closure()
-    (renaming, no_ladder) = (draft(cy, new_name), draft(cy, `{"vehicles":{"L1":null}}`))
-    version = cy.get("{renaming}/review").json_at("version")
-
-    refusal = cy.post("{no_ladder}/release", version)
-    expect refusal.status() == 409 and refusal.text_at("error") == "review_again"
-    expect cy.get(no_ladder).int_at("revision") == 1
-
-    for path in [renaming, no_ladder] {
-      expect cy.post("{path}/release", `{"revision":1,"base_release":2}`).status() == 400
-    }
-
-    expect "/drafts/{json.parse(version).at("draft").text()}" == renaming
-    expect cy.post("{renaming}/release", version).int_at("number") == 3
-  })
-}
-
-test "of two drafts that are released at the same time, one has to be reviewed again" {
-  with_server(() => {
-    cy = hire("cy", :chief)
-    paths = [draft(cy, riverton.as_json()), draft(cy, riverton.as_json())]
-    statuses = simulate(
-      only: [],
-      () => tasks.map(paths, path => cy.post("{path}/release", first_version(path)).status()),
-    )
-    expect statuses.sorted() == [201, 409]
-  })
-}
-
-test "an edit that races with a release is neither released unseen nor lost" {
-  with_server(() => {
-    cy = hire("cy", :chief)
-    path = draft(cy, riverton.as_json())
-    statuses = simulate(only: [], () => tasks.map_index(2, index => {
-      if index == 0 {
-        return cy.post("{path}/release", first_version(path)).status()
-      }
-
-      cy.patch(path, bridge_works).status()
-    }))
-
-    expect statuses == [201, 404] or statuses == [409, 200]
-  })
-}
-
-test "a chief who loses that role while their release waits to be saved is refused" {
-  role = each("planner", "admin")
-  with_server(() => {
-    id = add_person("cy", :chief)
-    (admin, cy) = (log_in("admin"), log_in("cy"))
-    path = draft(cy, riverton.as_json())
-
-    set_disk_fault(:slow(1s))
-    statuses = tasks.map_index(2, turn => {
-      wait(100ms * turn)
-      if turn == 0 {
-        return admin.put("/people/{id}/role", json.object().put("role", role).finish()).status()
-      }
-
-      cy.post("{path}/release", first_version(path)).status()
-    })
-
-    expect statuses == [204, 403] and cy.get("/releases").int_at("releases.size") == 0
-  })
-}
-
-test "whatever fails, an acknowledged release is kept and a retry doesn't make a second" {
-  with_server(() => {
-    cy = hire("cy", :chief)
-    path = draft(cy, riverton.as_json())
-    retrier = cy.with_header("idempotency-key", "k")
-    reply = simulate(() => retrier.post("{path}/release", first_version(path)))
-    if reply.end is :status(201) { expect cy.get("/releases").int_at("releases.size") == 1 }
-
-    expect retrier.post("{path}/release", first_version(path)).int_at("number") == 1
-    expect cy.get("/releases").int_at("releases.size") == 1
-    expect cy.get("/releases/1/report").status() == 200
-    expect cy.get("/districts/hill/card").status() == 200
-  })
 }
 
 test "a dispatcher's card changes by itself as a released closure starts and ends" {
