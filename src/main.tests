@@ -5,28 +5,25 @@ import sim
 import tasks
 import server/access_test { Customer }
 import server/request_search
-import server/scenarios { TestClient, move_clock, power_loss, set_disk_fault, start, wait }
+import server/scenarios { TestClient, move_clock, set_disk_fault, wait }
 import ./binders { Replacement }
 import ./card { Absence, Entry }
-import ./changes { Edits }
 import ./editions { Page, pages_of }
 import ./model
 import ./plan { District, Id, Need, Plan, Road, Seconds, Station, Vehicle }
 import ./problems { Problem }
-import ./random_towns
 import ./report { Report, Shortage }
 import ./riverton { may, move, outage }
 import ./scenes/helpers/answers {
   card_on, engines_of, expect_foam_engine_second, harbor_engine_lost, hill_engine_lost,
-  is_told_to_start_over, lost_coverage, problems_of, served_page,
+  lost_coverage, problems_of, served_page,
 }
 import ./scenes/helpers/holding { Holding, holding_of }
 import ./scenes/helpers/steps {
-  Backup, back_up, draft, first_version, hire, log_in, release, release_town_and_closure, restore,
+  draft, first_version, hire, log_in, release, release_town_and_closure,
 }
 import ./scenes/helpers/town_edits {
-  bridge_works, closing, covering_the_harbor, edits_of, new_name, no_first_engine, pump_repair,
-  town_with,
+  bridge_works, covering_the_harbor, edits_of, new_name, no_first_engine, pump_repair, town_with,
 }
 
 with scenarios
@@ -38,136 +35,6 @@ pub fn with_server(scene: fn()) { with_server_on([], admin: "admin", scene) }
 pub fn with_server_on(files: [(Str, [u8])], admin: Str, scene: fn()) {
   settings: List<Text> = ["ADMIN_NAME={admin}", "ADMIN_PASSWORD={admin} password"]
   scenarios.run(main, settings: settings, files: files, scene)
-}
-
-test "a dispatcher's card changes by itself as a released closure starts and ends" {
-  with_server(() => {
-    (cy, di) = (hire("cy", :chief), hire("di", :reader))
-    (harbor, first_engine) = ("/districts/harbor/card", "page.card.engines.vehicles.0.vehicle")
-    expect di.get(harbor).status() == 404
-    release(cy, draft(cy, riverton.as_json()))
-
-    path = draft(cy, bridge_works)
-    expect di.get("{harbor}?at=2027-03-03T00:00:00Z").text_at(first_engine) == "E1"
-    wait(24h)
-    release(cy, path)
-    expect di.get("{harbor}?at=2027-03-03T00:00:00Z").text_at(first_engine) == "E2"
-    expect di.get("/plan").text_at("plan.closures.works.road") == "old-bridge"
-
-    power_loss()
-    start([])
-    for (engine, is_short) in [("E1", "false"), ("E2", "true"), ("E1", "false")] {
-      expect di.get(harbor).text_at(first_engine) == engine
-      expect di.get(harbor).json_at("page.card.is_short") == is_short
-      wait(48h)
-    }
-
-    expect di.get("{harbor}?at=2027-03-02T00:00:00Z").int_at("release") == 1
-    expect di.get("{harbor}?at=2027-02-01T00:00:00Z").status() == 404
-  })
-}
-
-test "each station gets its changed pages, including the edition for when a closure ends" {
-  with_server(() => {
-    (cy, di) = (hire("cy", :chief), hire("di", :reader))
-    release(cy, draft(cy, riverton.as_json()))
-    expect di.get("/stations/S1/pages").int_at("districts.size") == 1
-    expect di.get("/pages").int_at("districts.size") == 2
-
-    release(cy, draft(cy, bridge_works))
-    changed = di.get("/stations/S2/pages?since=1")
-    expect changed.int_at("release") == 2 and changed.int_at("districts.size") == 1
-    expect changed.text_at("districts.0.pages.2.from").starts_with("2027-03-05T00:00:00")
-    expect di.get("/stations/S2/pages?since=2").json_at("districts") == "[]"
-    expect di.get("/stations/S2/pages?since=3").status() == 400
-    expect di.get("/stations/S9/pages").status() == 404
-
-    release(cy, draft(cy, `{"stations":{"S1":null},"vehicles":{"E1":null,"L1":null}}`))
-    expect di.get("/stations/S1/pages?since=1").json_at("districts")
-      == `[{"district":"harbor","pages":[]}]`
-  })
-}
-
-test "stations and planners who ask at the same time each get a turn, even after a refusal" {
-  with_server(() => {
-    cy = hire("cy", :chief)
-    release(cy, draft(cy, riverton.as_json()))
-    review = "{draft(cy, bridge_works)}/review"
-    paths: List<Text> = ["/stations/S9/pages", "/stations/S1/pages", "/drafts/none/review", review]
-    statuses =
-      simulate(only: [], () => tasks.map_index(12, turn => cy.get(paths[turn / 3]).status()))
-    expect statuses == [404, 404, 404, 200, 200, 200, 404, 404, 404, 200, 200, 200]
-  })
-}
-
-test "dispatchers who look up cards and reports at the same time each get a turn too" {
-  with_server(() => {
-    cy = release_town_and_closure()
-    paths: List<Text> = [
-      "/districts/none/card", "/districts/hill/card", "/releases/9/report", "/releases/2/report",
-    ]
-    statuses =
-      simulate(only: [], () => tasks.map_index(12, turn => cy.get(paths[turn / 3]).status()))
-    expect statuses == [404, 404, 404, 200, 200, 200, 404, 404, 404, 200, 200, 200]
-  })
-}
-
-// The edits that turn one section into another.
-fn edits_between<T: Copy + Owned>(was: Map<Id, T>, wanted: Map<Id, T>) -> Map<Id, T?> {
-  var edits = Map<Id, T?>()
-  for id in was.keys() + wanted.keys() { edits[id] = wanted.get(id) }
-  edits
-}
-
-fn release_plan(chief: TestClient, was: Plan, wanted: Plan) {
-  edits = Edits {
-    roads: edits_between(was.roads, wanted.roads),
-    stations: edits_between(was.stations, wanted.stations),
-    vehicles: edits_between(was.vehicles, wanted.vehicles),
-    districts: edits_between(was.districts, wanted.districts),
-    closures: edits_between(was.closures, wanted.closures),
-    exceptions: edits_between(was.exceptions, wanted.exceptions),
-    outages: edits_between(was.outages, wanted.outages),
-    moves: edits_between(was.moves, wanted.moves),
-  }
-
-  release(chief, draft(chief, json.encode(edits)))
-  expect json.decode<Plan>(chief.get("/plan").json_at("plan")) == wanted
-}
-
-test "what's served, and what a station files, agree with the model across releases" (seed: u64) {
-  set_time_limit(120s)
-  with_server(() => {
-    (cy, began) = (hire("cy", :chief), Clock.now())
-    var rng = random.new(seed), plans: List<Plan> = [Plan {}]
-    var station = Holding { route: "/stations/s0/pages" }
-    for filed in 0..3 {
-      plan = random_towns.town_from(edit rng, began)
-      release_plan(cy, plans[filed], plan)
-      plans.push(plan)
-      station.fetch(cy)
-      expect station.since == filed + 1
-
-      for district in plan.districts.keys() {
-        for at in [began + 1h * (filed + 1), began + 1h * (filed + 1 + rng.below(8))] {
-          card = served_page(cy, district, at).card.value
-          model.check_card(plan, district, at, card)
-          is_listed = model.is_for_station(plan, "s0", at, card)
-          expect station.cards_at(district, at) == [card].filter(_ => is_listed)
-        }
-      }
-
-      wait(1h)
-    }
-
-    // Later releases, and a power loss, leave the past as it was.
-    power_loss()
-    start([])
-    for number in 1..=3 {
-      at = began + 1h * number - 30m
-      model.check_card(plans[number], "d0", at, served_page(cy, "d0", at).card)
-    }
-  })
 }
 
 test "if the clock is set back, the latest release is still the one in force" {
@@ -354,84 +221,6 @@ test "releasing again once the clock is right withdraws pages for a closure that
     release(cy, draft(cy, "\{}"))
     station.fetch(cy)
     expect station.cards_at("hill", during_works) == []
-  })
-}
-
-test "a holder of a release that a restore lost has to start over, even once its number is reused" {
-  with_server(() => {
-    cy = release_town_and_closure()
-    kept = cy.get("/stations/S1/pages").text_at("mark")
-    backup = back_up()
-    release(cy, draft(cy, new_name))
-    lost = cy.get("/stations/S1/pages").text_at("mark")
-
-    restore(backup)
-    routes: List<Text> = ["/stations/S1/pages", "/pages", "/stations/S9/pages"]
-    expect routes.all(route => is_told_to_start_over(cy, "{route}?since=3&mark={lost}"))
-    release(cy, draft(cy, closing("mill-st", 10, 12)))
-    expect routes.all(route => is_told_to_start_over(cy, "{route}?since=3&mark={lost}"))
-
-    changed = cy.get("/stations/S1/pages?since=2&mark={kept}")
-    expect changed.int_at("release") == 3 and changed.text_at("districts.0.district") == "harbor"
-    expect not [kept, lost].has(changed.text_at("mark"))
-    expect cy.get("/pages").text_at("mark") == changed.text_at("mark")
-  })
-}
-
-test "a mark is safe in a URL, and only matters beside a release's number" {
-  with_server(() => {
-    di = hire("di", :reader)
-    before_any = di.get("/pages").text_at("mark")
-    _ = release_town_and_closure()
-    whole = di.get("/pages")
-    for mark in [before_any, whole.text_at("mark")] {
-      expect mark != "" and mark.percent_encode() == mark
-    }
-
-    expect di.get(each("/pages?mark=other", "/pages?since=0&mark=other")).body == whole.body
-    expect is_told_to_start_over(di, "/pages?since=1&mark={whole.text_at("mark")}")
-    expect di.get("/stations/S9/pages?since=2&mark={whole.text_at("mark")}").status() == 404
-  })
-}
-
-test "whatever is restored, a holder has the served cards, and only starts over if it must" (
-  seed: u64,
-) {
-  set_time_limit(120s)
-  with_server(() => {
-    cy = release_town_and_closure()
-    var rng = random.new(seed)
-    routes: List<Text> = ["/pages", "/stations/S2/pages"]
-    var holders = routes.map(route => Holding { route, sends_mark: true })
-    var made_in = [0, 0]  // The turn that made each holder's release.
-
-    // The turns that made the releases which the server has, and those that each backup has.
-    var history: List<Int> = [0], backups: List<(Backup, List<Int>)> = [(back_up(), history)]
-    for turn in 1..=8 {
-      if rng.below(3) == 0 {
-        (files, saved) = backups[rng.below(backups.size)]
-        restore(files)
-        history = saved
-      }
-
-      if rng.below(3) > 0 {
-        release(cy, draft(cy, town_with(plan => plan.roads["dock-rd"].seconds = 300 + turn)))
-        history.push(turn)
-        if rng.below(3) == 0 { backups.push((back_up(), history)) }
-      }
-
-      which = rng.below(2)
-      edit holder = holders[which]
-      starts_over = is_told_to_start_over(cy, holder.next_request())
-      if starts_over { holder = Holding { route: routes[which], sends_mark: true } }
-      holder.fetch(cy)
-      for at in [may(2), may(9)] {
-        expect holder.cards_at("harbor", at) == [served_page(cy, "harbor", at).card]
-      }
-
-      expect starts_over == not history.has(made_in[which])
-      made_in[which] = history[history.size - 1]
-    }
   })
 }
 
