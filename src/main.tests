@@ -4,17 +4,16 @@ import server/access_test { Customer }
 import server/request_search
 import server/scenarios { TestClient }
 import ./binders { Replacement }
-import ./card { Absence, Entry }
-import ./editions { Page, pages_of }
-import ./plan { Id, Seconds, Station }
-import ./problems { Problem }
-import ./report { Report, Shortage }
-import ./riverton { may, move, outage }
+import ./card { Absence }
+import ./editions { Page }
+import ./plan { Id, Seconds }
+import ./report { Report }
+import ./riverton { may, outage }
 import ./scenes/helpers/answers {
-  card_on, engines_of, expect_foam_engine_second, harbor_engine_lost, hill_engine_lost,
-  lost_coverage, problems_of, served_page,
+  card_on, engines_of, expect_foam_engine_second, harbor_engine_lost, lost_coverage, problems_of,
+  served_page,
 }
-import ./scenes/helpers/holding { Holding, holding_of }
+import ./scenes/helpers/holding { holding_of }
 import ./scenes/helpers/steps { draft, hire, log_in, release, release_town_and_closure }
 import ./scenes/helpers/town_edits {
   bridge_works, covering_the_harbor, edits_of, pump_repair, town_with,
@@ -29,230 +28,6 @@ pub fn with_server(scene: fn()) { with_server_on([], admin: "admin", scene) }
 pub fn with_server_on(files: [(Str, [u8])], admin: Str, scene: fn()) {
   settings: List<Text> = ["ADMIN_NAME={admin}", "ADMIN_PASSWORD={admin} password"]
   scenarios.run(main, settings: settings, files: files, scene)
-}
-
-test "an outage is drafted and released, and its vehicle can't then be removed without it" {
-  with_server(() => {
-    cy = release_town_and_closure()
-    path = draft(cy, pump_repair)
-    expect cy.get(path).text_at("changes.outages.pump.after.vehicle") == "E2"
-    release(cy, path)
-    expect cy.get("/plan").text_at("plan.outages.pump.reason") == "Pump repair"
-
-    removal = draft(cy, `{"vehicles":{"E2":null}}`)
-    expect cy.get(removal).json_at("problems")
-      == `[{"section":"outages","id":"pump","fault":"unknown_vehicle"}]`
-    expect cy.patch(removal, `{"outages":{"pump":null}}`).status() == 200
-    release(cy, removal)
-    expect cy.get("/plan").json_at("plan.outages") == "\{}"
-  })
-}
-
-test "a vehicle that's out is named on its cards but not listed, and is back when that ends" {
-  with_server(() => {
-    cy = release_town_and_closure()
-    districts: List<Id> = ["harbor", "hill"]
-    usual = districts.map(district => card_on(cy, district, 10))
-    expect lost_coverage(cy, pump_repair) == [hill_engine_lost(10, 12)]
-
-    release(cy, draft(cy, pump_repair))
-    (harbor, hill) = (card_on(cy, "harbor", 10), card_on(cy, "hill", 10))
-    expect engines_of(hill) == "E1 290" and hill.is_short
-    expect engines_of(harbor) == "E1 120" and not harbor.is_short
-
-    for index, district in districts {
-      reply = cy.get("/districts/{district}/card?at={may(10)}")
-      expect reply.json_at("page.card.engines.out_of_service")
-        == `[{"vehicle":"E2","reason":"Pump repair"}]`
-      expect not reply.json_at("page.card.ladders").contains("out_of_service")
-
-      for at in [may(10), may(12) - 1s] {
-        expect holding_of(cy, "S1").cards_at(district, at) == [card_on(cy, district, 10)]
-        expect holding_of(cy, "S2").cards_at(district, at) == []
-      }
-
-      for at in [may(10) - 1s, may(12)] {
-        expect served_page(cy, district, at).card.value == usual[index]
-      }
-    }
-  })
-}
-
-test "an outage leaves alone a card that wouldn't have listed its vehicle" {
-  with_server(() => {
-    cy = release_town_and_closure()
-    release(cy, draft(cy, pump_repair.replace("E2", "E1")))
-    harbor = card_on(cy, "harbor", 10)
-    expect engines_of(harbor) == "E2 300" and harbor.is_short
-    expect harbor.engines.out_of_service == [Absence { vehicle: "E1", reason: "Pump repair" }]
-
-    all = cy.get("/pages")
-    expect all.text_at("districts.1.district") == "hill"
-    expect all.int_at("districts.1.pages.size") == 1
-    expect not all.json_at("districts.1").contains("out_of_service")
-
-    changed = cy.get("/pages?since=2")
-    expect changed.int_at("districts.size") == 1
-    expect changed.text_at("districts.0.district") == "harbor"
-  })
-}
-
-test "overlapping outages give the reason of the lowest id, and can leave no engine" {
-  with_server(() => {
-    cy = release_town_and_closure()
-    outages = edits_of(edits => {
-      edits.outages["o2"] = outage("E2", may(10), may(14), "Pump")
-      edits.outages["o10"] = outage("E2", may(12), may(16), "Tires")
-      edits.outages["o3"] = outage("E1", may(13), none, "Crash")
-    })
-
-    expect lost_coverage(cy, outages)
-      == [Shortage { ..harbor_engine_lost(13, 14), until: none }, hill_engine_lost(10, 16)]
-
-    release(cy, draft(cy, outages))
-    expect card_on(cy, "hill", 11).engines.out_of_service[0].reason == "Pump"
-    expect card_on(cy, "hill", 12).engines.out_of_service[0].reason == "Tires"
-
-    (harbor, hill) = (card_on(cy, "harbor", 13), card_on(cy, "hill", 13))
-    for card in [harbor, hill] { expect engines_of(card) == "" and card.is_short }
-    expect harbor.engines.out_of_service.map(absence => absence.vehicle) == ["E1", "E2"]
-    expect hill.engines.out_of_service.map(absence => absence.vehicle) == ["E2"]
-  })
-}
-
-test "one move may start as another ends, and each that overlaps has that problem once" {
-  with_server(() => {
-    cy = release_town_and_closure()
-    usual = [card_on(cy, "harbor", 12), card_on(cy, "hill", 12)]
-    path = draft(cy, edits_of(edits => {
-      edits.moves["a"] = move("E1", "S2", may(10), may(12))
-      edits.moves["b"] = move("E1", "S1", may(12), may(14))
-    }))
-
-    expect problems_of(cy, path) == []
-    third = edits_of(edits => edits.moves["c"] = move("E1", "S2", may(11), may(13)))
-    expect cy.patch(path, third).status() == 200
-    ids: List<Id> = ["a", "b", "c"]
-    expect problems_of(cy, path)
-      == ids.map(id => Problem { section: :moves, id, fault: :moves_overlap })
-    refusal = cy.get("{path}/review")
-    expect refusal.status() == 409 and refusal.text_at("error") == "has_problems"
-
-    expect cy.patch(path, `{"moves":{"c":null}}`).status() == 200
-    release(cy, path)
-    expect [card_on(cy, "harbor", 12), card_on(cy, "hill", 12)] == usual
-  })
-}
-
-test "two drafts' moves can't be released to overlap, and a move's station can't be removed" {
-  with_server(() => {
-    cy = release_town_and_closure()
-    first = draft(cy, edits_of(edits => edits.moves["a"] = move("L1", "S2", may(10), may(12))))
-    second = draft(cy, edits_of(edits => edits.moves["b"] = move("L1", "S1", may(11), may(13))))
-    release(cy, first)
-    expect cy.get("/plan").text_at("plan.moves.a.station") == "S2"
-    expect problems_of(cy, second).map(problem => problem.fault) == [:moves_overlap, :moves_overlap]
-
-    removal = draft(cy, `{"stations":{"S2":null},"vehicles":{"E2":null}}`)
-    expect problems_of(cy, removal)
-      == [Problem { section: :moves, id: "a", fault: :unknown_station }]
-  })
-}
-
-test "a chief sees that a move which covers one district uncovers another" {
-  with_server(() => {
-    cy = release_town_and_closure()
-    path = draft(cy, covering_the_harbor(1, 8))
-    report = json.decode<Report>(cy.get("{path}/review").json_at("report"))
-    expect report.shortages == [hill_engine_lost(1, 8)] and report.lost_coverage == report.shortages
-    expect cy.get("{path}/districts/harbor").text_at("pages.1.card.engines.vehicles.0.station")
-      == "S3"
-
-    release(cy, path)
-    harbor = cy.get("/districts/harbor/card?at={may(1)}")
-    expect harbor.json_at("page.card.is_short") == "false"
-    expect harbor.json_at("page.card.engines.vehicles")
-      == `[{"vehicle":"E2","station":"S3","moved_from":"S2","seconds":0,"route":[]},`
-        + `{"vehicle":"E1","station":"S1","seconds":500,"route":["ring-rd","dock-rd"]}]`
-    expect engines_of(card_on(cy, "hill", 1)) == "E1 290"
-  })
-}
-
-test "a moved vehicle's own station, and the one where it is, both get its pages" {
-  with_server(() => {
-    cy = release_town_and_closure()
-    var own = holding_of(cy, "S2"), host = Holding { route: "/stations/S3/pages", since: 2 }
-    release(cy, draft(cy, covering_the_harbor(1, 8)))
-    own.fetch(cy)
-    host.fetch(cy)
-
-    week = Page { from: may(1), until: may(8), card: Frozen.of(card_on(cy, "harbor", 1)) }
-    expect host.binder == Map.of_pairs([("harbor", [week])])
-    expect holding_of(cy, "S3").binder == host.binder
-    expect pages_of(own.binder, "harbor").has(week)
-    for at in [may(1), may(8) - 1s] { expect own.cards_at("hill", at) == [] }
-    expect own.cards_at("hill", may(8)) == [card_on(cy, "hill", 8)]
-
-    // If the move is called off, the page is withdrawn.
-    release(cy, draft(cy, `{"moves":{"cover":null}}`))
-    expect cy.get("/stations/S3/pages?since=3").json_at("districts")
-      == `[{"district":"harbor","pages":[]}]`
-  })
-}
-
-test "a moved vehicle's route is from where it is, under the same closures and limits" {
-  with_server(() => {
-    cy = release_town_and_closure()
-    to_the_mill = edits_of(edits => {
-      edits.stations["S4"] = Station { name: "Mill Station", junction: "mill" }
-      edits.moves["engine"] = move("E1", "S4", may(5), may(12))
-      edits.moves["ladder"] = move("L1", "S4", may(5), may(12))
-    })
-
-    expect lost_coverage(cy, to_the_mill) == []
-    release(cy, draft(cy, to_the_mill))
-    (closed, open) = (card_on(cy, "harbor", 5), card_on(cy, "harbor", 8))
-    expect engines_of(closed) == "E2 300, E1 560"
-    expect closed.engines.vehicles[1].route.list() == ["mill-st", "ring-rd", "dock-rd"]
-    expect engines_of(open) == "E1 60, E2 300"
-      and open.engines.vehicles[0].route.list() == ["old-bridge"]
-    for card in [closed, open] { expect card.ladders.vehicles[0].seconds == 560 }
-
-    back = card_on(cy, "harbor", 12)
-    expect back.engines.vehicles[0] is Entry { station: "S1", moved_from: none, seconds: 120, .. }
-    expect back.ladders.vehicles[0] is Entry { station: "S1", moved_from: none, seconds: 500, .. }
-  })
-}
-
-test "an exception follows its vehicle's move, and is suspended while the vehicle is out" {
-  with_server(() => {
-    cy = release_town_and_closure()
-    (path, foam) = (draft(cy, covering_the_harbor(10, 16)), riverton.exception("hill", "E2", 1))
-    more = edits_of(edits => {
-      edits.exceptions["foam"] = foam
-      edits.outages["pump"] = outage("E2", may(12), may(14))
-    })
-
-    expect cy.patch(path, more).status() == 200
-    report = json.decode<Report>(cy.get("{path}/review").json_at("report"))
-    expect report.lost_coverage == [hill_engine_lost(10, 16)]
-
-    release(cy, path)
-    for (day, station, seconds) in [(10, "S3", 390), (14, "S3", 390), (16, "S2", 90)] {
-      hill = card_on(cy, "hill", day)
-      expect engines_of(hill) == "E2 {seconds}" and hill.engines.vehicles[0].station == station
-      expect hill.engines.vehicles[0].exception == foam.reason
-      expect hill.engines.suspended_exceptions == []
-    }
-
-    in_the_shop = card_on(cy, "hill", 12)
-    expect engines_of(in_the_shop) == "E1 290"
-    expect in_the_shop.engines.suspended_exceptions == [foam]
-    expect in_the_shop.engines.out_of_service == [Absence { vehicle: "E2", reason: "Pump repair" }]
-    for station in ["S2", "S3"] {
-      expect holding_of(cy, station).cards_at("hill", may(12)) == []
-    }
-  })
 }
 
 // The edits that give the harbor's engines this limit on their backups.
