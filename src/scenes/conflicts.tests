@@ -7,8 +7,8 @@ import ../plan { Id }
 import ../problems { Problem, Section }
 import ../riverton { may, outage }
 import ./helpers/answers { card_on, conflict, problems_of }
-import ./helpers/steps { draft, release, release_town_and_closure }
-import ./helpers/town_edits { bridge_limit, edits_of, new_name }
+import ./helpers/steps { draft, hire, release, release_town_and_closure }
+import ./helpers/town_edits { bridge_limit, edits_of, new_name, town_with }
 
 with scenarios
 
@@ -60,6 +60,19 @@ test "a conflict doesn't clear when a release puts the item back as it was" {
     expect problems_of(cy, repair) == [conflict(:outages, "o")]
     expect problems_of(cy, renaming) == []
     expect problems_of(cy, draft(cy, bridge_limit(none))) == []
+  })
+}
+
+test "a draft from before the first release has a conflict whenever it differs from a release" {
+  with_server(() => {
+    (cy, faster) = (hire("cy", :chief), town_with(plan => plan.roads["dock-rd"].seconds = 280))
+    path = draft(cy, faster)
+    release(cy, draft(cy, riverton.as_json()))
+    expect problems_of(cy, path) == [conflict(:roads, "dock-rd")]
+    release(cy, draft(cy, faster))
+    expect problems_of(cy, path) == []
+    release(cy, draft(cy, `{"roads":{"dock-rd":null}}`))
+    expect problems_of(cy, path) == [conflict(:roads, "dock-rd")]
   })
 }
 

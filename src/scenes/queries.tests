@@ -40,6 +40,16 @@ test "a mistyped lookup is refused, and isn't answered with today's card" {
   })
 }
 
+test "the first unknown parameter is named, ahead of a bad value or an unknown district" {
+  with_server(() => {
+    cy = release_town_and_closure()
+    expect_unknown("b", cy.get("/districts/nowhere/card?b=1&at=bad&a=2"))
+    bad_time = cy.get("/districts/harbor/card?at=bad")
+    expect bad_time.status() == 400 and bad_time.text_at("field") == "at"
+    expect cy.get("/districts/nowhere/card").status() == 404
+  })
+}
+
 test "a release that's meant as a dry run isn't made" {
   with_server(() => {
     cy = release_town_and_closure()

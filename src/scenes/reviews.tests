@@ -3,7 +3,7 @@ import json
 import server/scenarios
 import ../main { with_server }
 import ../report { Report, Shortage }
-import ../riverton
+import ../riverton { may }
 import ./helpers/answers { harbor_engine_lost, lost_coverage }
 import ./helpers/steps { draft, hire, release, release_town_and_closure }
 import ./helpers/town_edits { bridge_works, closing, town_with }
@@ -24,6 +24,22 @@ test "a review highlights lost coverage, and waits until the draft has no proble
     preview = ann.get("{path}/districts/harbor")
     expect preview.int_at("pages.size") == 3 and preview.json_at("pages.1.card.is_short") == "true"
     expect ann.get("{path}/districts/nowhere").status() == 404
+  })
+}
+
+test "an empty draft's first edition names every district, though its release changes no page" {
+  with_server(() => {
+    cy = release_town_and_closure()
+    (path, began) = (draft(cy, "\{}"), Clock.now())
+    report = json.decode<Report>(cy.get("{path}/review").json_at("report"))
+    expect report.lost_coverage == []
+    expect report.editions.map(each => each.districts.join(" "))
+      == ["harbor hill", "harbor", "harbor"]
+    expect began <= report.editions[0].from <= Clock.now()
+    expect report.editions[1].from == may(1) and report.editions[2].from == may(8)
+
+    release(cy, path)
+    expect cy.get("/pages?since=2").json_at("districts") == "[]"
   })
 }
 

@@ -3,16 +3,18 @@ import json
 import random
 import tasks
 import server/scenarios { TestClient, power_loss, start, wait }
+import ../binders { Replacement }
 import ../changes { Edits }
+import ../editions { Page }
 import ../main { with_server }
 import ../model
 import ../plan { Id, Plan }
 import ../random_towns
-import ../riverton
-import ./helpers/answers { served_page }
+import ../riverton { may }
+import ./helpers/answers { engines_of, served_page }
 import ./helpers/holding { Holding }
 import ./helpers/steps { draft, hire, release, release_town_and_closure }
-import ./helpers/town_edits { bridge_works }
+import ./helpers/town_edits { bridge_works, closing, town_with }
 
 with scenarios
 
@@ -43,6 +45,28 @@ test "a dispatcher's card changes by itself as a released closure starts and end
   })
 }
 
+test "a past card is as it was released, with no end where a later release replaced it" {
+  with_server(() => {
+    cy = hire("cy", :chief)
+    release(cy, draft(cy, riverton.as_json()))
+    wait(1h)
+    release(cy, draft(cy, closing("old-bridge", 1, 8)))
+
+    first_time = cy.get("/releases").text_at("releases.1.from")
+    reply = cy.get("/districts/harbor/card?at={first_time}")
+    page = json.decode<Page>(reply.json_at("page"))
+    expect reply.int_at("release") == 1 and engines_of(page.card) == "E1 120, E2 300"
+    expect not reply.json_at("page").contains(`"until"`)
+  })
+}
+
+test "before the first release there are no pages" {
+  with_server(() => {
+    expect hire("di", :reader).get("/pages").body
+      == `{"release":0,"mark":"none","districts":[],"clock_warning":false}`
+  })
+}
+
 test "each station gets its changed pages, including the edition for when a closure ends" {
   with_server(() => {
     (cy, di) = (hire("cy", :chief), hire("di", :reader))
@@ -61,6 +85,21 @@ test "each station gets its changed pages, including the edition for when a clos
     release(cy, draft(cy, `{"stations":{"S1":null},"vehicles":{"E1":null,"L1":null}}`))
     expect di.get("/stations/S1/pages?since=1").json_at("districts")
       == `[{"district":"harbor","pages":[]}]`
+  })
+}
+
+test "pages whose name has to be escaped are valid JSON, and are just as a lookup gives them" {
+  with_server(() => {
+    (cy, name) = (release_town_and_closure(), `Quay "7" \ Å`)
+    release(cy, draft(cy, town_with(plan => plan.districts["harbor"].name = name)))
+    for path in ["/pages?since=2", "/stations/S1/pages?since=2"] {
+      reply = cy.get(path)
+      changed = json.parse(reply.body).at("districts").decode<List<Replacement>>()
+      expect changed.map(each => each.district) == ["harbor"]
+      expect changed[0].pages.map(page => page.card.name) == [name, name, name]
+      expect reply.json_at("districts.0.pages.1")
+        == cy.get("/districts/harbor/card?at={may(1)}").json_at("page")
+    }
   })
 }
 
