@@ -5,7 +5,7 @@ import tasks
 import web
 import ../src/plan { Closure, District, Exception, Id, Need, Plan, Reason, Road }
 import ./memory { at, line_of }
-import ./run { call, release }
+import ./support/client { call, hire_chief, release, start }
 
 // The 4,160 ids that have one or two characters.
 fn shortest_ids() -> List<Id> {
@@ -85,20 +85,20 @@ fn fetch_slowly(api: web.Client, path: Url) {
 
 // Fails unless every request succeeds.
 pub fn serve_everyone_at_once(folder: Setting, plan: Plan) {
-  server = run.start(folder)
-  api = run.hire_chief()
-  release(api, plan, is_reviewed: false)
+  server = start(folder)
+  api = hire_chief()
+  release(api, plan)
 
   var faster = Plan {}
   faster.roads["0"] = Road { ..plan.roads["0"], seconds: 4 }
-  release(api, faster, is_reviewed: false)
+  release(api, faster)
 
   draft = call(api, "POST", "/drafts", `{"title":"Nothing"}`).at("id").text()
   _ = tasks.map_index(80, turn => {
     // A HEAD takes as much work as a GET, and spares this script from reading the reply.
     head = web.Request { method: "HEAD" }
     match turn {
-      0 => for _ in 0..3 { release(api, Plan {}, is_reviewed: false) }
+      0 => for _ in 0..3 { release(api, Plan {}) }
       1..=3 => fetch_slowly(api, "/drafts/{draft}/review")
       4..=5 => fetch_slowly(api, "/drafts/{draft}/districts/D0")
       6..=7 => fetch_slowly(api, "/pages?since=1")

@@ -4,7 +4,8 @@ import exec
 import tasks
 import time
 import ../src/plan { District, Id, Kind, Need, Outage, Plan, Road, Station, Vehicle }
-import ./run { call, fetch_at_once, release }
+import ./run
+import ./support/client { call, fetch_at_once, hire_chief, release, review_and_release, start }
 
 pub fn at(text: Str) -> Moment { time.parse(text) else panic("it's a time") }
 
@@ -41,15 +42,15 @@ pub fn line_of(roads: [Id], district_count: Int) -> Plan {
 }
 
 fn take_an_engine_off_long_routes() {
-  var server = run.start("line")
-  api = run.hire_chief()
-  release(api, line_of(List.filled_by(130, n => "{n}"), district_count: 500), is_reviewed: false)
+  var server = start("line")
+  api = hire_chief()
+  release(api, line_of(List.filled_by(130, n => "{n}"), district_count: 500))
   _ = exec.stop(server, :term, 10s)
-  server = run.start("line")
+  server = start("line")
 
   var crash = Plan {}
   crash.outages["o"] = Outage { vehicle: "e0", from: at("2027-01-01T00:00:00Z"), reason: "Crash" }
-  release(api, crash, is_reviewed: true)
+  review_and_release(api, crash, previewing: "D250")
   card = call(api, "GET", "/districts/D0/card?at=2040-05-01T06:00:00Z")
   for place, vehicle in ["e1", "e10"] {
     entry = card.at("page").at("card").at("engines").at("vehicles").item(place)
@@ -58,7 +59,7 @@ fn take_an_engine_off_long_routes() {
     }
   }
 
-  release(api, Plan {}, is_reviewed: true)
+  review_and_release(api, Plan {}, previewing: "D250")
   _ = exec.stop(server, :term, 10s)
 }
 
@@ -81,22 +82,22 @@ fn numbered_grid() -> Plan {
 }
 
 fn serve_a_grid_at_once() {
-  server = run.start("grid")
-  api = run.hire_chief()
+  server = start("grid")
+  api = hire_chief()
   var plan = numbered_grid()
-  release(api, plan, is_reviewed: false)
+  release(api, plan)
 
   plan.roads["5000"].seconds = 61
-  release(api, plan, is_reviewed: false)
+  release(api, plan)
   fetch_at_once(api, 20, since: 1)
 
   plan.vehicles["V1"].station = "S2"
-  release(api, plan, is_reviewed: false)
+  release(api, plan)
   fetch_at_once(api, 20, since: 2)
   _ = tasks.map_index(2, _ => { _ = call(api, "GET", "/pages?since=2") })
   _ = tasks.map_index(2, turn => {
     _ = tasks.sleep(1s * turn)
-    if turn == 0 { fetch_at_once(api, 20, since: 2) } else { release(api, Plan {}, false) }
+    if turn == 0 { fetch_at_once(api, 20, since: 2) } else { release(api, Plan {}) }
   })
 
   _ = exec.stop(server, :term, 10s)

@@ -1,14 +1,12 @@
 // Takes the largest plans that the quotas allow through the built server.
 import exec
-import json { Json }
-import settings
-import tasks
 import web
 import ../src/plan {
   Closure, District, Exception, Id, Limits, Move, Need, Outage, Plan, Road, Station, Vehicle,
 }
-
-const password = "a long password"
+import ./support/client {
+  call, draft, fetch_at_once, hire_chief, release, review_and_release, start,
+}
 
 // The city is a square grid of junctions.
 const side = 71
@@ -144,82 +142,8 @@ fn most_moves() -> Plan {
   plan
 }
 
-// Starts the server on that folder, and waits until it says that it's ready.
-pub fn start(folder: Setting) -> exec.Child {
-  program = settings.program("PROGRAM") else panic("PROGRAM isn't set")
-  options = exec.Start {
-    output: :pipe,
-    error: :inherit,
-    overrides: exec.any_environment(),
-    settings: [
-      exec.EnvVar { name: "ADMIN_NAME", value: "admin" },
-      exec.EnvVar { name: "ADMIN_PASSWORD", value: password },
-      exec.EnvVar { name: "DATA", value: folder },
-      exec.EnvVar { name: "STET_MEMORY", value: "1G" },
-    ],
-  }
-
-  :started(server) = exec.start(program, options) else panic("the server didn't start")
-  if Exec.stream(server, :output)?.next() is none { panic("the server didn't start") }
-  server
-}
-
-// Fails unless the call succeeds, and prints how long it took.
-pub fn call(api: web.Client, method: Str, path: Url, body: Str = "") -> json.Doc {
-  began = Clock.monotonic()
-  var request = web.Request { method, max_body: 64 << 20 }
-  if body != "" { request.body = :bytes("application/json", body) }
-  reply = api.request(path, request).body
-  Console.print("{method} {Str(path)}: {reply.size} bytes in {Clock.monotonic() - began}")
-  json.parse(reply)
-}
-
-fn log_in(edit api: web.Client, url: Url, name: Str) {
-  credentials = json.object().put("name", name).put("password", password).finish()
-  api.auth =
-    web.bearer_from_secret(call(api, "POST", "/login", credentials).at("token").text(), url)
-}
-
-// Adds a chief to a new server, and logs in as them.
-pub fn hire_chief() -> web.Client {
-  url = settings.url("URL") else panic("URL isn't set")
-  var api = web.Client { site: web.site(url), timeout: 5m }
-  log_in(edit api, url, "admin")
-  chief = json.object().put("name", "cy").put("password", password).put("role", "chief")
-  _ = call(api, "POST", "/people", chief.finish())
-  log_in(edit api, url, "cy")
-  api
-}
-
-pub fn release(api: web.Client, plan: Plan, is_reviewed: Bool) {
-  base = call(api, "GET", "/plan").at("release").int()
-  id = call(api, "POST", "/drafts", `{"title":"The whole city"}`).at("id").text()
-  _ = call(api, "PATCH", "/drafts/{id}", json.encode(plan))
-  if is_reviewed {
-    _ = call(api, "GET", "/drafts/{id}/districts/D250")
-    _ = call(api, "GET", "/drafts/{id}/review")
-  }
-
-  revision = call(api, "GET", "/drafts/{id}").at("revision").int()
-  version =
-    json.object().put("draft", id).put("revision", revision).put("base_release", base).finish()
-  _ = call(api, "POST", "/drafts/{id}/release", version)
-}
-
 fn count_problems(api: web.Client, plan: Plan) -> Int {
-  id = call(api, "POST", "/drafts", `{"title":"Mistakes"}`).at("id").text()
-  _ = call(api, "PATCH", "/drafts/{id}", json.encode(plan))
-  call(api, "GET", "/drafts/{id}").at("problems").items().count()
-}
-
-// These stations ask at the same time, as they may after a release. Fails unless each is served.
-pub fn fetch_at_once(api: web.Client, station_count: Int, since: Int) {
-  began = Clock.monotonic()
-  _ = tasks.map_index(station_count, n => {
-    api.request("/stations/S{n}/pages?since={since}", web.Request { max_body: 64 << 20 }).body.size
-  })
-
-  Console.print("{station_count} stations since release {since} in {Clock.monotonic() - began}")
+  call(api, "GET", "/drafts/{draft(api, plan)}").at("problems").items().count()
 }
 
 // Reviewing the plan with the most closures, sending every station its changes, and releasing the
@@ -229,9 +153,10 @@ fn main() { try_largest_plans(is_full: false) }
 pub fn try_largest_plans(is_full: Bool) {
   var server = start("data")
   api = hire_chief()
-  release(api, longest_cards(), is_reviewed: true)
+  review_and_release(api, longest_cards(), previewing: "D250")
   _ = call(api, "GET", "/pages")
-  release(api, largest_plan(Clock.now()), is_reviewed: is_full)
+  largest = largest_plan(Clock.now())
+  if is_full { review_and_release(api, largest, previewing: "D250") } else { release(api, largest) }
 
   // The release is really on the disk.
   _ = exec.stop(server, :kill, 0s)
@@ -250,14 +175,14 @@ pub fn try_largest_plans(is_full: Bool) {
   if count_problems(api, most_moves()) != 40_000 + 4 { panic("problems are missed") }
 
   if is_full {
-    release(api, busiest_fleet(Clock.now()), is_reviewed: true)
+    review_and_release(api, busiest_fleet(Clock.now()), previewing: "D250")
     _ = call(api, "GET", "/districts/D250/card")
     _ = call(api, "GET", "/pages?since=2")
     fetch_at_once(api, 200, since: 2)
   }
 
   limited = with_highest_limits(if is_full { busiest_fleet(Clock.now()) } else { longest_cards() })
-  release(api, limited, is_reviewed: true)
+  review_and_release(api, limited, previewing: "D250")
   _ = call(api, "GET", "/districts/D250/card")
   _ = call(api, "GET", "/stations/S7/pages?since=2")
   _ = call(api, "GET", "/pages?since=2")
