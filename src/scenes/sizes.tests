@@ -1,8 +1,9 @@
 // The limits on a plan, a draft and a release's pages.
 import json
 import server/scenarios
+import ../../test/support/lines { line_of }
 import ../main { with_server }
-import ../plan { District, Need, Plan, Road, Station, Vehicle }
+import ../plan { Plan, Station }
 import ../riverton { may, move, outage }
 import ./helpers/answers { problems_of }
 import ./helpers/steps { draft, first_version, hire, release_town_and_closure }
@@ -48,26 +49,8 @@ test "a draft takes 40,000 changes, and an edit that goes past that saves nothin
 
 // Every district lists 40 engines that come down the same 1,000 roads, in about 1.4 MB.
 fn long_street(district_count: Int) -> Plan {
-  var plan = Plan {}
-  for n in 0..1000 {
-    plan.roads[n.zero_pad(32)] = Road { from: "j{n}", to: "j{n + 1}", seconds: 1 }
-  }
-
-  plan.stations["S"] = Station { name: "Depot", junction: "j0" }
-  for n in 0..40 {
-    plan.vehicles["E{n}"] = Vehicle { station: "S", kind: :engine, weight_kg: 1, height_cm: 1 }
-  }
-
-  need = Need { required: 20, within_seconds: 1000, backups: 20 }
-  for n in 0..district_count {
-    plan.districts["D{n}"] = District {
-      name: "Far",
-      junction: "j1000",
-      engines: need,
-      ladders: need,
-    }
-  }
-
+  var plan = line_of(List.filled_by(1000, n => n.zero_pad(32)), district_count)
+  plan.vehicles.retain((_, vehicle) => vehicle.kind is :engine)
   plan
 }
 
