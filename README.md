@@ -118,7 +118,7 @@ drafts: one that changes a whole city takes about 13 MB. Requests that need much
 and get 503 `busy` if that takes 4 minutes.
 
 An outage or a move changes every card that lists its vehicle, so a large city can reach 32 MB, and get
-422 `too_large`, with fewer than 100 of them. In test/run.stet's city, with ten vehicles of each kind on
+422 `too_large`, with fewer than 100 of them. In test/support/grids.stet's largest city, with ten vehicles of each kind on
 a card, 40 outages or 20 moves fit, and 100 don't. With five of each kind, 100 fit.
 
 ## How sure it is

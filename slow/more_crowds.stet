@@ -1,9 +1,8 @@
-// The rest of test/crowds.stet's plans. Like a script in test/, it runs in an empty folder, with
-// PROGRAM, PORT and URL set.
-import ../test/crowds
-import ../test/support/lines
+// The rest of test/crowds.stet's plans.
+import ../test/support/crowd { serve_everyone_at_once }
+import ../test/support/lines { most_pages, one_district }
 
 fn main() {
-  crowds.serve_everyone_at_once("district", lines.one_district())
-  crowds.serve_everyone_at_once("pages", lines.most_pages())
+  serve_everyone_at_once("district", one_district())
+  serve_everyone_at_once("pages", most_pages())
 }
