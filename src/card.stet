@@ -74,20 +74,33 @@ pub fn Card.lists_station(self, station: Id) -> Bool {
 
 fn Entry.belongs_to(self, station: Id) -> Bool { @station == station or @moved_from == station }
 
-// About how long the card is as JSON.
+// What a card's size is estimated from, beside its name, its reasons and its roads. JSON's escapes
+// aren't counted. The totals decide `too_large`, so raising one could refuse a released plan.
+
+// A round figure for the page's times, the card's flag, and both lineups' needs and field names.
+const card_bytes = 300
+
+// A round figure for the ids, numbers and field names of an entry, an exception or an absence.
+const item_bytes = 100
+
+// These two fields are only written if they're set.
+const backup_limit_bytes = `,"backups_within_seconds":86400`.size
+const moved_from_bytes = `,"moved_from":""`.size
+
+// About how long the card's page is as JSON.
 pub fn Card.rough_bytes(self) -> Int {
-  300 + @name.size + @engines.rough_bytes() + @ladders.rough_bytes()
+  card_bytes + @name.size + @engines.rough_bytes() + @ladders.rough_bytes()
 }
 
 fn Lineup.rough_bytes(self) -> Int {
-  limit_bytes = if @need.backups_within_seconds is none { 0 } else { 31 }
+  limit_bytes = if @need.backups_within_seconds is none { 0 } else { backup_limit_bytes }
   limit_bytes
     + @vehicles.sum(entry => entry.rough_bytes())
-    + @suspended_exceptions.sum(exception => 100 + exception.reason.size)
-    + @out_of_service.sum(absence => 100 + absence.reason.size)
+    + @suspended_exceptions.sum(exception => item_bytes + exception.reason.size)
+    + @out_of_service.sum(absence => item_bytes + absence.reason.size)
 }
 
 fn Entry.rough_bytes(self) -> Int {
-  moved_bytes = if @moved_from is some(own) { 16 + own.size } else { 0 }
-  100 + moved_bytes + @route.rough_bytes() + (@exception?.size else 0)
+  moved_bytes = if @moved_from is some(own) { moved_from_bytes + own.size } else { 0 }
+  item_bytes + moved_bytes + @route.rough_bytes() + (@exception?.size else 0)
 }

@@ -16,7 +16,10 @@ pub type Name = Text
 pub type Reason = Text
   where not it.is_blank() and it.size <= 500, "must have text, of up to 500 bytes"
 
-pub type Seconds = Int where 1 <= it <= 86_400
+// A day. No road takes longer, and no district's limit is higher.
+pub const max_seconds = 86_400
+
+pub type Seconds = Int where 1 <= it <= max_seconds
 pub type Kilograms = Int where 1 <= it <= 1_000_000
 pub type Centimeters = Int where 1 <= it <= 10_000
 pub type VehicleCount = Int where 0 <= it <= 20

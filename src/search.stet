@@ -1,7 +1,6 @@
 // The graph library's search, with what the proofs about routes need to know of its answer.
 import graph { Network, ShortestPaths }
-
-const max_seconds = 86_400  // The longest that a road can take.
+import ./plan { max_seconds }
 
 pub spec fn are_seconds(costs: [u32]) -> Bool {
   every cost in costs { 1 <= cost <= max_seconds }
