@@ -76,7 +76,7 @@ fn Holder.share(self, pages: [Page], start: Moment) -> List<Page> {
   for done, page in pages {
     invariant rules.is_up_to_date(self, kept, pages[..done], start)
 
-    if @holds(page) and not page.has_ended(start) {
+    if @holds(page) and not page.interval().has_ended(start) {
       kept.push(Page { ..page, from: max(page.from, start) })
     }
   }

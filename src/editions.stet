@@ -4,6 +4,7 @@
 import json { Json }
 import ./card { Card }
 import ./fleet { Fleet }
+import ./interval { Interval }
 import ./plan { District, Id, Plan }
 import ./rules
 
@@ -12,9 +13,7 @@ import ./rules
 pub data Page { from: Moment, until: Moment?, card: Frozen<Card> }
 pub Page is Json
 
-pub fn Page.has_ended(self, at: Moment) -> Bool { @until is some(until) and until <= at }
-
-pub fn Page.is_in_force(self, at: Moment) -> Bool { @from <= at and not @has_ended(at) }
+pub fn Page.interval(self) -> Interval { Interval { from: @from, until: @until } }
 
 // Each district's pages, in order of time.
 pub type Book = Map<Id, List<Page>>

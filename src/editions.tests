@@ -7,7 +7,7 @@ import ./riverton { closure, exception, hour, move, outage, town }
 
 // The cards that are in force for a district at that time.
 pub fn cards_at(book: Book, district: Id, at: Moment) -> List<Card> {
-  pages_of(book, district).filter(page => page.is_in_force(at)).map(page => page.card)
+  pages_of(book, district).filter(page => page.interval().includes(at)).map(page => page.card)
 }
 
 // Describes each page by its hours and its engines, as in "0-2: E1 E2".
@@ -93,7 +93,7 @@ test "at any time a district has one page in force, and it agrees with the model
   for district, pages in book {
     for number in 0..=random_towns.last_hour {
       for at in [hour(number), hour(number + 1) - 1ms] {
-        in_force = pages.filter(page => page.is_in_force(at))
+        in_force = pages.filter(page => page.interval().includes(at))
         expect in_force.size == 1
         model.check_card(plan, district, at, in_force[0].card)
       }

@@ -1,6 +1,7 @@
 // A plan is all that cards are calculated from: the city's roads, stations, vehicles and districts,
 // its closures, outages and moves, and its local exceptions.
 import json { Json }
+import ./interval { Interval }
 import ./rules
 
 const id_characters = ascii_set_where(c => c is 'a'..='z' | 'A'..='Z' | '0'..='9' | '-' | '_')
@@ -47,15 +48,6 @@ pub data Road {
   one_way: Bool = false,
   limits: Limits = Limits {},
 }
-
-// The time from `from` up to but not including `until`.
-pub data Interval { from: Moment, until: Moment? }
-
-pub fn Interval.has_ended(self, at: Moment) -> Bool { @until is some(until) and until <= at }
-
-pub fn Interval.includes(self, at: Moment) -> Bool { @from <= at and not @has_ended(at) }
-
-pub fn Interval.is_empty(self) -> Bool { @has_ended(@from) }
 
 // Closes a road in both directions.
 pub data Closure {

@@ -1,6 +1,7 @@
 // Finds the mistakes that keep a plan from being calculated or released.
 import json { Json }
-import ./plan { Exception, Id, Interval, Kind, Move, Place, Plan }
+import ./interval { Interval }
+import ./plan { Exception, Id, Kind, Move, Place, Plan }
 import ./rules
 
 pub type Section = roads | stations | vehicles | districts | closures | exceptions | outages | moves

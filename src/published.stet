@@ -82,7 +82,7 @@ fn page_in_force(state: State, district: Id, at: Moment) -> PageInForce? {
 
   release = try state.release_at(at)
   state.pages.read((release, district), pages => {
-    page = pages.first_where(each => each.is_in_force(at))
+    page = pages.first_where(each => each.interval().includes(at))
 
     // The panic below is never reached.
     prove if state.is_valid() { page is not none } by { rules.one_page_is_in_force(pages, at) }

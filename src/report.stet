@@ -2,6 +2,7 @@
 import json { Json }
 import ./card { Lineup }
 import ./editions { Book, Page, pages_of }
+import ./interval { Interval }
 import ./plan { Id, Kind }
 import ./rules
 
@@ -87,12 +88,13 @@ fn editions_of(book: Book) -> List<Edition> {
 }
 
 fn shortages(district: Id, kind: Kind, pages: [Page]) -> List<Shortage> {
-  joined(pages.map(page => entry_for(district, kind, page)).filter(entry => entry.short_by > 0))
+  entries = pages.map(page => entry_for(district, kind, page, page.interval()))
+  joined(entries.filter(entry => entry.short_by > 0))
 }
 
-fn entry_for(district: Id, kind: Kind, page: Page) -> Shortage {
+fn entry_for(district: Id, kind: Kind, page: Page, during: Interval) -> Shortage {
   short_by = page.card.lineup(kind).short_by
-  Shortage { district, kind, from: page.from, until: page.until, short_by }
+  Shortage { district, kind, from: during.from, until: during.until, short_by }
 }
 
 fn losses(district: Id, kind: Kind, released: [Page], proposed: [Page]) -> List<Shortage> {
@@ -110,19 +112,21 @@ fn losses_on(district: Id, kind: Kind, released: [Page], page: Page) -> List<Sho
     if rules.is_loss(released, [page], kind, at) { rules.is_reported(result, district, kind, at) }
   }
 
-  (whole, lineup) = (entry_for(district, kind, page), page.card.lineup(kind))
+  lineup = page.card.lineup(kind)
   var found = released.filter_map(was => {
-    part = try whole.part(was.from, was.until)
+    shared_time = try page.interval().overlap(was.interval())
     before = was.card.lineup(kind)
-    if lineup.short_by > before.short_by or is_later(before, lineup) { part } else { none }
+    is_worse = lineup.short_by > before.short_by or is_later(before, lineup)
+    if is_worse { entry_for(district, kind, page, shared_time) } else { none }
   })
 
   // A new district has no released pages, and they begin later if the clock has been set back.
   // Until they do, any shortage is a loss, and dispatchers are shown the first of them.
-  if whole.part(page.from, released.first()?.from) is some(early)
+  unreleased = Interval { from: page.from, until: released.first()?.from }
+  if page.interval().overlap(unreleased) is some(early)
       and (lineup.short_by > 0
         or (released.first() is some(first) and is_later(first.card.lineup(kind), lineup))) {
-    found.insert(0, early)
+    found.insert(0, entry_for(district, kind, page, early))
   }
 
   found
@@ -209,12 +213,4 @@ spec fn are_about(entries: [Shortage], district: Id, kind: Kind) -> Bool {
       and each.kind == kind
       and rules.is_during(each.from, each.from, each.until)
   }
-}
-
-// The part that's between those times, if any is.
-fn Shortage.part(self, from: Moment, until: Moment?) -> Shortage? {
-  start = max(@from, from)
-  end: Moment? = if @until is some(own) { min(own, until else own) } else { until }
-  if end is some(time) and time <= start { return none }
-  Shortage { ..self, from: start, until: end }
 }

@@ -50,12 +50,12 @@ expect compare(book_of(town()), Map()).removed_districts == ["harbor", "hill"]
 
 // If the pages begin later, the first is the one that dispatchers are shown meanwhile.
 fn lineup_at(pages: [Page], kind: Kind, at: Moment) -> Lineup? {
-  page = try pages.first_where(each => not each.has_ended(at))
+  page = try pages.first_where(each => not each.interval().has_ended(at))
   page.card.lineup(kind)
 }
 
 fn short_by(pages: [Page], kind: Kind, at: Moment) -> Int {
-  pages.first_where(each => each.is_in_force(at))?.card.lineup(kind).short_by else 0
+  pages.first_where(each => each.interval().includes(at))?.card.lineup(kind).short_by else 0
 }
 
 // The times of a card's top vehicles, fastest first. A missing one takes longer than any.
