@@ -3,8 +3,10 @@
 // change is reported instead of quietly undoing the release.
 import json { Json }
 import server/store
-import ./plan { Closure, District, Exception, Id, Move, Outage, Plan, Road, Station, Vehicle }
-import ./problems { Problem, Section }
+import ./plan {
+  Closure, District, Exception, Id, Move, Outage, Plan, Road, Section, Station, Vehicle,
+}
+import ./problems { Problem }
 
 // Names one of a plan's items.
 pub type Item = (Section, Id)

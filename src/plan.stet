@@ -112,6 +112,8 @@ pub data Plan {
 
 pub Plan is Json
 
+pub type Section = roads | stations | vehicles | districts | closures | exceptions | outages | moves
+
 pub fn Plan.closed_roads(self, kind: Kind, at: Moment) -> Set<Id> {
   claim every road: Id { result.has(road) == rules.is_closed(self, road, kind, at) }
 
@@ -167,15 +169,21 @@ pub fn Plan.vehicles_moved(self, at: Moment) -> Map<Id, Id> {
   stations
 }
 
-// When each closure, outage and move is in force.
+// The sections whose items have dates, and when each of their items is in force.
+pub fn Plan.dated_sections(self) -> List<(Section, List<Interval>)> {
+  [
+    (:closures, @closures.map((_, closure) => closure.interval())),
+    (:outages, @outages.map((_, outage) => outage.interval())),
+    (:moves, @moves.map((_, move) => move.interval())),
+  ]
+}
+
 fn Plan.intervals(self) -> List<Interval> {
   claim every _, closure in @closures { result.has(closure.interval()) }
   claim every _, outage in @outages { result.has(outage.interval()) }
   claim every _, move in @moves { result.has(move.interval()) }
 
-  @closures.map((_, closure) => closure.interval())
-    + @outages.map((_, outage) => outage.interval())
-    + @moves.map((_, move) => move.interval())
+  @dated_sections().flat_map(((_, intervals)) => intervals)
 }
 
 // The first time after `after` at which a closure, an outage or a move starts or ends.

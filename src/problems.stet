@@ -1,10 +1,8 @@
 // Finds the mistakes that keep a plan from being calculated or released.
 import json { Json }
 import ./interval { Interval }
-import ./plan { Exception, Id, Kind, Move, Place, Plan }
+import ./plan { Exception, Id, Kind, Move, Place, Plan, Section }
 import ./rules
-
-pub type Section = roads | stations | vehicles | districts | closures | exceptions | outages | moves
 
 pub type Fault =
   | changed_by_later_release
@@ -37,12 +35,7 @@ pub fn find(plan: Plan, now: Moment) -> List<Problem> {
 // The quotas bound the time that a calculation takes. A dated item that has ended adds no edition,
 // so a plan may keep many more of those.
 fn over_quotas(plan: Plan, now: Moment) -> List<Problem> {
-  dated: List<(Section, List<Interval>)> = [
-    (:closures, plan.closures.map((_, closure) => closure.interval())),
-    (:outages, plan.outages.map((_, outage) => outage.interval())),
-    (:moves, plan.moves.map((_, move) => move.interval())),
-  ]
-
+  dated = plan.dated_sections()
   to_end = dated.map(((section, all)) => (section, all.count(each => not each.has_ended(now))))
   over_quota([(:roads, plan.roads.size)], 10_000)
     + over_quota([(:stations, plan.stations.size)], 200)
@@ -62,84 +55,74 @@ fn over_quota(counts: [(Section, Int)], quota: Int) -> List<Problem> {
 }
 
 fn in_locations(plan: Plan) -> List<Problem> {
-  var junctions = Set<Id>(), found = List<Problem>()
+  var junctions = Set<Id>()
   for _, road in plan.roads { junctions.extend([road.from, road.to]) }
 
-  for id, station in plan.stations {
-    if not junctions.has(station.junction) {
-      found.push(Problem { section: :stations, id, fault: :junction_on_no_road })
-    }
-  }
-
-  for id, district in plan.districts {
-    if not junctions.has(district.junction) {
-      found.push(Problem { section: :districts, id, fault: :junction_on_no_road })
-    }
-  }
-
-  for id, vehicle in plan.vehicles {
-    if not plan.stations.has(vehicle.station) {
-      found.push(Problem { section: :vehicles, id, fault: :unknown_station })
-    }
-  }
-
-  found
+  in_each(:stations, plan.stations, (_, station) => [check_junction(junctions, station.junction)])
+    + in_each(:districts, plan.districts, (_, each) => [check_junction(junctions, each.junction)])
+    + in_each(:vehicles, plan.vehicles, (_, vehicle) => [check_station(plan, vehicle.station)])
 }
 
 fn in_closures(plan: Plan) -> List<Problem> {
-  var found = List<Problem>()
-  for id, closure in plan.closures {
-    if not plan.roads.has(closure.road) {
-      found.push(Problem { section: :closures, id, fault: :unknown_road })
-    }
-
-    if closure.interval().is_empty() {
-      found.push(Problem { section: :closures, id, fault: :ends_before_it_starts })
-    }
-  }
-
-  found
+  in_each(:closures, plan.closures, (_, closure) => [
+    check_road(plan, closure.road),
+    check_dates(closure.interval()),
+  ])
 }
 
 fn in_outages(plan: Plan) -> List<Problem> {
-  var found = List<Problem>()
-  for id, outage in plan.outages {
-    if not plan.vehicles.has(outage.vehicle) {
-      found.push(Problem { section: :outages, id, fault: :unknown_vehicle })
-    }
-
-    if outage.interval().is_empty() {
-      found.push(Problem { section: :outages, id, fault: :ends_before_it_starts })
-    }
-  }
-
-  found
+  in_each(:outages, plan.outages, (_, outage) => [
+    check_vehicle(plan, outage.vehicle),
+    check_dates(outage.interval()),
+  ])
 }
 
 fn in_moves(plan: Plan) -> List<Problem> {
   claim if result.is_empty() { rules.moves_fit(plan) }
 
   overlapping = overlapping_moves(plan.moves)
+  in_each(:moves, plan.moves, (id, move) => [
+    check_vehicle(plan, move.vehicle),
+    check_station(plan, move.station),
+    check_dates(move.interval()),
+    if overlapping.has(id) { :moves_overlap } else { none },
+  ])
+}
+
+// Lists the faults that each item's checks find, in the order of those checks.
+fn in_each<T: Owned, n>(
+  section: Section,
+  items: Map<Id, T>,
+  checks: pure fn(Id, T) -> [Fault?; n],
+) -> List<Problem> {
   var found = List<Problem>()
-  for id, move in plan.moves {
-    if not plan.vehicles.has(move.vehicle) {
-      found.push(Problem { section: :moves, id, fault: :unknown_vehicle })
-    }
-
-    if not plan.stations.has(move.station) {
-      found.push(Problem { section: :moves, id, fault: :unknown_station })
-    }
-
-    if move.interval().is_empty() {
-      found.push(Problem { section: :moves, id, fault: :ends_before_it_starts })
-    }
-
-    if overlapping.has(id) {
-      found.push(Problem { section: :moves, id, fault: :moves_overlap })
+  for id, item in items {
+    for outcome in checks(id, item) {
+      if outcome is some(fault) { found.push(Problem { section, id, fault }) }
     }
   }
 
   found
+}
+
+fn check_junction(junctions: Set<Id>, id: Id) -> Fault? {
+  if junctions.has(id) { none } else { :junction_on_no_road }
+}
+
+fn check_road(plan: Plan, id: Id) -> Fault? {
+  if plan.roads.has(id) { none } else { :unknown_road }
+}
+
+fn check_station(plan: Plan, id: Id) -> Fault? {
+  if plan.stations.has(id) { none } else { :unknown_station }
+}
+
+fn check_vehicle(plan: Plan, id: Id) -> Fault? {
+  if plan.vehicles.has(id) { none } else { :unknown_vehicle }
+}
+
+fn check_dates(interval: Interval) -> Fault? {
+  if interval.is_empty() { :ends_before_it_starts } else { none }
 }
 
 spec fn overlaps_another(moves: Map<Id, Move>, id: Id) -> Bool {

@@ -3,8 +3,8 @@ import json
 import random
 import server/scenarios { TestClient, kill, start }
 import ../main { with_server }
-import ../plan { Id }
-import ../problems { Problem, Section }
+import ../plan { Id, Section }
+import ../problems { Problem }
 import ../riverton { may, outage }
 import ./helpers/answers { card_on, conflict, problems_of }
 import ./helpers/steps { draft, hire, release, release_town_and_closure }

@@ -3,8 +3,8 @@ import json
 import server/scenarios { TestClient }
 import ../../card { Card }
 import ../../editions { Page }
-import ../../plan { Id }
-import ../../problems { Problem, Section }
+import ../../plan { Id, Section }
+import ../../problems { Problem }
 import ../../report { Report, Shortage }
 import ../../riverton { may }
 import ./holding { holding_of }
