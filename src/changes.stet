@@ -1,15 +1,9 @@
 // A draft holds changes and not a whole plan, so that it still applies after another draft has been
-// released. Each change remembers when it was sent. If a release has altered its item since, the
-// change is reported instead of quietly undoing the release.
+// released. Each change remembers when it was sent, so that conflicts.stet can tell whether it
+// would undo a later release.
 import json { Json }
 import server/store
-import ./plan {
-  Closure, District, Exception, Id, Move, Outage, Plan, Road, Section, Station, Vehicle,
-}
-import ./problems { Problem }
-
-// Names one of a plan's items.
-pub type Item = (Section, Id)
+import ./plan { Closure, District, Exception, Id, Move, Outage, Plan, Road, Station, Vehicle }
 
 // What a planner sends. Each item is replaced whole, and none removes it.
 pub data Edits {
@@ -25,8 +19,9 @@ pub data Edits {
 
 pub Edits is Json
 
-// `base` is the release that was the latest when a planner sent the item, and `before` is the item
-// as that had it. `base` is 0 if the change was saved before it was kept.
+// `before` is the item as it was released when a planner sent this. Of the releases in
+// `conflicts.Log`, just those with a higher number than `base` came after that. So the default
+// suits a change that was saved before there was a log.
 pub data Change<T> { before: T?, after: T?, base: Int = 0 }
 
 pub Change<T: Json> is Json { skip base }
@@ -56,20 +51,6 @@ pub fn Changes.count(self) -> Int {
     + @moves.size
 }
 
-// The release that was the latest when each item was sent.
-pub fn Changes.bases(self) -> Map<Item, Int> {
-  var bases = Map<Item, Int>()
-  for id, change in @roads { bases[(:roads, id)] = change.base }
-  for id, change in @stations { bases[(:stations, id)] = change.base }
-  for id, change in @vehicles { bases[(:vehicles, id)] = change.base }
-  for id, change in @districts { bases[(:districts, id)] = change.base }
-  for id, change in @closures { bases[(:closures, id)] = change.base }
-  for id, change in @exceptions { bases[(:exceptions, id)] = change.base }
-  for id, change in @outages { bases[(:outages, id)] = change.base }
-  for id, change in @moves { bases[(:moves, id)] = change.base }
-  bases
-}
-
 // `released` is the plan of release `base`.
 pub fn Changes.record(edit self, edits: Edits, released: Plan, base: Int) {
   record_section(edit @roads, edits.roads, released.roads, base)
@@ -93,9 +74,6 @@ fn record_section<T: Equal + Copy + Owned>(
     if change.before == change.after { _ = changes.swap_remove(id) } else { changes[id] = change }
   }
 }
-
-// The plan that a draft would release. It can only be calculated if it has no problems.
-pub data Proposal { plan: Plan, problems: List<Problem> }
 
 pub spec fn Changes.lead_from(self, released: Plan, proposed: Plan) -> Bool {
   is_applied(@roads, released.roads, proposed.roads)
@@ -123,32 +101,24 @@ spec fn is_applied<T: Equal + Copy + Owned>(
   }
 }
 
-// `overtaken` has the items that a release has changed since they were sent.
-pub fn Changes.propose(self, take plan: Plan, now: Moment, overtaken: Set<Item>) -> Proposal {
-  claim @lead_from(old plan, result.plan)
+// This overwrites whatever has been released since, so ask `conflicts.find` first.
+pub fn Changes.applied_to(self, take plan: Plan) -> Plan {
+  claim @lead_from(old plan, result)
 
-  conflicts = apply_section(@roads, edit plan.roads, :roads, overtaken)
-    + apply_section(@stations, edit plan.stations, :stations, overtaken)
-    + apply_section(@vehicles, edit plan.vehicles, :vehicles, overtaken)
-    + apply_section(@districts, edit plan.districts, :districts, overtaken)
-    + apply_section(@closures, edit plan.closures, :closures, overtaken)
-    + apply_section(@exceptions, edit plan.exceptions, :exceptions, overtaken)
-    + apply_section(@outages, edit plan.outages, :outages, overtaken)
-    + apply_section(@moves, edit plan.moves, :moves, overtaken)
-
-  Proposal { problems: conflicts + problems.find(plan, now), plan }
+  apply_section(@roads, edit plan.roads)
+  apply_section(@stations, edit plan.stations)
+  apply_section(@vehicles, edit plan.vehicles)
+  apply_section(@districts, edit plan.districts)
+  apply_section(@closures, edit plan.closures)
+  apply_section(@exceptions, edit plan.exceptions)
+  apply_section(@outages, edit plan.outages)
+  apply_section(@moves, edit plan.moves)
+  plan
 }
 
-// Returns the conflicts.
-fn apply_section<T: Equal + Copy + Owned>(
-  changes: Map<Id, Change<T>>,
-  edit items: Map<Id, T>,
-  section: Section,
-  overtaken: Set<Item>,
-) -> List<Problem> {
+fn apply_section<T: Equal + Copy + Owned>(changes: Map<Id, Change<T>>, edit items: Map<Id, T>) {
   claim is_applied(changes, old items, items)
 
-  var conflicts = List<Problem>()
   for id, change in changes {
     invariant every each: Id {
       if changes.get(each) is some(done) and not _rest.has(each) {
@@ -158,36 +128,6 @@ fn apply_section<T: Equal + Copy + Owned>(
       }
     }
 
-    // Older releases didn't note what they changed, so only `before` shows that.
-    released: T? = items.get(id)
-    if released != change.after and (released != change.before or overtaken.has((section, id))) {
-      conflicts.push(Problem { section, id, fault: :changed_by_later_release })
-    }
-
     if change.after is some(item) { items[id] = item } else { _ = items.swap_remove(id) }
   }
-
-  conflicts
-}
-
-// The items that were added, changed or removed between two plans.
-pub fn between(before: Plan, after: Plan) -> List<Item> {
-  differing(before.roads, after.roads, :roads)
-    + differing(before.stations, after.stations, :stations)
-    + differing(before.vehicles, after.vehicles, :vehicles)
-    + differing(before.districts, after.districts, :districts)
-    + differing(before.closures, after.closures, :closures)
-    + differing(before.exceptions, after.exceptions, :exceptions)
-    + differing(before.outages, after.outages, :outages)
-    + differing(before.moves, after.moves, :moves)
-}
-
-fn differing<T: Equal + Copy + Owned>(
-  before: Map<Id, T>,
-  after: Map<Id, T>,
-  section: Section,
-) -> List<Item> {
-  removed = before.keys().filter(id => not after.has(id))
-  altered = after.keys().filter(id => before.get(id) != after.get(id))
-  (removed + altered).map(id => (section, id))
 }

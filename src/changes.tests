@@ -1,4 +1,4 @@
-import ./riverton { hour, town }
+import ./riverton { town }
 
 fn drafted(edits: Str, released: Plan) -> Changes {
   var changes = Changes {}
@@ -10,13 +10,12 @@ const slower_bridge =
   `{"roads":{"old-bridge":{"from":"mill","to":"harbor","seconds":70,"limits":{"weight_kg":20000}}}}`
 
 test "the first draft adds a whole plan" {
-  proposal = drafted(riverton.as_json(), Plan {}).propose(Plan {}, hour(0), Set())
-  expect proposal == Proposal { plan: town(), problems: [] }
+  expect drafted(riverton.as_json(), Plan {}).applied_to(Plan {}) == town()
 }
 
 test "a null removes an item" {
-  proposal = drafted(`{"vehicles":{"E1":null}}`, town()).propose(town(), hour(0), Set())
-  expect proposal.plan.vehicles.keys().sorted() == ["E2", "L1"]
+  proposed = drafted(`{"vehicles":{"E1":null}}`, town()).applied_to(town())
+  expect proposed.vehicles.keys().sorted() == ["E2", "L1"]
 }
 
 test "sending what's released takes a change back" {
@@ -29,18 +28,6 @@ test "sending what's released takes a change back" {
 test "a draft keeps what a later release did to other items" {
   var later = town()
   _ = later.vehicles.swap_remove("E1")
-  proposal = drafted(slower_bridge, town()).propose(later, hour(0), Set())
-  expect proposal.problems == [] and not proposal.plan.vehicles.has("E1")
-  expect proposal.plan.roads.get("old-bridge")?.seconds == 70
-}
-
-test "a draft can't quietly undo a bridge limit that was released after it" {
-  lower_limit = slower_bridge.replace("20000", "9000")
-  later = drafted(lower_limit, town()).propose(town(), hour(0), Set()).plan
-  var changes = drafted(slower_bridge, town())
-  expect changes.propose(later, hour(0), Set()).problems
-    == [Problem { section: :roads, id: "old-bridge", fault: :changed_by_later_release }]
-
-  changes.record(json.decode<Edits>(slower_bridge), later, base: 1)
-  expect changes.propose(later, hour(0), Set()).problems == []
+  proposed = drafted(slower_bridge, town()).applied_to(later)
+  expect not proposed.vehicles.has("E1") and proposed.roads.get("old-bridge")?.seconds == 70
 }

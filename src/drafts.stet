@@ -51,7 +51,7 @@ fn show(_: Planner, request: Request, id: Str) -> DraftDetail {
   now = Clock.now()
   database.read(request, state => {
     draft = error.found(state.drafts.get(id))
-    proposal = draft.changes.propose(state.plan(state.latest()), now, state.overtaken(draft))
+    proposal = state.proposal(draft, now)
     Draft { title, revision, changes } = take draft
     DraftDetail { title, revision, problems: proposal.problems, changes }
   })

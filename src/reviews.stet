@@ -25,7 +25,7 @@ pub fn proposed_plan(state: State, draft: Draft, now: Moment) -> Plan {
     if succeeds and state.has_latest_plan(released) { draft.changes.lead_from(released, result) }
   }
 
-  proposal = draft.changes.propose(state.plan(state.latest()), now, state.overtaken(draft))
+  proposal = state.proposal(draft, now)
   if not proposal.problems.is_empty() {
     fail error.conflict("Mend the problems that the draft lists first.", code: "has_problems")
   }

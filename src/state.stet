@@ -3,9 +3,11 @@ import server/http
 import server/saved_state { Tx }
 import server/store { OnDisk, Table }
 import ./access
-import ./changes { Changes, Item }
+import ./changes { Changes }
+import ./conflicts
 import ./editions { Book, Page }
 import ./plan { Id, Name, Plan }
+import ./problems { Problem }
 import ./report { Report }
 import ./rules
 
@@ -45,9 +47,7 @@ pub type State {
   pub readonly reports: Table<Int, Report, OnDisk> = Table(),
   pub readonly pages: Table<(Int, Id), List<Page>, OnDisk> = Table(),  // by release and district
   pub readonly plans: Table<Int, Plan, OnDisk> = Table(),
-
-  // What each release added, changed or removed. One that an older build saved has no row.
-  changed_items: Table<Int, List<Item>, OnDisk> = Table(),
+  changed_items: conflicts.Log = Table(),
 }
 
 pub State is store.Tables
@@ -127,17 +127,14 @@ pub fn State.plan(self, release: Int) -> Plan {
   @plans.get(release) else panic("every release has a plan")
 }
 
-// The draft's items that a release has changed since a planner last sent them.
-pub fn State.overtaken(self, draft: Draft) -> Set<Item> {
-  bases = draft.changes.bases()
-  var found = Set<Item>()
-  for row in @changed_items.all().after(bases.values().min() else @latest()) {
-    for item in row.value() {
-      if bases.get(item) is some(base) and base < row.key() { found.add(item) }
-    }
-  }
+// The plan that a draft would release. It can only be calculated if it has no problems.
+pub data Proposal { plan: Plan, problems: List<Problem> }
 
-  found
+pub fn State.proposal(self, draft: Draft, now: Moment) -> Proposal {
+  released = @plan(@latest())
+  found = conflicts.find(draft.changes, released, @changed_items)
+  plan = draft.changes.applied_to(released)
+  Proposal { problems: found + problems.find(plan, now), plan }
 }
 
 pub fn State.book(self, release: Int) -> Book {
@@ -163,7 +160,7 @@ pub fn State.publish(edit self, release: Release, publication: Publication) -> I
   claim @has_latest_plan(publication.plan)
 
   number = @latest() + 1
-  @changed_items.insert(number, changes.between(@plan(number - 1), publication.plan))
+  @changed_items.insert(number, conflicts.changed_between(@plan(number - 1), publication.plan))
   @releases.insert(number, release)
   @plans.insert(number, publication.plan)
   @reports.insert(number, publication.report)
