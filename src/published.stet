@@ -7,14 +7,16 @@ import server/verbs { Verbs }
 import ./access { Reader }
 import ./binders { Holder, Released, Replacement }
 import ./editions { Page }
+import ./json_chunks
 import ./plan { Id, Plan }
+import ./replies
 import ./rules
 import ./state { database, State }
 import ./turns
 
 pub fn add_routes(edit router: http.Router<Text>) {
   router.read("GET /plan", show_plan)
-  router.with(turns.download, group => {
+  router.with(replies.download, group => {
     group.stream("GET /districts/:district/card", show_card)
     group.stream("GET /pages", dispatch_pages)
     group.stream("GET /stations/:station/pages", station_pages)
@@ -48,7 +50,7 @@ data When is http.Query { at: Moment? }
 data PageInForce is Json { release: Int, page: Page }
 
 fn show_card(_: Reader<When>, edit out: Stream, request: Request, district: Id, when: When) {
-  turns.send_json(edit out, () => look_up(request, district, when))
+  replies.send_json(edit out, () => look_up(request, district, when))
 }
 
 fn look_up(request: Request, district: Id, when: When) -> Served<PageInForce> {
@@ -104,7 +106,7 @@ fn station_pages(_: Reader<Filed>, edit out: Stream, request: Request, station: 
 }
 
 fn send_pages(edit out: Stream, request: Request, holder: Holder, filed: Filed) {
-  turns.send(
+  replies.send(
     make: () => changed_pages(request, holder, filed),
     bytes: made => made.reply.value.districts.sum(each => each.rough_bytes()),
     write: made => out.send_with(http.json(200, ""), to => write_pages(made, edit to)),
@@ -119,7 +121,7 @@ fn write_pages(changed: Served<ChangedPages>, edit to: http.BodyWriter) {
     to.add("{comma_before(number)}\{\"district\":{json.quote(each.district)},\"pages\":[")
     for place, page in each.pages {
       to.add(comma_before(place))
-      turns.add_json(edit to, json.encode(page))
+      json_chunks.add(edit to, json.encode(page))
     }
 
     to.add("]}")

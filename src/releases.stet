@@ -5,15 +5,16 @@ import server/http { Created, Reply, Request, Response, Stream }
 import server/verbs { Verbs }
 import ./access { Chief, Reader }
 import ./plan { Plan }
+import ./replies
 import ./report
 import ./reviews { Version }
-import ./state { book_sized, database, Draft, Publication, Release, State }
-import ./turns
+import ./state { database, Draft, Publication, Release, State }
+import ./turns { book_sized }
 
 pub fn add_routes(edit router: http.Router<Text>) {
   router.read("GET /releases", list)
   router.with(book_sized, group => group.write("POST /drafts/:id/release", release_draft))
-  router.with(turns.download, group => group.stream("GET /releases/:number/report", show_report))
+  router.with(replies.download, group => group.stream("GET /releases/:number/report", show_report))
 }
 
 data ReleaseSummary is Json { number: Int, title: Text, released_by: Text, from: Moment }
@@ -122,7 +123,7 @@ fn list(_: Reader<Cursor>, request: Request, cursor: Cursor) -> Releases {
 }
 
 fn show_report(_: Reader, edit out: Stream, request: Request, number: Int) {
-  turns.send_json(edit out, () => {
+  replies.send_json(edit out, () => {
     turns.read(request, :reports, state => error.found(state.reports.get(number)))
   })
 }

@@ -8,8 +8,8 @@ import ./editions { Book, Page }
 import ./plan { Id, Plan }
 import ./report { Report }
 import ./rules
-import ./state { book_sized, Draft, State }
-import ./turns
+import ./state { Draft, State }
+import ./turns { book_sized }
 
 pub fn add_routes(edit router: http.Router<Text>) {
   router.with(book_sized, group => {

@@ -1,5 +1,4 @@
 // The stored data, and the rules that every change to it follows.
-import server/http
 import server/saved_state { Tx }
 import server/store { OnDisk, Table }
 import ./access
@@ -79,9 +78,6 @@ spec fn State.holds_own_pages(self, number: Int) -> Bool {
 pub proof fn new_state_is_valid() { claim State {}.is_valid() }
 
 pub const database = saved_state.Database<State>.new()
-
-// The limits for a route that calculates, saves or loads a release, which may be tens of megabytes.
-pub const book_sized = http.Options { time_limit: 5m, cpu: 10s, memory: 1 << 30 }
 
 // The number of the latest release, or 0 before the first.
 pub fn State.latest(self) -> Size { @releases.size() }
