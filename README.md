@@ -149,7 +149,7 @@ exact terms):
   changes afterward.
 - Each edit of a draft raises its revision.
 
-**Proved, of the functions that the routes call** (src/fleet.stet, src/order.stet, src/published.stet,
+**Proved, of the functions that the routes call** (src/fleet.stet, src/order.stet, src/lookups.stet, src/holders.stet,
 src/releases.stet, src/problems.stet and src/report.stet):
 - The required places go to the same vehicles whatever `backups_within_seconds` is, so it changes no
   flag. Where it isn't set, the step that leaves off distant backups drops and moves no vehicle.

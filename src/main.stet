@@ -15,7 +15,8 @@ import ./access { Role }
 import ./accounts
 import ./drafts
 import ./editions
-import ./published
+import ./holders
+import ./lookups
 import ./releases
 import ./reviews
 import ./state { database }
@@ -23,7 +24,7 @@ import ./state { database }
 // A book may take 60 MB, and it may all be one district's. So no route loads or calculates pages
 // until it's that request's turn.
 claim before state.State.book(_, _) inside slots.run_when_free { true }
-claim before published.page_in_force(_, _, _) inside slots.run_when_free { true }
+claim before lookups.page_in_force(_, _, _) inside slots.run_when_free { true }
 claim before editions.calculate(_, _, _) inside slots.run_when_free { true }
 
 fn add_routes(edit router: http.Router<Text>) {
@@ -31,7 +32,8 @@ fn add_routes(edit router: http.Router<Text>) {
   drafts.add_routes(edit router)
   reviews.add_routes(edit router)
   releases.add_routes(edit router)
-  published.add_routes(edit router)
+  lookups.add_routes(edit router)
+  holders.add_routes(edit router)
   router.health("/healthz", () => true)
 }
 

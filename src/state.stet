@@ -82,6 +82,8 @@ pub const database = saved_state.Database<State>.new()
 // The number of the latest release, or 0 before the first.
 pub fn State.latest(self) -> Size { @releases.size() }
 
+pub fn State.latest_time(self) -> Moment? { @releases.get(@latest())?.from }
+
 // A release that was saved without a mark is known by its number and the microsecond of its time.
 // Holders keep these, so the form mustn't change.
 pub fn State.mark(self, number: Int) -> Text? {

@@ -1,95 +1,24 @@
-// The routes by which dispatchers and stations read what has been released.
+// The routes by which stations and dispatchers fetch the pages that have changed since the release
+// that they hold. Its mark shows whether a restore has lost that release.
 import error
-import format { Flat }
-import json { Json }
+import json
 import server/http { Request, Stream }
 import server/verbs { Verbs }
 import ./access { Reader }
 import ./binders { Holder, Released, Replacement }
 import ./editions { Page }
 import ./json_chunks
-import ./plan { Id, Plan }
+import ./plan { Id }
 import ./replies
 import ./rules
-import ./state { database, State }
+import ./served { Served, served }
+import ./state { State }
 import ./turns
 
 pub fn add_routes(edit router: http.Router<Text>) {
-  router.read("GET /plan", show_plan)
   router.with(replies.download, group => {
-    group.stream("GET /districts/:district/card", show_card)
     group.stream("GET /pages", dispatch_pages)
     group.stream("GET /stations/:station/pages", station_pages)
-  })
-}
-
-data ReleasedPlan is Json { release: Int, plan: Plan }
-
-fn show_plan(_: Reader, request: Request) -> ReleasedPlan {
-  database.read(request, state => ReleasedPlan {
-    release: state.latest(),
-    plan: state.plan(state.latest()),
-  })
-}
-
-// A reply that has pages. If the clock is before the latest release's time, it's wrong now or
-// was wrong then, so the pages may be for another time.
-data Served<T> { reply: Flat<T>, clock_warning: Bool }
-
-Served<T: Json> is Json
-
-// This reads the clock after the data, so that a release which was saved while the request waited
-// doesn't seem to be in the future.
-fn served<T: Owned>(take reply: T, latest: Moment?) -> Served<T> {
-  Served { reply: Flat(reply), clock_warning: latest is some(time) and Clock.now() < time }
-}
-
-fn latest_time(state: State) -> Moment? { state.releases.get(state.latest())?.from }
-
-data When is http.Query { at: Moment? }
-data PageInForce is Json { release: Int, page: Page }
-
-fn show_card(_: Reader<When>, edit out: Stream, request: Request, district: Id, when: When) {
-  replies.send_json(edit out, () => look_up(request, district, when))
-}
-
-fn look_up(request: Request, district: Id, when: When) -> Served<PageInForce> {
-  now = Clock.now()
-  (found, time) = turns.read(request, :cards, state => {
-    at = when.at else present(state, now)
-    (error.found(page_in_force(state, district, at)), latest_time(state))
-  })
-
-  served(found, time)
-}
-
-fn page_in_force(state: State, district: Id, at: Moment) -> PageInForce? {
-  // The page is for that time, and keeps every rule under the plan that's in force then.
-  claim if state.is_valid() and result is some(found) {
-    state.is_in_force(found.release, at)
-      and rules.is_during(at, found.page.from, found.page.until)
-      and state.plans.row(found.release) is some(plan)
-      and rules.keeps_all(plan, district, found.page)
-  }
-
-  // Each of that plan's districts has one.
-  claim every release: Int {
-    if state.is_valid()
-        and state.is_in_force(release, at)
-        and state.plans.row(release) is some(plan)
-        and plan.districts.has(district) {
-      result is not none
-    }
-  }
-
-  release = try state.release_at(at)
-  state.pages.read((release, district), pages => {
-    page = pages.first_where(each => each.interval().includes(at))
-
-    // The panic below is never reached.
-    prove if state.is_valid() { page is not none } by { rules.one_page_is_in_force(pages, at) }
-
-    PageInForce { release, page: page else panic("a release's pages cover all the time after it") }
   })
 }
 
@@ -141,7 +70,7 @@ fn changed_pages(request: Request, holder: Holder, filed: Filed) -> Served<Chang
 
   (changed, time) = turns.read(request, :pages, state => {
     check_filed(state, holder, filed)
-    (changes_since(state, holder, filed.since), latest_time(state))
+    (changes_since(state, holder, filed.since), state.latest_time())
   })
 
   served(changed, time)
@@ -207,16 +136,4 @@ fn released(state: State, number: Int) -> Released {
 pub proof fn empty_binder_is_up_to_date(state: State, holder: Holder, district: Id) {
   require state.is_valid()
   claim has_filed(state, holder, 0, district, [])
-}
-
-// If the clock has been set back, the latest release is still the one to go by.
-fn present(state: State, now: Moment) -> Moment {
-  claim result >= now
-  claim if state.is_valid() and state.releases.count_in(:all) > 0 {
-    state.is_in_force(state.releases.count_in(:all), result)
-  }
-
-  claim if state.has_begun(state.releases.count_in(:all), now) { result == now }
-
-  max(now, latest_time(state) else now)
 }
