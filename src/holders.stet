@@ -1,8 +1,9 @@
 // The routes by which stations and dispatchers fetch the pages that have changed since the release
 // that they hold. Its mark shows whether a restore has lost that release.
 import error
-import json
-import server/http { Request, Stream }
+import format { Flat }
+import json { Json }
+import server/http { BodyWriter, Request, Stream }
 import server/verbs { Verbs }
 import ./access { Reader }
 import ./binders { Holder, Released, Replacement }
@@ -24,7 +25,7 @@ pub fn add_routes(edit router: http.Router<Text>) {
 
 // The release whose pages the caller already has. With 0, they get all of theirs.
 data Filed is http.Query { since: Size = 0, mark: Text? }
-data ChangedPages { release: Int, mark: Text, districts: List<Replacement> }
+data ChangedPages is Json { release: Int, mark: Text, districts: List<Replacement> }
 
 fn dispatch_pages(_: Reader<Filed>, edit out: Stream, request: Request, filed: Filed) {
   send_pages(edit out, request, :dispatch, filed)
@@ -43,24 +44,17 @@ fn send_pages(edit out: Stream, request: Request, holder: Holder, filed: Filed) 
 }
 
 // This writes a page at a time, since escapes can make a book's JSON five times its size.
-fn write_pages(changed: Served<ChangedPages>, edit to: http.BodyWriter) {
+fn write_pages(changed: Served<ChangedPages>, edit to: BodyWriter) {
   ChangedPages { release, mark, districts } = changed.reply.value
-  to.add("\{\"release\":{release},\"mark\":{json.quote(mark)},\"districts\":[")
-  for number, each in districts {
-    to.add("{comma_before(number)}\{\"district\":{json.quote(each.district)},\"pages\":[")
-    for place, page in each.pages {
-      to.add(comma_before(place))
-      json_chunks.add(edit to, json.encode(page))
-    }
-
-    to.add("]}")
-  }
-
-  to.add("],\"clock_warning\":{changed.clock_warning}}")
+  outline = Served { ..changed, reply: Flat(ChangedPages { release, mark, districts: [] }) }
+  json_chunks.add_with_list(edit to, outline, districts, write_district)
 }
 
-fn comma_before(index: Int) -> Str {
-  if index == 0 { "" } else { "," }
+fn write_district(edit to: BodyWriter, each: Replacement) {
+  outline = Replacement { district: each.district, pages: [] }
+  json_chunks.add_with_list(edit to, outline, each.pages, (writer, page) => {
+    json_chunks.add(edit writer, json.encode(page))
+  })
 }
 
 fn changed_pages(request: Request, holder: Holder, filed: Filed) -> Served<ChangedPages> {
