@@ -1,5 +1,5 @@
 // A server that drafts and publishes fire station response cards. NOTES.md lists the rules that
-// must always hold, and README.md says what checks each.
+// must always hold, and README.md says what is proved and what is only tested.
 
 import cores
 import settings

@@ -340,7 +340,7 @@ pub spec fn is_cut_off(plan: Plan, vehicle_id: Id, end: Id, at: Moment) -> Bool 
     and every route: List<Id> { not is_usable(plan, vehicle_id, route, end, at) }
 }
 
-// "An exception is never lost silently: it's applied, or the card shows it as suspended."
+// "An exception is never lost silently." It's applied, or the card shows it as suspended.
 pub spec fn loses_no_exception(plan: Plan, district_id: Id, kind: Kind, lineup: Lineup) -> Bool {
   every _, exception in plan.exceptions {
     if exception.district == district_id and is_of_kind(plan, exception.vehicle, kind) {
